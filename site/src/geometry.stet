@@ -1,0 +1,47 @@
+// Points and circles in the village square. Lengths are whole centimeters, and distances are
+// compared by their squares, so no verdict depends on rounding.
+
+// The tower stands at the origin, and each wall is this far from it.
+pub const half_side = 800
+
+// Two circles touch if the gap between them is from nothing up to this. It's the only tolerance.
+pub const tolerance = 20
+
+pub type Coordinate = Int where -half_side <= it <= half_side
+pub type Radius = Int where 0 < it <= half_side
+
+// As on the screen, y points down.
+pub data Point { x: Coordinate = 0, y: Coordinate = 0 }
+pub data Circle { center: Point, radius: Radius }
+pub type Contact = overlapping | touching | apart
+
+// The point of the square that's nearest to (x, y).
+pub fn Point.nearest(x: Int, y: Int) -> Point {
+  Point { x: x.clamp(-half_side, half_side), y: y.clamp(-half_side, half_side) }
+}
+
+pub fn Point.squared_distance(self, other: Point) -> Int {
+  (@x - other.x) * (@x - other.x) + (@y - other.y) * (@y - other.y)
+}
+
+pub fn Circle.contact(self, other: Circle) -> Contact {
+  squared = @center.squared_distance(other.center)
+  radii = @radius + other.radius
+  if squared < radii * radii { return :overlapping }
+  if squared <= (radii + tolerance) * (radii + tolerance) { :touching } else { :apart }
+}
+
+// The gap between two edges, which is negative if they overlap. It's rounded away from zero, so
+// that the figure a player reads always agrees with the verdict.
+pub fn Circle.gap(self, other: Circle) -> Int {
+  claim (result < 0) == (@contact(other) == :overlapping)
+  claim (result > tolerance) == (@contact(other) == :apart)
+
+  squared = @center.squared_distance(other.center)
+  root = squared.isqrt()
+  rounded_down = root - @radius - other.radius
+  if rounded_down < 0 or root * root == squared { rounded_down } else { rounded_down + 1 }
+}
+
+// How far the circle is from the nearest wall, which is negative if it pokes through.
+pub fn Circle.wall_gap(self) -> Int { half_side - max(@center.x.abs(), @center.y.abs()) - @radius }

@@ -1,0 +1,27 @@
+// A ring of dancers. It stores no size, so its size can only come from its count.
+import ./geometry { Circle, Point, Radius }
+
+pub const fewest_dancers = 4
+pub const most_dancers = 12
+
+// Each dancer adds this to the radius of the circle that they stand on, and so spans 126 cm of it.
+pub const radius_per_dancer = 20
+
+// A ring's edge is this far outside that circle, to leave room for skirts and elbows.
+pub const elbow_room = 28
+
+pub type Count = Int where fewest_dancers <= it <= most_dancers
+pub data Ring { center: Point, dancers: Count }
+
+pub fn radius_for(dancers: Count) -> Radius { dancers * radius_per_dancer + elbow_room }
+
+pub fn Ring.circle(self) -> Circle { Circle { center: @center, radius: radius_for(@dancers) } }
+
+pub fn headcount(rings: [Ring]) -> Int { rings.sum(ring => ring.dancers) }
+
+pub proof fn size_follows_from_count(a: Ring, b: Ring) {
+  claim (a.circle().radius == b.circle().radius) == (a.dancers == b.dancers)
+  claim (a.circle().radius < b.circle().radius) == (a.dancers < b.dancers)
+}
+
+expect radius_for(4) == 108 and radius_for(12) == 268
