@@ -1,0 +1,74 @@
+// A puzzle in play, and the two moves that a player has.
+import ./geometry { Point }
+import ./judge
+import ./puzzle { Puzzle, is_rearrangement }
+import ./ring { Ring, fewest_dancers, headcount, most_dancers }
+
+pub type Refusal = same_ring | too_few_left | ring_is_full
+
+pub type Game {
+  pub readonly puzzle: Puzzle,
+  pub readonly rings: List<Ring>,
+  pub readonly dancers_moved: Size,
+}
+  claim @rings.size == @puzzle.start.size
+  // No dancer is ever gained or lost.
+  claim headcount(@rings) == headcount(@puzzle.start)
+  claim every i in 0..@rings.size {
+    if @puzzle.roles[i].has_maypole { @rings[i].center == @puzzle.start[i].center }
+  }
+
+pub fn Game.new(puzzle: Puzzle) -> Game { Game { puzzle, rings: puzzle.start, dancers_moved: 0 } }
+
+// Takes up a saved game, unless its rings couldn't have come from this puzzle.
+pub fn Game.resume(puzzle: Puzzle, rings: [Ring], dancers_moved: Size) -> Game? {
+  if not is_rearrangement(puzzle.roles, puzzle.start, rings) { return none }
+  Game { puzzle, rings, dancers_moved }
+}
+
+pub fn Game.is_solved(self) -> Bool {
+  claim result == judge.fits(@puzzle.plan, @rings)
+
+  @puzzle.plan.is_met_by(@rings)
+}
+
+pub fn Game.has_maypole(self, index: Int) -> Bool { @puzzle.roles[index].has_maypole }
+
+// Moves a ring, unless a maypole holds it. It may land on anything, which is for the judge to say.
+pub fn Game.place(edit self, index: Int, center: Point) {
+  require 0 <= index < @rings.size
+  claim @has_maypole(index) or @rings[index].center == center
+  claim @rings[index].dancers == old @rings[index].dancers
+  claim every i in 0..@rings.size { i == index or @rings[i] == old @rings[i] }
+
+  if not @has_maypole(index) { @rings[index].center = center }
+}
+
+// Why a dancer can't go from one ring to another, if there's a reason.
+pub fn Game.refusal(self, from: Int, to: Int) -> Refusal? {
+  if from == to { return :same_ring }
+  if @rings[from].dancers == fewest_dancers { return :too_few_left }
+  if @rings[to].dancers == most_dancers { return :ring_is_full }
+  none
+}
+
+pub fn Game.send_dancer(edit self, from: Int, to: Int) {
+  require 0 <= from < @rings.size and 0 <= to < @rings.size
+  claim succeeds == (from != to and old @rings[from].dancers > 4 and old @rings[to].dancers < 12)
+  claim if fails { identical(self, old self) }
+  claim if succeeds {
+    @rings[from].dancers == old @rings[from].dancers - 1
+      and @rings[to].dancers == old @rings[to].dancers + 1
+      and @dancers_moved == old @dancers_moved + 1
+  }
+
+  claim every i in 0..@rings.size {
+    @rings[i].center == old @rings[i].center
+      and (i == from or i == to or @rings[i] == old @rings[i])
+  }
+
+  if @refusal(from, to) is some(refusal) { fail refusal }
+  @rings[from].dancers -= 1
+  @rings[to].dancers += 1
+  @dancers_moved += 1
+}
