@@ -24,6 +24,9 @@ pub fn Point.squared_distance(self, other: Point) -> Int {
   (@x - other.x) * (@x - other.x) + (@y - other.y) * (@y - other.y)
 }
 
+// In radians, clockwise from the east.
+pub fn Point.angle_to(self, other: Point) -> F64 { F64(other.y - @y).atan2(F64(other.x - @x)) }
+
 pub fn Circle.contact(self, other: Circle) -> Contact {
   squared = @center.squared_distance(other.center)
   radii = @radius + other.radius

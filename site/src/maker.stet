@@ -1,0 +1,120 @@
+// Makes a puzzle by sketching its solution, and then scrambling that.
+import random { Rng }
+import ./geometry { Point, half_side }
+import ./judge { Landmark, Pair }
+import ./puzzle { Puzzle, Role }
+import ./ring { Ring, fewest_dancers, most_dancers }
+import ./sketch { Sketch }
+
+pub data Recipe {
+  chain: Int,                // Rings in a row around the tower.
+  is_garland: Bool = false,  // One more ring joins the chain's two ends.
+  lobes: Int = 0,            // Further pairs of rings, which each make a loop of four.
+  leaves: Int = 0,           // Further rings with one partner.
+  maypoles: Int,
+  props: Int,   // Trees, wells and stalls.
+  strays: Int,  // Dancers who start in the wrong ring.
+}
+
+const prop_kinds: List<Landmark> = [:tree, :well, :tree, :stall]
+
+// The same recipe and seed always give the same puzzle. Many attempts run out of room, but they're
+// cheap, so only a recipe that can't fit the square uses them all up.
+pub fn make(recipe: Recipe, seed: Int) -> Puzzle {
+  var rng = random.new(seed)
+  for _ in 0..10_000 {
+    if attempt(recipe, edit rng) is some(puzzle) { return puzzle }
+  }
+
+  panic("the recipe doesn't fit the square")
+}
+
+fn attempt(recipe: Recipe, edit rng: Rng) -> Puzzle? {
+  solved = try sketch_solution(recipe, edit rng)
+  anchor = try rng.choice(solved.plan.partners)
+  roles = cast_roles(solved, anchor, recipe.maypoles, edit rng)
+  var start = try mix_dancers(solved.rings, recipe.strays, edit rng)
+
+  // The anchor's two rings can't be dragged, so if they start out wrong, dancers have to move.
+  if start[anchor.first].circle().contact(start[anchor.second].circle()) == :touching {
+    return none
+  }
+
+  scatter(edit start, roles, solved.plan, edit rng)
+  Puzzle.of(solved.plan, roles, start, solved.rings)
+}
+
+fn sketch_solution(recipe: Recipe, edit rng: Rng) -> Sketch? {
+  var solved = Sketch {}
+  if not solved.add_chain(edit rng, recipe.chain) { return none }
+  if recipe.is_garland and not solved.add_bridge(edit rng, 0, recipe.chain - 1) { return none }
+  for _ in 0..recipe.lobes {
+    if not persist(() => solved.add_lobe(edit rng)) { return none }
+  }
+
+  for _ in 0..recipe.leaves {
+    if not persist(() => solved.add_leaf(edit rng, solved.random_ring(edit rng))) { return none }
+  }
+
+  for i in 0..recipe.props {
+    if not persist(() => solved.add_prop(edit rng, prop_kinds[i % prop_kinds.size])) { return none }
+  }
+
+  solved
+}
+
+fn persist(step: fn() -> Bool) -> Bool {
+  for _ in 0..60 {
+    if step() { return true }
+  }
+
+  false
+}
+
+// Both of the anchor's rings get a maypole, and the other maypoles go anywhere.
+fn cast_roles(solved: Sketch, anchor: Pair, maypoles: Int, edit rng: Rng) -> List<Role> {
+  var tied = Set.of([anchor.first, anchor.second])
+  while tied.size < maypoles { tied.add(solved.random_ring(edit rng)) }
+  List.filled_by(solved.rings.size, i => Role { spin: solved.spins[i], has_maypole: tied.has(i) })
+}
+
+// No ring both gives and takes, so it takes exactly `strays` moves to put the dancers back.
+fn mix_dancers(solution: [Ring], strays: Int, edit rng: Rng) -> List<Ring>? {
+  var rings: List<Ring> = solution
+  indexes = List.filled_by(rings.size, i => i)
+  for _ in 0..strays {
+    giver =
+      try rng.choice(indexes.filter(i => fewest_dancers < rings[i].dancers <= solution[i].dancers))
+    taker = try rng.choice(
+      indexes.filter(i => i != giver and solution[i].dancers <= rings[i].dancers < most_dancers)
+    )
+    rings[giver].dancers -= 1
+    rings[taker].dancers += 1
+  }
+
+  rings
+}
+
+// Puts each free ring in the emptiest of some random spots.
+fn scatter(edit rings: List<Ring>, roles: [Role], plan: judge.Plan, edit rng: Rng) {
+  var taken = plan.obstacles.map(obstacle => obstacle.circle)
+  for i, role in roles {
+    if role.has_maypole { taken.push(rings[i].circle()) }
+  }
+
+  for i, role in roles {
+    if role.has_maypole { continue }
+    limit = half_side - rings[i].circle().radius - 20
+    spots = List.filled_by(150, _ => Ring { ..rings[i], center: random_point(limit, edit rng) })
+    rings[i] = spots.max_by(spot => min(room_around(spot, taken), 60)) else panic("there are spots")
+    taken.push(rings[i].circle())
+  }
+}
+
+fn room_around(ring: Ring, taken: [geometry.Circle]) -> Int {
+  taken.map(circle => ring.circle().gap(circle)).min() else panic("the tower is always there")
+}
+
+fn random_point(limit: Int, edit rng: Rng) -> Point {
+  Point { x: rng.below(2 * limit) - limit, y: rng.below(2 * limit) - limit }
+}

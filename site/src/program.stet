@@ -1,0 +1,56 @@
+// The festival's program: twelve dances that grow harder, and then encores, known by their numbers.
+import ./maker { Recipe }
+import ./puzzle { Puzzle }
+
+pub const last_number = 9999
+
+pub type DanceNumber = Int where 1 <= it <= last_number
+
+table Named | title: Str | seed: Int | chain: Int | is_garland: Bool | lobes: Int | leaves: Int
+    | maypoles: Int | props: Int | strays: Int {
+  first    | "First Steps"      | 1  | 3 | false | 0 | 0 | 2 | 4 | 2
+  second   | "The Go-Between"   | 2  | 4 | false | 0 | 0 | 3 | 4 | 3
+  third    | "Four-Leaf Clover" | 3  | 2 | false | 1 | 0 | 2 | 5 | 4
+  fourth   | "The Garland"      | 4  | 5 | true  | 0 | 0 | 3 | 4 | 4
+  fifth    | "Maypole Row"      | 5  | 6 | false | 0 | 0 | 5 | 5 | 6
+  sixth    | "The Kite"         | 6  | 4 | false | 1 | 0 | 3 | 6 | 6
+  seventh  | "Market Day"       | 7  | 5 | true  | 0 | 1 | 4 | 7 | 7
+  eighth   | "Eightsome Reel"   | 8  | 7 | true  | 0 | 0 | 4 | 6 | 8
+  ninth    | "The Butterfly"    | 9  | 4 | false | 2 | 0 | 5 | 6 | 8
+  tenth    | "The Signet"       | 10 | 5 | true  | 1 | 0 | 5 | 6 | 9
+  eleventh | "Clockwork"        | 11 | 5 | false | 2 | 0 | 6 | 6 | 10
+  twelfth  | "Midsummer Night"  | 12 | 5 | true  | 2 | 0 | 6 | 6 | 12
+}
+
+pub const named_dances: Int = Named.all.size
+
+// Encores take their recipes in turn from this many of the last dances.
+const encore_recipes = 8
+
+fn recipe_for(number: DanceNumber) -> Recipe {
+  index = if number <= named_dances {
+    number - 1
+  } else {
+    named_dances - 1 - number % encore_recipes
+  }
+
+  row = Named.all[index]
+  Recipe {
+    chain: row.chain,
+    is_garland: row.is_garland,
+    lobes: row.lobes,
+    leaves: row.leaves,
+    maypoles: row.maypoles,
+    props: row.props,
+    strays: row.strays,
+  }
+}
+
+pub fn title(number: DanceNumber) -> Text {
+  if number <= named_dances { Named.all[number - 1].title } else { "Encore" }
+}
+
+pub fn puzzle(number: DanceNumber) -> Puzzle {
+  seed = if number <= named_dances { Named.all[number - 1].seed } else { number }
+  maker.make(recipe_for(number), seed)
+}
