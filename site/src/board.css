@@ -1,0 +1,9 @@
+.board {
+  display: block;
+  width: 100%;
+  aspect-ratio: 1;
+  border-radius: 18px;
+  background: #8fae68;
+  box-shadow: 0 8px 30px #3a2a1e40;
+  user-select: none;
+}
