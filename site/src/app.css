@@ -9,6 +9,7 @@ main {
 
 header { grid-area: header }
 h1 { margin: 0; font-size: 1.55rem; line-height: 1.15 }
+.panel { grid-area: panel; display: flex; flex-direction: column; gap: .9rem }
 .stage { grid-area: stage; position: sticky; top: 1rem; align-self: start }
 
 @media (max-width: 56rem) and (orientation: portrait), (max-width: 40rem) {

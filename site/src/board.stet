@@ -1,5 +1,7 @@
 // The square, with everything that's on it.
 import ./dancers { DancingRing }
+import ./links { Cord, Knot }
+import ./report
 import ./scenery { Landmark, Village }
 import ./session
 
@@ -7,6 +9,8 @@ import ./session
 const half_view = 880
 
 pub view Board() {
+  live links = report.links(session.game)
+
   <svg
     class="board"
     viewBox="{-half_view} {-half_view} {2 * half_view} {2 * half_view}"
@@ -15,8 +19,15 @@ pub view Board() {
   >
     <Village/>
     for i, obstacle in session.game.puzzle.plan.obstacles key i { <Landmark obstacle={obstacle}/> }
+    for link in @links { <Cord link={link}/> }
     for i, ring in session.game.rings key i {
-      <DancingRing index={i} ring={ring} has_maypole={session.game.has_maypole(i)}/>
+      <DancingRing
+        index={i}
+        ring={ring}
+        has_maypole={session.game.has_maypole(i)}
+        is_crowded={report.is_crowded(session.game, i)}
+      />
     }
+    for link in @links { <Knot link={link}/> }
   </svg>
 }

@@ -4,11 +4,12 @@ import ./geometry { tolerance }
 import ./ring { Count, Ring, radius_per_dancer }
 import ./troupe
 
-pub view DancingRing(index: Int, ring: Ring, has_maypole: Bool, ...g) {
+pub view DancingRing(index: Int, ring: Ring, has_maypole: Bool, is_crowded: Bool, ...g) {
   live radius = ring.circle().radius
 
   <g
     class="ring troupe-{troupe.of(index).name}"
+    class.crowded={is_crowded}
     transform="translate({ring.center.x} {ring.center.y})"
     ...
   >

@@ -8,7 +8,7 @@ pub type DanceNumber = Int where 1 <= it <= last_number
 
 table Named | title: Str | seed: Int | chain: Int | is_garland: Bool | lobes: Int | leaves: Int
     | maypoles: Int | props: Int | strays: Int {
-  first    | "First Steps"      | 1  | 3 | false | 0 | 0 | 2 | 4 | 2
+  first    | "First Steps"      | 8  | 3 | false | 0 | 0 | 2 | 4 | 2
   second   | "The Go-Between"   | 2  | 4 | false | 0 | 0 | 3 | 4 | 3
   third    | "Four-Leaf Clover" | 3  | 2 | false | 1 | 0 | 2 | 5 | 4
   fourth   | "The Garland"      | 4  | 5 | true  | 0 | 0 | 3 | 4 | 4

@@ -1,0 +1,59 @@
+// Puts the judge's findings in the forms that the page shows.
+import ./game { Game }
+import ./geometry { Circle, Contact }
+import ./judge { Fault, Pair }
+import ./troupe { title }
+
+// How two partners stand.
+pub data Link { key pair: Pair, first: Circle, second: Circle, contact: Contact, gap: Int }
+
+pub fn links(game: Game) -> List<Link> {
+  game.puzzle.plan.partners.map(pair => {
+    (first, second) = (game.rings[pair.first].circle(), game.rings[pair.second].circle())
+    Link { pair, first, second, contact: first.contact(second), gap: first.gap(second) }
+  })
+}
+
+pub fn Link.names(self) -> Text { "{title(@pair.first)} & {title(@pair.second)}" }
+
+pub fn Link.state(self) -> Text {
+  match @contact {
+    :overlapping => "{-@gap} cm overlap"
+    :touching => "touching"
+    :apart => "{@gap} cm apart"
+  }
+}
+
+// Whether a ring has run into something, as opposed to just missing a partner.
+pub fn is_crowded(game: Game, ring: Int) -> Bool {
+  game.puzzle.plan.faults_of(game.rings, ring).any(fault => fault is not :out_of_reach(_, _))
+}
+
+// A sentence for each fault that the links don't already show.
+pub fn troubles(game: Game) -> List<Text> {
+  var sentences = List<Text>()
+  for ring in 0..game.rings.size {
+    faults = game.puzzle.plan.faults_of(game.rings, ring)
+    sentences.append(faults.filter_map(fault => describe(game.puzzle.plan, fault)))
+  }
+
+  sentences
+}
+
+// A fault between two rings is found from both sides, and is told from the first.
+fn describe(plan: judge.Plan, fault: Fault) -> Text? {
+  match fault {
+    :through_wall(ring) => "{title(ring)} runs into the houses."
+    :blocked(ring, obstacle) => "{title(ring)} hits {landmark_name(obstacle.kind)}."
+    :collision(a, b) if a < b and not plan.are_partners(a, b) => "{title(a)} bumps into {title(b)}."
+    :strangers_touch(a, b) if a < b => "{title(a)} and {title(b)} touch, but aren't partners."
+    :collision(_, _) | :strangers_touch(_, _) | :out_of_reach(_, _) => none
+  }
+}
+
+table landmark_name(kind: judge.Landmark) -> Str {
+  :tower => "the tower"
+  :tree  => "a tree"
+  :well  => "a well"
+  :stall => "a stall"
+}
