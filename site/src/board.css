@@ -6,4 +6,7 @@
   background: #8fae68;
   box-shadow: 0 8px 30px #3a2a1e40;
   user-select: none;
+  -webkit-user-select: none;
+  -webkit-tap-highlight-color: transparent;
+  touch-action: pinch-zoom;
 }

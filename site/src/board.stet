@@ -1,33 +1,59 @@
 // The square, with everything that's on it.
 import ./dancers { DancingRing }
+import ./hand { half_view }
 import ./links { Cord, Knot }
 import ./report
+import ./ring { Ring }
 import ./scenery { Landmark, Village }
 import ./session
-
-// The picture reaches this far from the tower, which takes in the houses beyond the walls.
-const half_view = 880
+import ./troupe
 
 pub view Board() {
-  live links = report.links(session.game)
+  live links = report.links(hand.preview)
 
   <svg
     class="board"
     viewBox="{-half_view} {-half_view} {2 * half_view} {2 * half_view}"
     role="group"
     aria-label="The village square"
+    on.pointerdown={hand.press(event)}
+    on.pointermove={hand.move(event)}
+    on.pointerup={hand.release(event)}
+    on.pointercancel={hand.cancel(event)}
   >
     <Village/>
     for i, obstacle in session.game.puzzle.plan.obstacles key i { <Landmark obstacle={obstacle}/> }
     for link in @links { <Cord link={link}/> }
-    for i, ring in session.game.rings key i {
-      <DancingRing
-        index={i}
-        ring={ring}
-        has_maypole={session.game.has_maypole(i)}
-        is_crowded={report.is_crowded(session.game, i)}
-      />
-    }
+    for i, ring in hand.preview.rings key i { <Piece index={i} ring={ring}/> }
     for link in @links { <Knot link={link}/> }
   </svg>
+}
+
+// A ring that can be worked by the keyboard too.
+view Piece(index: Int, ring: Ring) {
+  live has_maypole = hand.preview.has_maypole(index)
+
+  <DancingRing
+    index={index}
+    ring={ring}
+    has_maypole={@has_maypole}
+    is_crowded={report.is_crowded(hand.preview, index)}
+    role="button"
+    tabindex="0"
+    aria-label="{troupe.title(index)}, {ring.dancers} dancers{if @has_maypole { ", at a maypole" } else { "" }}"
+    on.keydown={press_key(index, event)}
+  />
+}
+
+fn press_key(ring: Int, event: KeyEvent) {
+  if event.ctrl or event.meta or event.alt { return }
+  match event.key {
+    "ArrowLeft" => hand.nudge(ring, -1, 0, event.shift)
+    "ArrowRight" => hand.nudge(ring, 1, 0, event.shift)
+    "ArrowUp" => hand.nudge(ring, 0, -1, event.shift)
+    "ArrowDown" => hand.nudge(ring, 0, 1, event.shift)
+    else => return
+  }
+
+  event.prevent_default()
 }

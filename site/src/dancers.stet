@@ -9,6 +9,7 @@ pub view DancingRing(index: Int, ring: Ring, has_maypole: Bool, is_crowded: Bool
 
   <g
     class="ring troupe-{troupe.of(index).name}"
+    class.tied={has_maypole}
     class.crowded={is_crowded}
     transform="translate({ring.center.x} {ring.center.y})"
     ...

@@ -1,8 +1,7 @@
 .cord, .knot { pointer-events: none }
 .cord path { stroke: var(--troupe); stroke-width: 9; stroke-dasharray: 12 16; stroke-linecap: round }
 
-.knot circle { fill: var(--linen); stroke: var(--ink); stroke-width: 4 }
-.knot path { fill: none; stroke: white; stroke-width: 5; stroke-linecap: round; stroke-linejoin: round }
-.knot.apart path { stroke: var(--ink); stroke-width: 10 }
+.knot circle { fill: #fffaf050; stroke: var(--ink); stroke-width: 4 }
+.knot path { fill: none; stroke: white; stroke-width: 4.5; stroke-linecap: round; stroke-linejoin: round }
 .knot.touching circle { fill: var(--good); stroke: white }
 .knot.overlapping circle { fill: var(--bad); stroke: white }

@@ -14,15 +14,13 @@ pub view Cord(link: Link) {
   }
 }
 
-// A mark halfway between the two edges, which is a tick once they touch.
+// A mark halfway between the two edges, which is hollow so as not to hide a narrow gap, and becomes
+// a tick once they touch.
 pub view Knot(link: Link) {
   <g class="knot {link.contact.name}" transform="{meeting_place(link)} rotate({-degrees(link)})">
-    <circle r="19"/>
-    match link.contact {
-      :touching => <path d="M-9 1L-3 8L9 -7"/>
-      :overlapping => <path d="M-7 -7L7 7M7 -7L-7 7"/>
-      :apart => <path d="M0 0h0"/>
-    }
+    <circle r={if link.contact == :apart { 26 } else { 16 }}/>
+    if link.contact == :touching { <path d="M-7 1L-2 6L7 -6"/> }
+    if link.contact == :overlapping { <path d="M-6 -6L6 6M6 -6L-6 6"/> }
   </g>
 }
 

@@ -1,6 +1,9 @@
 // The dance that's being arranged.
 import ./game { Game }
+import ./geometry { Point }
 import ./program { DanceNumber }
 
 pub var number: DanceNumber = 1
 pub var game = Game(program.puzzle(1))
+
+pub fn place(index: Int, center: Point) { @game.place(index, center) }

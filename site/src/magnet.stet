@@ -1,0 +1,42 @@
+// Helps a ring the last few centimeters into place, since the tolerance is only some pixels wide.
+// It only chooses where the ring goes, and the judge is as strict as ever.
+import ./game { Game }
+import ./geometry { Point, half_side, tolerance }
+import ./ring { Ring }
+
+// How far a ring can be pulled from where it's held.
+pub const pull = 30
+const spacing = 3
+
+// The best center for a ring that's held at (x, y). It's never through a wall.
+pub fn settle(game: Game, index: Int, x: Int, y: Int) -> Point {
+  limit = half_side - game.rings[index].circle().radius
+  held = Point { x: x.clamp(-limit, limit), y: y.clamp(-limit, limit) }
+  var trial = copy game.rings
+  var best = held, best_cost = (Int.max_value(), 0)
+  for dy in -pull..=pull by spacing {
+    for dx in -pull..=pull by spacing {
+      center = Point.nearest(held.x + dx, held.y + dy)
+      if center.squared_distance(held) > pull * pull { continue }
+      trial[index].center = center
+      if trial[index].circle().wall_gap() < 0 { continue }
+      faults = game.puzzle.plan.faults_of(trial, index).size
+      cost = (faults, center.squared_distance(held) + strain(game, trial, index))
+      if cost < best_cost { (best, best_cost) = (center, cost) }
+    }
+  }
+
+  best
+}
+
+// Draws a ring that already touches a partner toward the middle of the tolerance.
+fn strain(game: Game, rings: [Ring], index: Int) -> Int {
+  var total = 0
+  for pair in game.puzzle.plan.partners {
+    if pair.first != index and pair.second != index { continue }
+    off_middle = (rings[pair.first].circle().gap(rings[pair.second].circle()) - tolerance / 2).abs()
+    total += 8 * min(off_middle, tolerance / 2).pow(2)
+  }
+
+  total
+}

@@ -1,0 +1,34 @@
+// Works the page as a player would. Places are given in the square's own centimeters.
+import test_tabs { BrowserTab, css }
+
+pub fn point(tab: BrowserTab, x: Int, y: Int) { tab.point_at(css(".board"), F64(x), F64(y)) }
+
+// Presses at one place and moves to another, without letting go.
+pub fn hold(tab: BrowserTab, from: (Int, Int), to: (Int, Int)) {
+  point(tab, from.0, from.1)
+  tab.pointer_down()
+  point(tab, to.0, to.1)
+}
+
+pub fn drag(tab: BrowserTab, from: (Int, Int), to: (Int, Int)) {
+  hold(tab, from, to)
+  tab.pointer_up()
+}
+
+pub fn ring(name: Str) -> Text { css(".ring.troupe-{name}") }
+
+pub fn center(tab: BrowserTab, name: Str) -> (Int, Int) {
+  transform = tab.attribute(ring(name), "transform") else panic("the ring has no transform")
+  [x, y] = transform.replace("translate(", "").replace(")", "").words().list()
+    else panic("it isn't a point")
+  (x.to_int() else panic("x isn't a number"), y.to_int() else panic("y isn't a number"))
+}
+
+// A pointer can't be placed more finely than a pixel, which is two or three centimeters.
+pub fn is_near(a: (Int, Int), b: (Int, Int)) -> Bool {
+  (a.0 - b.0).abs() <= 4 and (a.1 - b.1).abs() <= 4
+}
+
+pub fn gaps(tab: BrowserTab) -> List<Text> { tab.texts(css(".links .state")) }
+pub fn counts(tab: BrowserTab) -> Text { tab.texts(css(".ring .count")).join(" ") }
+pub fn advice(tab: BrowserTab) -> Text { tab.texts(css(".advice")).join("") }
