@@ -10,3 +10,5 @@
   -webkit-tap-highlight-color: transparent;
   touch-action: pinch-zoom;
 }
+
+.carried { pointer-events: none; filter: drop-shadow(3px 6px 3px #0006) }

@@ -1,5 +1,5 @@
 // The square, with everything that's on it.
-import ./dancers { DancingRing }
+import ./dancers { Dancer, DancingRing }
 import ./hand { half_view }
 import ./links { Cord, Knot }
 import ./report
@@ -26,6 +26,14 @@ pub view Board() {
     for link in @links { <Cord link={link}/> }
     for i, ring in hand.preview.rings key i { <Piece index={i} ring={ring}/> }
     for link in @links { <Knot link={link}/> }
+    if hand.carried is some(grip) {
+      <g
+        class="carried troupe-{troupe.of(grip.ring).name}"
+        transform="translate({grip.to.x} {grip.to.y}) scale(1.6)"
+      >
+        <Dancer look={grip.ring * 2 + (grip.dancer else 0)}/>
+      </g>
+    }
   </svg>
 }
 
@@ -38,9 +46,14 @@ view Piece(index: Int, ring: Ring) {
     ring={ring}
     has_maypole={@has_maypole}
     is_crowded={report.is_crowded(hand.preview, index)}
+    is_giver={hand.giver == index}
+    lifted={if hand.carried?.ring == index { hand.carried?.dancer } else { none }}
     role="button"
+    aria-pressed={hand.giver == index}
     tabindex="0"
     aria-label="{troupe.title(index)}, {ring.dancers} dancers{if @has_maypole { ", at a maypole" } else { "" }}"
+    // A screen reader may click with no pointer.
+    on.click={if event.click_count == 0 and not event.touch { hand.tap(index) }}
     on.keydown={press_key(index, event)}
   />
 }
@@ -52,6 +65,7 @@ fn press_key(ring: Int, event: KeyEvent) {
     "ArrowRight" => hand.nudge(ring, 1, 0, event.shift)
     "ArrowUp" => hand.nudge(ring, 0, -1, event.shift)
     "ArrowDown" => hand.nudge(ring, 0, 1, event.shift)
+    "Enter" | " " => if not event.repeat { hand.tap(ring) }
     else => return
   }
 

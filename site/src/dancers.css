@@ -4,6 +4,8 @@
 .reach { fill: none; stroke: var(--troupe); opacity: .27 }
 .floor { fill: color-mix(in srgb, var(--troupe) 42%, #fffaf0); fill-opacity: .88; stroke: var(--troupe); stroke-width: 4 }
 .crowded .floor { fill-opacity: .6; stroke: var(--bad); stroke-width: 8; stroke-dasharray: 20 12 }
+.giver .floor { fill: color-mix(in srgb, var(--troupe) 75%, white); stroke: var(--ink); stroke-width: 10 }
+.lifted { opacity: .2 }
 
 .ribbon { stroke: var(--troupe); stroke-width: 7 }
 .place:nth-child(even) .ribbon { stroke: var(--linen) }

@@ -4,12 +4,21 @@ import ./geometry { tolerance }
 import ./ring { Count, Ring, radius_per_dancer }
 import ./troupe
 
-pub view DancingRing(index: Int, ring: Ring, has_maypole: Bool, is_crowded: Bool, ...g) {
+pub view DancingRing(
+  index: Int,
+  ring: Ring,
+  has_maypole: Bool,
+  is_crowded: Bool,
+  is_giver: Bool,
+  lifted: Int?,
+  ...g,
+) {
   live radius = ring.circle().radius
 
   <g
     class="ring troupe-{troupe.of(index).name}"
     class.tied={has_maypole}
+    class.giver={is_giver}
     class.crowded={is_crowded}
     transform="translate({ring.center.x} {ring.center.y})"
     ...
@@ -18,7 +27,11 @@ pub view DancingRing(index: Int, ring: Ring, has_maypole: Bool, is_crowded: Bool
     <circle class="floor" r={@radius}/>
     <g class="dancers">
       for place in 0..ring.dancers {
-        <g class="place" style.rotate="{360.0 * F64(place) / F64(ring.dancers)}deg">
+        <g
+          class="place"
+          class.lifted={lifted == place}
+          style.rotate="{360.0 * F64(place) / F64(ring.dancers)}deg"
+        >
           if has_maypole {
             <path class="ribbon" d="M0 0H{ring.dancers * radius_per_dancer}"/>
           }

@@ -4,6 +4,8 @@ import ./game { Game }
 import ./geometry { Point }
 import ./magnet
 import ./picking
+import ./report
+import ./ring { fewest_dancers }
 import ./session
 import ./troupe
 
@@ -17,9 +19,20 @@ const drag_threshold = 6.0
 const stride = magnet.pull + 10
 const fine_stride = 4
 
-data Grip { pointer: Int, ring: Int, from: Point, to: Point, is_drag: Bool = false }
+// `dancer` is the place of the dancer who was gripped, or none for the ring as a whole.
+pub data Grip {
+  pointer: Int,
+  ring: Int,
+  dancer: Int?,
+  from: Point,
+  to: Point,
+  is_drag: Bool = false,
+}
 
 var held: Grip? = none
+
+// The ring that was tapped, which sends a dancer to each ring that's tapped after it.
+pub var giver: Int? = none
 
 // Why the last thing that the player tried didn't work.
 pub var complaint: Text? = none
@@ -27,9 +40,27 @@ pub var complaint: Text? = none
 // The game as it would be if the gesture ended now.
 pub live preview = previewed()
 
+// A dancer who's been lifted, and isn't yet over a ring that would take them.
+pub live carried = if @held is some(grip)
+    and grip.is_drag
+    and grip.dancer is not none
+    and @preview.dancers_moved == session.game.dancers_moved {
+  @held
+} else {
+  none
+}
+
 fn previewed() -> Game {
   var game = copy session.game
-  if @held is some(grip) and grip.is_drag { game.place(grip.ring, landing(grip)) }
+  grip = @held else return game
+  if not grip.is_drag { return game }
+  if grip.dancer is none {
+    game.place(grip.ring, landing(grip))
+  } else if picking.ring_at(game, grip.to) is some(to) {
+    // A refusal is explained only if the dancer is dropped there.
+    game.send_dancer(grip.ring, to) catch _ { return session.game }
+  }
+
   game
 }
 
@@ -47,8 +78,9 @@ pub fn press(event: PointerEvent) {
   if @held is not none or event.button != 0 { return }
   @complaint = none
   point = point_of(event)
-  ring = picking.ring_at(session.game, point) else return
-  @held = Grip { pointer: event.id, ring, from: point, to: point }
+  ring = picking.ring_at(session.game, point) else return let_go()
+  dancer = picking.dancer_at(session.game.rings[ring], point)
+  @held = Grip { pointer: event.id, ring, dancer, from: point, to: point }
 }
 
 pub fn move(event: PointerEvent) {
@@ -57,13 +89,41 @@ pub fn move(event: PointerEvent) {
   pixels = F64(grip.from.squared_distance(grip.to)).sqrt() * event.width / F64(2 * half_view)
   if pixels >= drag_threshold { grip.is_drag = true }
   @held = grip
-  if grip.is_drag and session.game.has_maypole(grip.ring) { refuse_to_move(grip.ring) }
+  if not grip.is_drag { return }
+  @giver = none
+  if grip.dancer is none and session.game.has_maypole(grip.ring) { refuse_to_move(grip.ring) }
 }
 
 pub fn release(event: PointerEvent) {
   grip = grip_of(event) else return
   @held = none
-  if grip.is_drag { session.place(grip.ring, landing(grip)) }
+  if not grip.is_drag {
+    tap(grip.ring)
+  } else if grip.dancer is none {
+    session.place(grip.ring, landing(grip))
+  } else if picking.ring_at(session.game, grip.to) is some(to) and to != grip.ring {
+    send(grip.ring, to)
+  }
+}
+
+pub fn tap(ring: Int) {
+  @held = none
+  @complaint = none
+  match @giver {
+    none => @giver = ring
+    some(from) if from == ring => @giver = none
+    some(from) => send(from, ring)
+  }
+
+  // A ring that has nobody to spare can't stay the giver.
+  if @giver is some(from) and session.game.rings[from].dancers == fewest_dancers {
+    @giver = none
+    if from == ring { @complaint = report.explain(:too_few_left, from, from) }
+  }
+}
+
+fn send(from: Int, to: Int) {
+  session.send_dancer(from, to) catch refusal { @complaint = report.explain(refusal, from, to) }
 }
 
 pub fn cancel(event: PointerEvent) {
@@ -73,6 +133,7 @@ pub fn cancel(event: PointerEvent) {
 // Drops whatever is under way.
 pub fn let_go() {
   @held = none
+  @giver = none
   @complaint = none
 }
 

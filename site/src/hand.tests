@@ -1,7 +1,7 @@
 // In the first dance, Poppy has 9 dancers at (-416, 319), Lupin 8 at (-383, -126), and Broom, which
 // is the only one without a maypole, 11 at (428, 325).
 import test_tabs { css, open_tab }
-import ./playing { advice, center, drag, gaps, hold, is_near, ring }
+import ./playing { advice, center, counts, drag, gaps, hold, is_near, ring, tap_rings }
 
 with test_tabs
 
@@ -69,4 +69,70 @@ test "the arrow keys move a ring, in small steps with Shift" {
   tab.press_in(ring("broom"), "right")
   tab.press("shift+up")
   expect center(tab, "broom") == (468, 321)
+}
+
+// One of Broom's dancers stands at (648, 325).
+test "a dancer who's dragged to another ring resizes both" {
+  tab = open_tab("/")
+  hold(tab, (648, 325), (0, 650))
+  expect counts(tab) == "9 8 11"
+  expect tab.count(css(".carried")) == 1 and tab.count(css(".troupe-broom .lifted")) == 1
+  playing.point(tab, -416, 400)
+  expect counts(tab) == "10 8 10" and tab.count(css(".carried")) == 0
+  tab.pointer_up()
+  expect counts(tab) == "10 8 10" and tab.count(css(".dancer")) == 28
+  expect gaps(tab) == ["31 cm apart", "512 cm apart"]
+  expect center(tab, "broom") == (428, 325)
+}
+
+test "a dancer who's dropped on the ground, or on their own ring, goes back" {
+  tab = open_tab("/")
+  hold(tab, (648, 325), (-416, 400))
+  playing.point(tab, 0, 650)
+  tab.pointer_up()
+  drag(tab, (648, 325), (428, 325))
+  expect counts(tab) == "9 8 11" and tab.count(css(".dancer")) == 28
+}
+
+test "a tapped ring sends a dancer at each tap on another, until it's tapped again" {
+  tab = open_tab("/")
+  tap_rings(tab, "lupin")
+  expect advice(tab) == "Tap another ring to send it a dancer from Lupin. Tap Lupin again to stop."
+  tap_rings(tab, "poppy poppy lupin")
+  expect counts(tab) == "11 6 11" and tab.count(css(".giver")) == 0
+}
+
+test "a finger's tap sends just one dancer" {
+  tab = open_tab("/")
+  tab.tap(ring("broom"))
+  tab.tap(ring("lupin"))
+  expect counts(tab) == "9 9 10"
+}
+
+test "a press on the ground stops the giving" {
+  tab = open_tab("/")
+  tap_rings(tab, "lupin")
+  drag(tab, (0, 650), (0, 650))
+  tap_rings(tab, "poppy")
+  expect counts(tab) == "9 8 11" and tab.texts(css(".giver .name")) == ["Poppy"]
+}
+
+test "a full ring and a ring of four both refuse, and say why" {
+  tab = open_tab("/")
+  tap_rings(tab, "lupin broom broom")
+  expect advice(tab) == "Broom is full. A ring takes at most 12 dancers."
+  tap_rings(tab, "poppy poppy poppy")
+  expect counts(tab) == "12 4 12" and tab.count(css(".giver")) == 0
+  tap_rings(tab, "lupin")
+  expect advice(tab) == "Lupin has nobody to spare. A ring needs at least 4 dancers."
+  drag(tab, (-303, -126), (428, 325))
+  expect advice(tab) == "Lupin has nobody to spare. A ring needs at least 4 dancers."
+  expect counts(tab) == "12 4 12"
+}
+
+test "Enter and Space do what a tap does" {
+  tab = open_tab("/")
+  tab.press_in("Broom, 11 dancers", "enter")
+  tab.press_in("Poppy, 9 dancers, at a maypole", "space")
+  expect counts(tab) == "10 8 10"
 }

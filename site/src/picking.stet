@@ -1,6 +1,8 @@
 // Finds what's under the pointer.
+import math { tau }
 import ./game { Game }
 import ./geometry { Point, tolerance }
+import ./ring { Ring, radius_per_dancer }
 
 // Where rings overlap, the nearest center wins, so that no ring can be buried out of reach.
 pub fn ring_at(game: Game, point: Point) -> Int? {
@@ -12,4 +14,18 @@ pub fn ring_at(game: Game, point: Point) -> Int? {
   covering.min_by(
     i => (game.rings[i].center.squared_distance(point), game.has_maypole(i), game.rings[i].dancers)
   )
+}
+
+// Dancers are a little easier to pick up than they look.
+const dancer_reach = 32
+
+// The place in the ring of the dancer at a point. Place 0 is to the east, and they go clockwise.
+pub fn dancer_at(ring: Ring, point: Point) -> Int? {
+  step = tau / F64(ring.dancers)
+  nearest = (ring.center.angle_to(point) / step).round()
+  radius = F64(ring.dancers * radius_per_dancer)
+  dx = F64(point.x - ring.center.x) - radius * (nearest * step).cos()
+  dy = F64(point.y - ring.center.y) - radius * (nearest * step).sin()
+  if dx.hypot(dy) > F64(dancer_reach) { return none }
+  nearest.to_int_clamped().floor_mod(ring.dancers)
 }

@@ -15,6 +15,16 @@ pub fn drag(tab: BrowserTab, from: (Int, Int), to: (Int, Int)) {
   tab.pointer_up()
 }
 
+// Taps each of the named rings in turn.
+pub fn tap_rings(tab: BrowserTab, names: Str) {
+  for name in names.words() {
+    (x, y) = center(tab, name)
+    point(tab, x, y)
+    tab.pointer_down()
+    tab.pointer_up()
+  }
+}
+
 pub fn ring(name: Str) -> Text { css(".ring.troupe-{name}") }
 
 pub fn center(tab: BrowserTab, name: Str) -> (Int, Int) {

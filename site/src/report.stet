@@ -1,7 +1,8 @@
 // Puts the judge's findings in the forms that the page shows.
-import ./game { Game }
+import ./game { Game, Refusal }
 import ./geometry { Circle, Contact }
 import ./judge { Fault, Pair }
+import ./ring { fewest_dancers, most_dancers }
 import ./troupe { title }
 
 // How two partners stand.
@@ -56,4 +57,13 @@ table landmark_name(kind: judge.Landmark) -> Str {
   :tree  => "a tree"
   :well  => "a well"
   :stall => "a stall"
+}
+
+pub fn explain(refusal: Refusal, from: Int, to: Int) -> Text {
+  match refusal {
+    :same_ring => "That dancer is in {title(to)} already."
+    :too_few_left =>
+      "{title(from)} has nobody to spare. A ring needs at least {fewest_dancers} dancers."
+    :ring_is_full => "{title(to)} is full. A ring takes at most {most_dancers} dancers."
+  }
 }

@@ -7,3 +7,4 @@ pub var number: DanceNumber = 1
 pub var game = Game(program.puzzle(1))
 
 pub fn place(index: Int, center: Point) { @game.place(index, center) }
+pub fn send_dancer(from: Int, to: Int) { @game.send_dancer(from, to) }
