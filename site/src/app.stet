@@ -1,6 +1,8 @@
 import ./board { Board }
 import ./checklist { Checklist }
+import ./festival
 import ./hand
+import ./session
 import ./troupe
 
 view Page() {
@@ -9,12 +11,18 @@ view Page() {
     <div class="stage"><Board/></div>
     <div class="panel">
       <p class="advice" role="status" class.complaint={hand.complaint is not none}>{advice()}</p>
+      if session.is_solved {
+        <button on.click={festival.toggle_pause()}>
+          if festival.is_paused { "Dance" } else { "Pause" }
+        </button>
+      }
       <Checklist game={hand.preview}/>
     </div>
   </main>
 }
 
 fn advice() -> Text {
+  if session.is_solved { return "The whole square turns!" }
   if hand.complaint is some(complaint) { return complaint }
   if hand.giver is some(giver) {
     name = troupe.title(giver)

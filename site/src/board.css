@@ -12,3 +12,5 @@
 }
 
 .carried { pointer-events: none; filter: drop-shadow(3px 6px 3px #0006) }
+.dancing { touch-action: auto }
+.dancing .square { pointer-events: none }

@@ -1,5 +1,8 @@
 // The square, with everything that's on it.
+import ./choreography { square_degrees, square_scale }
 import ./dancers { Dancer, DancingRing }
+import ./festival
+import ./finale { Clap, Evening }
 import ./hand { half_view }
 import ./links { Cord, Knot }
 import ./report
@@ -8,11 +11,14 @@ import ./scenery { Landmark, Village }
 import ./session
 import ./troupe
 
+live tilt = square_degrees(festival.beats)
+
 pub view Board() {
   live links = report.links(hand.preview)
 
   <svg
     class="board"
+    class.dancing={session.is_solved}
     viewBox="{-half_view} {-half_view} {2 * half_view} {2 * half_view}"
     role="group"
     aria-label="The village square"
@@ -21,11 +27,22 @@ pub view Board() {
     on.pointerup={hand.release(event)}
     on.pointercancel={hand.cancel(event)}
   >
-    <Village/>
-    for i, obstacle in session.game.puzzle.plan.obstacles key i { <Landmark obstacle={obstacle}/> }
-    for link in @links { <Cord link={link}/> }
-    for i, ring in hand.preview.rings key i { <Piece index={i} ring={ring}/> }
-    for link in @links { <Knot link={link}/> }
+    <g class="square" transform="rotate({@tilt}) scale({square_scale(festival.beats)})">
+      <Village/>
+      for i, obstacle in session.game.puzzle.plan.obstacles key i {
+        <Landmark obstacle={obstacle}/>
+      }
+      if session.is_solved { <Evening/> }
+      for link in @links { <Cord link={link}/> }
+      for i, ring in hand.preview.rings key i { <Piece index={i} ring={ring}/> }
+      for i, link in @links {
+        if session.is_solved {
+          <Clap link={link} moment={festival.steps.claps[i]}/>
+        } else {
+          <Knot link={link}/>
+        }
+      }
+    </g>
     if hand.carried is some(grip) {
       <g
         class="carried troupe-{troupe.of(grip.ring).name}"
@@ -48,7 +65,10 @@ view Piece(index: Int, ring: Ring) {
     is_crowded={report.is_crowded(hand.preview, index)}
     is_giver={hand.giver == index}
     lifted={if hand.carried?.ring == index { hand.carried?.dancer } else { none }}
+    turn={festival.steps.degrees(index, festival.beats)}
+    tilt={@tilt}
     role="button"
+    aria-disabled={session.is_solved}
     aria-pressed={hand.giver == index}
     tabindex="0"
     aria-label="{troupe.title(index)}, {ring.dancers} dancers{if @has_maypole { ", at a maypole" } else { "" }}"

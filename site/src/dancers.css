@@ -1,4 +1,4 @@
-.ring { cursor: grab; outline: none }
+.ring { cursor: grab; outline: none; opacity: 1 }
 .ring.tied { cursor: pointer }
 .ring:focus-visible .floor { stroke: var(--ink); stroke-width: 10 }
 .reach { fill: none; stroke: var(--troupe); opacity: .27 }

@@ -4,6 +4,8 @@ import ./geometry { tolerance }
 import ./ring { Count, Ring, radius_per_dancer }
 import ./troupe
 
+// `turn` is how many degrees its dancers have gone round, and `tilt` how far the whole square has,
+// which its label undoes.
 pub view DancingRing(
   index: Int,
   ring: Ring,
@@ -11,6 +13,8 @@ pub view DancingRing(
   is_crowded: Bool,
   is_giver: Bool,
   lifted: Int?,
+  turn: F64,
+  tilt: F64,
   ...g,
 ) {
   live radius = ring.circle().radius
@@ -25,7 +29,7 @@ pub view DancingRing(
   >
     <circle class="reach" r={@radius + tolerance / 2} stroke-width={tolerance}/>
     <circle class="floor" r={@radius}/>
-    <g class="dancers">
+    <g class="dancers" transform="rotate({turn})">
       for place in 0..ring.dancers {
         <g
           class="place"
@@ -42,7 +46,7 @@ pub view DancingRing(
         </g>
       }
     </g>
-    <g class="label">
+    <g class="label" transform="rotate({-tilt})">
       if has_maypole { <circle class="maypole" r="52" pathLength="16"/> }
       <text class="count" y="5">"{ring.dancers}"</text>
       <text class="name" y="28">{troupe.title(index)}</text>

@@ -75,7 +75,7 @@ fn landing(grip: Grip) -> Point {
 }
 
 pub fn press(event: PointerEvent) {
-  if @held is not none or event.button != 0 { return }
+  if session.is_solved or @held is not none or event.button != 0 { return }
   @complaint = none
   point = point_of(event)
   ring = picking.ring_at(session.game, point) else return let_go()
@@ -107,6 +107,7 @@ pub fn release(event: PointerEvent) {
 }
 
 pub fn tap(ring: Int) {
+  if session.is_solved { return }
   @held = none
   @complaint = none
   match @giver {
@@ -124,6 +125,7 @@ pub fn tap(ring: Int) {
 
 fn send(from: Int, to: Int) {
   session.send_dancer(from, to) catch refusal { @complaint = report.explain(refusal, from, to) }
+  if session.is_solved { let_go() }
 }
 
 pub fn cancel(event: PointerEvent) {
@@ -139,6 +141,7 @@ pub fn let_go() {
 
 // Moves a ring by an arrow key. A fine step does without the magnet.
 pub fn nudge(ring: Int, right: Int, down: Int, is_fine: Bool) {
+  if session.is_solved { return }
   let_go()
   if session.game.has_maypole(ring) { return refuse_to_move(ring) }
   center = session.game.rings[ring].center

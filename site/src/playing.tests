@@ -25,6 +25,12 @@ pub fn tap_rings(tab: BrowserTab, names: Str) {
   }
 }
 
+// Solves the first dance in par, from its start.
+pub fn solve_first_dance(tab: BrowserTab) {
+  tap_rings(tab, "broom poppy lupin")
+  drag(tab, (428, 325), (-84, -429))
+}
+
 pub fn ring(name: Str) -> Text { css(".ring.troupe-{name}") }
 
 pub fn center(tab: BrowserTab, name: Str) -> (Int, Int) {

@@ -1,0 +1,32 @@
+// The dance itself, which runs for as long as the square is solved.
+import ./choreography { Choreography }
+import ./session
+
+const beat_milliseconds = 1200.0
+
+var elapsed = 0.0
+pub var is_paused = Window.matches_media("(prefers-reduced-motion: reduce)")
+
+pub live beats = if session.is_solved { @elapsed } else { 0.0 }
+pub live steps = Choreography(session.game)
+
+pub fn toggle_pause() { @is_paused = not @is_paused }
+
+task rewind {
+  restart on session.game
+
+  @elapsed = 0.0
+}
+
+task keep_time {
+  run while session.is_solved and not @is_paused
+
+  var last_frame = await Window.next_frame()
+  loop {
+    now = await Window.next_frame()
+
+    // A hidden tab gets no frames, so a long gap counts as a short one.
+    @elapsed += min(now - last_frame, 100.0) / beat_milliseconds
+    last_frame = now
+  }
+}

@@ -1,0 +1,73 @@
+import test_tabs { BrowserTab, css, open_blank_tab, open_tab, wait }
+import ./playing { counts, drag, hold, ring, solve_first_dance, tap_rings }
+
+with test_tabs
+
+// The first number in a transform that begins "rotate(".
+fn rotation(tab: BrowserTab, selector: Str) -> F64 {
+  transform = tab.attribute(css(selector), "transform") else panic("it has no transform")
+  transform.replace("rotate(", "").cut(')').0.to_float() else panic("it isn't a rotation")
+}
+
+fn turns(tab: BrowserTab) -> List<F64> {
+  ["poppy", "lupin", "broom"].map(name => rotation(tab, ".troupe-{name} .dancers"))
+}
+
+test "once everything fits, partners circle opposite ways and the whole square turns" {
+  tab = open_tab("/")
+  tab.set_frame_rate(20)
+  solve_first_dance(tab)
+  expect tab.is_visible("The whole square turns!") and tab.count(css(".clap")) == 2
+  wait(2s)
+  before = turns(tab)
+  wait(1200ms)
+  after = turns(tab)
+
+  // In one beat, a ring of 10 turns by 36 degrees, and a ring of 9 by 40.
+  for i, expected in [36.0, -40.0, 40.0] { expect (after[i] - before[i]).is_near(expected, 0.1) }
+  expect rotation(tab, ".square") > 1.0
+}
+
+test "nothing turns until the last ring is let go" {
+  tab = open_tab("/")
+  tap_rings(tab, "broom poppy lupin")
+  hold(tab, (428, 325), (-84, -429))
+  wait(1s)
+  expect tab.is_visible("2 of 2 touching") and not tab.is_visible("The whole square turns!")
+  expect turns(tab) == [0.0, 0.0, 0.0] and rotation(tab, ".square") == 0.0
+}
+
+test "touching isn't enough while a ring hits the tower" {
+  tab = open_tab("/")
+  tap_rings(tab, "broom poppy lupin")
+  drag(tab, (428, 325), (43, -126))
+  expect tab.is_visible("2 of 2 touching") and tab.is_visible("Broom hits the tower.")
+  expect not tab.is_visible("The whole square turns!")
+}
+
+test "the dance can be paused, but not disturbed" {
+  tab = open_tab("/")
+  solve_first_dance(tab)
+  wait(200ms)
+  tab.click("Pause")
+  paused = turns(tab)
+  drag(tab, (-84, -429), (400, 400))
+  tab.press_in(ring("broom"), "right")
+  tab.press("enter")
+  tab.press_in(ring("poppy"), "enter")
+  wait(1s)
+  expect turns(tab) == paused and counts(tab) == "10 9 9"
+  expect tab.is_visible("The whole square turns!")
+}
+
+test "someone who asks for less motion starts the dance themselves" {
+  tab = open_blank_tab()
+  tab.set_reduced_motion(true)
+  tab.visit("/")
+  solve_first_dance(tab)
+  wait(1s)
+  expect turns(tab) == [0.0, 0.0, 0.0]
+  tab.click("Dance")
+  wait(300ms)
+  expect turns(tab)[0] > 0.0
+}
