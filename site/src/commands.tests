@@ -1,0 +1,45 @@
+import test_tabs { open_tab }
+import ./playing { center, counts, drag, hold, is_near, score, tap_rings }
+
+with test_tabs
+
+test "Undo takes back a whole drag or one dancer, with the score, and Redo repeats it" {
+  tab = open_tab("/")
+  expect tab.is_disabled("Undo") and tab.is_disabled("Redo") and tab.is_disabled("Start over")
+  tap_rings(tab, "lupin poppy poppy")
+  drag(tab, (428, 325), (450, -400))
+  expect score(tab) == "28 2 2"
+  tab.click("Undo")
+  expect center(tab, "broom") == (428, 325) and counts(tab) == "11 6 11"
+  tab.press("ctrl+z")
+  expect counts(tab) == "10 7 11" and score(tab) == "28 1 2"
+  tab.click("Redo")
+  tab.press("ctrl+shift+z")
+  expect counts(tab) == "11 6 11" and is_near(center(tab, "broom"), (450, -400))
+}
+
+test "a refused move isn't scored, and leaves nothing to undo" {
+  tab = open_tab("/")
+  tap_rings(tab, "lupin broom broom broom")
+  expect score(tab) == "28 1 2"
+  tab.click("Undo")
+  expect counts(tab) == "9 8 11" and tab.is_disabled("Undo")
+}
+
+test "starting over can be undone" {
+  tab = open_tab("/")
+  tap_rings(tab, "lupin poppy")
+  tab.click("Start over")
+  expect counts(tab) == "9 8 11" and score(tab) == "28 0 2"
+  tab.click("Undo")
+  expect counts(tab) == "10 7 11"
+}
+
+test "Undo in the middle of a drag ends the drag" {
+  tab = open_tab("/")
+  tap_rings(tab, "lupin poppy")
+  hold(tab, (648, 325), (-416, 400))
+  tab.press("ctrl+z")
+  tab.pointer_up()
+  expect counts(tab) == "9 8 11"
+}

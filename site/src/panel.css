@@ -1,0 +1,25 @@
+.panel { grid-area: panel; display: flex; flex-direction: column; gap: .75rem }
+
+/* It keeps its height as its words change, so that the list below doesn't jump. */
+.advice {
+  display: grid;
+  align-content: center;
+  min-height: 5.4rem;
+  margin: 0;
+  padding: .6rem .9rem;
+  border-radius: var(--radius);
+  background: light-dark(#fffaf0, #2b2730);
+  font-size: .9rem;
+  line-height: 1.4;
+}
+
+.advice.complaint { background: light-dark(#fde3dc, #4a2226) }
+
+.tools { display: flex; gap: .35rem }
+.tools button { flex: auto; gap: .3rem; padding-inline: .4rem; font-size: .85rem; white-space: nowrap }
+.tools button:not(.primary) { background: light-dark(#ecdfc4, #37323d) }
+
+.score { display: flex; justify-content: space-around; margin: 0 }
+.score div { display: flex; flex-direction: row-reverse; align-items: baseline; gap: .35rem }
+.score dd { margin: 0; font: 700 1.4rem var(--font-heading) }
+.score dt { font-size: .85rem; font-weight: 400; color: var(--muted-foreground) }
