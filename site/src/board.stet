@@ -1,6 +1,6 @@
 // The square, with everything that's on it.
 import ./choreography { square_degrees, square_scale }
-import ./dancers { Dancer, DancingRing }
+import ./dancers { ChalkMark, Dancer, DancingRing }
 import ./festival
 import ./finale { Clap, Evening }
 import ./hand { half_view }
@@ -35,6 +35,11 @@ pub view Board() {
       if session.is_solved { <Evening/> }
       for link in @links { <Cord link={link}/> }
       for i, ring in hand.preview.rings key i { <Piece index={i} ring={ring}/> }
+      if not session.is_solved {
+        for index in session.hinted {
+          <ChalkMark index={index} ring={session.game.puzzle.solution[index]}/>
+        }
+      }
       for i, link in @links {
         if session.is_solved {
           <Clap link={link} moment={festival.steps.claps[i]}/>

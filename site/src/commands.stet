@@ -3,7 +3,7 @@ import widgets/shortcuts
 import ./hand
 import ./session
 
-pub type Command = undo | redo | start_over
+pub type Command = undo | redo | start_over | hint
 
 pub const keyed: List<shortcuts.Command<Command>> = [
   shortcuts.Command { id: :undo, label: "Undo", keys: "mod+z" },
@@ -15,6 +15,7 @@ pub fn is_available(command: Command) -> Bool {
     :undo => session.history.can_undo() and not session.is_solved
     :redo => session.history.can_redo() and not session.is_solved
     :start_over => not session.is_untouched
+    :hint => session.next_hint is not none and not session.is_solved
   }
 }
 
@@ -27,5 +28,6 @@ pub fn run(command: Command) {
     :undo => session.undo()
     :redo => session.redo()
     :start_over => session.start_over()
+    :hint => session.show_hint()
   }
 }

@@ -1,5 +1,7 @@
-import test_tabs { open_tab }
-import ./playing { center, counts, drag, hold, is_near, score, tap_rings }
+import test_tabs { css, open_tab }
+import ./playing {
+  advice, center, counts, drag, hold, is_near, score, solve_first_dance, tap_rings,
+}
 
 with test_tabs
 
@@ -42,4 +44,35 @@ test "Undo in the middle of a drag ends the drag" {
   tab.press("ctrl+z")
   tab.pointer_up()
   expect counts(tab) == "9 8 11"
+}
+
+test "each hint chalks one more ring, and following them solves the dance" {
+  tab = open_tab("/")
+  tab.click("Hint")
+  expect tab.texts(css(".chalk text")) == ["Poppy: 10"]
+  tab.click("Hint")
+  tab.click("Hint")
+  expect tab.texts(css(".chalk text")) == ["Poppy: 10", "Lupin: 9", "Broom: 9"]
+  expect tab.attribute(css(".chalk.troupe-broom"), "transform") == "translate(-84 -429)"
+  expect tab.is_disabled("Hint")
+  solve_first_dance(tab)
+  expect advice(tab) == "You moved 2 dancers, right on par, and took 3 hints."
+  expect tab.count(css(".advice .earned")) == 2 and tab.count(css(".chalk")) == 0
+}
+
+test "a hint still counts after starting over, but not once the dance has been solved" {
+  tab = open_tab("/")
+  tab.click("Hint")
+  tap_rings(tab, "lupin poppy")
+  tab.click("Start over")
+  tap_rings(tab, "lupin poppy lupin poppy lupin poppy")
+  solve_first_dance(tab)
+  expect advice(tab) == "You moved 4 dancers, 2 over par, and took 1 hint."
+  expect tab.count(css(".advice .earned")) == 1
+
+  tab.click("Start over")
+  expect tab.is_disabled("Undo")
+  solve_first_dance(tab)
+  expect advice(tab) == "You moved 2 dancers, right on par, and took no hints."
+  expect tab.count(css(".advice .earned")) == 3
 }

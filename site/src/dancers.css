@@ -15,6 +15,11 @@
 .count { font: 700 54px var(--font-heading) }
 .name { font-size: 22px }
 
+.chalk { pointer-events: none }
+.chalk circle { fill: none; stroke: color-mix(in srgb, var(--troupe) 65%, black); stroke-width: 9; stroke-dasharray: 0 19; stroke-linecap: round }
+.chalk rect { fill: color-mix(in srgb, var(--troupe) 60%, black) }
+.chalk text { fill: white; font-size: 29px; font-weight: 700; text-anchor: middle }
+
 .arms { fill: none; stroke: var(--linen); stroke-width: 10; stroke-linecap: round }
 .hand { fill: #cf9260 }
 .skirt { fill: var(--troupe); stroke: color-mix(in srgb, var(--troupe) 60%, black); stroke-width: 3 }

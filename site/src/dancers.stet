@@ -54,6 +54,18 @@ pub view DancingRing(
   </g>
 }
 
+// A hint, which outlines where a ring could stand and says how many dancers it would have.
+pub view ChalkMark(index: Int, ring: Ring) {
+  <g
+    class="chalk troupe-{troupe.of(index).name}"
+    transform="translate({ring.center.x} {ring.center.y})"
+  >
+    <circle r={ring.circle().radius}/>
+    <rect x="-82" y="58" width="164" height="46" rx="23"/>
+    <text y="91">"{troupe.title(index)}: {ring.dancers}"</text>
+  </g>
+}
+
 // A dancer's hands meet their neighbors' halfway, on the circle that they all stand on.
 view Arms(dancers: Count) {
   live radius = F64(dancers * radius_per_dancer)

@@ -13,6 +13,8 @@
   line-height: 1.4;
 }
 
+.advice p { margin: 0 }
+.cheer { display: flex; justify-content: space-between; align-items: center; font: 1.2rem var(--font-heading) }
 .advice.complaint { background: light-dark(#fde3dc, #4a2226) }
 
 .tools { display: flex; gap: .35rem }

@@ -6,11 +6,19 @@ import ./festival
 import ./hand
 import ./ring { headcount }
 import ./session
+import ./stars { StarRow }
 import ./troupe
 
 pub view Panel() {
   <div class="panel">
-    <p class="advice" role="status" class.complaint={hand.complaint is not none}>{advice()}</p>
+    <div class="advice" role="status" class.complaint={hand.complaint is not none}>
+      if session.is_solved {
+        <div class="cheer">
+          <strong>"The whole square turns!"</strong><StarRow earned={session.stars}/>
+        </div>
+      }
+      <p>{advice()}</p>
+    </div>
     <div class="tools">
       if session.is_solved {
         <button on.click={festival.toggle_pause()}>
@@ -23,6 +31,7 @@ pub view Panel() {
       } else {
         <Tool command={:undo} icon={icons.undo_2} label="Undo"/>
         <Tool command={:redo} icon={icons.redo_2} label="Redo"/>
+        <Tool command={:hint} icon={icons.lightbulb} label="Hint"/>
       }
       <Tool command={:start_over} icon={icons.rotate_ccw} label="Start over"/>
     </div>
@@ -42,12 +51,35 @@ view Tool(command: Command, icon: icons.Drawing, label: Str) {
 }
 
 fn advice() -> Text {
-  if session.is_solved { return "The whole square turns!" }
+  if session.is_solved { return verdict() }
   if hand.complaint is some(complaint) { return complaint }
   if hand.giver is some(giver) {
     name = troupe.title(giver)
     return "Tap another ring to send it a dancer from {name}. Tap {name} again to stop."
   }
 
+  if not session.hinted.is_empty() {
+    return "A dotted circle shows where a ring stands in the dance master's own solution, and with how many dancers."
+  }
+
   "Make every ring just touch its partners. Drag a ring to move it. To resize rings, drag a dancer across, or tap one ring and then another."
+}
+
+fn verdict() -> Text {
+  (moved, par) = (session.game.dancers_moved, session.game.puzzle.par())
+  against_par = if moved < par {
+    "{par - moved} under par"
+  } else if moved == par {
+    "right on par"
+  } else {
+    "{moved - par} over par"
+  }
+
+  hints = if session.hinted.is_empty() {
+    "no hints"
+  } else {
+    session.hinted.size.with_noun("hint", "hints")
+  }
+
+  "You moved {moved.with_noun("dancer", "dancers")}, {against_par}, and took {hints}."
 }

@@ -47,7 +47,7 @@ pub fn is_near(a: (Int, Int), b: (Int, Int)) -> Bool {
 
 pub fn gaps(tab: BrowserTab) -> List<Text> { tab.texts(css(".links .state")) }
 pub fn counts(tab: BrowserTab) -> Text { tab.texts(css(".ring .count")).join(" ") }
-pub fn advice(tab: BrowserTab) -> Text { tab.texts(css(".advice")).join("") }
+pub fn advice(tab: BrowserTab) -> Text { tab.texts(css(".advice p")).join("") }
 
 // The number of dancers, how many have been moved, and par.
 pub fn score(tab: BrowserTab) -> Text { tab.texts(css(".score dd")).join(" ") }
