@@ -3,13 +3,14 @@ import ./board { Board }
 import ./commands
 import ./hand
 import ./panel { Panel }
+import ./session
 
 var listener = shortcuts.Listener()
 
 view Page() {
   <main on.keydown={press_key(event)}>
     <header><h1>"Rings Around the Drum Tower"</h1></header>
-    <div class="stage"><Board/></div>
+    <div class="stage"><Board key={session.number}/></div>
     <Panel/>
   </main>
 }

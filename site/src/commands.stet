@@ -1,6 +1,7 @@
 // What the buttons and the shortcuts do.
 import widgets/shortcuts
 import ./hand
+import ./program { DanceNumber }
 import ./session
 
 pub type Command = undo | redo | start_over | hint
@@ -30,4 +31,9 @@ pub fn run(command: Command) {
     :start_over => session.start_over()
     :hint => session.show_hint()
   }
+}
+
+pub fn open(number: DanceNumber) {
+  hand.let_go()
+  session.open(number)
 }

@@ -1,5 +1,6 @@
 // Points and circles in the village square. Lengths are whole centimeters, and distances are
 // compared by their squares, so no verdict depends on rounding.
+import json { Json }
 
 // The tower stands at the origin, and each wall is this far from it.
 pub const half_side = 800
@@ -12,6 +13,8 @@ pub type Radius = Int where 0 < it <= half_side
 
 // As on the screen, y points down.
 pub data Point { x: Coordinate = 0, y: Coordinate = 0 }
+pub Point is Json
+
 pub data Circle { center: Point, radius: Radius }
 pub type Contact = overlapping | touching | apart
 

@@ -1,5 +1,10 @@
 .panel { grid-area: panel; display: flex; flex-direction: column; gap: .75rem }
 
+.heading { display: flex; justify-content: space-between; align-items: center; gap: .5rem }
+.heading p { margin: 0; font-size: .72rem; font-weight: 600; letter-spacing: .08em; text-transform: uppercase; color: var(--primary-text) }
+.heading h2 { margin: 0; font: 700 1.45rem/1.15 var(--font-heading) }
+.heading button { font-size: .85rem }
+
 /* It keeps its height as its words change, so that the list below doesn't jump. */
 .advice {
   display: grid;
@@ -19,7 +24,7 @@
 
 .tools { display: flex; gap: .35rem }
 .tools button { flex: auto; gap: .3rem; padding-inline: .4rem; font-size: .85rem; white-space: nowrap }
-.tools button:not(.primary) { background: light-dark(#ecdfc4, #37323d) }
+button:not(.primary) { background: light-dark(#ecdfc4, #37323d) }
 
 .score { display: flex; justify-content: space-around; margin: 0 }
 .score div { display: flex; flex-direction: row-reverse; align-items: baseline; gap: .35rem }

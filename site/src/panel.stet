@@ -1,9 +1,11 @@
 // The column beside the square: what to do next, the tools and the score.
 import icons { Icon }
 import ./checklist { Checklist }
+import ./chooser { Chooser }
 import ./commands { Command }
 import ./festival
 import ./hand
+import ./program
 import ./ring { headcount }
 import ./session
 import ./stars { StarRow }
@@ -11,6 +13,7 @@ import ./troupe
 
 pub view Panel() {
   <div class="panel">
+    <Heading/>
     <div class="advice" role="status" class.complaint={hand.complaint is not none}>
       if session.is_solved {
         <div class="cheer">
@@ -21,6 +24,9 @@ pub view Panel() {
     </div>
     <div class="tools">
       if session.is_solved {
+        <button class="primary" on.click={commands.open(program.next(session.number))}>
+          "Next dance"<Icon name={icons.arrow_right}/>
+        </button>
         <button on.click={festival.toggle_pause()}>
           if festival.is_paused {
             <Icon name={icons.play}/>"Dance"
@@ -42,6 +48,19 @@ pub view Panel() {
     </dl>
     <Checklist game={hand.preview}/>
   </div>
+}
+
+view Heading() {
+  var is_choosing = false
+
+  <div class="heading">
+    <hgroup>
+      <p>{program.billing(session.number)}</p>
+      <h2>{program.title(session.number)}</h2>
+    </hgroup>
+    <button on.click={@is_choosing = true}><Icon name={icons.layout_grid}/>"All dances"</button>
+  </div>
+  if @is_choosing { <Chooser on.close={@is_choosing = false}/> }
 }
 
 view Tool(command: Command, icon: icons.Drawing, label: Str) {

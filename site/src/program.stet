@@ -54,3 +54,10 @@ pub fn puzzle(number: DanceNumber) -> Puzzle {
   seed = if number <= named_dances { Named.all[number - 1].seed } else { number }
   maker.make(recipe_for(number), seed)
 }
+
+pub fn next(number: DanceNumber) -> DanceNumber { number % last_number + 1 }
+
+// Where a dance stands in the program, to go above its title.
+pub fn billing(number: DanceNumber) -> Text {
+  if number <= named_dances { "Dance {number} of {named_dances}" } else { "Dance {number}" }
+}

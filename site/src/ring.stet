@@ -1,4 +1,5 @@
 // A ring of dancers. It stores no size, so its size can only come from its count.
+import json { Json }
 import ./geometry { Circle, Point, Radius }
 
 pub const fewest_dancers = 4
@@ -12,6 +13,7 @@ pub const elbow_room = 28
 
 pub type Count = Int where fewest_dancers <= it <= most_dancers
 pub data Ring { center: Point, dancers: Count }
+pub Ring is Json
 
 pub fn radius_for(dancers: Count) -> Radius { dancers * radius_per_dancer + elbow_room }
 

@@ -1,42 +1,78 @@
-// The dance that's being arranged.
+// The dance that's being arranged. Every change to it is saved at once.
+import router
+import storage
 import extra/undo { History }
 import ./coaching
 import ./game { Game }
 import ./geometry { Point }
 import ./program { DanceNumber }
+import ./progress { Attempt, Progress }
 
-pub var number: DanceNumber = 1
-pub var game = Game(program.puzzle(1))
+live saved = storage.slot("drum-tower", Progress {})
+pub live progress = @saved.value
+
+pub var number: DanceNumber = linked_dance() else @progress.current
+pub var game = @progress.resume(@number).0
 pub var history = History<Game>.new()
 
 // The rings whose places in the solution have been shown.
-pub var hinted: List<Size> = []
+pub var hinted = @progress.resume(@number).1
 
 pub live stars = coaching.stars(@game, @hinted.size)
 pub live next_hint = coaching.next_hint(@game, @hinted)
 pub live is_solved = @game.is_solved()
 pub live is_untouched = @game == Game(@game.puzzle)
 
+fn linked_dance() -> DanceNumber? { DanceNumber.of(try (try router.query("dance")).to_int()) }
+
+pub fn open(dance: DanceNumber) {
+  @number = dance
+  (@game, @hinted) = @progress.resume(dance)
+  @history.clear()
+  router.replace("?dance={dance}")
+  save()
+}
+
 pub fn place(index: Int, center: Point) {
   @history.change(edit @game, it => it.place(index, center))
+  save()
 }
 
 pub fn send_dancer(from: Int, to: Int) {
   @history.change(edit @game, it => it.send_dancer(from, to))
+  save()
 }
 
-pub fn show_hint() { @hinted.push(@next_hint else return) }
+pub fn show_hint() {
+  @hinted.push(@next_hint else return)
+  save()
+}
 
 // Hints stay until the dance has been solved. After that, starting over is a fresh attempt.
 pub fn start_over() {
-  if not @is_solved {
-    return @history.change(edit @game, it => it = Game(it.puzzle))
+  if @is_solved {
+    @history.clear()
+    @hinted = []
+  } else {
+    @history.record(@game)
   }
 
   @game = Game(@game.puzzle)
-  @history.clear()
-  @hinted = []
+  save()
 }
 
-pub fn undo() { @history.undo(edit @game) }
-pub fn redo() { @history.redo(edit @game) }
+pub fn undo() {
+  @history.undo(edit @game)
+  save()
+}
+
+pub fn redo() {
+  @history.redo(edit @game)
+  save()
+}
+
+fn save() {
+  attempt = Attempt { rings: @game.rings, dancers_moved: @game.dancers_moved, hinted: @hinted }
+  (dance, earned) = (@number, @stars)
+  @saved.change(it => it.record(dance, attempt, earned))
+}

@@ -1,0 +1,24 @@
+.chooser { width: 58rem; max-width: calc(100vw - 1rem) }
+header, footer { display: flex; justify-content: space-between; align-items: center; gap: 1rem }
+footer p { flex: 1 12rem; margin: 0; font-size: .875rem; color: var(--muted-foreground) }
+h2 { margin: 0 }
+
+ol {
+  display: grid;
+  grid-template-columns: repeat(auto-fill, minmax(8rem, 1fr));
+  gap: .5rem;
+  margin: 0;
+  padding: 0;
+  list-style: none;
+}
+
+li { margin: 0 }
+.tile { display: grid; justify-items: center; gap: .25rem; width: 100%; padding: .4rem; border-radius: 14px }
+.tile:hover { background: var(--muted) }
+.tile[aria-current=true] { box-shadow: inset 0 0 0 2px var(--primary) }
+.title { font-size: .8rem; font-weight: 600 }
+
+svg { width: 100%; height: auto; border-radius: 9px; background: #ecdcb9 }
+svg.danced { background: #2c2452 }
+.landmark { fill: #9c8a6b; opacity: .55 }
+.outline { fill: color-mix(in srgb, var(--troupe) 42%, #fffaf0); stroke: var(--troupe); stroke-width: 26 }

@@ -1,0 +1,70 @@
+// The dialog in which to choose a dance.
+import icons { Icon }
+import widgets/dialog { Dialog }
+import ./commands
+import ./geometry { Circle, half_side }
+import ./program { DanceNumber, last_number, named_dances }
+import ./session
+import ./stars { StarRow }
+import ./troupe
+
+pub view Chooser(on.close) {
+  fn choose(number: DanceNumber) {
+    commands.open(number)
+    on.close()
+  }
+
+  <Dialog class="chooser" aria-label="The program" on.close={on.close()}>
+    <header>
+      <h2>"The program"</h2>
+      <button class="ghost icon" aria-label="Close" on.click={on.close()}>
+        <Icon name={icons.x}/>
+      </button>
+    </header>
+    <ol>
+      for number in 1..=named_dances {
+        <li><Tile number={number} on.choose={choose(number)}/></li>
+      }
+    </ol>
+    <footer>
+      <p>
+        "Every encore is a new square. Send its address to a friend, and they'll get the same one."
+      </p>
+      <button on.click={choose(named_dances + 1 + Random.below(last_number - named_dances))}>
+        <Icon name={icons.dices}/>"Random encore"
+      </button>
+    </footer>
+  </Dialog>
+}
+
+view Tile(number: DanceNumber, on.choose) {
+  live stars = session.progress.stars(number)
+  live puzzle = program.puzzle(number)
+
+  <button
+    class="plain tile"
+    aria-label="{program.title(number)}, {@stars} of 3 stars"
+    aria-current={number == session.number}
+    on.click={on.choose()}
+  >
+    <svg
+      viewBox="{-half_side} {-half_side} {2 * half_side} {2 * half_side}"
+      class.danced={@stars > 0}
+    >
+      for i, obstacle in @puzzle.plan.obstacles key i {
+        <Disc shape={obstacle.circle} class="landmark"/>
+      }
+
+      // The picture gives the solution away only to someone who has found one.
+      for i, ring in if @stars > 0 { @puzzle.solution } else { @puzzle.start } key i {
+        <Disc shape={ring.circle()} class="outline troupe-{troupe.of(i).name}"/>
+      }
+    </svg>
+    <span class="title">"{number}. {program.title(number)}"</span>
+    <StarRow earned={@stars}/>
+  </button>
+}
+
+view Disc(shape: Circle, ...circle) {
+  <circle cx={shape.center.x} cy={shape.center.y} r={shape.radius} .../>
+}

@@ -1,0 +1,83 @@
+import test_tabs { css, open_tab }
+import ./playing { center, counts, drag, is_near, score, solve_first_dance, tap_rings }
+
+with test_tabs
+
+test "a half-arranged square survives a reload, and a visit to another dance" {
+  tab = open_tab("/")
+  tap_rings(tab, "lupin poppy")
+  drag(tab, (428, 325), (450, -400))
+  tab.click("Hint")
+  tab.reload()
+  tab.click("All dances")
+  tab.click("The Garland, 0 of 3 stars")
+  expect tab.count(css(".ring")) == 6 and tab.count(css(".chalk")) == 0 and tab.is_disabled("Undo")
+  tab.click("All dances")
+  tab.click("First Steps, 0 of 3 stars")
+  expect counts(tab) == "10 7 11" and score(tab) == "28 1 2" and tab.count(css(".chalk")) == 1
+  expect is_near(center(tab, "broom"), (450, -400))
+}
+
+test "Next dance goes on, and the page comes back to it" {
+  tab = open_tab("/")
+  solve_first_dance(tab)
+  tab.click("Next dance")
+  expect tab.address() == "/?dance=2" and tab.count(css(".evening")) == 0
+  tab.visit("/")
+  expect tab.texts(css("h2")) == ["The Go-Between"]
+}
+
+test "the program keeps the best stars" {
+  tab = open_tab("/")
+  solve_first_dance(tab)
+  tab.click("Start over")
+  tab.click("Hint")
+  solve_first_dance(tab)
+  tab.click("All dances")
+  expect tab.is_visible("First Steps, 3 of 3 stars") and tab.count(css(".tile .earned")) == 3
+}
+
+test "a giver from one dance is forgotten in the next" {
+  tab = open_tab("/?dance=8")
+  tab.press_in(playing.ring("rose"), "enter")
+  expect tab.count(css(".giver")) == 1
+  tab.click("All dances")
+  tab.click("First Steps, 0 of 3 stars")
+  tap_rings(tab, "poppy")
+  expect counts(tab) == "9 8 11"
+}
+
+test "an encore's address gives a friend the same square" {
+  tab = open_tab("/")
+  tab.click("All dances")
+  tab.click("Random encore")
+  friend = open_tab(tab.address(), browser: "phone")
+  expect friend.texts(css("h2")) == ["Encore"]
+  expect counts(friend) == counts(tab) and center(friend, "poppy") == center(tab, "poppy")
+}
+
+test "an address with no such dance opens the usual one" {
+  for dance in ["0", "10000", "waltz"] {
+    expect open_tab("/?dance={dance}").texts(css("h2")) == ["First Steps"]
+  }
+}
+
+test "two tabs on different dances keep each other's work" {
+  (first, second) = (open_tab("/?dance=1"), open_tab("/?dance=4"))
+  second.click("Hint")
+  tap_rings(first, "lupin poppy")
+  second.click("Hint")
+  first.reload()
+  second.reload()
+  expect counts(first) == "10 7 11" and second.count(css(".chalk")) == 2
+}
+
+test "a saved square with a dancer too many is thrown out" {
+  tab = open_tab("/")
+  tap_rings(tab, "lupin poppy")
+  text = tab.stored(:local, "drum-tower") else panic("nothing was saved")
+  expect text.contains(`"dancers":7`)
+  tab.store(:local, "drum-tower", text.replace(`"dancers":7`, `"dancers":8`))
+  tab.reload()
+  expect counts(tab) == "9 8 11"
+}
