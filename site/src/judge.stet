@@ -23,6 +23,9 @@ pub type Fault =
   | blocked(ring: Int, obstacle: Obstacle)
   | through_wall(ring: Int)
 
+// Whether a ring has run into something, as opposed to just missing a partner.
+pub fn Fault.is_crowding(self) -> Bool { self is not :out_of_reach(_, _) }
+
 // Rings that aren't partners mustn't even touch, since they may be turning the same way.
 table fault_between(a: Int, b: Int, contact: geometry.Contact, are_partners: Bool) -> Fault? {
   _ | _ | :overlapping | _     => :collision(a, b)

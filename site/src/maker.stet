@@ -1,7 +1,7 @@
 // Makes a puzzle by sketching its solution, and then scrambling that.
 import random { Rng }
-import ./geometry { Point, half_side }
-import ./judge { Landmark, Pair }
+import ./geometry { Circle, Point, half_side }
+import ./judge { Landmark, Pair, Plan }
 import ./puzzle { Puzzle, Role }
 import ./ring { Ring, fewest_dancers, most_dancers }
 import ./sketch { Sketch }
@@ -33,7 +33,19 @@ fn attempt(recipe: Recipe, edit rng: Rng) -> Puzzle? {
   solved = try sketch_solution(recipe, edit rng)
   anchor = try rng.choice(solved.plan.partners)
   roles = cast_roles(solved, anchor, recipe.maypoles, edit rng)
-  var start = try mix_dancers(solved.rings, recipe.strays, edit rng)
+  starts = List.filled_by(8, _ => scramble(solved, roles, anchor, recipe.strays, edit rng))
+  start = try starts.filter_map(start => start).min_by(start => clutter(solved.plan, start))
+  Puzzle.of(solved.plan, roles, start, solved.rings)
+}
+
+fn scramble(
+  solved: Sketch,
+  roles: [Role],
+  anchor: Pair,
+  strays: Int,
+  edit rng: Rng,
+) -> List<Ring>? {
+  var start = try mix_dancers(solved.rings, strays, edit rng)
 
   // The anchor's two rings can't be dragged, so if they start out wrong, dancers have to move.
   if start[anchor.first].circle().contact(start[anchor.second].circle()) == :touching {
@@ -41,7 +53,14 @@ fn attempt(recipe: Recipe, edit rng: Rng) -> Puzzle? {
   }
 
   scatter(edit start, roles, solved.plan, edit rng)
-  Puzzle.of(solved.plan, roles, start, solved.rings)
+  start
+}
+
+// A start is easier to read the fewer things its rings have run into.
+fn clutter(plan: Plan, rings: [Ring]) -> Int {
+  List
+    .filled_by(rings.size, i => plan.faults_of(rings, i).count(fault => fault.is_crowding()))
+    .sum()
 }
 
 fn sketch_solution(recipe: Recipe, edit rng: Rng) -> Sketch? {
@@ -96,7 +115,7 @@ fn mix_dancers(solution: [Ring], strays: Int, edit rng: Rng) -> List<Ring>? {
 }
 
 // Puts each free ring in the emptiest of some random spots.
-fn scatter(edit rings: List<Ring>, roles: [Role], plan: judge.Plan, edit rng: Rng) {
+fn scatter(edit rings: List<Ring>, roles: [Role], plan: Plan, edit rng: Rng) {
   var taken = plan.obstacles.map(obstacle => obstacle.circle)
   for i, role in roles {
     if role.has_maypole { taken.push(rings[i].circle()) }
@@ -111,7 +130,7 @@ fn scatter(edit rings: List<Ring>, roles: [Role], plan: judge.Plan, edit rng: Rn
   }
 }
 
-fn room_around(ring: Ring, taken: [geometry.Circle]) -> Int {
+fn room_around(ring: Ring, taken: [Circle]) -> Int {
   taken.map(circle => ring.circle().gap(circle)).min() else panic("the tower is always there")
 }
 

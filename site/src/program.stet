@@ -6,20 +6,21 @@ pub const last_number = 9999
 
 pub type DanceNumber = Int where 1 <= it <= last_number
 
+// The seeds were picked by eye, for a clear start and a handsome solution.
 table Named | title: Str | seed: Int | chain: Int | is_garland: Bool | lobes: Int | leaves: Int
     | maypoles: Int | props: Int | strays: Int {
-  first    | "First Steps"      | 8  | 3 | false | 0 | 0 | 2 | 4 | 2
-  second   | "The Go-Between"   | 2  | 4 | false | 0 | 0 | 3 | 4 | 3
-  third    | "Four-Leaf Clover" | 3  | 2 | false | 1 | 0 | 2 | 5 | 4
-  fourth   | "The Garland"      | 4  | 5 | true  | 0 | 0 | 3 | 4 | 4
-  fifth    | "Maypole Row"      | 5  | 6 | false | 0 | 0 | 5 | 5 | 6
-  sixth    | "The Kite"         | 6  | 4 | false | 1 | 0 | 3 | 6 | 6
-  seventh  | "Market Day"       | 7  | 5 | true  | 0 | 1 | 4 | 7 | 7
-  eighth   | "Eightsome Reel"   | 8  | 7 | true  | 0 | 0 | 4 | 6 | 8
-  ninth    | "The Butterfly"    | 9  | 4 | false | 2 | 0 | 5 | 6 | 8
-  tenth    | "The Signet"       | 10 | 5 | true  | 1 | 0 | 5 | 6 | 9
-  eleventh | "Clockwork"        | 11 | 5 | false | 2 | 0 | 6 | 6 | 10
-  twelfth  | "Midsummer Night"  | 12 | 5 | true  | 2 | 0 | 6 | 6 | 12
+  first    | "First Steps"      | 8   | 3 | false | 0 | 0 | 2 | 4 | 2
+  second   | "The Go-Between"   | 129 | 4 | false | 0 | 0 | 3 | 4 | 3
+  third    | "Four-Leaf Clover" | 149 | 2 | false | 1 | 0 | 2 | 5 | 4
+  fourth   | "The Garland"      | 118 | 5 | true  | 0 | 0 | 3 | 4 | 4
+  fifth    | "Maypole Row"      | 39  | 6 | false | 0 | 0 | 5 | 5 | 6
+  sixth    | "The Kite"         | 111 | 4 | false | 1 | 0 | 3 | 6 | 6
+  seventh  | "Market Day"       | 54  | 5 | true  | 0 | 1 | 4 | 7 | 7
+  eighth   | "Eightsome Reel"   | 128 | 7 | true  | 0 | 0 | 4 | 6 | 8
+  ninth    | "The Butterfly"    | 62  | 4 | false | 2 | 0 | 5 | 6 | 8
+  tenth    | "The Signet"       | 81  | 5 | true  | 1 | 0 | 5 | 6 | 9
+  eleventh | "Clockwork"        | 7   | 5 | false | 2 | 0 | 6 | 6 | 10
+  twelfth  | "Midsummer"        | 126 | 5 | true  | 2 | 0 | 6 | 6 | 12
 }
 
 pub const named_dances: Int = Named.all.size

@@ -25,9 +25,8 @@ pub fn Link.state(self) -> Text {
   }
 }
 
-// Whether a ring has run into something, as opposed to just missing a partner.
 pub fn is_crowded(game: Game, ring: Int) -> Bool {
-  game.puzzle.plan.faults_of(game.rings, ring).any(fault => fault is not :out_of_reach(_, _))
+  game.puzzle.plan.faults_of(game.rings, ring).any(fault => fault.is_crowding())
 }
 
 // A sentence for each fault that the links don't already show.

@@ -39,7 +39,7 @@ test "the program keeps the best stars" {
 
 test "a giver from one dance is forgotten in the next" {
   tab = open_tab("/?dance=8")
-  tab.press_in(playing.ring("rose"), "enter")
+  tab.press_in(playing.ring("sage"), "enter")
   expect tab.count(css(".giver")) == 1
   tab.click("All dances")
   tab.click("First Steps, 0 of 3 stars")
