@@ -7,12 +7,13 @@ main {
   padding: 1rem;
 }
 
-header { grid-area: header }
-h1 { margin: 0; font-size: 1.55rem; line-height: 1.15 }
+header { grid-area: header; display: flex; align-items: center; border-bottom: 1px solid #8b755655 }
+header button { background: none }
+h1 { flex: 1; margin: 0; font-size: 1.15rem; line-height: 1.15 }
 .stage { grid-area: stage; position: sticky; top: 1rem; align-self: start }
 
 @media (max-width: 56rem) and (orientation: portrait), (max-width: 40rem) {
   main { grid-template: "header" "stage" "panel" / minmax(0, 44rem); padding: .5rem }
-  h1 { font-size: 1.2rem }
+  header { border: 0 }
   .stage { position: static }
 }

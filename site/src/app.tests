@@ -63,3 +63,11 @@ test "each named dance can be won on the page, for three stars" {
     tab.close()
   }
 }
+
+test "the choice of silence is remembered" {
+  tab = open_tab("/")
+  expect tab.attribute("Sound", "aria-pressed") == "true"
+  tab.click("Sound")
+  tab.reload()
+  expect tab.attribute("Sound", "aria-pressed") == "false"
+}

@@ -45,6 +45,12 @@ pub fn Choreography.degrees(self, ring: Int, beats: F64) -> F64 {
   @paces[ring] * (beats + @leads[ring] * min(beats, 1.0))
 }
 
+// Whether a moment of the beat comes round between two times, counting the first but not the
+// second.
+pub fn comes_round(moment: F64, from: F64, to: F64) -> Bool {
+  (from - moment).ceil() < (to - moment).ceil()
+}
+
 // A time at which one of a ring's dancers faces its partner. Another does so every beat.
 fn arrival(game: Game, leads: [F64], ring: Int, partner: Int) -> F64 {
   angle = game.rings[ring].center.angle_to(game.rings[partner].center)

@@ -37,3 +37,10 @@ test "along a chain, two dancers are face to face at each clap" {
 
 expect Choreography(solved(4)).degrees(2, 0.0) == 0.0
 expect square_degrees(0.0) == 0.0 and square_scale(0.0) == 1.0
+
+test "each moment comes round once in a beat, however the frames fall" {
+  for moment in [0.0, 0.25, 0.9] {
+    frames = List.filled_by(12, i => F64(i) / 4.0)
+    expect frames.count(from => comes_round(moment, from, from + 0.25)) == 3
+  }
+}

@@ -1,5 +1,6 @@
 // The dance itself, which runs for as long as the square is solved.
-import ./choreography { Choreography }
+import ./band
+import ./choreography { Choreography, comes_round }
 import ./session
 
 const beat_milliseconds = 1200.0
@@ -26,7 +27,16 @@ task keep_time {
     now = await Window.next_frame()
 
     // A hidden tab gets no frames, so a long gap counts as a short one.
-    @elapsed += min(now - last_frame, 100.0) / beat_milliseconds
+    advance_to(@elapsed + min(now - last_frame, 100.0) / beat_milliseconds)
     last_frame = now
   }
+}
+
+fn advance_to(time: F64) {
+  if comes_round(0.0, @elapsed, time) { band.drum() }
+  for pair, moment in @steps.claps {
+    if comes_round(moment, @elapsed, time) { band.clap(pair) }
+  }
+
+  @elapsed = time
 }
