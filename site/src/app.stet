@@ -4,9 +4,11 @@ import ./band
 import ./board { Board }
 import ./commands
 import ./hand
+import ./help { Help }
 import ./panel { Panel }
 import ./session
 
+var shows_help = false
 var listener = shortcuts.Listener()
 
 view Page() {
@@ -21,9 +23,13 @@ view Page() {
       >
         <Icon name={if band.is_muted { icons.volume_x } else { icons.volume_2 }}/>
       </button>
+      <button class="ghost icon" aria-label="How to play" on.click={@shows_help = true}>
+        <Icon name={icons.circle_help}/>
+      </button>
     </header>
     <div class="stage"><Board key={session.number}/></div>
     <Panel/>
+    if @shows_help { <Help on.close={@shows_help = false}/> }
   </main>
 }
 

@@ -1,6 +1,6 @@
 import test_tabs { BrowserTab, css, open_tab }
 import ./game { Game }
-import ./playing { center, drag }
+import ./playing { advice, center, drag, tap_rings }
 import ./program
 import ./troupe
 
@@ -70,4 +70,21 @@ test "the choice of silence is remembered" {
   tab.click("Sound")
   tab.reload()
   expect tab.attribute("Sound", "aria-pressed") == "false"
+}
+
+test "the first dance teaches each step in turn" {
+  tab = open_tab("/")
+  expect advice(tab).starts_with("Poppy and Lupin are partners and must touch")
+  tap_rings(tab, "broom poppy poppy poppy broom")
+  expect advice(tab).starts_with("Now Poppy and Lupin overlap.")
+  tap_rings(tab, "poppy broom poppy")
+  expect advice(tab).starts_with("They touch!")
+}
+
+test "the help opens, gives the tolerance, and closes" {
+  tab = open_tab("/")
+  tab.click("How to play")
+  expect tab.is_visible("Touching: 0 to 20 cm")
+  tab.press("escape")
+  expect not tab.is_visible("Touching: 0 to 20 cm")
 }

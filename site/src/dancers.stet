@@ -9,12 +9,12 @@ import ./troupe
 pub view DancingRing(
   index: Int,
   ring: Ring,
-  has_maypole: Bool,
+  has_maypole: Bool = false,
   is_crowded: Bool,
-  is_giver: Bool,
-  lifted: Int?,
-  turn: F64,
-  tilt: F64,
+  is_giver: Bool = false,
+  lifted: Int? = none,
+  turn: F64 = 0.0,
+  tilt: F64 = 0.0,
   ...g,
 ) {
   live radius = ring.circle().radius

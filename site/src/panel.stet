@@ -1,5 +1,6 @@
 // The column beside the square: what to do next, the tools and the score.
 import icons { Icon }
+import ./advice
 import ./checklist { Checklist }
 import ./chooser { Chooser }
 import ./commands { Command }
@@ -20,7 +21,7 @@ pub view Panel() {
           <strong>"The whole square turns!"</strong><StarRow earned={session.stars}/>
         </div>
       }
-      <p>{advice()}</p>
+      <p>{words()}</p>
     </div>
     <div class="tools">
       if session.is_solved {
@@ -69,36 +70,14 @@ view Tool(command: Command, icon: icons.Drawing, label: Str) {
   </button>
 }
 
-fn advice() -> Text {
-  if session.is_solved { return verdict() }
+fn words() -> Text {
+  game = session.game
+  if session.is_solved {
+    return advice.verdict(game.dancers_moved, game.puzzle.par(), session.hinted.size)
+  }
+
   if hand.complaint is some(complaint) { return complaint }
-  if hand.giver is some(giver) {
-    name = troupe.title(giver)
-    return "Tap another ring to send it a dancer from {name}. Tap {name} again to stop."
-  }
-
-  if not session.hinted.is_empty() {
-    return "A dotted circle shows where a ring stands in the dance master's own solution, and with how many dancers."
-  }
-
-  "Make every ring just touch its partners. Drag a ring to move it. To resize rings, drag a dancer across, or tap one ring and then another."
-}
-
-fn verdict() -> Text {
-  (moved, par) = (session.game.dancers_moved, session.game.puzzle.par())
-  against_par = if moved < par {
-    "{par - moved} under par"
-  } else if moved == par {
-    "right on par"
-  } else {
-    "{moved - par} over par"
-  }
-
-  hints = if session.hinted.is_empty() {
-    "no hints"
-  } else {
-    session.hinted.size.with_noun("hint", "hints")
-  }
-
-  "You moved {moved.with_noun("dancer", "dancers")}, {against_par}, and took {hints}."
+  if hand.giver is some(giver) { return advice.about_giving(troupe.title(giver)) }
+  if not session.hinted.is_empty() { return advice.about_hints }
+  if session.number == 1 { advice.lesson(game) } else { advice.reminder }
 }
