@@ -5,7 +5,7 @@ import ./report
 // The first dance is a lesson, which follows what the player has done so far.
 pub fn lesson(game: Game) -> Text {
   match report.links(game)[0].contact {
-    :apart => "Poppy and Lupin are partners and must touch, but maypoles hold them in place. Make them grow: drag one of Broom's dancers into either ring."
+    :apart => "Poppy and Lupin are partners and must touch, but maypoles hold them in place. Make them grow by dragging Broom's dancers into them."
     :overlapping =>
       "Now Poppy and Lupin overlap. Drag a dancer out of either ring and back to Broom."
     :touching =>

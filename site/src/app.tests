@@ -88,3 +88,27 @@ test "the help opens, gives the tolerance, and closes" {
   tab.press("escape")
   expect not tab.is_visible("Touching: 0 to 20 cm")
 }
+
+test "the marks on the square and the gauges stand where the gaps are" {
+  tab = open_tab("/")
+
+  // Lupin lies 85.76 degrees anticlockwise from east of Poppy, whose radius is 208, across a gap
+  // of 51.
+  expect tab.attribute(css(".knot:not(:has(.bead))"), "transform")
+    == "translate(-416 319) rotate(-85.76) translate(233)"
+
+  // The bead at Lupin's end of the long cord is in Broom's color.
+  expect tab.attribute(css(".bead.troupe-broom"), "cx") == "-232"
+  expect tab.attribute(css(".links li:first-child .gauge circle"), "cx") == "51"
+  expect tab.attribute(css(".links li:first-child .gauge rect"), "width") == "20"
+  tap_rings(tab, "broom poppy poppy poppy")
+  expect tab.attribute(css(".links li:first-child .gauge circle"), "cx") == "-10"
+  expect tab.texts(css(".links .state")) == ["10 cm overlap", "552 cm apart"]
+  expect tab.count(css(".knot.overlapping")) == 1
+}
+
+test "the largest dance fits a small phone" {
+  tab = open_tab("/?dance=12")
+  tab.resize(340, 700)
+  expect not tab.overflows_horizontally(css("html"))
+}

@@ -33,7 +33,7 @@ pub view Board() {
         <Landmark obstacle={obstacle}/>
       }
       if session.is_solved { <Evening/> }
-      for link in @links { <Cord link={link}/> }
+      for link in @links { <Cord link={link} is_faint={is_aside(link)}/> }
       for i, ring in hand.preview.rings key i { <Piece index={i} ring={ring}/> }
       if not session.is_solved {
         for index in session.hinted {
@@ -44,7 +44,7 @@ pub view Board() {
         if session.is_solved {
           <Clap link={link} moment={festival.steps.claps[i]}/>
         } else {
-          <Knot link={link}/>
+          <Knot link={link} is_faint={is_aside(link)}/>
         }
       }
     </g>
@@ -57,6 +57,11 @@ pub view Board() {
       </g>
     }
   </svg>
+}
+
+// While a ring is being dragged, only its own partners matter.
+fn is_aside(link: report.Link) -> Bool {
+  hand.dragged is some(ring) and ring != link.pair.first and ring != link.pair.second
 }
 
 // A ring that can be worked by the keyboard too.

@@ -46,13 +46,16 @@ pub view DancingRing(
         </g>
       }
     </g>
-    <g class="label" transform="rotate({-tilt})">
+    <g class="label" transform="rotate({-tilt}) scale({label_scale(ring.dancers)})">
       if has_maypole { <circle class="maypole" r="52" pathLength="16"/> }
       <text class="count" y="5">"{ring.dancers}"</text>
       <text class="name" y="28">{troupe.title(index)}</text>
     </g>
   </g>
 }
+
+// A label grows with the room inside its ring, which helps most on a phone.
+fn label_scale(dancers: Count) -> F64 { min(F64(dancers + 6) / 10.0, 1.5) }
 
 // A hint, which outlines where a ring could stand and says how many dancers it would have.
 pub view ChalkMark(index: Int, ring: Ring) {
@@ -61,8 +64,8 @@ pub view ChalkMark(index: Int, ring: Ring) {
     transform="translate({ring.center.x} {ring.center.y})"
   >
     <circle r={ring.circle().radius}/>
-    <rect x="-82" y="58" width="164" height="46" rx="23"/>
-    <text y="91">"{troupe.title(index)}: {ring.dancers}"</text>
+    <rect x="-82" y="88" width="164" height="46" rx="23"/>
+    <text y="121">"{troupe.title(index)}: {ring.dancers}"</text>
   </g>
 }
 

@@ -40,20 +40,17 @@ pub var complaint: Text? = none
 // The game as it would be if the gesture ended now.
 pub live preview = previewed()
 
+live drag = if @held?.is_drag == true { @held } else { none }
+
+// The ring that's being dragged whole.
+pub live dragged = if @drag?.dancer is none { @drag?.ring } else { none }
+
 // A dancer who's been lifted, and isn't yet over a ring that would take them.
-pub live carried = if @held is some(grip)
-    and grip.is_drag
-    and grip.dancer is not none
-    and @preview.dancers_moved == session.game.dancers_moved {
-  @held
-} else {
-  none
-}
+pub live carried = if @dragged is none and @preview == session.game { @drag } else { none }
 
 fn previewed() -> Game {
   var game = copy session.game
-  grip = @held else return game
-  if not grip.is_drag { return game }
+  grip = @drag else return game
   if grip.dancer is none {
     game.place(grip.ring, landing(grip))
   } else if picking.ring_at(game, grip.to) is some(to) {

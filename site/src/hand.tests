@@ -23,6 +23,14 @@ test "a ring that's dropped close to its partner is drawn in to touch it" {
   expect tab.is_visible("1 of 2 touching") and tab.count(css(".knot.touching")) == 1
 }
 
+test "dragging a ring fades the links that aren't its own" {
+  tab = open_tab("/")
+  hold(tab, (428, 325), (450, -400))
+  expect tab.count(css(".cord.faint")) == 1 and tab.count(css(".cord.faint .troupe-broom")) == 0
+  tab.pointer_up()
+  expect tab.count(css(".faint")) == 0
+}
+
 test "a ring on the tower is marked, and the checklist says why" {
   tab = open_tab("/")
   drag(tab, (428, 325), (200, 100))

@@ -4,6 +4,6 @@ h2, p, ul, figure { margin: 0 }
 ul { padding-inline-start: 1.1rem }
 li + li { margin-top: .3rem }
 
-.examples { display: grid; grid-template-columns: repeat(3, 1fr); gap: .5rem }
+.examples { margin-block: .75rem; display: grid; grid-template-columns: repeat(3, 1fr); gap: .5rem }
 svg { display: block; width: 100%; height: auto; border-radius: 9px; background: #ecdcb9; pointer-events: none }
 figcaption { margin-top: .2rem; font-size: .8rem; text-align: center }
