@@ -112,3 +112,8 @@ test "the largest dance fits a small phone" {
   tab.resize(340, 700)
   expect not tab.overflows_horizontally(css("html"))
 }
+
+test "clicking about at random breaks nothing" {
+  set_time_limit(2m)
+  open_tab("/?dance=3").run_random_steps(60)
+}

@@ -72,7 +72,8 @@ fn landing(grip: Grip) -> Point {
 }
 
 pub fn press(event: PointerEvent) {
-  if session.is_solved or @held is not none or event.button != 0 { return }
+  is_second_finger = @held is some(grip) and grip.pointer != event.id
+  if session.is_solved or is_second_finger or event.button != 0 or event.ctrl { return }
   @complaint = none
   point = point_of(event)
   ring = picking.ring_at(session.game, point) else return let_go()
@@ -127,6 +128,14 @@ fn send(from: Int, to: Int) {
 
 pub fn cancel(event: PointerEvent) {
   if grip_of(event) is not none { @held = none }
+}
+
+// A button that's let go in another window may never be reported.
+task let_go_on_leaving {
+  loop {
+    await Window.wait_for(["blur"])
+    @held = none
+  }
 }
 
 // Drops whatever is under way.

@@ -1,7 +1,9 @@
 // In the first dance, Poppy has 9 dancers at (-416, 319), Lupin 8 at (-383, -126), and Broom, which
 // is the only one without a maypole, 11 at (428, 325).
+import random
 import test_tabs { css, open_tab }
 import ./playing { advice, center, counts, drag, gaps, hold, is_near, ring, tap_rings }
+import ./program
 
 with test_tabs
 
@@ -143,4 +145,39 @@ test "Enter and Space do what a tap does" {
   tab.press_in("Broom, 11 dancers", "enter")
   tab.press_in("Poppy, 9 dancers, at a maypole", "space")
   expect counts(tab) == "10 8 10"
+}
+
+test "a dancer who's dropped beyond the wall doesn't join a ring that stands against it" {
+  tab = open_tab("/")
+  drag(tab, (428, 325), (790, 325))
+  expect center(tab, "broom").0 == 552
+  drag(tab, (-236, 319), (870, 325))
+  expect counts(tab) == "9 8 11"
+}
+
+test "leaving for another tab puts a held ring back" {
+  tab = open_tab("/")
+  hold(tab, (428, 325), (450, -400))
+  tab.hide()
+  tab.show()
+  expect center(tab, "broom") == (428, 325)
+}
+
+test "no run of gestures changes the number of dancers on the page" {
+  tab = open_tab("/?dance=4")
+  var rng = random.new(1)
+  for _ in 0..60 {
+    (x, y) = center(tab, troupe.of(rng.below(6)).name)
+    from = ((x + 20 * rng.below(12)).clamp(-780, 780), y)
+    hold(tab, from, center(tab, troupe.of(rng.below(6)).name))
+    if rng.chance(0.2) {
+      tab.press(if rng.chance(0.5) { "escape" } else { "ctrl+z" })
+    }
+
+    tab.pointer_up()
+    expect "{tab.count(css(".dancer"))}" == tab.texts(css(".score dd"))[0]
+    expect tab.count(css(".dancer")) == program.puzzle(4).start.sum(start => start.dancers)
+  }
+
+  expect tab.texts(css(".score dd"))[1] != "0"
 }

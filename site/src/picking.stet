@@ -1,11 +1,13 @@
 // Finds what's under the pointer.
 import math { tau }
 import ./game { Game }
-import ./geometry { Point, tolerance }
+import ./geometry { Point, half_side, tolerance }
 import ./ring { Ring, radius_per_dancer }
 
 // Where rings overlap, the nearest center wins, so that no ring can be buried out of reach.
 pub fn ring_at(game: Game, point: Point) -> Int? {
+  // A pointer that has left the square is reported at the wall, where it mustn't pick a ring.
+  if max(point.x.abs(), point.y.abs()) == half_side { return none }
   covering = List.filled_by(game.rings.size, i => i).filter(i => {
     circle = game.rings[i].circle()
     circle.center.squared_distance(point) <= (circle.radius + tolerance).pow(2)

@@ -1,4 +1,5 @@
 import ./game { Game }
+import ./troupe { Troupe }
 
 // Plays the maker's solution by the moves that a player has.
 fn play_solution(edit game: Game) {
@@ -44,3 +45,10 @@ test "each named dance follows its recipe, needs a transfer, and can be played i
 test "so does an encore" (number: DanceNumber) { check_dance(number) }
 
 expect puzzle(500) == puzzle(500) and puzzle(500) != puzzle(508)
+
+test "the maker finds a puzzle for every number" {
+  set_time_limit(5m)
+  for number in 1..=last_number { expect puzzle(number).start.size <= Troupe.all.size }
+}
+
+expect next(12) == 13 and next(last_number) == 1
