@@ -71,3 +71,33 @@ test "someone who asks for less motion starts the dance themselves" {
   wait(300ms)
   expect turns(tab)[0] > 0.0
 }
+
+test "a dancer can be the move that solves it, which ends the giving" {
+  tab = open_tab("/")
+  tap_rings(tab, "broom lupin broom")
+
+  // Broom is put where it will touch Lupin once it has lost another dancer.
+  drag(tab, (428, 325), (-84, -429))
+  tab.focus(ring("broom"))
+  for _ in 0..4 { tab.press("shift+left") }
+  tap_rings(tab, "broom poppy")
+  expect tab.is_visible("The whole square turns!") and tab.count(css(".giver")) == 0
+}
+
+test "a clap flashes just as one of Poppy's dancers faces Lupin" {
+  tab = open_tab("/")
+  solve_first_dance(tab)
+  wait(1300ms)
+  var flashes = 0
+  for _ in 0..30 {
+    wait(40ms)
+    opacity = tab.attribute(css(`.clap[transform^="translate(-416 319)"]`), "opacity")?.to_float()
+    if (opacity else panic("the clap has no opacity")) < 0.9 { continue }
+    flashes += 1
+
+    // Lupin is at -85.76 degrees from Poppy, whose ten dancers are 36 degrees apart.
+    expect (turns(tab)[0] + 85.76).floor_mod(36.0) < 2.0
+  }
+
+  expect flashes > 0
+}

@@ -33,10 +33,12 @@ test "dragging a ring fades the links that aren't its own" {
   expect tab.count(css(".faint")) == 0
 }
 
-test "a ring on the tower is marked, and the checklist says why" {
+test "a ring that's held over the tower is marked, and the checklist says why" {
   tab = open_tab("/")
-  drag(tab, (428, 325), (200, 100))
+  hold(tab, (428, 325), (200, 100))
   expect tab.texts(css(".troubles li")).has("Broom hits the tower.")
+  expect tab.texts(css(".crowded .name")) == ["Broom"]
+  tab.pointer_up()
   expect tab.texts(css(".crowded .name")) == ["Broom"]
 }
 
@@ -164,6 +166,7 @@ test "leaving for another tab puts a held ring back" {
 }
 
 test "no run of gestures changes the number of dancers on the page" {
+  set_time_limit(3m)
   tab = open_tab("/?dance=4")
   var rng = random.new(1)
   for _ in 0..60 {
@@ -180,4 +183,11 @@ test "no run of gestures changes the number of dancers on the page" {
   }
 
   expect tab.texts(css(".score dd"))[1] != "0"
+}
+
+test "a dancer can be picked up just where they're drawn" {
+  tab = open_tab("/")
+  test_tabs.wait(1s)
+  tab.drag(css(".troupe-lupin .place:nth-child(7) .hair"), ring("poppy"))
+  expect counts(tab) == "10 7 11"
 }

@@ -81,3 +81,22 @@ test "a saved square with a dancer too many is thrown out" {
   tab.reload()
   expect counts(tab) == "9 8 11"
 }
+
+test "what's undone stays undone after a reload" {
+  tab = open_tab("/")
+  tap_rings(tab, "lupin poppy poppy")
+  tab.click("Undo")
+  tab.reload()
+  expect counts(tab) == "10 7 11"
+}
+
+test "the program pictures a solution only once the dance has been solved" {
+  tab = open_tab("/")
+  broom = css("li:first-child .tile .troupe-broom")
+  tab.click("All dances")
+  expect tab.attribute(broom, "cx") == "428"
+  tab.click("Close")
+  solve_first_dance(tab)
+  tab.click("All dances")
+  expect tab.attribute(broom, "cx") == "-84"
+}
