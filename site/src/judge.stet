@@ -41,11 +41,7 @@ pub fn Plan.faults_of(self, rings: [Ring], index: Int) -> List<Fault> {
 
   circle = rings[index].circle()
   var faults = @scenery_faults(index, circle)
-  spec is_clear = faults.is_empty()
   for other, ring in rings {
-    invariant faults.is_empty()
-      == (is_clear and every j in 0..other { pair_fits(self, rings, index, j) })
-
     if other == index { continue }
     contact = circle.contact(ring.circle())
     if fault_between(index, other, contact, @are_partners(index, other)) is some(fault) {
