@@ -188,6 +188,6 @@ test "no run of gestures changes the number of dancers on the page" {
 test "a dancer can be picked up just where they're drawn" {
   tab = open_tab("/")
   test_tabs.wait(1s)
-  tab.drag(css(".troupe-lupin .place:nth-child(7) .hair"), ring("poppy"))
+  tab.drag(css(".troupe-lupin .place:nth-child(5) .hair"), ring("poppy"))
   expect counts(tab) == "10 7 11"
 }
