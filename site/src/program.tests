@@ -1,4 +1,7 @@
+import codec
+import sha256 { Sha256 }
 import ./game { Game }
+import ./ring { Ring }
 import ./troupe { Troupe }
 
 // Plays the maker's solution by the moves that a player has.
@@ -52,3 +55,62 @@ test "the maker finds a puzzle for every number" {
 }
 
 expect next(12) == 13 and next(last_number) == 1
+
+// All that a link or a saved attempt relies on. Par and the hints come from the solution.
+fn written_out(made: Puzzle) -> Text {
+  var lines = List<Text>()
+  for i, role in made.roles {
+    kind = if role.has_maypole { "tied" } else { "free" }
+    lines.push("{kind} {role.spin.name} {written(made.start[i])} -> {written(made.solution[i])}")
+  }
+
+  lines.push(made.plan.partners.map(pair => "{pair.first}&{pair.second}").join(" "))
+  for obstacle in made.plan.obstacles {
+    circle = obstacle.circle
+    lines.push("{obstacle.kind.name} {circle.radius} at {circle.center.x},{circle.center.y}")
+  }
+
+  lines.join("\n")
+}
+
+fn written(ring: Ring) -> Text { "{ring.dancers} at {ring.center.x},{ring.center.y}" }
+
+fn fingerprint(first: DanceNumber, last: DanceNumber) -> Text {
+  var hash = Sha256()
+  for number in first..=last { hash.add("dance {number}\n{written_out(puzzle(number))}\n") }
+  codec.hex(hash.digest()[..8])
+}
+
+// People hold links to these squares, and saved attempts at them. If one of the next three tests
+// fails, mend the maker, and leave the figures alone. New squares need new numbers.
+test "encore 517 is the square that was published" {
+  expect written_out(puzzle(517)) == """
+    tied clockwise 12 at 85,-339 -> 7 at 85,-339
+    free counterclockwise 9 at -87,461 -> 10 at 407,-91
+    tied clockwise 7 at 284,254 -> 5 at 284,254
+    free counterclockwise 7 at 505,-580 -> 9 at -33,393
+    tied clockwise 6 at -357,148 -> 8 at -357,148
+    tied counterclockwise 8 at -291,-253 -> 9 at -291,-253
+    free clockwise 5 at -637,-135 -> 6 at -385,-607
+    0&1 1&2 2&3 3&4 0&5 4&5 5&6
+    tower 150 at 0,0
+    tree 82 at -472,417
+    well 75 at -621,-547
+    tree 88 at 630,-344
+    stall 70 at 500,213
+    tree 117 at -90,-614
+    well 61 at 299,466
+    tree 85 at 457,437
+    """
+}
+
+test "every named dance is the square that was published" {
+  expect fingerprint(1, 12) == "58164e817b9df647"
+}
+
+test "every encore is the square that was published" {
+  set_time_limit(5m)
+  expect fingerprint(13, 99) == "b8ea5303fa84b693"
+  expect fingerprint(100, 999) == "3f1aa74c9406e36c"
+  expect fingerprint(1000, 9999) == "f26efbbefa95a3cd"
+}

@@ -1,4 +1,4 @@
-import test_tabs { css, open_tab }
+import test_tabs { css, open_blank_tab, open_tab }
 import ./playing { center, counts, drag, is_near, score, solve_first_dance, tap_rings }
 
 with test_tabs
@@ -99,4 +99,30 @@ test "the program pictures a solution only once the dance has been solved" {
   solve_first_dance(tab)
   tab.click("All dances")
   expect tab.attribute(broom, "cx") == "-84"
+}
+
+// Encore 517 as the first release saved it, after a hint, two dancers from Poppy to Lupin, and a
+// drag of Iris. The page's own code, in JavaScript, has to make the square that this fits.
+const saved_encore = `{"current":517,"attempts":[[517,{"rings":[`
+  + `{"center":{"x":85,"y":-339},"dancers":10},{"center":{"x":-87,"y":461},"dancers":11},`
+  + `{"center":{"x":284,"y":254},"dancers":7},{"center":{"x":560,"y":-600},"dancers":7},`
+  + `{"center":{"x":-357,"y":148},"dancers":6},{"center":{"x":-291,"y":-253},"dancers":8},`
+  + `{"center":{"x":-637,"y":-135},"dancers":5}],"dancers_moved":2,"hinted":[0]}]],"best":[[1,2]]}`
+
+test "an attempt that an earlier release saved is taken up as it was left" {
+  tab = open_blank_tab()
+  tab.store(:local, "drum-tower", saved_encore)
+  tab.visit("/")
+  expect tab.is_visible("Dance 517") and counts(tab) == "10 11 7 7 6 8 5" and score(tab) == "54 2 7"
+  expect center(tab, "iris") == (560, -600) and tab.texts(css(".chalk text")) == ["Poppy: 7"]
+  tab.click("All dances")
+  expect tab.is_visible("First Steps, 2 of 3 stars")
+}
+
+test "a link that was shared earlier opens its square, whichever dance was being played" {
+  tab = open_tab("/")
+  tap_rings(tab, "lupin poppy")
+  tab.visit("/?dance=517")
+  expect counts(tab) == "12 9 7 7 6 8 5" and score(tab) == "54 0 7"
+  expect center(tab, "poppy") == (85, -339) and center(tab, "sage") == (-637, -135)
 }
