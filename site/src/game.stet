@@ -72,3 +72,10 @@ pub fn Game.send_dancer(edit self, from: Int, to: Int) {
   @rings[to].dancers += 1
   @dancers_moved += 1
 }
+
+// Wherever its rings have been put, a game isn't solved while they all have the counts that they
+// began with.
+pub proof fn dragging_is_not_enough(game: Game) {
+  require every i in 0..game.rings.size { game.rings[i].dancers == game.puzzle.start[i].dancers }
+  claim not game.is_solved()
+}

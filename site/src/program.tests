@@ -25,6 +25,7 @@ fn check_dance(number: DanceNumber) {
   closing = if recipe.is_garland { 1 } else { 0 }
   expect made.start.size == recipe.chain + closing + 2 * recipe.lobes + recipe.leaves
   expect made.plan.partners.size == made.start.size - 1 + closing + recipe.lobes
+  expect made.start.size <= Troupe.all.size
   expect made.roles.count(role => role.has_maypole) == recipe.maypoles
   expect made.plan.obstacles.size == 1 + recipe.props
 
@@ -41,17 +42,11 @@ fn check_dance(number: DanceNumber) {
   expect game.dancers_moved == made.par() and made.par() == recipe.strays
 }
 
-test "each named dance follows its recipe, needs a transfer, and can be played in par" {
-  for number in 1..=named_dances { check_dance(number) }
-}
-
-test "so does an encore" (number: DanceNumber) { check_dance(number) }
-
 expect puzzle(500) == puzzle(500) and puzzle(500) != puzzle(508)
 
-test "the maker finds a puzzle for every number" {
+test "the maker finds a puzzle for every number, which follows its recipe and can be played in par" {
   set_time_limit(5m)
-  for number in 1..=last_number { expect puzzle(number).start.size <= Troupe.all.size }
+  for number in 1..=last_number { check_dance(number) }
 }
 
 expect next(12) == 13 and next(last_number) == 1

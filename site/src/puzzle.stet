@@ -1,5 +1,5 @@
 // A dance to arrange. The claims on its type hold for every puzzle, however it was made.
-import ./judge { Plan }
+import ./judge { Pair, Plan }
 import ./ring { Ring, headcount }
 
 pub type Spin = clockwise | counterclockwise
@@ -33,11 +33,18 @@ pub type Puzzle {
     if @roles[i].has_maypole { @solution[i].center == @start[i].center }
   }
   claim not judge.fits(@plan, @start)
+  // Two partners who can't be dragged start out wrong, which is what makes the counts matter.
+  claim any pair in @plan.partners {
+    @roles[pair.first].has_maypole
+      and @roles[pair.second].has_maypole
+      and @start[pair.first].circle().contact(@start[pair.second].circle()) != :touching
+  }
 
 // The only way to get a puzzle. It's none if the parts would break a claim above.
 pub fn Puzzle.of(plan: Plan, roles: [Role], start: [Ring], solution: [Ring]) -> Puzzle? {
   if start.size != roles.size or solution.size != roles.size { return none }
   if not plan.partners.all(pair => turn_against(roles, pair.first, pair.second)) { return none }
+  if not plan.partners.any(pair => must_be_resized(roles, start, pair)) { return none }
   if not plan.is_met_by(solution) or plan.is_met_by(start) { return none }
   if not is_rearrangement(roles, start, solution) { return none }
   Puzzle { plan, roles, start, solution }
@@ -45,6 +52,12 @@ pub fn Puzzle.of(plan: Plan, roles: [Role], start: [Ring], solution: [Ring]) -> 
 
 fn turn_against(roles: [Role], a: Size, b: Size) -> Bool {
   a < roles.size and b < roles.size and roles[a].spin != roles[b].spin
+}
+
+fn must_be_resized(roles: [Role], rings: [Ring], pair: Pair) -> Bool {
+  roles[pair.first].has_maypole
+    and roles[pair.second].has_maypole
+    and rings[pair.first].circle().contact(rings[pair.second].circle()) != :touching
 }
 
 // Whether `after` has the rings, the dancers and the maypoles of `before`.

@@ -10,10 +10,14 @@ test "a triangle of touching rings is refused, whichever way they turn" (spins: 
     Pair { first: 2, second: 0 },
   ]
   plan = Plan { partners, obstacles: [] }
-  triangle = [ring_at(-113, 0, 4), ring_at(113, 0, 4), ring_at(0, 196, 4)]
-  start = [ring_at(-400, 0, 4), ring_at(400, 0, 4), ring_at(0, 400, 4)]
-  expect plan.is_met_by(triangle)
-  expect Puzzle.of(plan, spins.map(spin => Role { spin }), start, triangle) is none
+  triangle = [ring_at(-123, 0, 4), ring_at(123, 0, 5), ring_at(-22, 224, 5)]
+  start = [ring_at(-123, 0, 4), ring_at(123, 0, 4), ring_at(0, 500, 6)]
+  roles = List.filled_by(3, i => Role { spin: spins[i], has_maypole: i < 2 })
+
+  // The odd cycle is all that's wrong with it.
+  expect plan.is_met_by(triangle) and is_rearrangement(roles, start, triangle)
+  expect must_be_resized(roles, start, partners[0])
+  expect Puzzle.of(plan, roles, start, triangle) is none
 }
 
 test "a solution can't add a dancer or move a maypole" {
@@ -29,4 +33,17 @@ test "a solution can't add a dancer or move a maypole" {
 test "a puzzle doesn't start out solved" {
   valid = row_of_three()
   expect Puzzle.of(valid.plan, valid.roles, valid.solution, valid.solution) is none
+}
+
+test "a puzzle that dragging alone would solve is refused" {
+  valid = row_of_three()
+  one_drag_away = [ring_at(-266, 400, 5), ring_at(0, 400, 5), ring_at(500, -500, 10)]
+  expect Puzzle.of(valid.plan, valid.roles, one_drag_away, valid.solution) is none
+
+  // With either maypole gone, that ring could be dragged up to its partner.
+  for freed in [0, 1] {
+    var roles = copy valid.roles
+    roles[freed].has_maypole = false
+    expect Puzzle.of(valid.plan, roles, valid.start, valid.solution) is none
+  }
 }
