@@ -1,6 +1,6 @@
 import test_tabs { css, open_tab }
 import ./playing {
-  advice, center, counts, drag, hold, is_near, score, solve_first_dance, tap_rings,
+  advice, center, counts, drag, hold, is_near, ring, score, solve_first_dance, tap_rings,
 }
 
 with test_tabs
@@ -26,6 +26,17 @@ test "a refused move isn't scored, and leaves nothing to undo" {
   expect score(tab) == "28 1 2"
   tab.click("Undo")
   expect counts(tab) == "9 8 11" and tab.is_disabled("Undo")
+}
+
+test "moving a ring about, by pointer or keyboard, costs no move and no star" {
+  tab = open_tab("/")
+  drag(tab, (428, 325), (500, 100))
+  tab.press_in(ring("broom"), "down")
+  tab.press("shift+left")
+  expect is_near(center(tab, "broom"), (496, 140)) and score(tab) == "28 0 2"
+  drag(tab, center(tab, "broom"), (428, 325))
+  solve_first_dance(tab)
+  expect score(tab) == "28 2 2" and tab.count(css(".advice .earned")) == 3
 }
 
 test "starting over can be undone" {

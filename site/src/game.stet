@@ -2,7 +2,7 @@
 import ./geometry { Point }
 import ./judge
 import ./puzzle { Puzzle, is_rearrangement }
-import ./ring { Ring, fewest_dancers, headcount, most_dancers }
+import ./ring { Ring, dancers_between, fewest_dancers, headcount, most_dancers }
 
 pub type Refusal = same_ring | too_few_left | ring_is_full
 
@@ -17,8 +17,18 @@ pub type Game {
   claim every i in 0..@rings.size {
     if @puzzle.roles[i].has_maypole { @rings[i].center == @puzzle.start[i].center }
   }
+  // No move changes the puzzle, and so par. The score goes up by the dancers who changed rings,
+  // which makes moving a ring free.
+  claim every method {
+    identical(@puzzle, old @puzzle)
+      and @dancers_moved == old @dancers_moved + dancers_between(old @rings, @rings)
+  }
 
-pub fn Game.new(puzzle: Puzzle) -> Game { Game { puzzle, rings: puzzle.start, dancers_moved: 0 } }
+pub fn Game.new(puzzle: Puzzle) -> Game {
+  claim result.puzzle == puzzle and result.rings == puzzle.start and result.dancers_moved == 0
+
+  Game { puzzle, rings: puzzle.start, dancers_moved: 0 }
+}
 
 // Takes up a saved game, unless its rings couldn't have come from this puzzle.
 pub fn Game.resume(puzzle: Puzzle, rings: [Ring], dancers_moved: Size) -> Game? {
@@ -39,6 +49,7 @@ pub fn Game.place(edit self, index: Int, center: Point) {
   require 0 <= index < @rings.size
   claim @has_maypole(index) or @rings[index].center == center
   claim @rings[index].dancers == old @rings[index].dancers
+  claim @dancers_moved == old @dancers_moved
   claim every i in 0..@rings.size { i == index or @rings[i] == old @rings[i] }
 
   if not @has_maypole(index) { @rings[index].center = center }

@@ -1,6 +1,6 @@
 // A dance to arrange. The claims on its type hold for every puzzle, however it was made.
 import ./judge { Pair, Plan }
-import ./ring { Ring, headcount }
+import ./ring { Ring, dancers_between, headcount }
 
 pub type Spin = clockwise | counterclockwise
 
@@ -71,6 +71,8 @@ pub fn is_rearrangement(roles: [Role], before: [Ring], after: [Ring]) -> Bool {
 
 // How many dancers change rings on the way to the maker's solution. Another may take fewer.
 pub fn Puzzle.par(self) -> Int {
+  claim result == dancers_between(@start, @solution)
+
   var moved = 0
   for i, ring in @start { moved += max(0, ring.dancers - @solution[i].dancers) }
   moved

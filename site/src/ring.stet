@@ -21,6 +21,13 @@ pub fn Ring.circle(self) -> Circle { Circle { center: @center, radius: radius_fo
 
 pub fn headcount(rings: [Ring]) -> Int { rings.sum(ring => ring.dancers) }
 
+// How many dancers have to leave a ring of `before`, for each ring to have its count in `after`.
+pub spec fn dancers_between(before: [Ring], after: [Ring]) -> Int {
+  require before.size == after.size
+
+  range_list(0, before.size).sum(i => max(0, before[i].dancers - after[i].dancers))
+}
+
 pub proof fn size_follows_from_count(a: Ring, b: Ring) {
   claim (a.circle().radius == b.circle().radius) == (a.dancers == b.dancers)
   claim (a.circle().radius < b.circle().radius) == (a.dancers < b.dancers)
