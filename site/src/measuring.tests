@@ -1,6 +1,6 @@
 // Measures the picture as Chromium lays it out, after every transform and style. Lengths are in the
 // square's own centimeters.
-import test_tabs { BrowserTab, css, open_tab, wait }
+import test_tabs { BrowserTab, css, open_tab }
 import ./geometry { Circle }
 import ./hand { half_view }
 import ./playing
@@ -8,11 +8,10 @@ import ./playing
 // Between them, these have rings of every count and landmarks of every kind.
 pub const dances_to_measure = [1, 2, 3, 4, 5, 6, 7, 8, 9, 10, 11, 12, 13, 517, 9999]
 
-// Opens a dance in a window so large that a pixel is a centimeter, and lets the dancers arrive.
+// Opens a dance in a window so large that a pixel is a centimeter.
 pub fn open_to_scale(dance: Int) -> BrowserTab {
   tab = open_tab("/?dance={dance}")
   tab.resize(2 * half_view + 540, 2 * half_view + 32)
-  wait(1s)
   expect tab.bounding_box(css(".board")).width == F64(2 * half_view)
   tab
 }
