@@ -1,4 +1,5 @@
 import test_tabs { BrowserTab, css, open_blank_tab, open_tab, wait }
+import ./measuring { Drawn, measure, open_to_scale }
 import ./playing { counts, drag, hold, ring, solve_first_dance, tap_rings }
 
 with test_tabs
@@ -26,6 +27,38 @@ test "once everything fits, partners circle opposite ways and the whole square t
   // In one beat, a ring of 10 turns by 36 degrees, and a ring of 9 by 40.
   for i, expected in [36.0, -40.0, 40.0] { expect (after[i] - before[i]).is_near(expected, 0.1) }
   expect rotation(tab, ".square") > 1.0
+}
+
+// The middles of the landmarks, the rings and the paving.
+fn fixtures(tab: BrowserTab) -> List<Drawn> {
+  measure(tab, ":is(.landmark > g > circle:first-child, .floor, .paving)")
+}
+
+test "the square turns as one about the tower, and its dancers keep to their circles" {
+  tab = open_to_scale(1)
+  tab.set_frame_rate(10)
+  solve_first_dance(tab)
+  at_rest = fixtures(tab)
+  wait(8s)
+  tab.click("Pause")
+
+  // By now the view has drawn back to 78%.
+  angle = rotation(tab, ".square").to_radians()
+  expect angle > 0.2 and at_rest.size == 9
+  for i, now in fixtures(tab) {
+    (x, y) = (0.78 * at_rest[i].x, 0.78 * at_rest[i].y)
+    expect now.distance_to(x * angle.cos() - y * angle.sin(), x * angle.sin() + y * angle.cos())
+      < 1.0
+  }
+
+  for (name, dancers) in [("poppy", 10), ("lupin", 9), ("broom", 9)] {
+    floor = measure(tab, ".troupe-{name} .floor")[0]
+    skirts = measure(tab, ".troupe-{name} .skirt")
+    expect skirts.size == dancers
+    expect skirts.all(
+      skirt => skirt.distance_to(floor.x, floor.y).is_near(0.78 * F64(20 * dancers), 1.0)
+    )
+  }
 }
 
 test "nothing turns until the last ring is let go" {

@@ -1,0 +1,17 @@
+import test_tabs { open_tab }
+import ./measuring { measure_in }
+
+with test_tabs
+
+test "the help's three pictures show rings that overlap, touch and are too far apart" {
+  tab = open_tab("/")
+  tab.click("How to play")
+  contacts = [1, 2, 3].map(n => {
+    floors = measure_in(tab, "figure:nth-child({n}) svg", 330, ".floor")
+    floors[0].circle().contact(floors[1].circle())
+  })
+
+  expect contacts == [:overlapping, :touching, :apart]
+  expect tab.texts(test_tabs.css("figcaption"))
+    == ["Overlapping", "Touching: 0 to 20 cm", "Too far apart"]
+}
