@@ -32,6 +32,17 @@ pub fn Game.new(puzzle: Puzzle) -> Game {
 
 // Takes up a saved game, unless its rings couldn't have come from this puzzle.
 pub fn Game.resume(puzzle: Puzzle, rings: [Ring], dancers_moved: Size) -> Game? {
+  spec has_same_dancers =
+    rings.size == puzzle.start.size and headcount(rings) == headcount(puzzle.start)
+  claim (result is not none)
+    == (has_same_dancers and every i, role in puzzle.roles {
+      if role.has_maypole { rings[i].center == puzzle.start[i].center }
+    })
+
+  claim if result is some(game) {
+    game.puzzle == puzzle and game.rings == rings and game.dancers_moved == dancers_moved
+  }
+
   if not is_rearrangement(puzzle.roles, puzzle.start, rings) { return none }
   Game { puzzle, rings, dancers_moved }
 }
@@ -47,7 +58,7 @@ pub fn Game.has_maypole(self, index: Int) -> Bool { @puzzle.roles[index].has_may
 // Moves a ring, unless a maypole holds it. It may land on anything, which is for the judge to say.
 pub fn Game.place(edit self, index: Int, center: Point) {
   require 0 <= index < @rings.size
-  claim @has_maypole(index) or @rings[index].center == center
+  claim @puzzle.roles[index].has_maypole or @rings[index].center == center
   claim @rings[index].dancers == old @rings[index].dancers
   claim @dancers_moved == old @dancers_moved
   claim every i in 0..@rings.size { i == index or @rings[i] == old @rings[i] }

@@ -31,6 +31,12 @@ pub fn Point.squared_distance(self, other: Point) -> Int {
 pub fn Point.angle_to(self, other: Point) -> F64 { F64(other.y - @y).atan2(F64(other.x - @x)) }
 
 pub fn Circle.contact(self, other: Circle) -> Contact {
+  spec dx = @center.x - other.center.x
+  spec dy = @center.y - other.center.y
+  spec edges_meet = @radius + other.radius
+  claim (result == :overlapping) == (dx * dx + dy * dy < edges_meet * edges_meet)
+  claim (result == :apart) == (dx * dx + dy * dy > (edges_meet + 20) * (edges_meet + 20))
+
   squared = @center.squared_distance(other.center)
   radii = @radius + other.radius
   if squared < radii * radii { return :overlapping }
@@ -42,6 +48,11 @@ pub fn Circle.contact(self, other: Circle) -> Contact {
 pub fn Circle.gap(self, other: Circle) -> Int {
   claim (result < 0) == (@contact(other) == :overlapping)
   claim (result > tolerance) == (@contact(other) == :apart)
+
+  // It's less than a centimeter from the true gap.
+  spec between = result + @radius + other.radius
+  claim @center.squared_distance(other.center) < (between + 1) * (between + 1)
+  claim between == 0 or @center.squared_distance(other.center) > (between - 1) * (between - 1)
 
   squared = @center.squared_distance(other.center)
   root = squared.isqrt()

@@ -11,6 +11,10 @@ pub data Pair { first: Size, second: Size }
 pub data Plan { partners: List<Pair>, obstacles: List<Obstacle> }
 
 pub fn Plan.are_partners(self, a: Int, b: Int) -> Bool {
+  claim result == any pair in @partners {
+    (pair.first, pair.second) == (a, b) or (pair.first, pair.second) == (b, a)
+  }
+
   @partners.any(
     pair => (pair.first == a and pair.second == b) or (pair.first == b and pair.second == a)
   )

@@ -44,7 +44,13 @@ pub fn Drawn.circle(self) -> Circle {
 
 // Whether a match is what's on top at some distance from a point. Unlike a box, this takes in
 // strokes.
-pub fn is_painted(tab: BrowserTab, selector: Str, from: geometry.Point, degrees: Int, distance: Int) -> Bool {
+pub fn is_painted(
+  tab: BrowserTab,
+  selector: Str,
+  from: geometry.Point,
+  degrees: Int,
+  distance: Int,
+) -> Bool {
   angle = F64(degrees).to_radians()
   x = F64(from.x) + F64(distance) * angle.cos()
   y = F64(from.y) + F64(distance) * angle.sin()

@@ -23,6 +23,15 @@ pub fn Progress.record(edit self, number: DanceNumber, attempt: Attempt, stars: 
   claim every dance: DanceNumber { @stars(dance) >= old @stars(dance) }
   claim @stars(number) >= stars
 
+  // No star is made up either, and no other dance is touched.
+  claim (@best.get(number) else 0) == max(stars, old @best.get(number) else 0)
+  claim @current == number and @attempts.get(number) == attempt
+  claim every other: Int {
+    other == number
+      or (@best.get(other) == old @best.get(other)
+        and @attempts.get(other) == old @attempts.get(other))
+  }
+
   @current = number
   @attempts[number] = attempt
   if stars > @stars(number) { @best[number] = stars }

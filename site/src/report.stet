@@ -9,6 +9,15 @@ import ./troupe { title }
 pub data Link { key pair: Pair, first: Circle, second: Circle, contact: Contact, gap: Int }
 
 pub fn links(game: Game) -> List<Link> {
+  claim result.size == game.puzzle.plan.partners.size
+  claim every i, link in result {
+    link.pair == game.puzzle.plan.partners[i]
+      and link.first == game.rings[link.pair.first].circle()
+      and link.second == game.rings[link.pair.second].circle()
+      and link.contact == link.first.contact(link.second)
+      and link.gap == link.first.gap(link.second)
+  }
+
   game.puzzle.plan.partners.map(pair => {
     (first, second) = (game.rings[pair.first].circle(), game.rings[pair.second].circle())
     Link { pair, first, second, contact: first.contact(second), gap: first.gap(second) }

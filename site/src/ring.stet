@@ -17,7 +17,11 @@ pub Ring is Json
 
 pub fn radius_for(dancers: Count) -> Radius { dancers * radius_per_dancer + elbow_room }
 
-pub fn Ring.circle(self) -> Circle { Circle { center: @center, radius: radius_for(@dancers) } }
+pub fn Ring.circle(self) -> Circle {
+  claim result.center == @center and result.radius == 28 + 20 * @dancers
+
+  Circle { center: @center, radius: radius_for(@dancers) }
+}
 
 pub fn headcount(rings: [Ring]) -> Int { rings.sum(ring => ring.dancers) }
 
