@@ -88,6 +88,7 @@ test "the dance can be paused, but not disturbed" {
   tab.press_in(ring("broom"), "right")
   tab.press("enter")
   tab.press_in(ring("poppy"), "enter")
+  tab.press("ctrl+z")
   wait(1s)
   expect turns(tab) == paused and counts(tab) == "10 9 9"
   expect tab.is_visible("The whole square turns!")

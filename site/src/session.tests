@@ -90,6 +90,51 @@ test "what's undone stays undone after a reload" {
   expect counts(tab) == "10 7 11"
 }
 
+test "Redo and starting over are saved too" {
+  tab = open_tab("/")
+  tap_rings(tab, "lupin poppy poppy")
+  tab.click("Undo")
+  tab.click("Redo")
+  tab.reload()
+  expect counts(tab) == "11 6 11" and score(tab) == "28 2 2"
+  tab.click("Start over")
+  tab.reload()
+  expect counts(tab) == "9 8 11" and score(tab) == "28 0 2"
+}
+
+test "Undo and Redo can't bring one dance's square into another" {
+  tab = open_tab("/")
+  tap_rings(tab, "lupin poppy poppy")
+  tab.click("Undo")
+  expect tab.is_enabled("Undo") and tab.is_enabled("Redo")
+  tab.click("All dances")
+  tab.click("The Garland, 0 of 3 stars")
+  expect tab.is_disabled("Undo") and tab.is_disabled("Redo")
+  tab.press("ctrl+z")
+  expect tab.count(css(".ring")) == 6
+}
+
+test "the program is given just the stars that were earned, and a reload forgives no hint" {
+  tab = open_tab("/")
+  tab.click("Hint")
+  tab.reload()
+  solve_first_dance(tab)
+  tab.reload()
+  expect tab.count(css(".advice .earned")) == 2
+  tab.click("All dances")
+  expect tab.is_visible("First Steps, 2 of 3 stars") and tab.count(css(".tile .earned")) == 2
+}
+
+test "a tab that's behind doesn't take away the stars that another has earned" {
+  (winner, straggler) = (open_tab("/"), open_tab("/"))
+  solve_first_dance(winner)
+  tap_rings(straggler, "lupin poppy")
+  winner.reload()
+  expect counts(winner) == "10 7 11"
+  winner.click("All dances")
+  expect winner.is_visible("First Steps, 3 of 3 stars")
+}
+
 test "the program pictures a solution only once the dance has been solved" {
   tab = open_tab("/")
   broom = css("li:first-child .tile .troupe-broom")
