@@ -29,3 +29,10 @@ test "a gap that's off the gauge stops at its end, well clear of the green" {
   tap_rings(tab, "broom poppy poppy poppy lupin lupin lupin")
   expect reading(tab) == -40 and gaps(tab)[0] == "50 cm overlap"
 }
+
+test "each row wears its two partners' colors" {
+  tab = open_tab("/")
+  for (row, name) in [(1, "poppy"), (1, "lupin"), (2, "lupin"), (2, "broom")] {
+    expect tab.count(css(".links li:nth-child({row}) .swatch.troupe-{name}")) == 1
+  }
+}

@@ -1,5 +1,5 @@
 import math { tau }
-import test_tabs { BrowserTab }
+import test_tabs { BrowserTab, css, open_tab }
 import ./geometry { Circle, Point }
 import ./measuring { Drawn, dances_to_measure, is_painted, measure, open_to_scale }
 import ./playing { tap_rings }
@@ -78,6 +78,13 @@ test "the pale band is painted from a ring's edge to 20 cm outside it" {
       expect not is_painted(tab, ".troupe-{name} .reach", ring.center, degrees, edge + 21)
     }
   }
+}
+
+test "just the rings that can't be moved have a maypole and ribbons" {
+  tab = open_tab("/")
+  names = ["poppy", "lupin", "broom"]
+  expect names.map(name => tab.count(css(".troupe-{name} .maypole"))) == [1, 1, 0]
+  expect names.map(name => tab.count(css(".troupe-{name} .ribbon"))) == [9, 8, 0]
 }
 
 test "a hint is chalked at its ring's place and size in the solution" {

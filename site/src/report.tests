@@ -1,4 +1,4 @@
-import ./geometry { Point }
+import ./geometry { Coordinate, Point }
 import ./samples { row_of_three }
 
 fn with_broom_at(center: Point) -> Game {
@@ -27,4 +27,16 @@ test "the report shows something amiss exactly when the game isn't solved" (x: u
   game.send_dancer(2, 1)
   is_all_well = troubles(game).is_empty() and links(game).all(link => link.contact == :touching)
   expect is_all_well == game.is_solved()
+}
+
+fn crowded_with_broom_at(x: Coordinate, y: Coordinate) -> List<Bool> {
+  [0, 1, 2].map(ring => is_crowded(with_broom_at(Point { x, y }), ring))
+}
+
+test "a ring is marked for running into anything, but not for missing its partner" {
+  expect crowded_with_broom_at(500, -500) == [false, false, false]
+  expect crowded_with_broom_at(0, -400) == [false, false, true]  // The tower.
+  expect crowded_with_broom_at(540, 0) == [false, false, true]   // A wall.
+  expect crowded_with_broom_at(370, 400) == [false, true, true]  // Its partner.
+  expect crowded_with_broom_at(-500, 95) == [true, false, true]  // Just touching a stranger.
 }

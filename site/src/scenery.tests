@@ -1,4 +1,4 @@
-import test_tabs { css }
+import test_tabs { css, open_tab }
 import ./geometry { Point }
 import ./measuring { dances_to_measure, is_painted, measure, open_to_scale }
 import ./program
@@ -54,4 +54,10 @@ test "each wall's face is drawn 8 meters from the tower" {
     expect not is_painted(tab, ".wall", Point {}, degrees, 798)
     expect is_painted(tab, ".wall", Point {}, degrees, 802)
   }
+}
+
+test "each landmark looks like what the checklist calls it" {
+  tab = open_tab("/")
+  parts = [".tower .drum", ".tree .leaves-light", ".well .water", ".stall .awning"]
+  expect parts.map(part => tab.count(css(".landmark{part}"))) == [1, 2, 1, 1]
 }
