@@ -34,7 +34,8 @@ From the brief:
 Where the brief is silent, I decided that:
 
 - Rings that aren't partners mustn't touch either, since they could be turning the same way.
-- Some rings stand at maypoles, and can be resized but not moved. That's what makes the counts matter.
+- Some rings stand at maypoles, and can be resized but not moved. Every dance starts with two of them who are partners and don't touch, which is what makes the counts matter.
+- A dance's number always means the same square, in every release.
 - A ring has 4 to 12 dancers, and has to stay inside the square and clear of its trees, wells and stalls.
 - A dragged ring is pulled up to 30 cm toward a spot where it fits better. That doesn't loosen the judging.
 - Any arrangement that keeps the rules wins, once the last move is let go.
@@ -43,25 +44,34 @@ Where the brief is silent, I decided that:
 ## What's proved
 
 - **Dancers are conserved.** Every game, even one taken up from a save, has as many as its puzzle began with, and its maypoles haven't moved. A transfer moves exactly one dancer, is refused only at the limits of 4 and 12 or within one ring, and changes no other ring's count.
-- **Size follows from count.** Two rings are the same size exactly when their counts are equal, and more dancers make a larger ring. The figures 28 and 20 are only tested.
-- **The judge is exact.** It calls a square solved exactly when partners are within the tolerance, other rings are beyond it, nothing overlaps and every ring is inside the walls. The gap that's worked out for the checklist always agrees with the verdict on that pair.
+- **Size follows from count.** A ring is judged as a circle of 28 cm plus 20 cm for each dancer.
+- **The judge is exact.** It calls a square solved exactly when partners are from 0 to 20 cm apart, other rings are further, no ring overlaps anything and every ring is inside the walls. The checklist is given each pair of partners, with a gap that's less than a centimeter from the true one and agrees with the verdict on that pair.
 - **No puzzle has an odd cycle of partners,** and in a solved square any two rings that touch have been given opposite directions.
 - **Every puzzle has a solution** with the same dancers and maypoles, and doesn't start out solved.
-- **Saving an attempt never lowers a dance's stars,** and an unsolved square earns none.
+- **Dragging alone can't solve any dance.** Wherever the rings are put, it's unsolved while they all have the counts that they began with.
+- **Moving a ring is free.** The score starts at 0, each move adds just the dancers who changed rings, and no move changes par. Par is how many dancers have to change rings to reach the maker's solution.
+- **Each star is earned as described.** An unsolved square earns none. A solved one earns one, another exactly when the score is at most par, and another exactly when there were no hints. Fewer moves or hints never earn fewer stars, however the rings are arranged.
+- **Saving an attempt keeps the better of its stars and the earlier ones,** and changes no other dance's attempt or stars. A game is rebuilt from a save, with its rings and score, exactly when it has the puzzle's rings, dancers and maypoles.
 
-The two about puzzles hold because each of the maker's proposals is checked, on every call, and is thrown away if it fails. The maker's search isn't proved.
+The three about puzzles and dragging hold because each of the maker's proposals is checked, on every call, and is thrown away if it fails. The maker's search isn't proved.
+
+The proofs stop at the plain functions. That the page calls them with the right game and number of hints, saves the answer and draws it, is only tested. A save's score, hints and stars are taken on trust, so someone who edits their own storage can award themselves stars.
 
 ## What's only tested
 
-- That the maker finds a puzzle for each of the 9999 numbers. For the named dances and a sample of encores, that dragging alone can't solve it and that par can be reached.
+- **For all 9999 numbers,** that the maker finds a puzzle, that it can be solved in par by a player's moves, and that it's still the square that was published. That last is a fingerprint in program.tests. If it fails, old links and saves would break, so mend the maker and leave the fingerprint alone. These tests run as native code, and `stet test --js site/src/program.tests` runs them as the page's JavaScript.
+- **That what's drawn is what's judged,** by measuring the page in Chromium. On the named dances and three encores, that's the place and size of each landmark, ring and band, and where each dancer stands. On the first dance, it's also where the paint of the walls, landmarks and bands ends, to within 2 cm, and the cords, gauges, hints and turning square. A tree is judged as the circle around its lobes, whose notches are up to a tenth of its radius deep.
 - That each named dance can be won on the page.
-- The magnet, the hints, the number of stars, Undo, saving and links.
-- Everything that's drawn, including that partners are seen to turn opposite ways at the same speed, and every gesture, including interrupted ones. In a loop of rings, dancers may pass a little out of step.
-- When each note is due. Nobody has listened to the sound, or tried the page with a screen reader or on a real phone.
+- The magnet, the hints, Undo, saving, links, and the words and marks for what's in the way.
+- That partners are seen to turn opposite ways at the same speed. In a loop of rings, dancers may pass a little out of step.
+- Every gesture, including interrupted ones.
+- When each note is due.
+
+No test sees colors or opacity, so a band that had faded to nothing would pass. Nobody has listened to the sound, or tried the page with a screen reader or on a real phone.
 
 ## The code
 
-It's all in site/src, where a view's styles and a module's tests are beside it.
+It's all in site/src, where a view's styles and a module's tests are beside it. The tests share samples.tests, playing.tests, which works the page, and measuring.tests, which measures it.
 
 | | |
 |-|-|
