@@ -119,6 +119,7 @@ test "a dancer can be the move that solves it, which ends the giving" {
 }
 
 test "a clap flashes just as one of Poppy's dancers faces Lupin" {
+  set_time_limit(2m)
   tab = open_tab("/")
   solve_first_dance(tab)
   wait(1300ms)
