@@ -72,6 +72,14 @@ test "two tabs on different dances keep each other's work" {
   expect counts(first) == "10 7 11" and second.count(css(".chalk")) == 2
 }
 
+test "a hint in one tab doesn't erase the moves that were made in another" {
+  (first, second) = (open_tab("/"), open_tab("/"))
+  tap_rings(first, "lupin poppy poppy")
+  second.click("Hint")
+  first.reload()
+  expect counts(first) == "11 6 11" and first.count(css(".chalk")) == 1
+}
+
 test "a saved square with a dancer too many is thrown out" {
   tab = open_tab("/")
   tap_rings(tab, "lupin poppy")
