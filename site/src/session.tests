@@ -1,4 +1,5 @@
-import test_tabs { css, open_blank_tab, open_tab }
+import random
+import test_tabs { BrowserTab, css, open_blank_tab, open_tab }
 import ./playing { center, counts, drag, is_near, score, solve_first_dance, tap_rings }
 
 with test_tabs
@@ -78,6 +79,44 @@ test "a hint in one tab doesn't erase the moves that were made in another" {
   second.click("Hint")
   first.reload()
   expect counts(first) == "11 6 11" and first.count(css(".chalk")) == 1
+}
+
+type Step = send(from: Text, to: Text) | nudge(key: Text) | press(button: Text)
+
+const steps: List<Step> = [
+  :send("lupin", "poppy"), :send("poppy", "broom"), :nudge("up"), :nudge("shift+left"),
+  :press("Hint"), :press("Undo"), :press("Redo"), :press("Start over"),
+]
+
+fn take_step(tab: BrowserTab, step: Step) {
+  match step {
+    :send(from, to) => {
+      tap_rings(tab, "{from} {to}")
+      tab.press("escape")
+    }
+    :nudge(key) => tab.press_in(playing.ring("broom"), key)
+    :press(button) => tab.click(button)
+  }
+}
+
+fn attempt_shown(tab: BrowserTab) -> (Text, (Int, Int), Text, Int) {
+  (counts(tab), center(tab, "broom"), score(tab), tab.count(css(".chalk")))
+}
+
+test "playing a dance in two tabs comes to the same as playing it in one" {
+  set_time_limit(4m)
+  tabs = [open_tab("/"), open_tab("/")]
+  alone = open_tab("/", browser: "phone")
+  var rng = random.new(1)
+  for _ in 0..60 {
+    (tab, step) = (tabs[rng.below(2)], steps[rng.below(steps.size)])
+    if step is :press(button) and tab.is_disabled(button) { continue }
+    take_step(tab, step)
+    take_step(alone, step)
+    for either in tabs { expect attempt_shown(either) == attempt_shown(alone) }
+  }
+
+  expect attempt_shown(open_tab("/")) == attempt_shown(alone)
 }
 
 test "a saved square with a dancer too many is thrown out" {
