@@ -39,7 +39,7 @@ Where the brief is silent, I decided that:
 - A ring has 4 to 12 dancers, and has to stay inside the square and clear of its trees, wells and stalls.
 - A dragged ring is pulled up to 30 cm toward a spot where it fits better. That doesn't loosen the judging.
 - Any arrangement that keeps the rules wins, once the last move is let go.
-- If two tabs play the same dance, the one that moved last is saved. The best stars are always kept.
+- Two tabs on the same dance share one attempt, with its hints. A move in one shows in the other, and clears the other's Undo. The best stars are always kept.
 
 ## What's proved
 

@@ -1,14 +1,16 @@
-// The dance that's being arranged. Every change to it is saved at once.
+// The dance that's being arranged. Every change to it is saved at once, and every tab that
+// shows it follows.
 import router
 import storage
 import extra/undo { History }
 import ./coaching
 import ./game { Game }
 import ./geometry { Point }
+import ./hand
 import ./program { DanceNumber }
 import ./progress { Attempt, Progress }
 
-live saved = storage.slot("drum-tower", Progress {})
+live saved = storage.slot("drum-tower", Progress {}, on.outside_change: catch_up())
 pub live progress = @saved.value
 
 pub var number: DanceNumber = linked_dance() else @progress.current
@@ -31,6 +33,18 @@ pub fn open(dance: DanceNumber) {
   @history.clear()
   router.replace("?dance={dance}")
   save()
+}
+
+// Takes up what another tab has done to this dance, which the next save would otherwise erase.
+fn catch_up() {
+  (latest, hints) = @progress.resume(@number)
+  @hinted = hints
+  if latest == @game { return }
+
+  // Undo's steps and any gesture that's under way were about the square as it stood.
+  @game = latest
+  @history.clear()
+  hand.let_go()
 }
 
 pub fn place(index: Int, center: Point) {
@@ -73,6 +87,9 @@ pub fn redo() {
 
 fn save() {
   attempt = Attempt { rings: @game.rings, dancers_moved: @game.dancers_moved, hinted: @hinted }
-  (dance, earned) = (@number, @stars)
+  (dance, earned, played) = (@number, @stars, copy @game)
   @saved.change(it => it.record(dance, attempt, earned))
+
+  // A save that this tab hadn't heard of runs `catch_up` during that change, which replaces it.
+  (@game, @hinted) = (played, attempt.hinted)
 }

@@ -1,6 +1,6 @@
 import random
 import test_tabs { BrowserTab, css, open_blank_tab, open_tab }
-import ./playing { center, counts, drag, is_near, score, solve_first_dance, tap_rings }
+import ./playing { center, counts, drag, hold, is_near, score, solve_first_dance, tap_rings }
 
 with test_tabs
 
@@ -119,6 +119,18 @@ test "playing a dance in two tabs comes to the same as playing it in one" {
   expect attempt_shown(open_tab("/")) == attempt_shown(alone)
 }
 
+test "another tab ends this one's drag and its Undo only by changing the same square" {
+  (tab, twin, other) = (open_tab("/?dance=1"), open_tab("/?dance=1"), open_tab("/?dance=4"))
+  tap_rings(tab, "lupin poppy")
+  hold(tab, (428, 325), (450, -400))
+  tap_rings(other, "lupin poppy")
+  twin.click("Hint")
+  expect tab.is_enabled("Undo") and is_near(center(tab, "broom"), (450, -400))
+  tap_rings(twin, "lupin poppy")
+  tab.pointer_up()
+  expect tab.is_disabled("Undo") and center(tab, "broom") == (428, 325)
+}
+
 test "a saved square with a dancer too many is thrown out" {
   tab = open_tab("/")
   tap_rings(tab, "lupin poppy")
@@ -173,13 +185,17 @@ test "the program is given just the stars that were earned, and a reload forgive
 }
 
 test "a tab that's behind doesn't take away the stars that another has earned" {
-  (winner, straggler) = (open_tab("/"), open_tab("/"))
+  (winner, straggler) = (open_tab("/", browser: "phone"), open_tab("/"))
   solve_first_dance(winner)
+
+  // A tab is behind only if it hasn't heard of a save.
+  straggler.store(:local, "drum-tower", winner.stored(:local, "drum-tower"), is_heard: false)
   tap_rings(straggler, "lupin poppy")
-  winner.reload()
-  expect counts(winner) == "10 7 11"
-  winner.click("All dances")
-  expect winner.is_visible("First Steps, 3 of 3 stars")
+  expect counts(straggler) == "10 7 11"
+  straggler.reload()
+  expect counts(straggler) == "10 7 11"
+  straggler.click("All dances")
+  expect straggler.is_visible("First Steps, 3 of 3 stars")
 }
 
 test "the program pictures a solution only once the dance has been solved" {
