@@ -191,3 +191,11 @@ test "a dancer can be picked up just where they're drawn" {
   tab.drag(css(".troupe-lupin .place:nth-child(5) .hair"), ring("poppy"))
   expect counts(tab) == "10 7 11"
 }
+
+// In the twelfth dance, Elder lies over Poppy. Its dancer at (146, -328) is nearer Poppy's middle.
+test "a dancer who stands over another ring can be picked up" {
+  tab = open_tab("/?dance=12")
+  expect counts(tab) == "8 10 7 12 9 5 4 4 9 4"
+  drag(tab, (146, -328), center(tab, "lupin"))
+  expect counts(tab) == "8 11 7 12 9 5 4 4 8 4"
+}
