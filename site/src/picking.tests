@@ -39,8 +39,11 @@ test "a skirt picks its dancer, unless a ring's middle is there or a dancer is d
   for game in start_and_end(number) {
     for i, ring in game.rings {
       drawn_later = game.rings[i + 1..].flat_map(dancers_of)
-      for place, dancer in dancers_of(ring) {
-        for point in points_around(dancer, 24, 8).filter(is_in_square) {
+
+      // Shifting the ring by 24 cm gives a point on the hem of each skirt.
+      for center in points_around(ring.center, 24, 8) {
+        for place, point in dancers_of(Ring { ..ring, center }) {
+          if not is_in_square(point) { continue }
           if game.rings.any(rival => is_within(50, rival.center, point)) { continue }
           if drawn_later.any(rival => is_within(34, rival, point)) { continue }
           expect ring_at(game, point) == i and dancer_at(ring, point) == place
