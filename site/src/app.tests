@@ -81,6 +81,13 @@ test "the first dance teaches each step in turn" {
   expect advice(tab).starts_with("They touch!")
 }
 
+test "the lesson doesn't go on to Broom while Lupin has grown into the tower" {
+  tab = open_tab("/")
+  tap_rings(tab, "broom lupin lupin broom poppy lupin lupin poppy")
+  expect playing.counts(tab) == "7 12 9" and playing.gaps(tab)[0] == "touching"
+  expect advice(tab).starts_with("They touch, but Lupin hits the tower.")
+}
+
 test "the help opens, gives the tolerance, and closes" {
   tab = open_tab("/")
   tab.click("How to play")
