@@ -4,10 +4,14 @@ import ./report
 
 // The first dance is a lesson, which follows what the player has done so far.
 pub fn lesson(game: Game) -> Text {
-  match report.links(game)[0].contact {
+  partners = report.links(game)[0]
+  (lupin, tower) = (partners.second, game.puzzle.plan.obstacles[0].circle)
+  match partners.contact {
     :apart => "Poppy and Lupin are partners and must touch, but maypoles hold them in place. Make them grow by dragging Broom's dancers into them."
     :overlapping =>
       "Now Poppy and Lupin overlap. Drag a dancer out of either ring and back to Broom."
+    :touching if lupin.contact(tower) == :overlapping =>
+      "They touch, but Lupin hits the tower. Drag one of its dancers across to Poppy."
     :touching =>
       "They touch! Now drag Broom by its middle until it just touches Lupin, and hits nothing else."
   }
