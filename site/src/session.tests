@@ -57,6 +57,13 @@ test "an encore's address gives a friend the same square" {
   expect counts(friend) == counts(tab) and center(friend, "poppy") == center(tab, "poppy")
 }
 
+test "an encore that the page came back to can be shared by its address" {
+  tab = open_tab("/?dance=517")
+  tab.click("Hint")
+  tab.visit("/")
+  expect tab.is_visible("Dance 517") and tab.address() == "/?dance=517"
+}
+
 test "an address with no such dance opens the usual one" {
   for dance in ["0", "10000", "waltz"] {
     expect open_tab("/?dance={dance}").texts(css("h2")) == ["First Steps"]
