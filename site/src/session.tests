@@ -64,6 +64,20 @@ test "an encore that the page came back to can be shared by its address" {
   expect tab.is_visible("Dance 517") and tab.address() == "/?dance=517"
 }
 
+test "however a dance was reached, its address gives a newcomer the same one" {
+  set_time_limit(2m)
+  (tab, newcomer) = (open_blank_tab(), open_blank_tab(browser: "phone"))
+  for last_played in [1, 5, 517] {
+    tab.visit("/?dance={last_played}")
+    tab.click("Hint")
+    for address in ["/", "/?dance=3", "/?dance=10000", "/?dance=waltz", "/?from=a-friend"] {
+      tab.visit(address)
+      newcomer.visit(tab.address())
+      expect newcomer.texts(css("hgroup p")) == tab.texts(css("hgroup p"))
+    }
+  }
+}
+
 test "an address with no such dance opens the usual one" {
   for dance in ["0", "10000", "waltz"] {
     expect open_tab("/?dance={dance}").texts(css("h2")) == ["First Steps"]
