@@ -27,6 +27,11 @@ pub live is_untouched = @game == Game(@game.puzzle)
 
 fn linked_dance() -> DanceNumber? { DanceNumber.of(try (try router.query("dance")).to_int()) }
 
+// An address with no number gives a newcomer the first dance, so it has to name any other.
+task name_resumed_dance {
+  if linked_dance() is none and @number != 1 { router.replace("?dance={@number}") }
+}
+
 pub fn open(dance: DanceNumber) {
   @number = dance
   (@game, @hinted) = @progress.resume(dance)
