@@ -1,0 +1,99 @@
+"""Opens the built site in Chromium, for what a page test can't observe: its sound and its paint."""
+import contextlib
+import functools
+import http.server
+import json
+import os
+import subprocess
+import tempfile
+import threading
+import time
+
+HALF_VIEW = 880
+
+
+class Tab:
+    """Speaks the DevTools protocol. Places are given in the square's own centimeters."""
+
+    def __init__(self, browser):
+        self.browser, self.calls, self.session = browser, 0, {}
+        target = self.call("Target.createTarget", url="about:blank")
+        self.session = self.call("Target.attachToTarget", flatten=True, **target)
+        self.call("Page.enable")
+
+    def call(self, method, **params):
+        self.calls += 1
+        request = {"id": self.calls, "method": method, "params": params, **self.session}
+        self.browser.stdin.write(json.dumps(request).encode() + b"\0")
+        self.browser.stdin.flush()
+        while True:
+            reply = json.loads(b"".join(iter(lambda: self.browser.stdout.read(1) or b"\0", b"\0")))
+            if reply.get("id") == self.calls:
+                assert "result" in reply, reply
+                return reply["result"]
+
+    def evaluate(self, script):
+        return self.call("Runtime.evaluate", expression=script, returnByValue=True)["result"].get("value")
+
+    def becomes_true(self, script):
+        deadline = time.monotonic() + 20
+        while not self.evaluate(script):
+            if time.monotonic() > deadline:
+                return False
+            time.sleep(0.05)
+        return True
+
+    def pixel_of(self, place):
+        board = self.evaluate("document.querySelector('.board').getBoundingClientRect().toJSON()")
+        x, y = ((length + HALF_VIEW) * board["width"] / (2 * HALF_VIEW) for length in place)
+        return {"x": board["x"] + x, "y": board["y"] + y}
+
+    def drag(self, start, end):
+        for event, place in [("mousePressed", start), ("mouseMoved", end), ("mouseReleased", end)]:
+            self.call("Input.dispatchMouseEvent", type=event, button="left", clickCount=1, **self.pixel_of(place))
+
+    def press(self, key, code):
+        for event in ["rawKeyDown", "keyUp"]:
+            self.call("Input.dispatchKeyEvent", type=event, key=key, windowsVirtualKeyCode=code)
+
+
+class QuietHandler(http.server.SimpleHTTPRequestHandler):
+    def log_message(self, *_):
+        pass
+
+
+@contextlib.contextmanager
+def first_visit(preamble=""):
+    """A new browser on the first dance. `preamble` is JavaScript to run before the page's own."""
+    handler = functools.partial(QuietHandler, directory=os.environ["SITE"])
+    server = http.server.ThreadingHTTPServer(("127.0.0.1", 0), handler)
+    threading.Thread(target=server.serve_forever, daemon=True).start()
+    with tempfile.TemporaryDirectory(ignore_cleanup_errors=True) as profile:
+        command = [
+            os.environ.get("CHROME_PATH") or "chromium",
+            "--headless",
+            "--remote-debugging-pipe",
+            "--disable-background-networking",
+            "--autoplay-policy=document-user-activation-required",
+            "--window-size=1280,900",
+            f"--user-data-dir={profile}",
+        ]
+        if os.geteuid() == 0:
+            command.append("--no-sandbox")  # Chromium has none for root.
+
+        # Chromium takes requests on descriptor 3, and replies on 4.
+        browser = subprocess.Popen(
+            ["sh", "-c", 'exec "$@" 3<&0 4>&1 >/dev/null 2>&1', "sh", *command],
+            stdin=subprocess.PIPE,
+            stdout=subprocess.PIPE,
+        )
+        try:
+            tab = Tab(browser)
+            tab.call("Page.addScriptToEvaluateOnNewDocument", source=preamble)
+            tab.call("Page.navigate", url=f"http://127.0.0.1:{server.server_port}/")
+            assert tab.becomes_true("document.querySelector('.ring') != null"), "the page didn't load"
+            yield tab
+        finally:
+            browser.terminate()
+            browser.wait()
+            server.shutdown()
