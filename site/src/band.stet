@@ -17,10 +17,18 @@ pub fn toggle() {
   wake()
 }
 
-// A browser allows sound only after a click or a key press, so those call this.
-pub fn wake() {
+// A browser allows sound only after a click or a key press, so those call this. Some keys don't
+// count, and leave the audio suspended for a later call to resume.
+pub action wake() {
+  restart if running
+
   if @audio is none and not @is_muted and window.supports("AudioContext") {
     @audio = AudioContext()
+  }
+
+  // The puzzle goes on without music if the device won't play any.
+  if @audio is some(context) and context.state != :running {
+    await context.resume() catch _ { return }
   }
 }
 
