@@ -1,4 +1,5 @@
 """Opens the built site in Chromium, for what a page test can't observe: its sound and its paint."""
+import base64
 import contextlib
 import functools
 import http.server
@@ -8,6 +9,7 @@ import subprocess
 import tempfile
 import threading
 import time
+import zlib
 
 HALF_VIEW = 880
 
@@ -48,6 +50,13 @@ class Tab:
         x, y = ((length + HALF_VIEW) * board["width"] / (2 * HALF_VIEW) for length in place)
         return {"x": board["x"] + x, "y": board["y"] + y}
 
+    def color_at(self, place):
+        clip = {**self.pixel_of(place), "width": 1, "height": 1, "scale": 1}
+        png = base64.b64decode(self.call("Page.captureScreenshot", clip=clip)["data"])
+
+        # A picture of one pixel holds a filter's number, and then red, green and blue.
+        return tuple(scanlines(png)[1:4])
+
     def drag(self, start, end):
         for event, place in [("mousePressed", start), ("mouseMoved", end), ("mouseReleased", end)]:
             self.call("Input.dispatchMouseEvent", type=event, button="left", clickCount=1, **self.pixel_of(place))
@@ -55,6 +64,16 @@ class Tab:
     def press(self, key, code):
         for event in ["rawKeyDown", "keyUp"]:
             self.call("Input.dispatchKeyEvent", type=event, key=key, windowsVirtualKeyCode=code)
+
+
+def scanlines(png):
+    compressed, at = b"", 8
+    while at < len(png):
+        size = int.from_bytes(png[at:at + 4], "big")
+        if png[at + 4:at + 8] == b"IDAT":
+            compressed += png[at + 8:at + 8 + size]
+        at += size + 12
+    return zlib.decompress(compressed)
 
 
 class QuietHandler(http.server.SimpleHTTPRequestHandler):
