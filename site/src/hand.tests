@@ -199,3 +199,11 @@ test "a dancer who stands over another ring can be picked up" {
   drag(tab, (146, -328), center(tab, "lupin"))
   expect counts(tab) == "8 11 7 12 9 5 4 4 8 4"
 }
+
+// The tenth dance starts with Tansy too large for its place by the west wall.
+test "a dancer who stands beyond the wall can be picked up" {
+  tab = open_tab("/?dance=10")
+  expect counts(tab) == "4 8 8 6 11 7 8 9"
+  drag(tab, (-825, 229), center(tab, "poppy"))
+  expect counts(tab) == "5 8 8 6 11 7 8 8"
+}
