@@ -31,7 +31,6 @@ fn dancers_of(ring: Ring) -> List<Point> {
 }
 
 fn is_within(distance: Int, a: Point, b: Point) -> Bool { a.squared_distance(b) <= distance.pow(2) }
-fn is_in_square(point: Point) -> Bool { point.x.abs() < 800 and point.y.abs() < 800 }
 
 test "a skirt picks its dancer, unless a ring's middle is there or a dancer is drawn over it" (
   number: DanceNumber,
@@ -43,7 +42,6 @@ test "a skirt picks its dancer, unless a ring's middle is there or a dancer is d
       // Shifting the ring by 24 cm gives a point on the hem of each skirt.
       for center in points_around(ring.center, 24, 8) {
         for place, point in dancers_of(Ring { ..ring, center }) {
-          if not is_in_square(point) { continue }
           if game.rings.any(rival => is_within(50, rival.center, point)) { continue }
           if drawn_later.any(rival => is_within(34, rival, point)) { continue }
           expect ring_at(game, point) == i and dancer_at(ring, point) == place
@@ -56,7 +54,7 @@ test "a skirt picks its dancer, unless a ring's middle is there or a dancer is d
 test "a floor that no other ring reaches picks its own ring" (number: DanceNumber) {
   for game in start_and_end(number) {
     for i, ring in game.rings {
-      for point in points_around(ring.center, ring.circle().radius - 2, 90).filter(is_in_square) {
+      for point in points_around(ring.center, ring.circle().radius - 2, 90) {
         reaching =
           game.rings.count(rival => is_within(rival.circle().radius + 5, rival.center, point))
         if reaching == 1 { expect ring_at(game, point) == i }
@@ -70,7 +68,7 @@ test "a ring can be taken by its middle, even with another ring's dancer there" 
 ) {
   var game = Game(program.puzzle(number))
   free = game.puzzle.roles.find_where(role => not role.has_maypole) else panic("none is free")
-  for spot in game.rings.flat_map(dancers_of).filter(is_in_square) {
+  for spot in game.rings.flat_map(dancers_of) {
     game.place(free, Point.nearest(spot.x + 10, spot.y))
     if game.rings.count(rival => is_within(10, rival.center, spot)) > 1 { continue }
     expect ring_at(game, spot) == free and dancer_at(game.rings[free], spot) is none
