@@ -3,6 +3,7 @@ import ./choreography { square_degrees, square_scale }
 import ./dancers { ChalkMark, Dancer, DancingRing }
 import ./festival
 import ./finale { Clap, Evening }
+import ./geometry { half_side }
 import ./hand { half_view }
 import ./links { Cord, Knot }
 import ./report
@@ -49,9 +50,11 @@ pub view Board() {
       }
     </g>
     if hand.carried is some(grip) {
+      // The dancer stays in sight when the pointer leaves the picture.
+      (x, y) = (grip.to.x.clamp(-half_side, half_side), grip.to.y.clamp(-half_side, half_side))
       <g
         class="carried troupe-{troupe.of(grip.ring).name}"
-        transform="translate({grip.to.x} {grip.to.y}) scale(1.6)"
+        transform="translate({x} {y}) scale(1.6)"
       >
         <Dancer look={grip.ring * 2 + (grip.dancer else 0)}/>
       </g>

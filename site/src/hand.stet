@@ -3,7 +3,7 @@
 import ./game { Game }
 import ./geometry { Point }
 import ./magnet
-import ./picking
+import ./picking { Spot }
 import ./report
 import ./ring { fewest_dancers }
 import ./session
@@ -20,14 +20,7 @@ const stride = magnet.pull + 10
 const fine_stride = 4
 
 // `dancer` is the place of the dancer who was gripped, or none for the ring as a whole.
-pub data Grip {
-  pointer: Int,
-  ring: Int,
-  dancer: Int?,
-  from: Point,
-  to: Point,
-  is_drag: Bool = false,
-}
+pub data Grip { pointer: Int, ring: Int, dancer: Int?, from: Spot, to: Spot, is_drag: Bool = false }
 
 var held: Grip? = none
 
@@ -75,16 +68,17 @@ pub fn press(event: PointerEvent) {
   is_second_finger = @held is some(grip) and grip.pointer != event.id
   if session.is_solved or is_second_finger or event.button != 0 or event.ctrl { return }
   @complaint = none
-  point = point_of(event)
-  ring = picking.ring_at(session.game, point) else return let_go()
-  dancer = picking.dancer_at(session.game.rings[ring], point)
-  @held = Grip { pointer: event.id, ring, dancer, from: point, to: point }
+  spot = spot_of(event)
+  ring = picking.ring_at(session.game, spot) else return let_go()
+  dancer = picking.dancer_at(session.game.rings[ring], spot)
+  @held = Grip { pointer: event.id, ring, dancer, from: spot, to: spot }
 }
 
 pub fn move(event: PointerEvent) {
   var grip = grip_of(event) else return
-  grip.to = point_of(event)
-  pixels = F64(grip.from.squared_distance(grip.to)).sqrt() * event.width / F64(2 * half_view)
+  grip.to = spot_of(event)
+  distance = F64(grip.to.x - grip.from.x).hypot(F64(grip.to.y - grip.from.y))
+  pixels = distance * event.width / F64(2 * half_view)
   if pixels >= drag_threshold { grip.is_drag = true }
   @held = grip
   if not grip.is_drag { return }
@@ -172,8 +166,8 @@ fn grip_of(event: PointerEvent) -> Grip? {
   if grip.pointer == event.id { grip } else { none }
 }
 
-fn point_of(event: PointerEvent) -> Point {
-  Point.nearest(coordinate(event.x, event.width), coordinate(event.y, event.height))
+fn spot_of(event: PointerEvent) -> Spot {
+  Spot { x: coordinate(event.x, event.width), y: coordinate(event.y, event.height) }
 }
 
 fn coordinate(pixel: F64, size: F64) -> Int {

@@ -1,8 +1,15 @@
 // Finds what's under the pointer.
 import math { tau }
 import ./game { Game }
-import ./geometry { Point, half_side, tolerance }
+import ./geometry { Point, tolerance }
 import ./ring { Ring, fewest_dancers, radius_per_dancer }
+
+// Where the pointer is. Unlike a Point, it may be beyond the walls, as part of a ring may be.
+pub data Spot { x: Int, y: Int }
+
+fn Spot.squared_distance(self, point: Point) -> Int {
+  (@x - point.x).pow(2) + (@y - point.y).pow(2)
+}
 
 // Dancers are a little easier to pick up than they look.
 const dancer_reach = 32
@@ -14,38 +21,37 @@ const middle_reach = fewest_dancers * radius_per_dancer - dancer_reach
 // out of reach.
 type Part = middle | dancer | floor | band
 
-pub fn ring_at(game: Game, point: Point) -> Int? {
-  // A pointer that has left the square is reported at the wall, where it mustn't pick a ring.
-  if max(point.x.abs(), point.y.abs()) == half_side { return none }
+pub fn ring_at(game: Game, spot: Spot) -> Int? {
   covering = List.filled_by(game.rings.size, i => i).filter(i => {
     circle = game.rings[i].circle()
-    circle.center.squared_distance(point) <= (circle.radius + tolerance).pow(2)
+    spot.squared_distance(circle.center) <= (circle.radius + tolerance).pow(2)
   })
 
   covering.min_by(i => {
     ring = game.rings[i]
-    part = part_at(ring, point)
+    part = part_at(ring, spot)
 
     // Of two dancers, it's the one who's drawn on top. Otherwise it's the nearest center.
-    order = if part == :dancer { -i } else { ring.center.squared_distance(point) }
+    order = if part == :dancer { -i } else { spot.squared_distance(ring.center) }
     (Int(part), order, game.has_maypole(i), ring.dancers)
   })
 }
 
-fn part_at(ring: Ring, point: Point) -> Part {
-  squared = ring.center.squared_distance(point)
+fn part_at(ring: Ring, spot: Spot) -> Part {
+  squared = spot.squared_distance(ring.center)
   if squared < middle_reach.pow(2) { return :middle }
-  if dancer_at(ring, point) is not none { return :dancer }
+  if dancer_at(ring, spot) is not none { return :dancer }
   if squared <= ring.circle().radius.pow(2) { :floor } else { :band }
 }
 
-// The place in the ring of the dancer at a point. Place 0 is to the east, and they go clockwise.
-pub fn dancer_at(ring: Ring, point: Point) -> Int? {
+// The place in the ring of the dancer at a spot. Place 0 is to the east, and they go clockwise.
+pub fn dancer_at(ring: Ring, spot: Spot) -> Int? {
   step = tau / F64(ring.dancers)
-  nearest = (ring.center.angle_to(point) / step).round()
+  (x, y) = (F64(spot.x - ring.center.x), F64(spot.y - ring.center.y))
+  nearest = (y.atan2(x) / step).round()
   radius = F64(ring.dancers * radius_per_dancer)
-  dx = F64(point.x - ring.center.x) - radius * (nearest * step).cos()
-  dy = F64(point.y - ring.center.y) - radius * (nearest * step).sin()
+  dx = x - radius * (nearest * step).cos()
+  dy = y - radius * (nearest * step).sin()
   if dx.hypot(dy) > F64(dancer_reach) { return none }
   nearest.to_int_clamped().floor_mod(ring.dancers)
 }
