@@ -6,10 +6,19 @@ There are twelve named dances, and then encores up to number 9999. An address su
 
     stet run --watch    # serves it at http://127.0.0.1:8080
     stet test           # needs Node 22.15 or later, and Chromium
+    stet test --scripts # also checks the sound and the paint, and needs Python 3.10 or later
     stet prove
     stet release        # writes the site to site/dist
 
 It's written in Stet, whose pages are experimental. It has been tried only in Chromium.
+
+## Questions for the owner
+
+- **Should "All dances" list the encores that have been played?** Their squares and stars are saved, but once you leave one, the only way back is its address.
+- **Should Start over be undoable after a win?** Today one click discards the player's own solution for good, and keeps the stars.
+- **Should a replay earn the star for no hints?** Today you can win with every hint, start over, and copy the answer for three stars.
+- **Do dancers in a loop of rings have to meet at each clap?** In about one dance in six, some pair in the maker's solution misses by a quarter of a dancer's place or more, and by nearly half in encore 83. Exact meetings would take different squares.
+- **Should saves be guarded against editing?** Someone who edits their storage can award themselves stars. One impossible value, such as a ring of 13, makes the page start afresh for every dance.
 
 ## How to play
 
@@ -39,6 +48,9 @@ Where the brief is silent, I decided that:
 - A ring has 4 to 12 dancers, and has to stay inside the square and clear of its trees, wells and stalls.
 - A dragged ring is pulled up to 30 cm toward a spot where it fits better. That doesn't loosen the judging.
 - Any arrangement that keeps the rules wins, once the last move is let go.
+- Where rings overlap, the pointer takes a ring's middle first, then a dancer, then a floor, then a band.
+- Hints count until the dance is won, even after Start over.
+- An address with no number opens the dance that was played last, and then names it, unless it's the first.
 - Two tabs on the same dance share one attempt, with its hints. A move in one shows in the other, and clears the other's Undo. The best stars are always kept.
 
 ## What's proved
@@ -55,23 +67,23 @@ Where the brief is silent, I decided that:
 
 The three about puzzles and dragging hold because each of the maker's proposals is checked, on every call, and is thrown away if it fails. The maker's search isn't proved.
 
-The proofs stop at the plain functions. That the page calls them with the right game and number of hints, saves the answer and draws it, is only tested. A save's score, hints and stars are taken on trust, so someone who edits their own storage can award themselves stars.
+The proofs stop at these rules. That the page calls them with the right game and number of hints, saves the answer and draws it, is only tested. So are finding a dance's own save and its hints, the sum that counts its dancers, and that every square has a tower to keep clear of. A save's score, hints and stars are taken on trust.
 
 ## What's only tested
 
 - **For all 9999 numbers,** that the maker finds a puzzle, that it can be solved in par by a player's moves, and that it's still the square that was published. That last is a fingerprint in program.tests. If it fails, old links and saves would break, so mend the maker and leave the fingerprint alone. These tests run as native code, and `stet test --js site/src/program.tests` runs them as the page's JavaScript.
 - **That what's drawn is what's judged,** by measuring the page in Chromium. On the named dances and three encores, that's the place and size of each landmark, ring and band, and where each dancer stands. On the first dance, it's also where the paint of the walls, landmarks and bands ends, to within 2 cm, and the cords, gauges, hints and turning square. A tree is judged as the circle around its lobes, whose notches are up to a tenth of its radius deep.
 - That each named dance can be won on the page.
-- The magnet, the hints, Undo, saving, links, and the words and marks for what's in the way.
-- That partners are seen to turn opposite ways at the same speed. In a loop of rings, dancers may pass a little out of step.
+- The magnet, what the pointer picks, the first dance's lesson, the hints, Undo, saving, two tabs, links, and the words and marks for what's in the way.
+- That partners are seen to turn opposite ways at the same speed. That dancers meet face to face is tested just for a chain, since in a loop they may not.
 - Every gesture, including interrupted ones.
-- When each note is due.
+- When each note is due, and that Chromium plays notes once the first dance is solved.
 
-No test sees colors or opacity, so a band that had faded to nothing would pass. Nobody has listened to the sound, or tried the page with a screen reader or on a real phone.
+The only colors that a test sees are those of the first dance's bands, which have to stand out. Nobody has listened to the sound, or tried the page with a screen reader or on a real phone.
 
 ## The code
 
-It's all in site/src, where a view's styles and a module's tests are beside it. The tests share samples.tests, playing.tests, which works the page, and measuring.tests, which measures it.
+It's all in site/src, where a view's styles and a module's tests are beside it. The tests share samples.tests, playing.tests, which works the page, and measuring.tests, which measures it. The scripts in test/ open the built site in Chromium.
 
 | | |
 |-|-|
