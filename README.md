@@ -12,14 +12,6 @@ There are twelve named dances, and then encores up to number 9999. An address su
 
 It's written in Stet, whose pages are experimental. It has been tried only in Chromium.
 
-## Questions for the owner
-
-- **Should "All dances" list the encores that have been played?** Their squares and stars are saved, but once you leave one, the only way back is its address.
-- **Should Start over be undoable after a win?** Today one click discards the player's own solution for good, and keeps the stars.
-- **Should a replay earn the star for no hints?** Today you can win with every hint, start over, and copy the answer for three stars.
-- **Do dancers in a loop of rings have to meet at each clap?** In about one dance in six, some pair in the maker's solution misses by a quarter of a dancer's place or more, and by nearly half in encore 83. Exact meetings would take different squares.
-- **Should saves be guarded against editing?** Someone who edits their storage can award themselves stars. One impossible value, such as a ring of 13, makes the page start afresh for every dance.
-
 ## How to play
 
 | To | Pointer or finger | Keyboard |
@@ -39,6 +31,16 @@ From the brief:
 - Partners touch when the gap between them is from 0 to 20 cm. That one tolerance is drawn as a pale band around each ring, and on each gauge in the checklist.
 - No ring may overlap the tower or another ring.
 - No dance asks for an odd cycle of touching rings.
+
+From the owner:
+
+- Start over after a win begins a fresh attempt with no hints. Undo leads back through that attempt's moves to the win, with the rings, score, hints and stars that it had.
+- A won square offers no Undo or Redo. A reload, another dance or another tab's move ends Undo.
+- "All dances" lists under "Your encores" each encore that has a star, a hint that still counts, or a square or score that differs from its start, lowest number first.
+- Random encore can give every number from 13 to 9999, and no other.
+- A replay can earn the star for no hints.
+- Dancers in a loop of rings needn't meet exactly at each clap.
+- A player who edits their own save may award themselves stars.
 
 Where the brief is silent, I decided that:
 
