@@ -255,3 +255,21 @@ test "a link that was shared earlier opens its square, whichever dance was being
   expect counts(tab) == "12 9 7 7 6 8 5" and score(tab) == "54 0 7"
   expect center(tab, "poppy") == (85, -339) and center(tab, "sage") == (-637, -135)
 }
+
+test "an impossible ring in one dance's save costs only that attempt" {
+  tab = open_tab("/")
+  solve_first_dance(tab)
+  tab.click("Next dance")
+  tab.click("Hint")
+  text = tab.stored(:local, "drum-tower") else panic("nothing was saved")
+  expect text.contains(`"dancers":6`)
+  tab.store(:local, "drum-tower", text.replace(`"dancers":6`, `"dancers":13`), is_heard: false)
+  tab.reload()
+  expect counts(tab) == "9 9 10 6" and tab.count(css(".chalk")) == 0
+  tab.click("Hint")
+  tab.reload()
+  tab.click("All dances")
+  expect tab.is_visible("First Steps, 3 of 3 stars")
+  tab.click("First Steps, 3 of 3 stars")
+  expect tab.is_visible("The whole square turns!") and counts(tab) == "10 9 9"
+}
