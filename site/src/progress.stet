@@ -16,6 +16,8 @@ pub data Progress {
 
 pub Progress is Json
 
+pub fn Progress.from_save(text: Str) -> Progress? { json.try_decode<Progress>(text) }
+
 pub fn Progress.stars(self, number: DanceNumber) -> Stars { @best.get(number) else 0 }
 
 pub fn Progress.record(edit self, number: DanceNumber, attempt: Attempt, stars: Stars) {
