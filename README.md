@@ -34,6 +34,7 @@ From the brief:
 
 From the owner:
 
+- Damage to a save costs only the part that's damaged. A bad attempt starts that dance afresh and keeps its stars, bad stars count as none, and a bad "last played" counts as dance 1. Only a save that can't be read at all starts everything afresh.
 - Start over after a win begins a fresh attempt with no hints. Undo leads back through that attempt's moves to the win, with the rings, score, hints and stars that it had.
 - A won square offers no Undo or Redo. A reload, another dance or another tab's move ends Undo.
 - "All dances" lists under "Your encores" each encore that has a star, a hint that still counts, or a square or score that differs from its start, lowest number first.

@@ -1,12 +1,15 @@
 // What's kept between visits.
-import json { Json }
+import json { Json, RawJson }
 import ./coaching { Stars }
 import ./game { Game }
 import ./program { DanceNumber }
+import ./puzzle { Puzzle }
 import ./ring { Ring }
 
 pub data Attempt { rings: List<Ring>, dancers_moved: Size, hinted: List<Size> }
 pub Attempt is Json
+
+fn Attempt.game(self, puzzle: Puzzle) -> Game? { Game.resume(puzzle, @rings, @dancers_moved) }
 
 pub data Progress {
   current: DanceNumber = 1,
@@ -16,7 +19,38 @@ pub data Progress {
 
 pub Progress is Json
 
-pub fn Progress.from_save(text: Str) -> Progress? { json.try_decode<Progress>(text) }
+// Reads a save, and leaves out just the parts that are damaged.
+pub fn Progress.from_save(text: Str) -> Progress? {
+  whole = json.try_decode<Progress>(text) else return salvage(text)
+  numbers = whole.attempts.keys() + whole.best.keys()
+  if numbers.all(number => DanceNumber.of(number) is not none) { whole } else { salvage(text) }
+}
+
+// It's none if the text has no parts to tell apart.
+fn salvage(text: Str) -> Progress? {
+  save = try json.try_decode<Map<Text, RawJson>>(text)
+  var progress = Progress { current: part<DanceNumber>(save, "current") else 1 }
+  for (number, stars) in intact_entries<Stars>(save, "best") {
+    progress.best[number] = max(stars, progress.stars(number))
+  }
+
+  for (number, attempt) in intact_entries<Attempt>(save, "attempts") {
+    // If damage has given two attempts one number, it goes to the one that fits that dance.
+    is_stray = progress.attempts.has(number) and attempt.game(program.puzzle(number)) is none
+    if not is_stray { progress.attempts[number] = attempt }
+  }
+
+  progress
+}
+
+fn part<T: Json>(save: Map<Text, RawJson>, name: Str) -> T? {
+  json.try_decode<T>((try save.get(name)).text())
+}
+
+fn intact_entries<T: Json + Owned>(save: Map<Text, RawJson>, name: Str) -> List<(DanceNumber, T)> {
+  entries = part<List<RawJson>>(save, name) else return []
+  entries.filter_map(entry => json.try_decode<(DanceNumber, T)>(entry.text()))
+}
 
 pub fn Progress.stars(self, number: DanceNumber) -> Stars { @best.get(number) else 0 }
 
@@ -42,8 +76,7 @@ pub fn Progress.record(edit self, number: DanceNumber, attempt: Attempt, stars: 
 // A dance as it was left, with its hints. It starts afresh if what's saved doesn't fit the puzzle.
 pub fn Progress.resume(self, number: DanceNumber) -> (Game, List<Size>) {
   puzzle = program.puzzle(number)
-  if @attempts.get(number) is some(attempt)
-      and Game.resume(puzzle, attempt.rings, attempt.dancers_moved) is some(game) {
+  if @attempts.get(number) is some(attempt) and attempt.game(puzzle) is some(game) {
     return (game, List.filled_by(game.rings.size, i => Size(i)).filter(i => attempt.hinted.has(i)))
   }
 
