@@ -207,3 +207,42 @@ test "a dancer who stands beyond the wall can be picked up" {
   drag(tab, (-825, 229), center(tab, "poppy"))
   expect counts(tab) == "5 8 8 6 11 7 8 8"
 }
+
+// With 11 dancers, Broom meets the east wall at x = 552.
+test "the arrows stop a ring at the wall, and leave nothing to undo there" {
+  tab = open_tab("/")
+  for x in [468, 508, 548, 552] {
+    tab.press_in(ring("broom"), "right")
+    expect center(tab, "broom") == (x, 325)
+  }
+
+  for key in List.filled(10, "shift+right") + ["right"] {
+    tab.press(key)
+    expect center(tab, "broom") == (552, 325) and not tab.is_visible("Broom runs into the houses.")
+  }
+
+  tab.click("Undo")
+  expect center(tab, "broom") == (548, 325)
+}
+
+test "a ring that has grown into the houses can step out of them, but no further in" {
+  tab = open_tab("/")
+  for _ in 0..4 { tab.press_in(ring("broom"), "right") }
+  tap_rings(tab, "lupin broom")
+  expect counts(tab) == "9 7 12" and tab.is_visible("Broom runs into the houses.")
+  for key in ["right", "shift+right"] {
+    tab.press_in(ring("broom"), key)
+    expect center(tab, "broom") == (552, 325) and tab.texts(css(".giver .name")) == ["Lupin"]
+  }
+
+  tab.press("shift+left")
+  expect center(tab, "broom") == (548, 325)
+}
+
+// The seventh dance starts with Broom 20 cm from the west wall.
+test "the magnet doesn't turn back a step that the wall has cut short" {
+  tab = open_tab("/?dance=7")
+  expect center(tab, "broom") == (-572, -27)
+  tab.press_in(ring("broom"), "left")
+  expect center(tab, "broom") == (-592, -27)
+}
