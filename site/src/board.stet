@@ -94,10 +94,10 @@ view Piece(index: Int, ring: Ring) {
 fn press_key(ring: Int, event: KeyEvent) {
   if event.ctrl or event.meta or event.alt { return }
   match event.key {
-    "ArrowLeft" => hand.nudge(ring, -1, 0, event.shift)
-    "ArrowRight" => hand.nudge(ring, 1, 0, event.shift)
-    "ArrowUp" => hand.nudge(ring, 0, -1, event.shift)
-    "ArrowDown" => hand.nudge(ring, 0, 1, event.shift)
+    "ArrowLeft" => hand.nudge(ring, :left, event.shift)
+    "ArrowRight" => hand.nudge(ring, :right, event.shift)
+    "ArrowUp" => hand.nudge(ring, :up, event.shift)
+    "ArrowDown" => hand.nudge(ring, :down, event.shift)
     "Enter" | " " => if not event.repeat { hand.tap(ring) }
     else => return
   }

@@ -1,5 +1,6 @@
 // What the player is in the middle of doing. A gesture changes the game only as it ends, so one
 // that's interrupted leaves nothing behind.
+import ./arrows { Arrow }
 import ./game { Game }
 import ./geometry { Point }
 import ./magnet
@@ -14,10 +15,6 @@ pub const half_view = 880
 
 // A press becomes a drag once it has moved this many pixels.
 const drag_threshold = 6.0
-
-// An arrow key has to move a ring further than the magnet can pull it back.
-const stride = magnet.pull + 10
-const fine_stride = 4
 
 // `dancer` is the place of the dancer who was gripped, or none for the ring as a whole.
 pub data Grip { pointer: Int, ring: Int, dancer: Int?, from: Spot, to: Spot, is_drag: Bool = false }
@@ -139,20 +136,12 @@ pub fn let_go() {
   @complaint = none
 }
 
-// Moves a ring by an arrow key. A fine step does without the magnet.
-pub fn nudge(ring: Int, right: Int, down: Int, is_fine: Bool) {
+// Moves a ring by an arrow key.
+pub fn nudge(ring: Int, arrow: Arrow, is_fine: Bool) {
   if session.is_solved { return }
   let_go()
   if session.game.has_maypole(ring) { return refuse_to_move(ring) }
-  center = session.game.rings[ring].center
-  session.place(
-    ring,
-    if is_fine {
-      Point.nearest(center.x + right * fine_stride, center.y + down * fine_stride)
-    } else {
-      magnet.settle(session.game, ring, center.x + right * stride, center.y + down * stride)
-    },
-  )
+  session.place(ring, arrows.step(session.game, ring, arrow, is_fine))
 }
 
 fn refuse_to_move(ring: Int) {

@@ -10,7 +10,13 @@ import ./hand
 import ./program { DanceNumber }
 import ./progress { Attempt, Progress }
 
-live saved = storage.slot("drum-tower", Progress {}, from_text: Progress.from_save, on.outside_change: catch_up())
+live saved = storage.slot(
+  "drum-tower",
+  Progress {},
+  from_text: Progress.from_save,
+  on.outside_change: catch_up(),
+)
+
 pub live progress = @saved.value
 
 pub var number: DanceNumber = linked_dance() else @progress.current

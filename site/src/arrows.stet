@@ -1,0 +1,50 @@
+// Where an arrow key takes a ring.
+import ./game { Game }
+import ./geometry { Point, half_side }
+import ./magnet
+
+pub table Arrow | dx: Int | dy: Int {
+  left          | -1      | 0
+  right         | 1       | 0
+  up            | 0       | -1
+  down          | 0       | 1
+}
+
+// An arrow key has to move a ring further than the magnet can pull it back.
+const stride = magnet.pull + 10
+const fine_stride = 4
+
+// The ring's center after one press. A fine step does without the magnet.
+pub fn step(game: Game, index: Int, arrow: Arrow, is_fine: Bool) -> Point {
+  require 0 <= index < game.rings.size
+  spec start = game.rings[index].center
+  spec at_wall = half_side - game.rings[index].circle().radius
+
+  // The ring never goes against the arrow, or into the houses on any side, or further into them.
+  claim toward(arrow, result) >= toward(arrow, start)
+  claim every side: Arrow { toward(side, result) <= max(at_wall, toward(side, start)) }
+
+  // It stays put if it has reached the wall ahead, and otherwise it gets somewhere.
+  spec room_ahead = at_wall - toward(arrow, start)
+  claim if room_ahead <= 0 { result == start } else { toward(arrow, result) > toward(arrow, start) }
+
+  // A step that would cross the wall stops at it.
+  claim if 0 < room_ahead < (if is_fine { 4 } else { 40 }) { toward(arrow, result) == at_wall }
+
+  center = game.rings[index].center
+  if is_fine {
+    Point.nearest(center.x + arrow.dx * fine_stride, center.y + arrow.dy * fine_stride)
+  } else {
+    magnet.settle(game, index, center.x + arrow.dx * stride, center.y + arrow.dy * stride)
+  }
+}
+
+// How far a point is from the tower, toward the wall that an arrow points at.
+spec fn toward(arrow: Arrow, point: Point) -> Int {
+  match arrow {
+    :left => -point.x
+    :right => point.x
+    :up => -point.y
+    :down => point.y
+  }
+}
