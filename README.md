@@ -35,6 +35,7 @@ From the brief:
 From the owner:
 
 - Damage to a save costs only the part that's damaged. A bad attempt starts that dance afresh and keeps its stars, bad stars count as none, and a bad "last played" counts as dance 1. Only a save that can't be read at all starts everything afresh.
+- An arrow key never moves a ring against the arrow, into the houses or further into them. A step that would cross a wall stops at it. If the ring already meets or crosses that wall, the key does nothing.
 - Start over after a win begins a fresh attempt with no hints. Undo leads back through that attempt's moves to the win, with the rings, score, hints and stars that it had.
 - A won square offers no Undo or Redo. A reload, another dance or another tab's move ends Undo.
 - "All dances" lists under "Your encores" each encore that has a star, a hint that still counts, or a square or score that differs from its start, lowest number first.
@@ -49,7 +50,7 @@ Where the brief is silent, I decided that:
 - Some rings stand at maypoles, and can be resized but not moved. Every dance starts with two of them who are partners and don't touch, which is what makes the counts matter.
 - A dance's number always means the same square, in every release.
 - A ring has 4 to 12 dancers, and has to stay inside the square and clear of its trees, wells and stalls.
-- A dragged ring is pulled up to 30 cm toward a spot where it fits better. That doesn't loosen the judging.
+- A dragged ring is pulled up to 30 cm toward a spot where it fits better. That doesn't loosen the judging. An arrow's step is pulled too, unless Shift is held or a wall cuts it short.
 - Any arrangement that keeps the rules wins, once the last move is let go.
 - Where rings overlap, the pointer takes a ring's middle first, then a dancer, then a floor, then a band.
 - Hints count until the dance is won, even after Start over.
@@ -65,6 +66,7 @@ Where the brief is silent, I decided that:
 - **Every puzzle has a solution** with the same dancers and maypoles, and doesn't start out solved.
 - **Dragging alone can't solve any dance.** Wherever the rings are put, it's unsolved while they all have the counts that they began with.
 - **Moving a ring is free.** The score starts at 0, each move adds just the dancers who changed rings, and no move changes par. Par is how many dancers have to change rings to reach the maker's solution.
+- **An arrow's step** never goes against the arrow, or into the houses on any side, or further into them. It stops at a wall that it would cross, goes nowhere if the ring has already reached that wall, and otherwise gains ground. That each key takes its own step, and that a blocked one leaves nothing to undo, is only tested.
 - **Each star is earned as described.** An unsolved square earns none. A solved one earns one, another exactly when the score is at most par, and another exactly when there were no hints. Fewer moves or hints never earn fewer stars, however the rings are arranged.
 - **Saving an attempt keeps the better of its stars and the earlier ones,** and changes no other dance's attempt or stars. A game is rebuilt from a save, with its rings and score, exactly when it has the puzzle's rings, dancers and maypoles.
 
@@ -92,7 +94,7 @@ It's all in site/src, where a view's styles and a module's tests are beside it. 
 |-|-|
 | The rules | geometry, ring, judge, puzzle, game |
 | Making puzzles | sketch, maker, program |
-| Other plain functions | magnet, picking, report, advice, coaching, choreography, progress, troupe |
+| Other plain functions | magnet, arrows, picking, report, advice, coaching, choreography, progress, troupe |
 | State | session, hand, commands, festival, band |
 | Views | app, board, scenery, dancers, links, finale, panel, checklist, stars, chooser, help |
 

@@ -1,6 +1,6 @@
 // Where an arrow key takes a ring.
 import ./game { Game }
-import ./geometry { Point, half_side }
+import ./geometry { Circle, Point, half_side }
 import ./magnet
 
 pub table Arrow | dx: Int | dy: Int {
@@ -14,7 +14,8 @@ pub table Arrow | dx: Int | dy: Int {
 const stride = magnet.pull + 10
 const fine_stride = 4
 
-// The ring's center after one press. A fine step does without the magnet.
+// The ring's center after one press. The magnet has no say in a fine step, or in one that a wall
+// cuts short.
 pub fn step(game: Game, index: Int, arrow: Arrow, is_fine: Bool) -> Point {
   require 0 <= index < game.rings.size
   spec start = game.rings[index].center
@@ -31,12 +32,12 @@ pub fn step(game: Game, index: Int, arrow: Arrow, is_fine: Bool) -> Point {
   // A step that would cross the wall stops at it.
   claim if 0 < room_ahead < (if is_fine { 4 } else { 40 }) { toward(arrow, result) == at_wall }
 
-  center = game.rings[index].center
-  if is_fine {
-    Point.nearest(center.x + arrow.dx * fine_stride, center.y + arrow.dy * fine_stride)
-  } else {
-    magnet.settle(game, index, center.x + arrow.dx * stride, center.y + arrow.dy * stride)
-  }
+  Circle { center, radius } = game.rings[index].circle()
+  room = half_side - radius - center.x * arrow.dx - center.y * arrow.dy
+  if room <= 0 { return center }
+  length = min(room, if is_fine { fine_stride } else { stride })
+  (x, y) = (center.x + arrow.dx * length, center.y + arrow.dy * length)
+  if length == stride { magnet.settle(game, index, x, y) } else { Point { x, y } }
 }
 
 // How far a point is from the tower, toward the wall that an arrow points at.

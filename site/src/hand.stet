@@ -136,12 +136,18 @@ pub fn let_go() {
   @complaint = none
 }
 
-// Moves a ring by an arrow key.
+// Moves a ring by an arrow key. One that a wall blocks doesn't even end a gesture.
 pub fn nudge(ring: Int, arrow: Arrow, is_fine: Bool) {
   if session.is_solved { return }
+  if session.game.has_maypole(ring) {
+    let_go()
+    return refuse_to_move(ring)
+  }
+
+  center = arrows.step(session.game, ring, arrow, is_fine)
+  if center == session.game.rings[ring].center { return }
   let_go()
-  if session.game.has_maypole(ring) { return refuse_to_move(ring) }
-  session.place(ring, arrows.step(session.game, ring, arrow, is_fine))
+  session.place(ring, center)
 }
 
 fn refuse_to_move(ring: Int) {
