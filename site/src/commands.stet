@@ -13,8 +13,8 @@ pub const keyed: List<shortcuts.Command<Command>> = [
 
 pub fn is_available(command: Command) -> Bool {
   match command {
-    :undo => session.history.can_undo() and not session.is_solved
-    :redo => session.history.can_redo() and not session.is_solved
+    :undo => session.can_undo and not session.is_solved
+    :redo => session.can_redo and not session.is_solved
     :start_over => not session.is_untouched
     :hint => session.next_hint is not none and not session.is_solved
   }

@@ -21,7 +21,11 @@ pub live progress = @saved.value
 
 pub var number: DanceNumber = linked_dance() else @progress.current
 pub var game = @progress.resume(@number).0
-pub var history = History<Game>.new()
+var history = History<Game>.new()
+
+// The win that Start over left behind, with its own hints. Undo comes to it after the history's
+// steps, and it's kept apart from them since a long history forgets its oldest.
+var last_win: (Game, List<Size>)? = none
 
 // The rings whose places in the solution have been shown.
 pub var hinted = @progress.resume(@number).1
@@ -30,6 +34,8 @@ pub live stars = coaching.stars(@game, @hinted.size)
 pub live next_hint = coaching.next_hint(@game, @hinted)
 pub live is_solved = @game.is_solved()
 pub live is_untouched = @game == Game(@game.puzzle)
+pub live can_undo = @history.can_undo() or @last_win is not none
+pub live can_redo = @history.can_redo()
 
 fn linked_dance() -> DanceNumber? { DanceNumber.of(try (try router.query("dance")).to_int()) }
 
@@ -41,7 +47,7 @@ task name_resumed_dance {
 pub fn open(dance: DanceNumber) {
   @number = dance
   (@game, @hinted) = @progress.resume(dance)
-  @history.clear()
+  end_undo()
   router.replace("?dance={dance}")
   save()
 }
@@ -54,8 +60,13 @@ fn catch_up() {
 
   // Undo's steps and any gesture that's under way were about the square as it stood.
   @game = latest
-  @history.clear()
+  end_undo()
   hand.let_go()
+}
+
+fn end_undo() {
+  @history.clear()
+  @last_win = none
 }
 
 pub fn place(index: Int, center: Point) {
@@ -77,6 +88,7 @@ pub fn show_hint() {
 pub fn start_over() {
   if @is_solved {
     @history.clear()
+    @last_win = (@game, @hinted)
     @hinted = []
   } else {
     @history.record(@game)
@@ -87,7 +99,7 @@ pub fn start_over() {
 }
 
 pub fn undo() {
-  @history.undo(edit @game)
+  if not @history.undo(edit @game) { (@game, @hinted) = @last_win.take() else return }
   save()
 }
 

@@ -61,6 +61,10 @@ class Tab:
         for event, place in [("mousePressed", start), ("mouseMoved", end), ("mouseReleased", end)]:
             self.call("Input.dispatchMouseEvent", type=event, button="left", clickCount=1, **self.pixel_of(place))
 
+    def click(self, label):
+        buttons = "[...document.querySelectorAll('button')]"
+        self.evaluate(f"{buttons}.find(button => button.textContent == {label!r}).click()")
+
     def press(self, key, code):
         for event in ["rawKeyDown", "keyUp"]:
             self.call("Input.dispatchKeyEvent", type=event, key=key, windowsVirtualKeyCode=code)
