@@ -1,3 +1,4 @@
+import json
 import random
 import test_tabs { BrowserTab, css, open_blank_tab, open_tab }
 import ./playing { center, counts, drag, hold, is_near, score, solve_first_dance, tap_rings }
@@ -272,4 +273,27 @@ test "an impossible ring in one dance's save costs only that attempt" {
   expect tab.is_visible("First Steps, 3 of 3 stars")
   tab.click("First Steps, 3 of 3 stars")
   expect tab.is_visible("The whole square turns!") and counts(tab) == "10 9 9"
+}
+
+// Another tab plays the fourth dance, and this one hears of it only as it next saves.
+fn miss_a_save(tab: BrowserTab) {
+  var latest = Progress.from_save(tab.stored(:local, "drum-tower") else "") else panic("no save")
+  latest.record(4, Attempt { rings: program.puzzle(4).start, dancers_moved: 0, hinted: [0] }, 0)
+  tab.store(:local, "drum-tower", json.encode(latest), is_heard: false)
+}
+
+test "a save of another dance that's heard of late doesn't end the way back to a win" {
+  tab = open_tab("/")
+  solve_first_dance(tab)
+  path: List<Step> = [
+    :press("Start over"), :send("lupin", "poppy"), :nudge("up"), :press("Hint"), :press("Undo"),
+    :press("Redo"), :press("Undo"), :press("Undo"), :press("Undo"),
+  ]
+  for step in path {
+    miss_a_save(tab)
+    take_step(tab, step)
+    expect tab.is_visible("Next dance") or tab.is_enabled("Undo")
+  }
+
+  expect counts(tab) == "10 9 9" and tab.count(css(".advice .earned")) == 3
 }
