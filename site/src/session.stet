@@ -23,6 +23,9 @@ pub var number: DanceNumber = linked_dance() else @progress.current
 pub var game = @progress.resume(@number).0
 var history = History<Game>.new()
 
+// The game as this tab last read or saved it. It's behind `game` only while a move is being saved.
+var saved_game = @game
+
 // The win that Start over left behind, with its own hints. Undo comes to it after the history's
 // steps, and it's kept apart from them since a long history forgets its oldest.
 var last_win: (Game, List<Size>)? = none
@@ -56,10 +59,10 @@ pub fn open(dance: DanceNumber) {
 fn catch_up() {
   (latest, hints) = @progress.resume(@number)
   @hinted = hints
-  if latest == @game { return }
+  if latest == @saved_game { return }
 
   // Undo's steps and any gesture that's under way were about the square as it stood.
-  @game = latest
+  (@game, @saved_game) = (latest, latest)
   end_undo()
   hand.let_go()
 }
@@ -114,5 +117,5 @@ fn save() {
   @saved.change(it => it.record(dance, attempt, earned))
 
   // A save that this tab hadn't heard of runs `catch_up` during that change, which replaces it.
-  (@game, @hinted) = (played, attempt.hinted)
+  (@game, @saved_game, @hinted) = (played, played, attempt.hinted)
 }
