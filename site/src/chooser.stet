@@ -30,11 +30,17 @@ pub view Chooser(on.close) {
       <p>
         "Every encore is a new square. Send its address to a friend, and they'll get the same one."
       </p>
-      <button on.click={choose(named_dances + 1 + Random.below(last_number - named_dances))}>
+      <button on.click={choose(random_encore())}>
         <Icon name={icons.dices}/>"Random encore"
       </button>
     </footer>
   </Dialog>
+}
+
+fn random_encore() -> DanceNumber {
+  claim 13 <= result <= 9999
+
+  named_dances + 1 + Random.below(last_number - named_dances)
 }
 
 view Tile(number: DanceNumber, on.choose) {
