@@ -9,6 +9,8 @@ import ./stars { StarRow }
 import ./troupe
 
 pub view Chooser(on.close) {
+  live encores = session.progress.played_encores()
+
   fn choose(number: DanceNumber) {
     commands.open(number)
     on.close()
@@ -21,11 +23,21 @@ pub view Chooser(on.close) {
         <Icon name={icons.x}/>
       </button>
     </header>
-    <ol>
-      for number in 1..=named_dances {
-        <li><Tile number={number} on.choose={choose(number)}/></li>
+    <div class="dances">
+      <ol>
+        for number in 1..=named_dances {
+          <li><Tile number={number} on.choose={choose(number)}/></li>
+        }
+      </ol>
+      if not @encores.is_empty() {
+        <h3>"Your encores"</h3>
+        <ol class="encores">
+          for number in @encores {
+            <li><Encore number={number} on.choose={choose(number)}/></li>
+          }
+        </ol>
       }
-    </ol>
+    </div>
     <footer>
       <p>
         "Every encore is a new square. Send its address to a friend, and they'll get the same one."
@@ -67,6 +79,21 @@ view Tile(number: DanceNumber, on.choose) {
       }
     </svg>
     <span class="title">"{number}. {program.title(number)}"</span>
+    <StarRow earned={@stars}/>
+  </button>
+}
+
+// There may be hundreds of these, so it does without a picture.
+view Encore(number: DanceNumber, on.choose) {
+  live stars = session.progress.stars(number)
+
+  <button
+    class="plain tile"
+    aria-label="Encore {number}, {@stars} of 3 stars"
+    aria-current={number == session.number}
+    on.click={on.choose()}
+  >
+    <span class="title">"{number}"</span>
     <StarRow earned={@stars}/>
   </button>
 }

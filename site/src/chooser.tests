@@ -1,5 +1,8 @@
-import test_tabs { open_tab }
+import json
+import test_tabs { css, open_blank_tab, open_tab }
 import ./measuring { measure_in }
+import ./playing { counts, score, tap_rings }
+import ./progress { Progress }
 
 with test_tabs
 
@@ -45,4 +48,55 @@ test "twenty presses of Random encore don't all open the same one" {
   }
 
   expect opened.size > 1
+}
+
+test "the encores that were played are listed, and are taken up as they were left" {
+  tab = open_tab("/")
+  tab.click("All dances")
+  expect not tab.is_visible("Your encores")
+  tab.visit("/?dance=517")
+  tap_rings(tab, "poppy lupin")
+  tab.visit("/?dance=83")
+  tab.click("Hint")
+  tab.visit("/?dance=600")
+  tap_rings(tab, "poppy broom")
+  expect tab.is_enabled("Undo")
+  tab.click("Undo")
+  tab.click("All dances")
+  expect tab.is_visible("Your encores") and tab.texts(css(".encores .title")) == ["83", "517"]
+  expect tab.count(css(".encores .earned")) == 0 and tab.count(css("[aria-current=true]")) == 0
+  tab.click("Encore 517, 0 of 3 stars")
+  expect counts(tab) == "11 10 7 7 6 8 5" and score(tab) == "54 1 7"
+  expect tab.address() == "/?dance=517"
+  tab.click("All dances")
+  expect tab.texts(css("[aria-current=true] .title")) == ["517"]
+}
+
+test "with 300 encores on a phone, each has its stars, and Random encore stays in sight" {
+  set_time_limit(2m)
+  var saved = Progress {}
+  for number in 9700..=9999 { saved.best[number] = 1 + number % 3 }
+  tab = open_blank_tab()
+  tab.store(:local, "drum-tower", json.encode(saved))
+  tab.visit("/")
+  tab.click("All dances")
+  expect tab.count(css(".encores li")) == 300 and tab.count(css(".encores .earned")) == 600
+  expect tab.count(css(".encores li:first-child .earned")) == 2
+  last = "Encore 9999, 1 of 3 stars"
+  for (width, height) in [(340, 640), (740, 340)] {
+    tab.resize(width, height)
+    expect not tab.overflows_horizontally(css(".dances"))
+    for scrolled_to in ["First Steps, 0 of 3 stars", last] {
+      tab.focus(scrolled_to)
+      for button in [scrolled_to, "Close", "Random encore"] {
+        box = tab.bounding_box(button)
+        expect 0.0 < box.y + box.height / 2.0 < F64(height) and box.x + box.width <= F64(width)
+      }
+    }
+
+    expect tab.bounding_box(last).width >= 44.0 and tab.bounding_box(last).height >= 44.0
+  }
+
+  tab.click(last)
+  expect tab.is_visible("Dance 9999")
 }

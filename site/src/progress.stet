@@ -2,7 +2,7 @@
 import json { Json, RawJson }
 import ./coaching { Stars }
 import ./game { Game }
-import ./program { DanceNumber }
+import ./program { DanceNumber, last_number, named_dances }
 import ./puzzle { Puzzle }
 import ./ring { Ring }
 
@@ -81,4 +81,22 @@ pub fn Progress.resume(self, number: DanceNumber) -> (Game, List<Size>) {
   }
 
   (Game(puzzle), [])
+}
+
+// The encores that are worth coming back to, lowest first.
+pub fn Progress.played_encores(self) -> List<DanceNumber> {
+  var encores = List<DanceNumber>()
+  for number in named_dances + 1..=last_number {
+    if @has_played(number) { encores.push(number) }
+  }
+
+  encores
+}
+
+// Just opening a dance saves an attempt, so it takes the puzzle to tell whether it was played.
+fn Progress.has_played(self, number: DanceNumber) -> Bool {
+  if @stars(number) > 0 { return true }
+  if not @attempts.has(number) { return false }
+  (game, hinted) = @resume(number)
+  not hinted.is_empty() or game != Game(game.puzzle)
 }
