@@ -125,9 +125,23 @@ fn scatter(edit rings: List<Ring>, roles: [Role], plan: Plan, edit rng: Rng) {
     if role.has_maypole { continue }
     limit = half_side - rings[i].circle().radius - 20
     spots = List.filled_by(150, _ => Ring { ..rings[i], center: random_point(limit, edit rng) })
-    rings[i] = spots.max_by(spot => min(room_around(spot, taken), 60)) else panic("there are spots")
+    rings[i] = emptiest(spots, taken)
     taken.push(rings[i].circle())
   }
+}
+
+// The first spot with 60 cm around it, or else the first with the most. Listing the encores makes
+// hundreds of puzzles, so a spot is given up at the first thing that's too close.
+fn emptiest(spots: [Ring], taken: [Circle]) -> Ring {
+  var best = spots[0], most_room = room_around(spots[0], taken)
+  for spot in spots {
+    if most_room >= 60 { break }
+    if taken.all(circle => spot.circle().gap(circle) > most_room) {
+      (best, most_room) = (spot, room_around(spot, taken))
+    }
+  }
+
+  best
 }
 
 fn room_around(ring: Ring, taken: [Circle]) -> Int {
