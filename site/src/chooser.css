@@ -1,7 +1,8 @@
 /* Only the dances scroll, so that Close and Random encore stay in sight. */
 .chooser { display: flex; flex-direction: column; width: 58rem; max-width: calc(100vw - 1rem) }
-.dances { overflow-y: auto }
+.dances { overflow-y: auto; margin: -.25rem; padding: .25rem /* Room for a tile's focus ring. */ }
 header, footer { display: flex; justify-content: space-between; align-items: center; gap: 1rem }
+footer { margin-top: 1rem }
 footer p { flex: 1 12rem; margin: 0; font-size: .875rem; color: var(--muted-foreground) }
 h2 { margin: 0 }
 h3 { margin: 1rem 0 .5rem }
@@ -16,7 +17,6 @@ ol {
 }
 
 .encores { grid-template-columns: repeat(auto-fill, minmax(4.25rem, 1fr)) }
-.encores .tile { background: var(--muted) }
 li { margin: 0 }
 .tile { display: grid; justify-items: center; gap: .25rem; width: 100%; padding: .4rem; border-radius: 14px }
 .tile:hover { background: var(--muted) }

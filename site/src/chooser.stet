@@ -9,7 +9,22 @@ import ./stars { StarRow }
 import ./troupe
 
 pub view Chooser(on.close) {
-  live encores = session.progress.played_encores()
+  var encores: List<DanceNumber> = []
+
+  // On a slow device, the dialog opens with the encores found so far, and the rest follow.
+  task find_encores {
+    restart on session.progress
+
+    @encores = []
+    var draw_at = Clock.monotonic() + 450ms
+    for number in named_dances + 1..=last_number {
+      if session.progress.has_played(number) { @encores.push(number) }
+      if Clock.monotonic() > draw_at {
+        _ = await Window.next_frame()
+        draw_at = Clock.monotonic() + 50ms
+      }
+    }
+  }
 
   fn choose(number: DanceNumber) {
     commands.open(number)

@@ -72,6 +72,18 @@ test "the encores that were played are listed, and are taken up as they were lef
   expect tab.texts(css("[aria-current=true] .title")) == ["517"]
 }
 
+test "the list goes from 13 to 9999, and follows another tab while it's open" {
+  (tab, other) = (open_tab("/?dance=9999"), open_blank_tab())
+  tab.click("Hint")
+  tab.click("All dances")
+  for dance in [12, 13] {
+    other.visit("/?dance={dance}")
+    other.click("Hint")
+  }
+
+  expect tab.texts(css(".encores .title")) == ["13", "9999"]
+}
+
 test "with 300 encores on a phone, each has its stars, and Random encore stays in sight" {
   set_time_limit(2m)
   var saved = Progress {}

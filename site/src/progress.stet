@@ -2,7 +2,7 @@
 import json { Json, RawJson }
 import ./coaching { Stars }
 import ./game { Game }
-import ./program { DanceNumber, last_number, named_dances }
+import ./program { DanceNumber }
 import ./puzzle { Puzzle }
 import ./ring { Ring }
 
@@ -83,18 +83,9 @@ pub fn Progress.resume(self, number: DanceNumber) -> (Game, List<Size>) {
   (Game(puzzle), [])
 }
 
-// The encores that are worth coming back to, lowest first.
-pub fn Progress.played_encores(self) -> List<DanceNumber> {
-  var encores = List<DanceNumber>()
-  for number in named_dances + 1..=last_number {
-    if @has_played(number) { encores.push(number) }
-  }
-
-  encores
-}
-
-// Just opening a dance saves an attempt, so it takes the puzzle to tell whether it was played.
-fn Progress.has_played(self, number: DanceNumber) -> Bool {
+// Whether a dance has anything to come back to. Just opening one saves an attempt, so this may have
+// to make its puzzle, which takes a few milliseconds.
+pub fn Progress.has_played(self, number: DanceNumber) -> Bool {
   if @stars(number) > 0 { return true }
   if not @attempts.has(number) { return false }
   (game, hinted) = @resume(number)

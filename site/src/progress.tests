@@ -113,7 +113,7 @@ fn opened(number: DanceNumber) -> Attempt {
   Attempt { rings: program.puzzle(number).start, dancers_moved: 0, hinted: [] }
 }
 
-test "an encore is listed for a star, a hint, a square or a score, lowest first" {
+test "a dance has been played if it has a star, a hint, or another square or score" {
   var dragged = opened(517)
   dragged.rings[3].center.x += 1
   var progress = Progress {}
@@ -122,15 +122,14 @@ test "an encore is listed for a star, a hint, a square or a score, lowest first"
   progress.record(13, Attempt { ..opened(13), hinted: [0] }, 0)
   progress.record(1000, Attempt { ..opened(1000), dancers_moved: 2 }, 0)
   progress.best[83] = 3
-  expect progress.played_encores() == [13, 83, 517, 1000, 9999]
+  for number in [13, 83, 517, 1000, 9999] { expect progress.has_played(number) }
 }
 
-test "no named dance is listed, nor an encore that would open as it starts" {
+test "one with no star that would open as it starts hasn't been played" {
   var progress = Progress {}
-  progress.record(12, Attempt { ..opened(12), hinted: [0] }, 3)
   progress.record(600, opened(600), 0)
   progress.record(601, Attempt { ..opened(601), hinted: [99] }, 0)
   progress.record(602, Attempt { ..opened(1), dancers_moved: 2, hinted: [0] }, 0)
   progress.best[603] = 0
-  expect progress.played_encores().is_empty()
+  for number in 600..=604 { expect not progress.has_played(number) }
 }

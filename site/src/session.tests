@@ -246,7 +246,7 @@ test "an attempt that an earlier release saved is taken up as it was left" {
   expect tab.is_visible("Dance 517") and counts(tab) == "10 11 7 7 6 8 5" and score(tab) == "54 2 7"
   expect center(tab, "iris") == (560, -600) and tab.texts(css(".chalk text")) == ["Poppy: 7"]
   tab.click("All dances")
-  expect tab.is_visible("First Steps, 2 of 3 stars")
+  expect tab.is_visible("First Steps, 2 of 3 stars") and tab.is_visible("Encore 517, 0 of 3 stars")
 }
 
 test "a link that was shared earlier opens its square, whichever dance was being played" {
