@@ -6,7 +6,7 @@ There are twelve named dances, and then encores up to number 9999. An address su
 
     stet run --watch    # serves it at http://127.0.0.1:8080
     stet test           # needs Node 22.15 or later, and Chromium
-    stet test --scripts # also checks the sound and the paint, and needs Python 3.10 or later
+    stet test --scripts # also runs the scripts in test/, which need Python 3.10 or later
     stet prove
     stet release        # writes the site to site/dist
 
@@ -54,6 +54,8 @@ Where the brief is silent, I decided that:
 - Any arrangement that keeps the rules wins, once the last move is let go.
 - Where rings overlap, the pointer takes a ring's middle first, then a dancer, then a floor, then a band.
 - Hints count until the dance is won, even after Start over.
+- Undo remembers 1000 moves. Past the oldest of those, it goes straight to the win that was started over, if there is one.
+- On a slow device, "All dances" opens with the encores that it has found in about half a second, and the rest follow.
 - An address with no number opens the dance that was played last, and then names it, unless it's the first.
 - Two tabs on the same dance share one attempt, with its hints. A move in one shows in the other, and clears the other's Undo. The best stars are always kept.
 
@@ -69,6 +71,7 @@ Where the brief is silent, I decided that:
 - **An arrow's step** never goes against the arrow, or into the houses on any side, or further into them. It stops at a wall that it would cross, goes nowhere if the ring has already reached that wall, and otherwise gains ground. That each key takes its own step, and that a blocked one leaves nothing to undo, is only tested.
 - **Each star is earned as described.** An unsolved square earns none. A solved one earns one, another exactly when the score is at most par, and another exactly when there were no hints. Fewer moves or hints never earn fewer stars, however the rings are arranged.
 - **Saving an attempt keeps the better of its stars and the earlier ones,** and changes no other dance's attempt or stars. A game is rebuilt from a save, with its rings and score, exactly when it has the puzzle's rings, dancers and maypoles.
+- **Random encore's draw** is never below 13 or above 9999. That it can give each of those numbers is only tested.
 
 The three about puzzles and dragging hold because each of the maker's proposals is checked, on every call, and is thrown away if it fails. The maker's search isn't proved.
 
@@ -79,6 +82,9 @@ The proofs stop at these rules. That the page calls them with the right game and
 - **For all 9999 numbers,** that the maker finds a puzzle, that it can be solved in par by a player's moves, and that it's still the square that was published. That last is a fingerprint in program.tests. If it fails, old links and saves would break, so mend the maker and leave the fingerprint alone. These tests run as native code, and `stet test --js site/src/program.tests` runs them as the page's JavaScript.
 - **That what's drawn is what's judged,** by measuring the page in Chromium. On the named dances and three encores, that's the place and size of each landmark, ring and band, and where each dancer stands. On the first dance, it's also where the paint of the walls, landmarks and bands ends, to within 2 cm, and the cords, gauges, hints and turning square. A tree is judged as the circle around its lobes, whose notches are up to a tenth of its radius deep.
 - That each named dance can be won on the page.
+- **That damage to a save costs only the damaged part,** by putting impossible values in place of each number, entry and list of one.
+- **That Undo brings back a win** with its own hints and stars, even after more than 1000 moves.
+- **Which encores are listed,** and that 300 fit a phone. The time was only measured by hand: with 300, the dialog opened in 0.2 to 0.6 s, and in 0.9 s with the processor slowed four times.
 - The magnet, what the pointer picks, the first dance's lesson, the hints, Undo, saving, two tabs, links, and the words and marks for what's in the way.
 - That partners are seen to turn opposite ways at the same speed. That dancers meet face to face is tested just for a chain, since in a loop they may not.
 - Every gesture, including interrupted ones.
@@ -100,6 +106,6 @@ It's all in site/src, where a view's styles and a module's tests are beside it. 
 
 The page uses Stet's look, icons, dialogs, shortcuts and extra/undo. It leaves these parts:
 
-- extra/data_table, since the checklist is a short list in a fixed order, with nothing to sort, filter or select.
+- extra/data_table, since the checklist is a short list and the encores are a grid of buttons, each in a fixed order with nothing to sort, filter or select.
 - extra/zoomable and extra/gestures, which pan and zoom a whole picture. Here a drag moves one piece, and the square is always in view.
 - Toasts and tooltips. A refusal is shown in the advice box, where it can't cover the square and a finger doesn't need to hover.

@@ -1,4 +1,4 @@
-"""Opens the built site in Chromium, for what a page test can't observe: its sound and its paint."""
+"""Opens the built site in Chromium, for what a page test can't observe, such as its sound, paint and speed."""
 import base64
 import contextlib
 import functools
