@@ -43,6 +43,19 @@ From the owner:
 - A replay can earn the star for no hints.
 - Dancers in a loop of rings needn't meet exactly at each clap.
 - A player who edits their own save may award themselves stars.
+- Pointing at, holding, tapping or focusing a ring picks out its partners and its rows in the checklist, and draws its cords on top. Pointing at or tapping a row does that for its pair.
+
+From the owner, about homemade dances:
+
+- A finished square has 3 to 10 rings, all linked through partners, and up to eight trees, wells or stalls. Rings that touch are partners. Nothing overlaps anything or runs into the houses, some pair of partners both have maypoles, and there's no odd cycle.
+- A title has up to 30 characters, and is "My dance" if blank.
+- The start is the finished square after a player's moves, with some pair of partners at maypoles apart or overlapping. Par is how many dancers must change rings to get back. Changing anything but the title resets the start.
+- Undo and Redo cover every change to the draft, including a Remix, and the draft is kept between visits.
+- An address holds the whole dance in at most 600 characters, and gives everyone the same dance, in every release.
+- Whatever its address says, a homemade dance that opens can be won in par, can't be won by dragging alone, and has no odd cycle.
+- An address that's cut short, or holds a dance that the workshop would refuse, says so, offers the last dance, and changes nothing that's saved.
+- Dances that differ in anything each have their own attempt and stars. "All dances" lists each one that was made or opened, once, newest first. After one, Next dance opens "All dances".
+- Nothing that's made or opened, and no damage to a draft or a homemade dance's save, costs another dance's square or stars.
 
 Where the brief is silent, I decided that:
 
