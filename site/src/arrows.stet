@@ -1,5 +1,5 @@
 // Where an arrow key takes a ring.
-import ./game { Game }
+import ./layout { Layout }
 import ./geometry { Circle, Point, half_side }
 import ./magnet
 
@@ -16,10 +16,10 @@ const fine_stride = 4
 
 // The ring's center after one press. The magnet has no say in a fine step, or in one that a wall
 // cuts short.
-pub fn step(game: Game, index: Int, arrow: Arrow, is_fine: Bool) -> Point {
-  require 0 <= index < game.rings.size
-  spec start = game.rings[index].center
-  spec at_wall = half_side - game.rings[index].circle().radius
+pub fn step(layout: Layout, index: Int, arrow: Arrow, is_fine: Bool) -> Point {
+  require 0 <= index < layout.rings.size
+  spec start = layout.rings[index].center
+  spec at_wall = half_side - layout.rings[index].circle().radius
 
   // The ring never goes against the arrow, or into the houses on any side, or further into them.
   claim toward(arrow, result) >= toward(arrow, start)
@@ -32,12 +32,12 @@ pub fn step(game: Game, index: Int, arrow: Arrow, is_fine: Bool) -> Point {
   // A step that would cross the wall stops at it.
   claim if 0 < room_ahead < (if is_fine { 4 } else { 40 }) { toward(arrow, result) == at_wall }
 
-  Circle { center, radius } = game.rings[index].circle()
+  Circle { center, radius } = layout.rings[index].circle()
   room = half_side - radius - center.x * arrow.dx - center.y * arrow.dy
   if room <= 0 { return center }
   length = min(room, if is_fine { fine_stride } else { stride })
   (x, y) = (center.x + arrow.dx * length, center.y + arrow.dy * length)
-  if length == stride { magnet.settle(game, index, x, y) } else { Point { x, y } }
+  if length == stride { magnet.settle(layout, index, x, y) } else { Point { x, y } }
 }
 
 // How far a point is from the tower, toward the wall that an arrow points at.

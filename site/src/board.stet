@@ -30,7 +30,7 @@ pub view Board() {
   >
     <g class="square" transform="rotate({@tilt}) scale({square_scale(festival.beats)})">
       <Village/>
-      for i, obstacle in session.game.puzzle.plan.obstacles key i {
+      for i, obstacle in session.layout.plan.obstacles key i {
         <Landmark obstacle={obstacle}/>
       }
       if session.is_solved { <Evening/> }

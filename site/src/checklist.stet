@@ -1,7 +1,7 @@
 // Lists the partners, with the gap of each pair against the tolerance, and anything that's in the
 // way.
 import icons { Icon }
-import ./game { Game }
+import ./layout { Layout }
 import ./geometry { tolerance }
 import ./report { Link }
 import ./troupe
@@ -9,8 +9,8 @@ import ./troupe
 // A gauge shows this much on each side of the tolerance.
 const gauge_margin = 40
 
-pub view Checklist(game: Game) {
-  live links = report.links(game)
+pub view Checklist(layout: Layout) {
+  live links = report.links(layout)
   live touching = @links.count(link => link.contact == :touching)
 
   <section aria-label="Partners">
@@ -22,7 +22,7 @@ pub view Checklist(game: Game) {
       "Rings touch at a gap of 0 to {tolerance} cm, the width of their pale bands."
     </p>
     <ul class="troubles" aria-label="In the way">
-      for i, trouble in report.troubles(game) key i {
+      for i, trouble in report.troubles(layout) key i {
         <li><Icon name={icons.triangle_alert}/>{trouble}</li>
       }
     </ul>

@@ -1,10 +1,9 @@
 // A puzzle in play, and the two moves that a player has.
 import ./geometry { Point }
 import ./judge
+import ./layout { Layout }
 import ./puzzle { Puzzle, is_rearrangement }
-import ./ring { Ring, dancers_between, fewest_dancers, headcount, most_dancers }
-
-pub type Refusal = same_ring | too_few_left | ring_is_full
+import ./ring { Ring, dancers_between, headcount, transfer }
 
 pub type Game {
   pub readonly puzzle: Puzzle,
@@ -55,6 +54,16 @@ pub fn Game.is_solved(self) -> Bool {
 
 pub fn Game.has_maypole(self, index: Int) -> Bool { @puzzle.roles[index].has_maypole }
 
+pub fn Game.layout(self) -> Layout {
+  claim result.plan == @puzzle.plan and result.rings == @rings
+
+  Layout {
+    plan: @puzzle.plan,
+    maypoles: @puzzle.roles.map(role => role.has_maypole),
+    rings: @rings,
+  }
+}
+
 // Moves a ring, unless a maypole holds it. It may land on anything, which is for the judge to say.
 pub fn Game.place(edit self, index: Int, center: Point) {
   require 0 <= index < @rings.size
@@ -64,14 +73,6 @@ pub fn Game.place(edit self, index: Int, center: Point) {
   claim every i in 0..@rings.size { i == index or @rings[i] == old @rings[i] }
 
   if not @has_maypole(index) { @rings[index].center = center }
-}
-
-// Why a dancer can't go from one ring to another, if there's a reason.
-pub fn Game.refusal(self, from: Int, to: Int) -> Refusal? {
-  if from == to { return :same_ring }
-  if @rings[from].dancers == fewest_dancers { return :too_few_left }
-  if @rings[to].dancers == most_dancers { return :ring_is_full }
-  none
 }
 
 pub fn Game.send_dancer(edit self, from: Int, to: Int) {
@@ -89,9 +90,7 @@ pub fn Game.send_dancer(edit self, from: Int, to: Int) {
       and (i == from or i == to or @rings[i] == old @rings[i])
   }
 
-  if @refusal(from, to) is some(refusal) { fail refusal }
-  @rings[from].dancers -= 1
-  @rings[to].dancers += 1
+  transfer(edit @rings, from, to)
   @dancers_moved += 1
 }
 

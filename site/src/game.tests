@@ -1,3 +1,4 @@
+import ./ring { Refusal }
 import ./samples { ring_at, row_of_three }
 
 test "a game is solved by resizing the rings and placing the free one" {

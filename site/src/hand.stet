@@ -1,12 +1,12 @@
 // What the player is in the middle of doing. A gesture changes the game only as it ends, so one
 // that's interrupted leaves nothing behind.
 import ./arrows { Arrow }
-import ./game { Game }
 import ./geometry { Point }
+import ./layout { Layout }
 import ./magnet
 import ./picking { Spot }
 import ./report
-import ./ring { fewest_dancers }
+import ./ring { fewest_dancers, transfer }
 import ./session
 import ./troupe
 
@@ -27,7 +27,7 @@ pub var giver: Int? = none
 // Why the last thing that the player tried didn't work.
 pub var complaint: Text? = none
 
-// The game as it would be if the gesture ended now.
+// The square as it would be if the gesture ended now.
 pub live preview = previewed()
 
 live drag = if @held?.is_drag == true { @held } else { none }
@@ -36,25 +36,25 @@ live drag = if @held?.is_drag == true { @held } else { none }
 pub live dragged = if @drag?.dancer is none { @drag?.ring } else { none }
 
 // A dancer who's been lifted, and isn't yet over a ring that would take them.
-pub live carried = if @dragged is none and @preview == session.game { @drag } else { none }
+pub live carried = if @dragged is none and @preview == session.layout { @drag } else { none }
 
-fn previewed() -> Game {
-  var game = copy session.game
-  grip = @drag else return game
+fn previewed() -> Layout {
+  var layout = copy session.layout
+  grip = @drag else return layout
   if grip.dancer is none {
-    game.place(grip.ring, landing(grip))
-  } else if picking.ring_at(game, grip.to) is some(to) {
+    layout.rings[grip.ring].center = landing(grip)
+  } else if picking.ring_at(layout, grip.to) is some(to) {
     // A refusal is explained only if the dancer is dropped there.
-    game.send_dancer(grip.ring, to) catch _ { return session.game }
+    transfer(edit layout.rings, grip.ring, to) catch _ { return session.layout }
   }
 
-  game
+  layout
 }
 
 fn landing(grip: Grip) -> Point {
-  center = session.game.rings[grip.ring].center
+  center = session.layout.rings[grip.ring].center
   magnet.settle(
-    session.game,
+    session.layout,
     grip.ring,
     center.x + grip.to.x - grip.from.x,
     center.y + grip.to.y - grip.from.y,
@@ -66,8 +66,8 @@ pub fn press(event: PointerEvent) {
   if session.is_solved or is_second_finger or event.button != 0 or event.ctrl { return }
   @complaint = none
   spot = spot_of(event)
-  ring = picking.ring_at(session.game, spot) else return let_go()
-  dancer = picking.dancer_at(session.game.rings[ring], spot)
+  ring = picking.ring_at(session.layout, spot) else return let_go()
+  dancer = picking.dancer_at(session.layout.rings[ring], spot)
   @held = Grip { pointer: event.id, ring, dancer, from: spot, to: spot }
 }
 
@@ -80,7 +80,7 @@ pub fn move(event: PointerEvent) {
   @held = grip
   if not grip.is_drag { return }
   @giver = none
-  if grip.dancer is none and session.game.has_maypole(grip.ring) { refuse_to_move(grip.ring) }
+  if grip.dancer is none and session.layout.has_maypole(grip.ring) { refuse_to_move(grip.ring) }
 }
 
 pub fn release(event: PointerEvent) {
@@ -90,7 +90,7 @@ pub fn release(event: PointerEvent) {
     tap(grip.ring)
   } else if grip.dancer is none {
     session.place(grip.ring, landing(grip))
-  } else if picking.ring_at(session.game, grip.to) is some(to) and to != grip.ring {
+  } else if picking.ring_at(session.layout, grip.to) is some(to) and to != grip.ring {
     send(grip.ring, to)
   }
 }
@@ -106,7 +106,7 @@ pub fn tap(ring: Int) {
   }
 
   // A ring that has nobody to spare can't stay the giver.
-  if @giver is some(from) and session.game.rings[from].dancers == fewest_dancers {
+  if @giver is some(from) and session.layout.rings[from].dancers == fewest_dancers {
     @giver = none
     if from == ring { @complaint = report.explain(:too_few_left, from, from) }
   }
@@ -139,13 +139,13 @@ pub fn let_go() {
 // Moves a ring by an arrow key. One that a wall blocks doesn't even end a gesture.
 pub fn nudge(ring: Int, arrow: Arrow, is_fine: Bool) {
   if session.is_solved { return }
-  if session.game.has_maypole(ring) {
+  if session.layout.has_maypole(ring) {
     let_go()
     return refuse_to_move(ring)
   }
 
-  center = arrows.step(session.game, ring, arrow, is_fine)
-  if center == session.game.rings[ring].center { return }
+  center = arrows.step(session.layout, ring, arrow, is_fine)
+  if center == session.layout.rings[ring].center { return }
   let_go()
   session.place(ring, center)
 }

@@ -1,6 +1,6 @@
 // Helps a ring the last few centimeters into place, since the tolerance is only some pixels wide.
 // It only chooses where the ring goes, and the judge is as strict as ever.
-import ./game { Game }
+import ./layout { Layout }
 import ./geometry { Point, half_side, tolerance }
 import ./ring { Ring }
 
@@ -9,10 +9,10 @@ pub const pull = 30
 const spacing = 3
 
 // The best center for a ring that's held at (x, y). It's never through a wall.
-pub fn settle(game: Game, index: Int, x: Int, y: Int) -> Point {
-  limit = half_side - game.rings[index].circle().radius
+pub fn settle(layout: Layout, index: Int, x: Int, y: Int) -> Point {
+  limit = half_side - layout.rings[index].circle().radius
   held = Point { x: x.clamp(-limit, limit), y: y.clamp(-limit, limit) }
-  var trial = copy game.rings
+  var trial = copy layout.rings
   var best = held, best_cost = (Int.max_value(), 0)
   for dy in -pull..=pull by spacing {
     for dx in -pull..=pull by spacing {
@@ -20,8 +20,8 @@ pub fn settle(game: Game, index: Int, x: Int, y: Int) -> Point {
       if center.squared_distance(held) > pull * pull { continue }
       trial[index].center = center
       if trial[index].circle().wall_gap() < 0 { continue }
-      faults = game.puzzle.plan.faults_of(trial, index).size
-      cost = (faults, center.squared_distance(held) + strain(game, trial, index))
+      faults = layout.plan.faults_of(trial, index).size
+      cost = (faults, center.squared_distance(held) + strain(layout, trial, index))
       if cost < best_cost { (best, best_cost) = (center, cost) }
     }
   }
@@ -30,9 +30,9 @@ pub fn settle(game: Game, index: Int, x: Int, y: Int) -> Point {
 }
 
 // Draws a ring that already touches a partner toward the middle of the tolerance.
-fn strain(game: Game, rings: [Ring], index: Int) -> Int {
+fn strain(layout: Layout, rings: [Ring], index: Int) -> Int {
   var total = 0
-  for pair in game.puzzle.plan.partners {
+  for pair in layout.plan.partners {
     if pair.first != index and pair.second != index { continue }
     off_middle = (rings[pair.first].circle().gap(rings[pair.second].circle()) - tolerance / 2).abs()
     total += 8 * min(off_middle, tolerance / 2).pow(2)

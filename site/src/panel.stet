@@ -7,12 +7,15 @@ import ./commands { Command }
 import ./festival
 import ./hand
 import ./program
-import ./ring { headcount }
+import ./ring { dancers_to_move, headcount }
 import ./session
 import ./stars { StarRow }
 import ./troupe
 
 pub view Panel() {
+  // This counts a dancer who's being held over another ring.
+  live moved = session.game.dancers_moved + dancers_to_move(session.game.rings, hand.preview.rings)
+
   <div class="panel">
     <Heading/>
     <div class="advice" role="status" class.complaint={hand.complaint is not none}>
@@ -44,10 +47,10 @@ pub view Panel() {
     </div>
     <dl class="score">
       <div><dt>"dancers"</dt><dd>"{headcount(hand.preview.rings)}"</dd></div>
-      <div><dt>"moved"</dt><dd>"{hand.preview.dancers_moved}"</dd></div>
+      <div><dt>"moved"</dt><dd>"{@moved}"</dd></div>
       <div><dt>"par"</dt><dd>"{session.game.puzzle.par()}"</dd></div>
     </dl>
-    <Checklist game={hand.preview}/>
+    <Checklist layout={hand.preview}/>
   </div>
 }
 

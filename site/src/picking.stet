@@ -1,6 +1,6 @@
 // Finds what's under the pointer.
 import math { tau }
-import ./game { Game }
+import ./layout { Layout }
 import ./geometry { Point, tolerance }
 import ./ring { Ring, fewest_dancers, radius_per_dancer }
 
@@ -21,19 +21,19 @@ const middle_reach = fewest_dancers * radius_per_dancer - dancer_reach
 // out of reach.
 type Part = middle | dancer | floor | band
 
-pub fn ring_at(game: Game, spot: Spot) -> Int? {
-  covering = List.filled_by(game.rings.size, i => i).filter(i => {
-    circle = game.rings[i].circle()
+pub fn ring_at(layout: Layout, spot: Spot) -> Int? {
+  covering = List.filled_by(layout.rings.size, i => i).filter(i => {
+    circle = layout.rings[i].circle()
     spot.squared_distance(circle.center) <= (circle.radius + tolerance).pow(2)
   })
 
   covering.min_by(i => {
-    ring = game.rings[i]
+    ring = layout.rings[i]
     part = part_at(ring, spot)
 
     // Of two dancers, it's the one who's drawn on top. Otherwise it's the nearest center.
     order = if part == :dancer { -i } else { spot.squared_distance(ring.center) }
-    (Int(part), order, game.has_maypole(i), ring.dancers)
+    (Int(part), order, layout.has_maypole(i), ring.dancers)
   })
 }
 

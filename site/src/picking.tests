@@ -1,3 +1,4 @@
+import ./game { Game }
 import ./program { DanceNumber }
 import ./samples
 
@@ -46,7 +47,7 @@ test "a skirt picks its dancer, unless a ring's middle is there or a dancer is d
         for spot in spots_around(dancer, 24, 8) {
           if game.rings.any(rival => is_within(50, middle_of(rival), spot)) { continue }
           if drawn_later.any(rival => is_within(34, rival, spot)) { continue }
-          expect ring_at(game, spot) == i and dancer_at(ring, spot) == place
+          expect ring_at(game.layout(), spot) == i and dancer_at(ring, spot) == place
         }
       }
     }
@@ -59,7 +60,7 @@ test "a floor that no other ring reaches picks its own ring" (number: DanceNumbe
       for spot in spots_around(middle_of(ring), ring.circle().radius - 2, 90) {
         reaching =
           game.rings.count(rival => is_within(rival.circle().radius + 5, middle_of(rival), spot))
-        if reaching == 1 { expect ring_at(game, spot) == i }
+        if reaching == 1 { expect ring_at(game.layout(), spot) == i }
       }
     }
   }
@@ -75,6 +76,6 @@ test "a ring can be taken by its middle, even with another ring's dancer there" 
     game.place(free, center)
     spot = Spot { x: center.x - 10, y: center.y }
     if game.rings.count(rival => is_within(10, middle_of(rival), spot)) > 1 { continue }
-    expect ring_at(game, spot) == free and dancer_at(game.rings[free], spot) is none
+    expect ring_at(game.layout(), spot) == free and dancer_at(game.rings[free], spot) is none
   }
 }

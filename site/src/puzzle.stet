@@ -1,6 +1,6 @@
 // A dance to arrange. The claims on its type hold for every puzzle, however it was made.
 import ./judge { Pair, Plan }
-import ./ring { Ring, dancers_between, headcount }
+import ./ring { Ring, dancers_between, dancers_to_move, headcount }
 
 pub type Spin = clockwise | counterclockwise
 
@@ -73,9 +73,7 @@ pub fn is_rearrangement(roles: [Role], before: [Ring], after: [Ring]) -> Bool {
 pub fn Puzzle.par(self) -> Int {
   claim result == dancers_between(@start, @solution)
 
-  var moved = 0
-  for i, ring in @start { moved += max(0, ring.dancers - @solution[i].dancers) }
-  moved
+  dancers_to_move(@start, @solution)
 }
 
 // Each step of the walk goes from a ring to one of its partners.

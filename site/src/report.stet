@@ -1,25 +1,25 @@
 // Puts the judge's findings in the forms that the page shows.
-import ./game { Game, Refusal }
 import ./geometry { Circle, Contact }
 import ./judge { Fault, Pair }
-import ./ring { fewest_dancers, most_dancers }
+import ./layout { Layout }
+import ./ring { Refusal, fewest_dancers, most_dancers }
 import ./troupe { title }
 
 // How two partners stand.
 pub data Link { key pair: Pair, first: Circle, second: Circle, contact: Contact, gap: Int }
 
-pub fn links(game: Game) -> List<Link> {
-  claim result.size == game.puzzle.plan.partners.size
+pub fn links(layout: Layout) -> List<Link> {
+  claim result.size == layout.plan.partners.size
   claim every i, link in result {
-    link.pair == game.puzzle.plan.partners[i]
-      and link.first == game.rings[link.pair.first].circle()
-      and link.second == game.rings[link.pair.second].circle()
+    link.pair == layout.plan.partners[i]
+      and link.first == layout.rings[link.pair.first].circle()
+      and link.second == layout.rings[link.pair.second].circle()
       and link.contact == link.first.contact(link.second)
       and link.gap == link.first.gap(link.second)
   }
 
-  game.puzzle.plan.partners.map(pair => {
-    (first, second) = (game.rings[pair.first].circle(), game.rings[pair.second].circle())
+  layout.plan.partners.map(pair => {
+    (first, second) = (layout.rings[pair.first].circle(), layout.rings[pair.second].circle())
     Link { pair, first, second, contact: first.contact(second), gap: first.gap(second) }
   })
 }
@@ -34,16 +34,16 @@ pub fn Link.state(self) -> Text {
   }
 }
 
-pub fn is_crowded(game: Game, ring: Int) -> Bool {
-  game.puzzle.plan.faults_of(game.rings, ring).any(fault => fault.is_crowding())
+pub fn is_crowded(layout: Layout, ring: Int) -> Bool {
+  layout.plan.faults_of(layout.rings, ring).any(fault => fault.is_crowding())
 }
 
 // A sentence for each fault that the links don't already show.
-pub fn troubles(game: Game) -> List<Text> {
+pub fn troubles(layout: Layout) -> List<Text> {
   var sentences = List<Text>()
-  for ring in 0..game.rings.size {
-    faults = game.puzzle.plan.faults_of(game.rings, ring)
-    sentences.append(faults.filter_map(fault => describe(game.puzzle.plan, fault)))
+  for ring in 0..layout.rings.size {
+    faults = layout.plan.faults_of(layout.rings, ring)
+    sentences.append(faults.filter_map(fault => describe(layout.plan, fault)))
   }
 
   sentences

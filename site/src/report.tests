@@ -1,10 +1,11 @@
+import ./game { Game }
 import ./geometry { Coordinate, Point }
 import ./samples { row_of_three }
 
-fn with_broom_at(center: Point) -> Game {
+fn with_broom_at(center: Point) -> Layout {
   var game = Game(row_of_three())
   game.place(2, center)
-  game
+  game.layout()
 }
 
 test "each link gives its partners and their gap" {
@@ -22,10 +23,12 @@ test "each trouble is told once" {
 }
 
 test "the report shows something amiss exactly when the game isn't solved" (x: u8, y: u8) {
-  var game = with_broom_at(Point { x: 250 + Int(x), y: 300 + Int(y) })
+  var game = Game(row_of_three())
+  game.place(2, Point { x: 250 + Int(x), y: 300 + Int(y) })
   game.send_dancer(2, 0)
   game.send_dancer(2, 1)
-  is_all_well = troubles(game).is_empty() and links(game).all(link => link.contact == :touching)
+  layout = game.layout()
+  is_all_well = troubles(layout).is_empty() and links(layout).all(link => link.contact == :touching)
   expect is_all_well == game.is_solved()
 }
 

@@ -32,6 +32,27 @@ pub spec fn dancers_between(before: [Ring], after: [Ring]) -> Int {
   range_list(0, before.size).sum(i => max(0, before[i].dancers - after[i].dancers))
 }
 
+// The same, for code to call.
+pub fn dancers_to_move(before: [Ring], after: [Ring]) -> Int {
+  require before.size == after.size
+  claim result == dancers_between(before, after)
+
+  var moved = 0
+  for i, ring in before { moved += max(0, ring.dancers - after[i].dancers) }
+  moved
+}
+
+pub type Refusal = same_ring | too_few_left | ring_is_full
+
+// Sends one dancer from one ring to another.
+pub fn transfer(edit rings: List<Ring>, from: Int, to: Int) {
+  if from == to { fail Refusal.same_ring }
+  if rings[from].dancers == fewest_dancers { fail Refusal.too_few_left }
+  if rings[to].dancers == most_dancers { fail Refusal.ring_is_full }
+  rings[from].dancers -= 1
+  rings[to].dancers += 1
+}
+
 pub proof fn size_follows_from_count(a: Ring, b: Ring) {
   claim (a.circle().radius == b.circle().radius) == (a.dancers == b.dancers)
   claim (a.circle().radius < b.circle().radius) == (a.dancers < b.dancers)

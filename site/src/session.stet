@@ -33,6 +33,7 @@ var last_win: (Game, List<Size>)? = none
 // The rings whose places in the solution have been shown.
 pub var hinted = @progress.resume(@number).1
 
+pub live layout = @game.layout()
 pub live stars = coaching.stars(@game, @hinted.size)
 pub live next_hint = coaching.next_hint(@game, @hinted)
 pub live is_solved = @game.is_solved()

@@ -1,0 +1,8 @@
+// What stands on the square, whether a dance is being played or made. It's all that the hand and
+// the picture need to know.
+import ./judge { Plan }
+import ./ring { Ring }
+
+pub data Layout { plan: Plan, maypoles: List<Bool>, rings: List<Ring> }
+
+pub fn Layout.has_maypole(self, index: Int) -> Bool { @maypoles[index] }
