@@ -7,6 +7,7 @@ import ./hand
 import ./help { Help }
 import ./panel { Panel }
 import ./session
+import ./spotlight
 
 var shows_help = false
 var listener = shortcuts.Listener()
@@ -35,6 +36,10 @@ view Page() {
 
 fn press_key(event: KeyEvent) {
   band.wake()
-  if event.key == "Escape" { hand.let_go() }
+  if event.key == "Escape" {
+    hand.let_go()
+    spotlight.choose(none)
+  }
+
   if @listener.press(event, commands.keyed) is some(command) { commands.run(command) }
 }

@@ -1,21 +1,24 @@
 // The square, with everything that's on it.
 import ./choreography { square_degrees, square_scale }
-import ./dancers { ChalkMark, Dancer, DancingRing }
+import ./dancers { ChalkMark, Dancer, DancingRing, Halo }
 import ./festival
 import ./finale { Clap, Evening }
 import ./geometry { half_side }
 import ./hand { half_view }
-import ./links { Cord, Knot }
+import ./links { Cord, Knot, PickedCord }
 import ./report
 import ./ring { Ring }
 import ./scenery { Landmark, Village }
 import ./session
+import ./spotlight
 import ./troupe
 
 live tilt = square_degrees(festival.beats)
 
 pub view Board() {
   live links = report.links(hand.preview)
+  live picked = @links.filter(link => spotlight.picks_pair(link.pair))
+  live others = @links.filter(link => not spotlight.picks_pair(link.pair))
 
   <svg
     class="board"
@@ -27,6 +30,9 @@ pub view Board() {
     on.pointermove={hand.move(event)}
     on.pointerup={hand.release(event)}
     on.pointercancel={hand.cancel(event)}
+    on.pointerleave={spotlight.point_at(none)}
+    on.mousedown={spotlight.set_pressing(true)}
+    on.mouseup={spotlight.set_pressing(false)}
   >
     <g class="square" transform="rotate({@tilt}) scale({square_scale(festival.beats)})">
       <Village/>
@@ -34,19 +40,20 @@ pub view Board() {
         <Landmark obstacle={obstacle}/>
       }
       if session.is_solved { <Evening/> }
-      for link in @links { <Cord link={link} is_faint={is_aside(link)}/> }
+      for link in @others { <Cord link={link} is_faint={is_aside(link)}/> }
+      for i, ring in hand.preview.rings key i {
+        if spotlight.picks_ring(i) { <Halo index={i} ring={ring}/> }
+      }
       for i, ring in hand.preview.rings key i { <Piece index={i} ring={ring}/> }
-      if not session.is_solved {
+      if session.is_solved {
+        for i, link in @links { <Clap link={link} moment={festival.steps.claps[i]}/> }
+      } else {
         for index in session.hinted {
           <ChalkMark index={index} ring={session.game.puzzle.solution[index]}/>
         }
-      }
-      for i, link in @links {
-        if session.is_solved {
-          <Clap link={link} moment={festival.steps.claps[i]}/>
-        } else {
-          <Knot link={link} is_faint={is_aside(link)}/>
-        }
+        for link in @others { <Knot link={link} is_faint={is_aside(link)}/> }
+        for link in @picked { <PickedCord link={link} picked={@picked}/> }
+        for link in @picked { <Knot link={link}/> }
       }
     </g>
     if hand.carried is some(grip) {
@@ -64,7 +71,7 @@ pub view Board() {
 
 // While a ring is being dragged, only its own partners matter.
 fn is_aside(link: report.Link) -> Bool {
-  hand.dragged is some(ring) and ring != link.pair.first and ring != link.pair.second
+  hand.dragged is some(ring) and not link.pair.has(ring)
 }
 
 // A ring that can be worked by the keyboard too.
@@ -88,6 +95,8 @@ view Piece(index: Int, ring: Ring) {
     // A screen reader may click with no pointer.
     on.click={if event.click_count == 0 and not event.touch { hand.tap(index) }}
     on.keydown={press_key(index, event)}
+    on.focus={spotlight.focus(:ring(index))}
+    on.blur={spotlight.blur(:ring(index))}
   />
 }
 
@@ -102,5 +111,6 @@ fn press_key(ring: Int, event: KeyEvent) {
     else => return
   }
 
+  spotlight.choose(:ring(ring))
   event.prevent_default()
 }

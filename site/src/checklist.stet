@@ -4,6 +4,7 @@ import icons { Icon }
 import ./layout { Layout }
 import ./geometry { tolerance }
 import ./report { Link }
+import ./spotlight
 import ./troupe
 
 // A gauge shows this much on each side of the tolerance.
@@ -30,19 +31,28 @@ pub view Checklist(layout: Layout) {
 }
 
 view Row(link: Link) {
-  <li class={link.contact.name}>
-    <span class="swatch troupe-{troupe.of(link.pair.first).name}"></span>
-    <span class="swatch troupe-{troupe.of(link.pair.second).name}"></span>
-    <span class="names">{link.names()}</span>
-    <svg
-      class="gauge"
-      viewBox="{-gauge_margin - 6} -8 {2 * gauge_margin + tolerance + 12} 16"
-      aria-hidden="true"
+  <li class={link.contact.name} class.picked={spotlight.picks_pair(link.pair)}>
+    <button
+      class="plain"
+      on.pointerenter={if not event.touch { spotlight.point_at_row(link.pair) }}
+      on.pointerleave={spotlight.point_at_row(none)}
+      on.click={spotlight.choose(:pair(link.pair))}
+      on.focus={spotlight.focus(:pair(link.pair))}
+      on.blur={spotlight.blur(:pair(link.pair))}
     >
-      <path d="M{-gauge_margin} 0H{tolerance + gauge_margin}"/>
-      <rect y="-8" width={tolerance} height="16" rx="2"/>
-      <circle cx={link.gap.clamp(-gauge_margin, tolerance + gauge_margin)} r="5"/>
-    </svg>
-    <span class="state">{link.state()}</span>
+      <span class="swatch troupe-{troupe.of(link.pair.first).name}"></span>
+      <span class="swatch troupe-{troupe.of(link.pair.second).name}"></span>
+      <span class="names">{link.names()}</span>
+      <svg
+        class="gauge"
+        viewBox="{-gauge_margin - 6} -8 {2 * gauge_margin + tolerance + 12} 16"
+        aria-hidden="true"
+      >
+        <path d="M{-gauge_margin} 0H{tolerance + gauge_margin}"/>
+        <rect y="-8" width={tolerance} height="16" rx="2"/>
+        <circle cx={link.gap.clamp(-gauge_margin, tolerance + gauge_margin)} r="5"/>
+      </svg>
+      <span class="state">{link.state()}</span>
+    </button>
   </li>
 }

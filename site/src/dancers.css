@@ -15,6 +15,9 @@
 .count { font: 700 54px var(--font-heading) }
 .name { font-size: 22px }
 
+.halo { fill: none; stroke: color-mix(in srgb, var(--troupe) 80%, black); stroke-width: 12; pointer-events: none }
+.halo .edging { stroke: white; stroke-width: 24 }
+
 .chalk { pointer-events: none }
 .chalk circle { fill: none; stroke: color-mix(in srgb, var(--troupe) 65%, black); stroke-width: 9; stroke-dasharray: 0 19; stroke-linecap: round }
 .chalk rect { fill: color-mix(in srgb, var(--troupe) 60%, black) }

@@ -57,6 +57,19 @@ pub view DancingRing(
 // A label grows with the room inside its ring, which helps most on a phone.
 fn label_scale(dancers: Count) -> F64 { min(F64(dancers + 6) / 10.0, 1.5) }
 
+// Picks out a ring. It's clear of that ring's band, so the tolerance stays in sight.
+pub view Halo(index: Int, ring: Ring) {
+  live radius = ring.circle().radius + tolerance + 12
+
+  <g
+    class="halo troupe-{troupe.of(index).name}"
+    transform="translate({ring.center.x} {ring.center.y})"
+  >
+    <circle class="edging" r={@radius}/>
+    <circle r={@radius}/>
+  </g>
+}
+
 // A hint, which outlines where a ring could stand and says how many dancers it would have.
 pub view ChalkMark(index: Int, ring: Ring) {
   <g

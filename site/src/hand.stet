@@ -8,6 +8,7 @@ import ./picking { Spot }
 import ./report
 import ./ring { fewest_dancers, transfer }
 import ./session
+import ./spotlight
 import ./troupe
 
 // The picture reaches this far from the tower, which takes in the houses beyond the walls.
@@ -63,15 +64,18 @@ fn landing(grip: Grip) -> Point {
 
 pub fn press(event: PointerEvent) {
   is_second_finger = @held is some(grip) and grip.pointer != event.id
-  if session.is_solved or is_second_finger or event.button != 0 or event.ctrl { return }
-  @complaint = none
+  if is_second_finger or event.button != 0 or event.ctrl { return }
   spot = spot_of(event)
+  spotlight.press(spot)
+  if session.is_solved { return }
+  @complaint = none
   ring = picking.ring_at(session.layout, spot) else return let_go()
   dancer = picking.dancer_at(session.layout.rings[ring], spot)
   @held = Grip { pointer: event.id, ring, dancer, from: spot, to: spot }
 }
 
 pub fn move(event: PointerEvent) {
+  if @held is none and not event.touch { spotlight.point_at(spot_of(event)) }
   var grip = grip_of(event) else return
   grip.to = spot_of(event)
   distance = F64(grip.to.x - grip.from.x).hypot(F64(grip.to.y - grip.from.y))

@@ -7,6 +7,8 @@ pub type Landmark = tower | tree | well | stall
 pub data Obstacle { kind: Landmark, circle: Circle }
 pub data Pair { first: Size, second: Size }
 
+pub fn Pair.has(self, ring: Int) -> Bool { @first == ring or @second == ring }
+
 // What a dance asks of its rings.
 pub data Plan { partners: List<Pair>, obstacles: List<Obstacle> }
 

@@ -1,5 +1,7 @@
 .cord, .knot { pointer-events: none; transition: opacity .2s }
-.cord path { stroke: var(--troupe); stroke-width: 9; stroke-dasharray: 12 16; stroke-linecap: round }
+.cord path { fill: none; stroke: var(--troupe); stroke-width: 9; stroke-dasharray: 12 16; stroke-linecap: round }
+.cord .edging { stroke: var(--ink); stroke-width: 24; stroke-dasharray: none }
+.cord .casing { stroke: white; stroke-width: 17; stroke-dasharray: none }
 .faint { opacity: .2 }
 
 .knot circle { fill: #fffaf050; stroke: var(--ink); stroke-width: 4 }

@@ -14,9 +14,46 @@ pub view Cord(link: Link, is_faint: Bool) {
   }
 }
 
+// The same with a casing, to be drawn on top. `picked` has all the links that are drawn this way.
+pub view PickedCord(link: Link, picked: [Link]) {
+  live half = link.gap / 2
+  live sag = sag_of(link, picked)
+
+  if link.contact == :apart {
+    <g class="cord picked" transform={meeting_place(link)}>
+      <path class="edging" d="M{-@half} 0Q0 {2 * @sag} {@half} 0"/>
+      <path class="casing" d="M{-@half} 0Q0 {2 * @sag} {@half} 0"/>
+      for (ring, end) in [(link.pair.second, -@half), (link.pair.first, @half)] key ring {
+        <path class="troupe-{troupe.of(ring).name}" d="M0 {@sag}Q{end / 2} {@sag} {end} 0"/>
+      }
+    </g>
+  }
+}
+
+// A cord bows aside from the shorter ones that run along it, which it would otherwise hide.
+fn sag_of(link: Link, picked: [Link]) -> Int {
+  var offsets = List<F64>()
+  for other in picked {
+    if other.contact != :apart or other.gap >= link.gap { continue }
+    (along, aside) = middle_seen_from(link, other)
+    if 0.0 < along < F64(link.gap) and aside.abs() < 30.0 { offsets.push(aside) }
+  }
+
+  offsets.size * (if offsets.sum() > 0.0 { -80 } else { 80 })
+}
+
+// How far the middle of the other's cord is along this link's, and how far to its right.
+fn middle_seen_from(link: Link, other: Link) -> (F64, F64) {
+  (reach, bearing) = (F64(other.first.radius + other.gap / 2), degrees(other).to_radians())
+  x = F64(other.first.center.x - link.first.center.x) + reach * bearing.cos()
+  y = F64(other.first.center.y - link.first.center.y) + reach * bearing.sin()
+  angle = degrees(link).to_radians()
+  (x * angle.cos() + y * angle.sin() - F64(link.first.radius), y * angle.cos() - x * angle.sin())
+}
+
 // Marks how a pair stands, above the rings. A cord may pass under another ring, so distant partners
 // each wear a bead of the other's color. The mark for a narrow gap is hollow, so as not to hide it.
-pub view Knot(link: Link, is_faint: Bool) {
+pub view Knot(link: Link, is_faint: Bool = false) {
   <g class="knot {link.contact.name}" class.faint={is_faint} transform={meeting_place(link)}>
     match link.contact {
       :apart if link.gap > 80 => {

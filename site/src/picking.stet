@@ -11,6 +11,15 @@ fn Spot.squared_distance(self, point: Point) -> Int {
   (@x - point.x).pow(2) + (@y - point.y).pow(2)
 }
 
+// Where this spot was, before the picture was turned and scaled about the tower.
+pub fn Spot.before_turning(self, degrees: F64, scale: F64) -> Spot {
+  (x, y, angle) = (F64(@x) / scale, F64(@y) / scale, degrees.to_radians())
+  Spot {
+    x: (x * angle.cos() + y * angle.sin()).round().to_int_clamped(),
+    y: (y * angle.cos() - x * angle.sin()).round().to_int_clamped(),
+  }
+}
+
 // Dancers are a little easier to pick up than they look.
 const dancer_reach = 32
 
