@@ -16,6 +16,8 @@ pub data Point { x: Coordinate = 0, y: Coordinate = 0 }
 pub Point is Json
 
 pub data Circle { center: Point, radius: Radius }
+pub Circle is Json
+
 pub type Contact = overlapping | touching | apart
 
 // The point of the square that's nearest to (x, y).

@@ -1,10 +1,16 @@
 // Decides whether an arrangement of rings fits, and lists what's wrong with one that doesn't.
 // A ring is known by its position in the list of rings.
-import ./geometry { Circle, half_side, tolerance }
+import json { Json }
+import ./geometry { Circle, Point, half_side, tolerance }
 import ./ring { Ring }
 
 pub type Landmark = tower | tree | well | stall
 pub data Obstacle { kind: Landmark, circle: Circle }
+pub Landmark is Json
+pub Obstacle is Json
+
+pub const tower = Obstacle { kind: :tower, circle: Circle { center: Point {}, radius: 150 } }
+
 pub data Pair { first: Size, second: Size }
 
 pub fn Pair.has(self, ring: Int) -> Bool { @first == ring or @second == ring }

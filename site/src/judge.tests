@@ -1,6 +1,5 @@
 import ./geometry { Coordinate, Point }
 
-const tower = Obstacle { kind: :tower, circle: Circle { center: Point {}, radius: 150 } }
 const plan = Plan { partners: [Pair { first: 0, second: 1 }], obstacles: [tower] }
 
 // A ring of four has a radius of 108.

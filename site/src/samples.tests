@@ -1,8 +1,9 @@
-// A small puzzle, worked out by hand, for the tests of several modules.
+// A small puzzle and some squares, worked out by hand, for the tests of several modules.
 import ./geometry { Circle, Coordinate, Point }
-import ./judge { Obstacle, Pair, Plan }
+import ./judge { Landmark, Obstacle, Pair, Plan }
 import ./puzzle { Puzzle, Role }
 import ./ring { Count, Ring }
+import ./square { Prop, Square, Station }
 
 pub fn ring_at(x: Coordinate, y: Coordinate, dancers: Count) -> Ring {
   Ring { center: Point { x, y }, dancers }
@@ -21,4 +22,21 @@ pub fn row_of_three() -> Puzzle {
   start = [ring_at(-266, 400, 4), ring_at(0, 400, 4), ring_at(500, -500, 12)]
   solution = [ring_at(-266, 400, 5), ring_at(0, 400, 5), ring_at(366, 400, 10)]
   Puzzle.of(Plan { partners, obstacles: [tower] }, roles, start, solution) else panic("it's valid")
+}
+
+pub fn prop_at(kind: Landmark, x: Coordinate, y: Coordinate) -> Prop {
+  Obstacle { kind, circle: Circle { center: Point { x, y }, radius: if kind == :tree { 100 } else { 70 } } }
+}
+
+pub const garland_places: List<(Int, Int)> = [(346, 0), (173, 300), (-173, 300), (-346, 0), (-173, -300), (173, -300)]
+pub const loop_places: List<(Int, Int)> = [(0, -396), (377, -122), (233, 320), (-233, 320), (-377, -122)]
+
+pub fn garland() -> Square { square_of(garland_places, 7) }
+pub fn five_in_a_loop() -> Square { square_of(loop_places, 10) }
+
+// Poppy and Lupin have maypoles.
+fn square_of(places: [(Int, Int)], dancers: Count) -> Square {
+  Square {
+    stations: List.filled_by(places.size, i => Station { ring: ring_at(places[i].0, places[i].1, dancers), has_maypole: i < 2 }),
+  }
 }

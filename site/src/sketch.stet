@@ -3,11 +3,9 @@
 import math { tau }
 import random { Rng }
 import ./geometry { Circle, Point, tolerance }
-import ./judge { Landmark, Obstacle, Pair, Plan }
+import ./judge { Landmark, Obstacle, Pair, Plan, tower }
 import ./puzzle { Spin }
 import ./ring { Count, Ring, radius_for }
-
-const tower = Obstacle { kind: :tower, circle: Circle { center: Point {}, radius: 150 } }
 
 // Partners are drawn in the middle of the tolerance, and everything else is given some room, so
 // that a solution never hangs on the last centimeter.
