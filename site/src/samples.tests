@@ -1,8 +1,9 @@
 // A small puzzle and some squares, worked out by hand, for the tests of several modules.
 import ./geometry { Circle, Coordinate, Point }
+import ./homemade { Homemade, Title }
 import ./judge { Landmark, Obstacle, Pair, Plan }
 import ./puzzle { Puzzle, Role }
-import ./ring { Count, Ring }
+import ./ring { Count, Ring, transfer }
 import ./square { Prop, Square, Station }
 
 pub fn ring_at(x: Coordinate, y: Coordinate, dancers: Count) -> Ring {
@@ -39,4 +40,11 @@ fn square_of(places: [(Int, Int)], dancers: Count) -> Square {
   Square {
     stations: List.filled_by(places.size, i => Station { ring: ring_at(places[i].0, places[i].1, dancers), has_maypole: i < 2 }),
   }
+}
+
+// The garland, after two of Poppy's dancers have gone to Iris.
+pub fn six_for_june(title: Title = "Six for June") -> Homemade {
+  var start = garland().rings()
+  for _ in 0..2 { transfer(edit start, 0, 3) }
+  Homemade.of(title, garland(), start) else panic("it's valid")
 }

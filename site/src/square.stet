@@ -36,6 +36,14 @@ pub type Piece = ring(Size) | prop(Size)
 
 pub type Clash = between(Piece, Piece) | with_tower(Piece) | with_houses(Piece)
 
+// A dance's square, with its rings as they stand.
+pub fn Square.of(layout: Layout) -> Square {
+  Square {
+    stations: List.filled_by(layout.rings.size, i => Station { ring: layout.rings[i], has_maypole: layout.has_maypole(i) }),
+    props: layout.plan.obstacles.filter(obstacle => obstacle.kind != :tower).map(obstacle => Prop(obstacle)),
+  }
+}
+
 pub fn Square.rings(self) -> List<Ring> { @stations.map(station => station.ring) }
 
 pub fn Square.pieces(self) -> List<Piece> {

@@ -1,0 +1,33 @@
+// A dance that a player has made. The claims on its type hold whether it came from the workshop or
+// from an address, and so do those on its puzzle's.
+import unicode
+import ./linkage
+import ./puzzle { Puzzle, Role }
+import ./ring { Ring }
+import ./square { Square }
+
+pub const longest_title = 30
+pub const default_title = "My dance"
+
+pub type Title = Text where it.char_count() <= longest_title
+
+pub type Homemade { pub readonly title: Title, pub readonly square: Square, pub readonly puzzle: Puzzle }
+  claim @square.is_ready()
+  // Its hints show the finished square, whose partners, landmarks and maypoles it keeps.
+  claim @puzzle.solution == @square.rings() and @puzzle.plan == @square.plan()
+  claim every i, station in @square.stations { @puzzle.roles[i].has_maypole == station.has_maypole }
+
+// The only way to get one. It's none unless the workshop would finish it.
+pub fn Homemade.of(title: Title, square: Square, start: [Ring]) -> Homemade? {
+  claim if result is some(dance) { dance.square == square and dance.puzzle.start == start }
+
+  if not square.is_ready() { return none }
+  plan = square.plan()
+  spins = linkage.spins(plan, square.stations.size)
+  roles = List.filled_by(spins.size, i => Role { spin: spins[i], has_maypole: square.stations[i].has_maypole })
+  Homemade {
+    title: if unicode.trim(title).is_empty() { default_title } else { title },
+    square,
+    puzzle: try Puzzle.of(plan, roles, start, square.rings()),
+  }
+}
