@@ -1,11 +1,14 @@
 import icons { Icon }
 import widgets/shortcuts
+import ./bad_link { BadLink }
 import ./band
 import ./board { Board }
+import ./chooser { Chooser }
 import ./commands
 import ./hand
 import ./help { Help }
 import ./panel { Panel }
+import ./screen
 import ./session
 import ./spotlight
 
@@ -13,7 +16,7 @@ var shows_help = false
 var listener = shortcuts.Listener()
 
 view Page() {
-  <main on.keydown={press_key(event)} on.pointerup={band.wake()}>
+  <main class.bare={screen.current == :bad_link} on.keydown={press_key(event)} on.pointerup={band.wake()}>
     <header>
       <h1>"Rings Around the Drum Tower"</h1>
       <button
@@ -28,8 +31,14 @@ view Page() {
         <Icon name={icons.circle_help}/>
       </button>
     </header>
-    <div class="stage"><Board key={session.number}/></div>
-    <Panel/>
+    match screen.current {
+      :dance => {
+        <div class="stage"><Board key={"{session.dance.href()}"}/></div>
+        <Panel/>
+      }
+      :bad_link => <BadLink/>
+    }
+    if chooser.is_open { <Chooser/> }
     if @shows_help { <Help on.close={@shows_help = false}/> }
   </main>
 }

@@ -8,7 +8,12 @@ import ./session
 import ./stars { StarRow }
 import ./troupe
 
-pub view Chooser(on.close) {
+pub var is_open = false
+
+pub fn open() { @is_open = true }
+fn close() { @is_open = false }
+
+pub view Chooser() {
   var encores: List<DanceNumber> = []
 
   // On a slow device, the dialog opens with the encores found so far, and the rest follow.
@@ -27,14 +32,14 @@ pub view Chooser(on.close) {
   }
 
   fn choose(number: DanceNumber) {
-    commands.open(number)
-    on.close()
+    commands.open(:numbered(number))
+    close()
   }
 
-  <Dialog class="chooser" aria-label="The program" on.close={on.close()}>
+  <Dialog class="chooser" aria-label="The program" on.close={close()}>
     <header>
       <h2>"The program"</h2>
-      <button class="ghost icon" aria-label="Close" on.click={on.close()}>
+      <button class="ghost icon" aria-label="Close" on.click={close()}>
         <Icon name={icons.x}/>
       </button>
     </header>
@@ -77,7 +82,7 @@ view Tile(number: DanceNumber, on.choose) {
   <button
     class="plain tile"
     aria-label="{program.title(number)}, {@stars} of 3 stars"
-    aria-current={number == session.number}
+    aria-current={session.dance == :numbered(number)}
     on.click={on.choose()}
   >
     <svg
@@ -105,7 +110,7 @@ view Encore(number: DanceNumber, on.choose) {
   <button
     class="plain tile"
     aria-label="Encore {number}, {@stars} of 3 stars"
-    aria-current={number == session.number}
+    aria-current={session.dance == :numbered(number)}
     on.click={on.choose()}
   >
     <span class="title">"{number}"</span>

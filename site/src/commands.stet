@@ -1,7 +1,8 @@
 // What the buttons and the shortcuts do.
 import widgets/shortcuts
+import ./dance { Dance }
 import ./hand
-import ./program { DanceNumber }
+import ./screen
 import ./session
 
 pub type Command = undo | redo | start_over | hint
@@ -33,7 +34,7 @@ pub fn run(command: Command) {
   }
 }
 
-pub fn open(number: DanceNumber) {
+pub fn open(dance: Dance) {
   hand.let_go()
-  session.open(number)
+  screen.open(dance)
 }

@@ -1,6 +1,7 @@
 // The dance itself, which runs for as long as the square is solved.
 import ./band
 import ./choreography { Choreography, comes_round }
+import ./screen
 import ./session
 
 const beat_milliseconds = 1200.0
@@ -8,7 +9,7 @@ const beat_milliseconds = 1200.0
 var elapsed = 0.0
 pub var is_paused = Window.matches_media("(prefers-reduced-motion: reduce)")
 
-pub live beats = if session.is_solved { @elapsed } else { 0.0 }
+pub live beats = if screen.is_dancing { @elapsed } else { 0.0 }
 pub live steps = Choreography(session.game)
 
 pub fn toggle_pause() { @is_paused = not @is_paused }
@@ -20,7 +21,7 @@ task rewind {
 }
 
 task keep_time {
-  run while session.is_solved and not @is_paused
+  run while screen.is_dancing and not @is_paused
 
   var last_frame = await Window.next_frame()
   loop {

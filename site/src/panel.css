@@ -2,8 +2,9 @@
 
 .heading { display: flex; justify-content: space-between; align-items: center; gap: .5rem }
 .heading p { margin: 0; font-size: .72rem; font-weight: 600; letter-spacing: .08em; text-transform: uppercase; color: var(--primary-text) }
-.heading h2 { margin: 0; font: 700 1.45rem/1.15 var(--font-heading) }
-.heading button { font-size: .85rem }
+.heading h2 { margin: 0; font: 700 1.45rem/1.15 var(--font-heading); white-space: pre-wrap; overflow-wrap: anywhere }
+.heading button { flex: none; font-size: .85rem }
+.alert { margin: 0 }
 
 /* It keeps its height as its words change, so that the list below doesn't jump. */
 .advice {

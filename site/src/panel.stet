@@ -2,13 +2,14 @@
 import icons { Icon }
 import ./advice
 import ./checklist { Checklist }
-import ./chooser { Chooser }
+import ./chooser
 import ./commands { Command }
 import ./festival
 import ./hand
 import ./program
 import ./ring { dancers_to_move, headcount }
 import ./session
+import ./shelf
 import ./stars { StarRow }
 import ./troupe
 
@@ -18,6 +19,9 @@ pub view Panel() {
 
   <div class="panel">
     <Heading/>
+    if session.dance is :homemade(made) and shelf.is_unsaved(made) {
+      <p class="alert warning" role="alert">"This browser wouldn't save this dance, so keep its address."</p>
+    }
     <div class="advice" role="status" class.complaint={hand.complaint is not none}>
       if session.is_solved {
         <div class="cheer">
@@ -28,7 +32,7 @@ pub view Panel() {
     </div>
     <div class="tools">
       if session.is_solved {
-        <button class="primary" on.click={commands.open(program.next(session.number))}>
+        <button class="primary" on.click={next_dance()}>
           "Next dance"<Icon name={icons.arrow_right}/>
         </button>
         <button on.click={festival.toggle_pause()}>
@@ -54,17 +58,21 @@ pub view Panel() {
   </div>
 }
 
-view Heading() {
-  var is_choosing = false
+fn next_dance() {
+  match session.dance {
+    :numbered(number) => commands.open(:numbered(program.next(number)))
+    :homemade(_) => chooser.open()
+  }
+}
 
+view Heading() {
   <div class="heading">
     <hgroup>
-      <p>{program.billing(session.number)}</p>
-      <h2>{program.title(session.number)}</h2>
+      <p>{session.dance.billing()}</p>
+      <h2>{session.dance.title()}</h2>
     </hgroup>
-    <button on.click={@is_choosing = true}><Icon name={icons.layout_grid}/>"All dances"</button>
+    <button on.click={chooser.open()}><Icon name={icons.layout_grid}/>"All dances"</button>
   </div>
-  if @is_choosing { <Chooser on.close={@is_choosing = false}/> }
 }
 
 view Tool(command: Command, icon: icons.Drawing, label: Str) {
@@ -82,5 +90,5 @@ fn words() -> Text {
   if hand.complaint is some(complaint) { return complaint }
   if hand.giver is some(giver) { return advice.about_giving(troupe.title(giver)) }
   if not session.hinted.is_empty() { return advice.about_hints }
-  if session.number == 1 { advice.lesson(game) } else { advice.reminder }
+  if session.dance == :numbered(1) { advice.lesson(game) } else { advice.reminder }
 }

@@ -1,5 +1,7 @@
 // Works the page as a player would. Places are given in the square's own centimeters.
 import test_tabs { BrowserTab, css }
+import ./address
+import ./homemade { Homemade }
 
 pub fn point(tab: BrowserTab, x: Int, y: Int) { tab.point_at(css(".board"), F64(x), F64(y)) }
 
@@ -51,3 +53,10 @@ pub fn advice(tab: BrowserTab) -> Text { tab.texts(css(".advice p")).join("") }
 
 // The number of dancers, how many have been moved, and par.
 pub fn score(tab: BrowserTab) -> Text { tab.texts(css(".score dd")).join(" ") }
+
+pub fn link_to(dance: Homemade) -> Text { "/?h={address.code_of(dance)}" }
+
+// Solves samples.six_for_june in par, from its start.
+pub fn solve_june(tab: BrowserTab) { tap_rings(tab, "iris poppy poppy") }
+
+pub fn stars(tab: BrowserTab) -> Int { tab.count(css(".advice .earned")) }

@@ -43,7 +43,7 @@ fn salvage(text: Str) -> Progress? {
   progress
 }
 
-fn part<T: Json>(save: Map<Text, RawJson>, name: Str) -> T? {
+pub fn part<T: Json>(save: Map<Text, RawJson>, name: Str) -> T? {
   json.try_decode<T>((try save.get(name)).text())
 }
 
@@ -73,10 +73,13 @@ pub fn Progress.record(edit self, number: DanceNumber, attempt: Attempt, stars: 
   if stars > @stars(number) { @best[number] = stars }
 }
 
-// A dance as it was left, with its hints. It starts afresh if what's saved doesn't fit the puzzle.
 pub fn Progress.resume(self, number: DanceNumber) -> (Game, List<Size>) {
-  puzzle = program.puzzle(number)
-  if @attempts.get(number) is some(attempt) and attempt.game(puzzle) is some(game) {
+  take_up(program.puzzle(number), @attempts.get(number))
+}
+
+// A dance as it was left, with its hints. It starts afresh if what's saved doesn't fit the puzzle.
+pub fn take_up(puzzle: Puzzle, saved: Attempt?) -> (Game, List<Size>) {
+  if saved is some(attempt) and attempt.game(puzzle) is some(game) {
     return (game, List.filled_by(game.rings.size, i => Size(i)).filter(i => attempt.hinted.has(i)))
   }
 

@@ -3,12 +3,15 @@
 import router
 import storage
 import extra/undo { History }
+import ./address
 import ./coaching
+import ./dance { Dance }
 import ./game { Game }
 import ./geometry { Point }
 import ./hand
 import ./program { DanceNumber }
-import ./progress { Attempt, Progress }
+import ./progress { Attempt, Progress, take_up }
+import ./shelf
 
 live saved = storage.slot(
   "drum-tower",
@@ -17,10 +20,12 @@ live saved = storage.slot(
   on.outside_change: catch_up(),
 )
 
+live other_tabs = storage.watch(shelf.prefix, on.outside_change: catch_up())
+
 pub live progress = @saved.value
 
-pub var number: DanceNumber = linked_dance() else @progress.current
-pub var game = @progress.resume(@number).0
+pub var dance: Dance = linked_dance() else shelf.last_played() else :numbered(@progress.current)
+pub var game = resumed().0
 var history = History<Game>.new()
 
 // The game as this tab last read or saved it. It's behind `game` only while a move is being saved.
@@ -31,7 +36,7 @@ var saved_game = @game
 var last_win: (Game, List<Size>)? = none
 
 // The rings whose places in the solution have been shown.
-pub var hinted = @progress.resume(@number).1
+pub var hinted = resumed().1
 
 pub live layout = @game.layout()
 pub live stars = coaching.stars(@game, @hinted.size)
@@ -41,24 +46,37 @@ pub live is_untouched = @game == Game(@game.puzzle)
 pub live can_undo = @history.can_undo() or @last_win is not none
 pub live can_redo = @history.can_redo()
 
-fn linked_dance() -> DanceNumber? { DanceNumber.of(try (try router.query("dance")).to_int()) }
-
-// An address with no number gives a newcomer the first dance, so it has to name any other.
-task name_resumed_dance {
-  if linked_dance() is none and @number != 1 { router.replace("?dance={@number}") }
+pub fn linked_dance() -> Dance? {
+  if router.query("h") is some(code) { return :homemade(try address.dance_in(code)) }
+  :numbered(try DanceNumber.of(try (try router.query("dance")).to_int()))
 }
 
-pub fn open(dance: DanceNumber) {
-  @number = dance
-  (@game, @hinted) = @progress.resume(dance)
+fn resumed() -> (Game, List<Size>) {
+  match @dance {
+    :numbered(number) => @progress.resume(number)
+    :homemade(made) => take_up(made.puzzle, shelf.attempt(made))
+  }
+}
+
+// Runs as the page opens on a dance. A homemade one is saved at once, so that it's listed.
+pub fn arrive() {
+  if @dance is :homemade(_) { save() }
+
+  // An address with no dance gives a newcomer the first, so it has to name any other.
+  if linked_dance() is none and @dance != :numbered(1) { router.replace(@dance.href()) }
+}
+
+pub fn open(chosen: Dance) {
+  @dance = chosen
+  (@game, @hinted) = resumed()
   end_undo()
-  router.replace("?dance={dance}")
+  router.replace(chosen.href())
   save()
 }
 
 // Takes up what another tab has done to this dance, which the next save would otherwise erase.
 fn catch_up() {
-  (latest, hints) = @progress.resume(@number)
+  (latest, hints) = resumed()
   @hinted = hints
   if latest == @saved_game { return }
 
@@ -114,8 +132,14 @@ pub fn redo() {
 
 fn save() {
   attempt = Attempt { rings: @game.rings, dancers_moved: @game.dancers_moved, hinted: @hinted }
-  (dance, earned, played) = (@number, @stars, copy @game)
-  @saved.change(it => it.record(dance, attempt, earned))
+  (earned, played) = (@stars, copy @game)
+  match copy @dance {
+    :numbered(number) => {
+      @saved.change(it => it.record(number, attempt, earned))
+      shelf.forget_last_played()
+    }
+    :homemade(made) => shelf.record(made, attempt, earned)
+  }
 
   // A save that this tab hadn't heard of runs `catch_up` during that change, which replaces it.
   (@game, @saved_game, @hinted) = (played, played, attempt.hinted)

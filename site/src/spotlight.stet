@@ -68,7 +68,7 @@ pub fn blur(left: Subject) {
 }
 
 task clear_for_new_scene {
-  restart on session.number, session.is_solved
+  restart on session.dance, session.is_solved
 
   choose(none)
 }

@@ -1,0 +1,25 @@
+// What's kept of one homemade dance between visits.
+import json { Json, RawJson }
+import ./coaching { Stars }
+import ./progress { Attempt, part }
+
+// `arrival` counts the homemade dances in this browser, up to and including this one.
+pub data Keepsake { arrival: Size = 0, best: Stars = 0, attempt: Attempt? = none }
+pub Keepsake is Json { is_saved = true }
+
+// Reads a save, and leaves out just the parts that are damaged.
+pub fn Keepsake.from_save(text: Str) -> Keepsake {
+  save = json.try_decode<Map<Text, RawJson>>(text) else return Keepsake {}
+  Keepsake {
+    arrival: part<Size>(save, "arrival") else 0,
+    best: part<Stars>(save, "best") else 0,
+    attempt: part<Attempt>(save, "attempt"),
+  }
+}
+
+pub fn Keepsake.record(edit self, attempt: Attempt, stars: Stars) {
+  claim @best == max(stars, old @best) and @attempt == attempt and @arrival == old @arrival
+
+  @attempt = attempt
+  if stars > @best { @best = stars }
+}

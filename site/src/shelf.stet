@@ -1,0 +1,56 @@
+// The homemade dances that have been made or opened here. Each is saved under a key of its own,
+// which has its code, so even a save that can't be read at all costs no other dance anything.
+import json
+import ./address
+import ./coaching { Stars }
+import ./dance { Dance }
+import ./homemade { Homemade }
+import ./keepsake { Keepsake }
+import ./progress { Attempt }
+
+pub const prefix = "drum-tower-homemade/"
+
+// It has a code just while a homemade dance is the one that was played last.
+const last_played_key = "drum-tower-last-homemade"
+
+// What the browser wouldn't store, by its key. It lasts until the page is closed.
+var unsaved = Map<Text, Keepsake>()
+
+pub fn is_unsaved(dance: Homemade) -> Bool { @unsaved.has(key_of(dance)) }
+
+fn key_of(dance: Homemade) -> Text { prefix + address.code_of(dance) }
+
+fn keys() -> Set<Text> {
+  Set.of(Storage.keys(:local).filter(key => key.starts_with(prefix)) + @unsaved.keys())
+}
+
+fn read(key: Str) -> Keepsake? {
+  @unsaved.get(key) else Keepsake.from_save(try Storage.get(:local, key))
+}
+
+pub fn attempt(dance: Homemade) -> Attempt? { (try read(key_of(dance))).attempt }
+
+pub fn record(dance: Homemade, latest: Attempt, stars: Stars) {
+  // No other dance's save is touched.
+  claim before Storage.set(key: written) { written == key_of(dance) or written == last_played_key }
+
+  key = key_of(dance)
+  var keepsake = read(key) else Keepsake { arrival: keys().size + 1 }
+  keepsake.record(latest, stars)
+  if Storage.set(:local, key, json.encode(keepsake)) {
+    _ = @unsaved.swap_remove(key)
+  } else {
+    @unsaved[key] = keepsake
+  }
+
+  // If this fails too, the bare address just opens an earlier dance.
+  _ = Storage.set(:local, last_played_key, address.code_of(dance))
+}
+
+// It's none if a numbered dance has been played since. A damaged one counts as the first dance.
+pub fn last_played() -> Dance? {
+  dance = address.dance_in(try Storage.get(:local, last_played_key)) else return :numbered(1)
+  :homemade(dance)
+}
+
+pub fn forget_last_played() { _ = Storage.set(:local, last_played_key, none) }
