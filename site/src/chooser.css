@@ -22,6 +22,8 @@ li { margin: 0 }
 .tile:hover { background: var(--muted) }
 .tile[aria-current=true] { box-shadow: inset 0 0 0 2px var(--primary) }
 .title { font-size: .8rem; font-weight: 600 }
+.homemade .tile { height: 100%; align-content: space-between }
+.homemade .title { text-align: center; white-space: pre-wrap; overflow-wrap: anywhere }
 
 svg { width: 100%; height: auto; border-radius: 9px; background: #ecdcb9 }
 svg.danced { background: #2c2452 }

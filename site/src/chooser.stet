@@ -1,10 +1,13 @@
 // The dialog in which to choose a dance.
 import icons { Icon }
+import storage
 import widgets/dialog { Dialog }
 import ./commands
+import ./dance { Dance }
 import ./geometry { Circle, half_side }
 import ./program { DanceNumber, last_number, named_dances }
 import ./session
+import ./shelf
 import ./stars { StarRow }
 import ./troupe
 
@@ -15,6 +18,11 @@ fn close() { @is_open = false }
 
 pub view Chooser() {
   var encores: List<DanceNumber> = []
+  var homemade = shelf.entries()
+
+  live other_tabs = storage.watch(shelf.prefix, on.outside_change: read_shelf())
+
+  fn read_shelf() { @homemade = shelf.entries() }
 
   // On a slow device, the dialog opens with the encores found so far, and the rest follow.
   task find_encores {
@@ -31,8 +39,8 @@ pub view Chooser() {
     }
   }
 
-  fn choose(number: DanceNumber) {
-    commands.open(:numbered(number))
+  fn choose(dance: Dance) {
+    commands.open(dance)
     close()
   }
 
@@ -46,14 +54,22 @@ pub view Chooser() {
     <div class="dances">
       <ol>
         for number in 1..=named_dances {
-          <li><Tile number={number} on.choose={choose(number)}/></li>
+          <li><Tile number={number} on.choose={choose(:numbered(number))}/></li>
         }
       </ol>
+      if not @homemade.is_empty() {
+        <h3>"Homemade"</h3>
+        <ol class="homemade">
+          for entry in @homemade {
+            <li><HomemadeTile entry={entry} on.choose={choose(:homemade(entry.dance))}/></li>
+          }
+        </ol>
+      }
       if not @encores.is_empty() {
         <h3>"Your encores"</h3>
         <ol class="encores">
           for number in @encores {
-            <li><Encore number={number} on.choose={choose(number)}/></li>
+            <li><Encore number={number} on.choose={choose(:numbered(number))}/></li>
           }
         </ol>
       }
@@ -62,7 +78,7 @@ pub view Chooser() {
       <p>
         "Every encore is a new square. Send its address to a friend, and they'll get the same one."
       </p>
-      <button on.click={choose(random_encore())}>
+      <button on.click={choose(:numbered(random_encore()))}>
         <Icon name={icons.dices}/>"Random encore"
       </button>
     </footer>
@@ -115,6 +131,18 @@ view Encore(number: DanceNumber, on.choose) {
   >
     <span class="title">"{number}"</span>
     <StarRow earned={@stars}/>
+  </button>
+}
+
+view HomemadeTile(entry: shelf.Entry, on.choose) {
+  <button
+    class="plain tile"
+    aria-label="{entry.dance.title}, {entry.best} of 3 stars"
+    aria-current={session.dance == :homemade(entry.dance)}
+    on.click={on.choose()}
+  >
+    <span class="title">{entry.dance.title}</span>
+    <StarRow earned={entry.best}/>
   </button>
 }
 

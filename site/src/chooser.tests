@@ -1,8 +1,10 @@
 import json
 import test_tabs { css, open_blank_tab, open_tab }
+import ./homemade { Homemade }
 import ./measuring { measure_in }
-import ./playing { counts, score, tap_rings }
+import ./playing { counts, link_to, score, solve_june, tap_rings }
 import ./progress { Progress }
+import ./samples { six_for_june }
 
 with test_tabs
 
@@ -111,4 +113,37 @@ test "with 300 encores on a phone, each has its stars, and Random encore stays i
 
   tab.click(last)
   expect tab.is_visible("Dance 9999")
+}
+
+test "each homemade dance is listed once, newest first, with its own best stars" {
+  tab = open_tab("/?h=AE")
+  tab.click("Open my last dance")
+  tab.click("All dances")
+  expect not tab.is_visible("Homemade")
+  for title in ["B", "C", "A"] { tab.visit(link_to(six_for_june(title: title))) }
+  tab.visit(link_to(six_for_june(title: "C")))
+  solve_june(tab)
+  tab.click("Start over")
+  tab.click("All dances")
+  expect tab.is_visible("Homemade") and tab.texts(css(".homemade .title")) == ["A", "C", "B"]
+  expect tab.count(css(".homemade .earned")) == 3 and tab.is_visible("C, 3 of 3 stars")
+  expect tab.texts(css("[aria-current=true] .title")) == ["C"]
+  open_tab(link_to(six_for_june(title: "D"))).close()
+  expect tab.texts(css(".homemade .title")) == ["D", "A", "C", "B"]
+  tab.click("B, 0 of 3 stars")
+  expect tab.texts(css("h2")) == ["B"] and tab.address() == link_to(six_for_june(title: "B"))
+}
+
+test "dances with one title are told apart, and a damaged key hides no other" {
+  june = six_for_june()
+  var start = copy june.puzzle.start
+  start[4].center.y -= 1
+  tab = open_tab(link_to(june))
+  solve_june(tab)
+  tab.visit(link_to(Homemade.of(june.title, june.square, start) else panic("it's valid")))
+  tab.store(:local, shelf.prefix + "AEDA", "")
+  tab.click("All dances")
+  expect counts(tab) == "5 7 7 9 7 7" and tab.count(css(".homemade li")) == 2
+  expect tab.is_visible("Six for June, 0 of 3 stars")
+    and tab.is_visible("Six for June, 3 of 3 stars")
 }

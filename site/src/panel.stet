@@ -9,6 +9,7 @@ import ./hand
 import ./program
 import ./ring { dancers_to_move, headcount }
 import ./session
+import ./share { Share }
 import ./shelf
 import ./stars { StarRow }
 import ./troupe
@@ -19,8 +20,13 @@ pub view Panel() {
 
   <div class="panel">
     <Heading/>
-    if session.dance is :homemade(made) and shelf.is_unsaved(made) {
-      <p class="alert warning" role="alert">"This browser wouldn't save this dance, so keep its address."</p>
+    if session.dance is :homemade(made) {
+      <Share key={"{session.dance.href()}"} dance={session.dance}/>
+      if shelf.is_unsaved(made) {
+        <p class="alert warning" role="alert">
+          "This browser wouldn't save this dance, so keep its address."
+        </p>
+      }
     }
     <div class="advice" role="status" class.complaint={hand.complaint is not none}>
       if session.is_solved {

@@ -30,6 +30,21 @@ fn read(key: Str) -> Keepsake? {
 
 pub fn attempt(dance: Homemade) -> Attempt? { (try read(key_of(dance))).attempt }
 
+pub data Entry { key code: Text, dance: Homemade, best: Stars }
+
+// Newest first.
+pub fn entries() -> List<Entry> {
+  var found = List<(Size, Entry)>()
+  for key in keys() {
+    code = key.trim_prefix(prefix)
+    dance = address.dance_in(code) else continue
+    keepsake = read(key) else continue
+    if key == key_of(dance) { found.push((keepsake.arrival, Entry { code, dance, best: keepsake.best })) }
+  }
+
+  found.sorted_by(((arrival, _)) => -arrival).map(((_, entry)) => entry)
+}
+
 pub fn record(dance: Homemade, latest: Attempt, stars: Stars) {
   // No other dance's save is touched.
   claim before Storage.set(key: written) { written == key_of(dance) or written == last_played_key }
