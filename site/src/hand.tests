@@ -4,6 +4,7 @@ import random
 import test_tabs { css, open_tab }
 import ./playing { advice, center, counts, drag, gaps, hold, is_near, ring, tap_rings }
 import ./program
+import ./samples
 
 with test_tabs
 
@@ -245,4 +246,15 @@ test "the magnet doesn't turn back a step that the wall has cut short" {
   expect center(tab, "broom") == (-572, -27)
   tab.press_in(ring("broom"), "left")
   expect center(tab, "broom") == (-592, -27)
+}
+
+test "a homemade dance that hangs on one centimeter can be won in par, by pointer or by arrows" {
+  tab = open_tab(playing.link_to(samples.tight_squeeze()))
+  tap_rings(tab, "broom poppy")
+  drag(tab, (401, -333), (11, 487))
+  expect playing.stars(tab) == 3
+  tab.click("Start over")
+  tap_rings(tab, "broom poppy")
+  for key in List.filled(10, "left") + List.filled(21, "down") { tab.press_in(ring("broom"), key) }
+  expect playing.stars(tab) == 3
 }

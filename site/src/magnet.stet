@@ -2,7 +2,7 @@
 // It only chooses where the ring goes, and the judge is as strict as ever.
 import ./layout { Layout }
 import ./geometry { Point, half_side, tolerance }
-import ./ring { Ring }
+import ./ring { Ring, dancers_to_move }
 
 // How far a ring can be pulled from where it's held.
 pub const pull = 30
@@ -26,7 +26,20 @@ pub fn settle(layout: Layout, index: Int, x: Int, y: Int) -> Point {
     }
   }
 
+  // If it fits nowhere near, it goes to its place in the goal, where it will once the others do.
+  if best_cost.0 > 0 and home(layout, index) is some(center) {
+    trial[index].center = center
+    is_near = center.squared_distance(held) <= pull * pull
+    if is_near and trial[index].circle().wall_gap() >= 0 { return center }
+  }
+
   best
+}
+
+// A ring's place in the goal, once every ring has the size for it.
+fn home(layout: Layout, index: Int) -> Point? {
+  goal = try layout.goal
+  if dancers_to_move(layout.rings, goal) == 0 { goal[index].center } else { none }
 }
 
 // Draws a ring that already touches a partner toward the middle of the tolerance.

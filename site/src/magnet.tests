@@ -1,6 +1,6 @@
 import ./game { Game }
 import ./geometry { Coordinate }
-import ./samples { row_of_three }
+import ./samples { row_of_three, tight_squeeze }
 
 // The free ring's radius is 268, so it touches its partner from 376 to 396 away from (0, 400).
 test "a ring that's nearly touching is drawn in, from either side" {
@@ -26,4 +26,21 @@ test "the magnet never pulls far, and never makes things worse" (x: Coordinate, 
   faults_as_held = game.puzzle.plan.faults_of(game.rings, 2).size
   game.place(2, settled)
   expect game.puzzle.plan.faults_of(game.rings, 2).size <= faults_as_held
+}
+
+test "a place that fits to the centimeter is found from anywhere within the pull" (x: u8, y: u8) {
+  var game = Game(tight_squeeze().puzzle)
+  game.send_dancer(2, 0)
+  held = Point { x: Int(x) % 81 - 40, y: 460 + Int(y) % 81 }
+  settled = settle(Layout { ..game.layout(), goal: game.puzzle.solution }, 2, held.x, held.y)
+  place = Point { x: 0, y: 500 }
+  expect (settled == place) == (held.squared_distance(place) <= 900)
+}
+
+test "the goal doesn't draw a ring away from another place that fits" {
+  var game = Game(row_of_three())
+  game.send_dancer(2, 0)
+  game.send_dancer(2, 1)
+  with_goal = Layout { ..game.layout(), goal: game.puzzle.solution }
+  expect settle(with_goal, 2, 365, 420) == Point { x: 365, y: 420 }
 }

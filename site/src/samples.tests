@@ -48,3 +48,11 @@ pub fn six_for_june(title: Title = "Six for June") -> Homemade {
   for _ in 0..2 { transfer(edit start, 0, 3) }
   Homemade.of(title, garland(), start) else panic("it's valid")
 }
+
+// Broom has to stand at (0, 500) exactly, where it's just 20 cm from both Lupin and Iris.
+pub fn tight_squeeze() -> Homemade {
+  solution = [ring_at(-502, 500, 6), ring_at(-236, 500, 4), ring_at(0, 500, 4), ring_at(236, 500, 4)]
+  start = [ring_at(-502, 500, 5), solution[1], ring_at(401, -333, 5), solution[3]]
+  stations = List.filled_by(4, i => Station { ring: solution[i], has_maypole: i != 2 })
+  Homemade.of("Tight", Square { stations }, start) else panic("it's valid")
+}

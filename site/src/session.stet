@@ -9,6 +9,7 @@ import ./dance { Dance }
 import ./game { Game }
 import ./geometry { Point }
 import ./hand
+import ./layout { Layout }
 import ./program { DanceNumber }
 import ./progress { Attempt, Progress, take_up }
 import ./shelf
@@ -38,7 +39,7 @@ var last_win: (Game, List<Size>)? = none
 // The rings whose places in the solution have been shown.
 pub var hinted = resumed().1
 
-pub live layout = @game.layout()
+pub live layout = Layout { ..@game.layout(), goal: if @dance is :homemade(made) { made.puzzle.solution } else { none } }
 pub live stars = coaching.stars(@game, @hinted.size)
 pub live next_hint = coaching.next_hint(@game, @hinted)
 pub live is_solved = @game.is_solved()
