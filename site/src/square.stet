@@ -1,15 +1,17 @@
 // A finished square as it's arranged in the workshop, and what it takes to make a dance of it. It
 // stores no partners, since they're just the rings that touch.
 import json { Json }
-import ./geometry { Circle, Point }
+import ./geometry { Circle, Point, Radius, half_side }
 import ./judge { Landmark, Obstacle, Pair, Plan, tower }
 import ./layout { Layout }
 import ./linkage
-import ./ring { Ring }
+import ./ring { Count, Ring, radius_for }
 
 pub const fewest_rings = 3
 pub const most_rings = 10
 pub const most_props = 8
+
+const new_ring_dancers = 7
 
 // A ring in its place.
 pub data Station { ring: Ring, has_maypole: Bool = false }
@@ -39,8 +41,13 @@ pub type Clash = between(Piece, Piece) | with_tower(Piece) | with_houses(Piece)
 // A dance's square, with its rings as they stand.
 pub fn Square.of(layout: Layout) -> Square {
   Square {
-    stations: List.filled_by(layout.rings.size, i => Station { ring: layout.rings[i], has_maypole: layout.has_maypole(i) }),
-    props: layout.plan.obstacles.filter(obstacle => obstacle.kind != :tower).map(obstacle => Prop(obstacle)),
+    stations: List.filled_by(layout.rings.size, i => Station {
+      ring: layout.rings[i],
+      has_maypole: layout.has_maypole(i),
+    }),
+    props: layout.plan.obstacles
+      .filter(obstacle => obstacle.kind != :tower)
+      .map(obstacle => Prop(obstacle)),
   }
 }
 
@@ -56,6 +63,59 @@ pub fn Square.circle(self, piece: Piece) -> Circle {
     :ring(i) => @stations[i].ring.circle()
     :prop(i) => @props[i].circle
   }
+}
+
+pub fn Square.has_room_for_ring(self) -> Bool { @stations.size < most_rings }
+pub fn Square.has_room_for_prop(self) -> Bool { @props.size < most_props }
+
+pub fn Square.add_ring(edit self) {
+  require @has_room_for_ring()
+
+  center = @emptiest_spot(radius_for(new_ring_dancers))
+  @stations.push(Station { ring: Ring { center, dancers: new_ring_dancers } })
+}
+
+pub fn Square.add_prop(edit self, kind: Landmark) {
+  require @has_room_for_prop() and kind != :tower
+
+  radius: Radius = if kind == :tree { 100 } else { 70 }
+  @props.push(Obstacle { kind, circle: Circle { center: @emptiest_spot(radius), radius } })
+}
+
+// Something new goes where it's least in the way.
+fn Square.emptiest_spot(self, radius: Radius) -> Point {
+  taken = @pieces().map(piece => @circle(piece)) + [tower.circle]
+  limit = half_side - radius - 20
+  var best = Point {}, most_room = Int.min_value()
+  for y in -limit..=limit by limit / 12 {
+    for x in -limit..=limit by limit / 12 {
+      circle = Circle { center: Point { x, y }, radius }
+      room = taken.map(other => circle.gap(other)).min() else panic("the tower is always there")
+      if room > most_room { (best, most_room) = (circle.center, room) }
+    }
+  }
+
+  best
+}
+
+// The later ones move up, and so rings take the earlier names.
+pub fn Square.remove(edit self, piece: Piece) {
+  match piece {
+    :ring(i) => _ = @stations.remove(i)
+    :prop(i) => _ = @props.remove(i)
+  }
+}
+
+pub fn Square.place(edit self, piece: Piece, center: Point) {
+  match piece {
+    :ring(i) => @stations[i].ring.center = center
+    :prop(i) => @props[i].circle.center = center
+  }
+}
+
+// It does nothing if the ring would have too few dancers or too many.
+pub fn Square.add_dancers(edit self, ring: Size, more: Int) {
+  @stations[ring].ring.dancers = Count.of(@stations[ring].ring.dancers + more) else return
 }
 
 pub fn Square.plan(self) -> Plan {

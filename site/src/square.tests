@@ -47,3 +47,13 @@ test "a landmark may brush anything, but overlap nothing" {
   expect clashes_with([prop_at(:stall, 730, 730), prop_at(:well, 591, 730)])
     == [:between(:prop(0), :prop(1))]
 }
+
+test "the first rings and landmarks that are added land clear of everything, and apart" {
+  var square = Square {}
+  for kind in [Landmark.tree, :well, :stall, :tree] {
+    square.add_ring()
+    square.add_prop(kind)
+  }
+
+  expect square.clashes().is_empty() and square.plan().partners.is_empty()
+}
