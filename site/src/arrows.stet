@@ -32,12 +32,19 @@ pub fn step(layout: Layout, index: Int, arrow: Arrow, is_fine: Bool) -> Point {
   // A step that would cross the wall stops at it.
   claim if 0 < room_ahead < (if is_fine { 4 } else { 40 }) { toward(arrow, result) == at_wall }
 
-  Circle { center, radius } = layout.rings[index].circle()
+  circle = layout.rings[index].circle()
+  straight = slide(circle, arrow, is_fine)
+  length = (straight.x - circle.center.x).abs() + (straight.y - circle.center.y).abs()
+  if length == stride { magnet.settle(layout, index, straight.x, straight.y) } else { straight }
+}
+
+// The same with no magnet.
+pub fn slide(circle: Circle, arrow: Arrow, is_fine: Bool) -> Point {
+  Circle { center, radius } = circle
   room = half_side - radius - center.x * arrow.dx - center.y * arrow.dy
   if room <= 0 { return center }
   length = min(room, if is_fine { fine_stride } else { stride })
-  (x, y) = (center.x + arrow.dx * length, center.y + arrow.dy * length)
-  if length == stride { magnet.settle(layout, index, x, y) } else { Point { x, y } }
+  Point { x: center.x + arrow.dx * length, y: center.y + arrow.dy * length }
 }
 
 // How far a point is from the tower, toward the wall that an arrow points at.

@@ -7,7 +7,7 @@ import ./ring { Ring, fewest_dancers, radius_per_dancer }
 // Where the pointer is. Unlike a Point, it may be beyond the walls, as part of a ring may be.
 pub data Spot { x: Int, y: Int }
 
-fn Spot.squared_distance(self, point: Point) -> Int {
+pub fn Spot.squared_distance(self, point: Point) -> Int {
   (@x - point.x).pow(2) + (@y - point.y).pow(2)
 }
 
@@ -46,11 +46,14 @@ pub fn ring_at(layout: Layout, spot: Spot) -> Int? {
   })
 }
 
+pub fn is_in_middle(ring: Ring, spot: Spot) -> Bool {
+  spot.squared_distance(ring.center) < middle_reach.pow(2)
+}
+
 fn part_at(ring: Ring, spot: Spot) -> Part {
-  squared = spot.squared_distance(ring.center)
-  if squared < middle_reach.pow(2) { return :middle }
+  if is_in_middle(ring, spot) { return :middle }
   if dancer_at(ring, spot) is not none { return :dancer }
-  if squared <= ring.circle().radius.pow(2) { :floor } else { :band }
+  if spot.squared_distance(ring.center) <= ring.circle().radius.pow(2) { :floor } else { :band }
 }
 
 // The place in the ring of the dancer at a spot. Place 0 is to the east, and they go clockwise.

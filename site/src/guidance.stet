@@ -1,0 +1,70 @@
+// What the workshop says of a finished square.
+import ./square { Clash, Piece, Rule, Square, fewest_rings }
+import ./troupe { title }
+
+pub table wording(rule: Rule) -> Str {
+  :linked   => "At least three rings, all linked through partners"
+  :clear    => "Nothing overlaps, or runs into the houses"
+  :anchored => "Two partners who both have maypoles"
+  :even     => "No loop with an odd number of rings"
+}
+
+// How a square breaks a rule. It's empty if the rule is kept.
+pub fn reasons(square: Square, rule: Rule) -> List<Text> {
+  if square.keeps(rule) { return [] }
+  match rule {
+    :linked => about_links(square)
+    :clear => square.clashes().map(clash => about_clash(square, clash))
+    :anchored => ["No two partners both have maypoles, so dragging alone could win."]
+    :even => [about_loop(square.odd_loop() else panic("there's a loop"))]
+  }
+}
+
+fn about_links(square: Square) -> List<Text> {
+  var sentences = List<Text>()
+  missing = fewest_rings - square.stations.size
+  if missing > 0 {
+    sentences.push("Add {missing.with_noun("more ring", "more rings")}.")
+  }
+
+  strays = square.strays()
+  verb = if strays.size == 1 { "isn't" } else { "aren't" }
+  if not strays.is_empty() {
+    sentences.push("{names(strays)} {verb} linked to the others.")
+  }
+
+  sentences
+}
+
+fn about_clash(square: Square, clash: Clash) -> Text {
+  match clash {
+    :between(a, b) => "{name(square, a)} overlaps {name(square, b)}."
+    :with_tower(piece) => "{name(square, piece)} overlaps the tower."
+    :with_houses(piece) => "{name(square, piece)} runs into the houses."
+  }
+}
+
+fn about_loop(rings: [Size]) -> Text {
+  (first, last) = (title(rings[0]), title(rings[rings.size - 1]))
+  "{names(rings)} make a loop of {rings.size}. Partners turn opposite ways, like gears. Going round this loop, {last} ends up turning the same way as {first}, so they'd jam."
+}
+
+fn names(rings: [Size]) -> Text {
+  last = title(rings[rings.size - 1])
+  if rings.size == 1 {
+    last
+  } else {
+    "{rings[..rings.size - 1].map(ring => title(ring)).join(", ")} and {last}"
+  }
+}
+
+// Landmarks are numbered within their kind.
+pub fn name(square: Square, piece: Piece) -> Text {
+  match piece {
+    :ring(i) => title(i)
+    :prop(i) => {
+      kind = square.props[i].kind
+      "{kind.name[..1].upper_ascii()}{kind.name[1..]} {square.props[..=i].count(prop => prop.kind == kind)}"
+    }
+  }
+}

@@ -1,0 +1,26 @@
+import ./samples { five_in_a_loop, garland, prop_at, ring_at }
+
+fn all_reasons(square: Square) -> List<Text> { Rule.all.flat_map(rule => reasons(square, rule)) }
+
+expect all_reasons(garland()).is_empty()
+
+expect all_reasons(Square {})
+  == ["Add 3 more rings.", "No two partners both have maypoles, so dragging alone could win."]
+
+expect all_reasons(five_in_a_loop()) == [
+  "Poppy, Lupin, Broom, Iris and Fern make a loop of 5. Partners turn opposite ways, like gears. Going round this loop, Fern ends up turning the same way as Poppy, so they'd jam.",
+]
+
+test "each stray and each clash is named" {
+  var square = garland()
+  square.stations[3].ring = ring_at(-700, 600, 4)
+  square.stations[4].ring = ring_at(-200, -100, 4)
+  square.props = [prop_at(:tree, 600, 600), prop_at(:well, 520, 0), prop_at(:tree, 500, 650)]
+  expect all_reasons(square) == [
+    "Iris and Fern aren't linked to the others.",
+    "Poppy overlaps Well 1.",
+    "Iris runs into the houses.",
+    "Fern overlaps the tower.",
+    "Tree 1 overlaps Tree 2.",
+  ]
+}
