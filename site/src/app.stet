@@ -1,16 +1,19 @@
 import icons { Icon }
 import widgets/shortcuts
+import ./arranging
 import ./bad_link { BadLink }
 import ./band
 import ./board { Board }
 import ./chooser { Chooser }
 import ./commands
+import ./drafting_board { DraftingBoard }
 import ./hand
 import ./help { Help }
 import ./panel { Panel }
 import ./screen
 import ./session
 import ./spotlight
+import ./workbench { ArrangingPanel }
 
 var shows_help = false
 var listener = shortcuts.Listener()
@@ -36,6 +39,10 @@ view Page() {
         <div class="stage"><Board key={"{session.dance.href()}"}/></div>
         <Panel/>
       }
+      :workshop => {
+        <div class="stage"><DraftingBoard/></div>
+        <ArrangingPanel/>
+      }
       :bad_link => <BadLink/>
     }
     if chooser.is_open { <Chooser/> }
@@ -48,6 +55,7 @@ fn press_key(event: KeyEvent) {
   if event.key == "Escape" {
     hand.let_go()
     spotlight.choose(none)
+    arranging.select(none)
   }
 
   if @listener.press(event, commands.keyed) is some(command) { commands.run(command) }

@@ -3,12 +3,14 @@ import ./layout { Layout }
 import ./geometry { Circle, Point, half_side }
 import ./magnet
 
-pub table Arrow | dx: Int | dy: Int {
-  left          | -1      | 0
-  right         | 1       | 0
-  up            | 0       | -1
-  down          | 0       | 1
+pub table Arrow | key: Str | dx: Int | dy: Int {
+  left | "ArrowLeft" | -1 | 0
+  right | "ArrowRight" | 1 | 0
+  up | "ArrowUp" | 0 | -1
+  down | "ArrowDown" | 0 | 1
 }
+
+pub fn Arrow.of_key(key: Str) -> Arrow? { Arrow.all.first_where(arrow => arrow.key == key) }
 
 // An arrow key has to move a ring further than the magnet can pull it back.
 const stride = magnet.pull + 10

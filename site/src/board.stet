@@ -1,4 +1,5 @@
 // The square, with everything that's on it.
+import ./arrows { Arrow }
 import ./choreography { square_degrees, square_scale }
 import ./dancers { ChalkMark, Dancer, DancingRing, Halo }
 import ./festival
@@ -20,12 +21,8 @@ pub view Board() {
   live picked = @links.filter(link => spotlight.picks_pair(link.pair))
   live others = @links.filter(link => not spotlight.picks_pair(link.pair))
 
-  <svg
-    class="board"
+  <Ground
     class.dancing={session.is_solved}
-    viewBox="{-half_view} {-half_view} {2 * half_view} {2 * half_view}"
-    role="group"
-    aria-label="The village square"
     on.pointerdown={hand.press(event)}
     on.pointermove={hand.move(event)}
     on.pointerup={hand.release(event)}
@@ -42,7 +39,7 @@ pub view Board() {
       if session.is_solved { <Evening/> }
       for link in @others { <Cord link={link} is_faint={is_aside(link)}/> }
       for i, ring in hand.preview.rings key i {
-        if spotlight.picks_ring(i) { <Halo index={i} ring={ring}/> }
+        if spotlight.picks_ring(i) { <Halo around={ring.circle()} class="troupe-{troupe.of(i).name}"/> }
       }
       for i, ring in hand.preview.rings key i { <Piece index={i} ring={ring}/> }
       if session.is_solved {
@@ -66,7 +63,24 @@ pub view Board() {
         <Dancer look={grip.ring * 2 + (grip.dancer else 0)}/>
       </g>
     }
+  </Ground>
+}
+
+// The picture's frame, in which a unit is a centimeter.
+pub view Ground(children: view(), ...svg) {
+  <svg
+    class="board"
+    viewBox="{-half_view} {-half_view} {2 * half_view} {2 * half_view}"
+    role="group"
+    aria-label="The village square"
+    ...
+  >
+    children()
   </svg>
+}
+
+pub fn ring_label(index: Int, ring: Ring, has_maypole: Bool) -> Text {
+  "{troupe.title(index)}, {ring.dancers} dancers{if has_maypole { ", at a maypole" } else { "" }}"
 }
 
 // While a ring is being dragged, only its own partners matter.
@@ -91,7 +105,7 @@ view Piece(index: Int, ring: Ring) {
     aria-disabled={session.is_solved}
     aria-pressed={hand.giver == index}
     tabindex="0"
-    aria-label="{troupe.title(index)}, {ring.dancers} dancers{if @has_maypole { ", at a maypole" } else { "" }}"
+    aria-label={ring_label(index, ring, @has_maypole)}
     // A screen reader may click with no pointer.
     on.click={if event.click_count == 0 and not event.touch { hand.tap(index) }}
     on.keydown={press_key(index, event)}
@@ -102,13 +116,12 @@ view Piece(index: Int, ring: Ring) {
 
 fn press_key(ring: Int, event: KeyEvent) {
   if event.ctrl or event.meta or event.alt { return }
-  match event.key {
-    "ArrowLeft" => hand.nudge(ring, :left, event.shift)
-    "ArrowRight" => hand.nudge(ring, :right, event.shift)
-    "ArrowUp" => hand.nudge(ring, :up, event.shift)
-    "ArrowDown" => hand.nudge(ring, :down, event.shift)
-    "Enter" | " " => if not event.repeat { hand.tap(ring) }
-    else => return
+  if Arrow.of_key(event.key) is some(arrow) {
+    hand.nudge(ring, arrow, event.shift)
+  } else if event.key is "Enter" | " " {
+    if not event.repeat { hand.tap(ring) }
+  } else {
+    return
   }
 
   spotlight.choose(:ring(ring))

@@ -4,7 +4,9 @@
 header, footer { display: flex; justify-content: space-between; align-items: center; gap: 1rem }
 footer { margin-top: 1rem }
 footer p { flex: 1 12rem; margin: 0; font-size: .875rem; color: var(--muted-foreground) }
-h2 { margin: 0 }
+header { gap: .5rem; margin-bottom: .5rem }
+header button { flex: none }
+h2 { flex: 1; margin: 0 }
 h3 { margin: 1rem 0 .5rem }
 
 ol {

@@ -6,6 +6,7 @@ import ./commands
 import ./dance { Dance }
 import ./geometry { Circle, half_side }
 import ./program { DanceNumber, last_number, named_dances }
+import ./screen
 import ./session
 import ./shelf
 import ./stars { StarRow }
@@ -47,7 +48,16 @@ pub view Chooser() {
   <Dialog class="chooser" aria-label="The program" on.close={close()}>
     <header>
       <h2>"The program"</h2>
-      <button class="ghost icon" aria-label="Close" on.click={close()}>
+      <button
+        class="primary"
+        on.click={
+          commands.open_workshop()
+          close()
+        }
+      >
+        <Icon name={icons.pencil}/>"Make a dance"
+      </button>
+      <button class="ghost icon" aria-label="Close" autofocus on.click={close()}>
         <Icon name={icons.x}/>
       </button>
     </header>
@@ -98,7 +108,7 @@ view Tile(number: DanceNumber, on.choose) {
   <button
     class="plain tile"
     aria-label="{program.title(number)}, {@stars} of 3 stars"
-    aria-current={session.dance == :numbered(number)}
+    aria-current={screen.is_playing(:numbered(number))}
     on.click={on.choose()}
   >
     <svg
@@ -126,7 +136,7 @@ view Encore(number: DanceNumber, on.choose) {
   <button
     class="plain tile"
     aria-label="Encore {number}, {@stars} of 3 stars"
-    aria-current={session.dance == :numbered(number)}
+    aria-current={screen.is_playing(:numbered(number))}
     on.click={on.choose()}
   >
     <span class="title">"{number}"</span>
@@ -138,7 +148,7 @@ view HomemadeTile(entry: shelf.Entry, on.choose) {
   <button
     class="plain tile"
     aria-label="{entry.dance.title}, {entry.best} of 3 stars"
-    aria-current={session.dance == :homemade(entry.dance)}
+    aria-current={screen.is_playing(:homemade(entry.dance))}
     on.click={on.choose()}
   >
     <span class="title">{entry.dance.title}</span>

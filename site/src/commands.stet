@@ -1,9 +1,11 @@
 // What the buttons and the shortcuts do.
 import widgets/shortcuts
+import ./arranging
 import ./dance { Dance }
 import ./hand
 import ./screen
 import ./session
+import ./workshop
 
 pub type Command = undo | redo | start_over | hint
 
@@ -13,6 +15,15 @@ pub const keyed: List<shortcuts.Command<Command>> = [
 ]
 
 pub fn is_available(command: Command) -> Bool {
+  match screen.current {
+    :dance => is_available_in_play(command)
+    :workshop =>
+      (command == :undo and workshop.can_undo) or (command == :redo and workshop.can_redo)
+    :bad_link => false
+  }
+}
+
+fn is_available_in_play(command: Command) -> Bool {
   match command {
     :undo => session.can_undo and not session.is_solved
     :redo => session.can_redo and not session.is_solved
@@ -26,9 +37,11 @@ pub fn run(command: Command) {
 
   // A gesture that's under way was about the square as it stood.
   hand.let_go()
+  arranging.let_go()
+  is_drafting = screen.current == :workshop
   match command {
-    :undo => session.undo()
-    :redo => session.redo()
+    :undo => if is_drafting { workshop.undo() } else { session.undo() }
+    :redo => if is_drafting { workshop.redo() } else { session.redo() }
     :start_over => session.start_over()
     :hint => session.show_hint()
   }
@@ -37,4 +50,10 @@ pub fn run(command: Command) {
 pub fn open(dance: Dance) {
   hand.let_go()
   screen.open(dance)
+}
+
+pub fn open_workshop() {
+  hand.let_go()
+  arranging.select(none)
+  screen.open_workshop()
 }

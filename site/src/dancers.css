@@ -15,7 +15,7 @@
 .count { font: 700 54px var(--font-heading) }
 .name { font-size: 22px }
 
-.halo { fill: none; stroke: color-mix(in srgb, var(--troupe) 80%, black); stroke-width: 12; pointer-events: none }
+.halo { fill: none; stroke: color-mix(in srgb, var(--troupe, var(--ink)) 80%, black); stroke-width: 12; pointer-events: none }
 .halo .edging { stroke: white; stroke-width: 24 }
 
 .chalk { pointer-events: none }

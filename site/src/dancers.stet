@@ -1,6 +1,6 @@
 // Draws a ring and its dancers.
 import math { pi }
-import ./geometry { tolerance }
+import ./geometry { Circle, tolerance }
 import ./ring { Count, Ring, radius_per_dancer }
 import ./troupe
 
@@ -57,14 +57,11 @@ pub view DancingRing(
 // A label grows with the room inside its ring, which helps most on a phone.
 fn label_scale(dancers: Count) -> F64 { min(F64(dancers + 6) / 10.0, 1.5) }
 
-// Picks out a ring. It's clear of that ring's band, so the tolerance stays in sight.
-pub view Halo(index: Int, ring: Ring) {
-  live radius = ring.circle().radius + tolerance + 12
+// Picks out a ring or a landmark. It's clear of a ring's band, so the tolerance stays in sight.
+pub view Halo(around: Circle, ...g) {
+  live radius = around.radius + tolerance + 12
 
-  <g
-    class="halo troupe-{troupe.of(index).name}"
-    transform="translate({ring.center.x} {ring.center.y})"
-  >
+  <g class="halo" transform="translate({around.center.x} {around.center.y})" ...>
     <circle class="edging" r={@radius}/>
     <circle r={@radius}/>
   </g>

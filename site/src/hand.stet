@@ -78,9 +78,7 @@ pub fn move(event: PointerEvent) {
   if @held is none and not event.touch { spotlight.point_at(spot_of(event)) }
   var grip = grip_of(event) else return
   grip.to = spot_of(event)
-  distance = F64(grip.to.x - grip.from.x).hypot(F64(grip.to.y - grip.from.y))
-  pixels = distance * event.width / F64(2 * half_view)
-  if pixels >= drag_threshold { grip.is_drag = true }
+  if has_dragged(grip.from, event) { grip.is_drag = true }
   @held = grip
   if not grip.is_drag { return }
   @giver = none
@@ -165,7 +163,13 @@ fn grip_of(event: PointerEvent) -> Grip? {
   if grip.pointer == event.id { grip } else { none }
 }
 
-fn spot_of(event: PointerEvent) -> Spot {
+pub fn has_dragged(from: Spot, event: PointerEvent) -> Bool {
+  to = spot_of(event)
+  distance = F64(to.x - from.x).hypot(F64(to.y - from.y))
+  distance * event.width / F64(2 * half_view) >= drag_threshold
+}
+
+pub fn spot_of(event: PointerEvent) -> Spot {
   Spot { x: coordinate(event.x, event.width), y: coordinate(event.y, event.height) }
 }
 

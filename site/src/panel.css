@@ -24,8 +24,8 @@
 .advice.complaint { background: light-dark(#fde3dc, #4a2226) }
 
 .tools { display: flex; gap: .35rem }
-.tools button { flex: auto; gap: .3rem; padding-inline: .4rem; font-size: .85rem; white-space: nowrap }
-button:not(.primary) { background: light-dark(#ecdfc4, #37323d) }
+.tools :global(button) { flex: auto; gap: .3rem; padding-inline: .4rem; font-size: .85rem; white-space: nowrap }
+.panel :global(button:not(.primary, .plain)) { background: light-dark(#ecdfc4, #37323d) }
 
 .score { display: flex; justify-content: space-around; margin: 0 }
 .score div { display: flex; flex-direction: row-reverse; align-items: baseline; gap: .35rem }

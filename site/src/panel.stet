@@ -18,8 +18,8 @@ pub view Panel() {
   // This counts a dancer who's being held over another ring.
   live moved = session.game.dancers_moved + dancers_to_move(session.game.rings, hand.preview.rings)
 
-  <div class="panel">
-    <Heading/>
+  <Column>
+    <Heading billing={session.dance.billing()} title={session.dance.title()}/>
     if session.dance is :homemade(made) {
       <Share key={"{session.dance.href()}"} dance={session.dance}/>
       if shelf.is_unsaved(made) {
@@ -28,15 +28,15 @@ pub view Panel() {
         </p>
       }
     }
-    <div class="advice" role="status" class.complaint={hand.complaint is not none}>
+    <Advice role="status" class.complaint={hand.complaint is not none}>
       if session.is_solved {
         <div class="cheer">
           <strong>"The whole square turns!"</strong><StarRow earned={session.stars}/>
         </div>
       }
       <p>{words()}</p>
-    </div>
-    <div class="tools">
+    </Advice>
+    <Tools>
       if session.is_solved {
         <button class="primary" on.click={next_dance()}>
           "Next dance"<Icon name={icons.arrow_right}/>
@@ -54,14 +54,14 @@ pub view Panel() {
         <Tool command={:hint} icon={icons.lightbulb} label="Hint"/>
       }
       <Tool command={:start_over} icon={icons.rotate_ccw} label="Start over"/>
-    </div>
+    </Tools>
     <dl class="score">
       <div><dt>"dancers"</dt><dd>"{headcount(hand.preview.rings)}"</dd></div>
       <div><dt>"moved"</dt><dd>"{@moved}"</dd></div>
       <div><dt>"par"</dt><dd>"{session.game.puzzle.par()}"</dd></div>
     </dl>
     <Checklist layout={hand.preview}/>
-  </div>
+  </Column>
 }
 
 fn next_dance() {
@@ -71,17 +71,22 @@ fn next_dance() {
   }
 }
 
-view Heading() {
+// The workshop's panels are made of these too.
+pub view Column(children: view()) { <div class="panel">children()</div> }
+pub view Advice(children: view(), ...div) { <div class="advice" ...>children()</div> }
+pub view Tools(children: view()) { <div class="tools">children()</div> }
+
+pub view Heading(billing: Str, title: Str) {
   <div class="heading">
     <hgroup>
-      <p>{session.dance.billing()}</p>
-      <h2>{session.dance.title()}</h2>
+      <p>{billing}</p>
+      <h2>{title}</h2>
     </hgroup>
     <button on.click={chooser.open()}><Icon name={icons.layout_grid}/>"All dances"</button>
   </div>
 }
 
-view Tool(command: Command, icon: icons.Drawing, label: Str) {
+pub view Tool(command: Command, icon: icons.Drawing, label: Str) {
   <button disabled={not commands.is_available(command)} on.click={commands.run(command)}>
     <Icon name={icon}/>{label}
   </button>

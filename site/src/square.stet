@@ -38,6 +38,13 @@ pub type Piece = ring(Size) | prop(Size)
 
 pub type Clash = between(Piece, Piece) | with_tower(Piece) | with_houses(Piece)
 
+pub fn Clash.has(self, piece: Piece) -> Bool {
+  match self {
+    :between(a, b) => piece == a or piece == b
+    :with_tower(a) | :with_houses(a) => piece == a
+  }
+}
+
 // A dance's square, with its rings as they stand.
 pub fn Square.of(layout: Layout) -> Square {
   Square {

@@ -1,0 +1,111 @@
+// The finished square, while it's being arranged in the workshop.
+import ./arranging
+import ./arrows { Arrow }
+import ./board { Ground, ring_label }
+import ./dancers { DancingRing, Halo }
+import ./geometry { Point }
+import ./guidance
+import ./judge { tower }
+import ./links { Knot }
+import ./report
+import ./scenery { Landmark, Village }
+import ./square { Piece, Prop, Station }
+
+live square = arranging.preview
+live clashes = @square.clashes()
+
+pub fn id_of(piece: Piece) -> HtmlName {
+  match piece {
+    :ring(i) => "ring-{i}"
+    :prop(i) => "prop-{i}"
+  }
+}
+
+pub view DraftingBoard() {
+  <Ground
+    on.pointerdown={arranging.press(event)}
+    on.pointermove={arranging.move(event)}
+    on.pointerup={arranging.release(event)}
+    on.pointercancel={arranging.cancel(event)}
+  >
+    <Village/>
+    <Landmark obstacle={tower}/>
+    if arranging.selected is some(piece) { <Halo around={@square.circle(piece)}/> }
+    for i, station in @square.stations key i { <MovableRing index={i} station={station}/> }
+    for i, prop in @square.props key i { <MovableProp index={i} prop={prop}/> }
+    if @square.odd_loop() is some(rings) { <OddLoop centers={rings.map(i => @square.stations[i].ring.center)}/> }
+    for link in report.links(@square.layout()) { <Knot link={link}/> }
+  </Ground>
+}
+
+fn is_crowded(piece: Piece) -> Bool { @clashes.any(clash => clash.has(piece)) }
+
+view MovableRing(index: Size, station: Station) {
+  <DancingRing
+    index={index}
+    ring={station.ring}
+    has_maypole={station.has_maypole}
+    is_crowded={is_crowded(:ring(index))}
+    id={id_of(:ring(index))}
+    role="button"
+    aria-pressed={arranging.selected == :ring(index)}
+    tabindex="0"
+    aria-label={ring_label(index, station.ring, station.has_maypole)}
+    on.click={click(:ring(index), event)}
+    on.keydown={press_key(:ring(index), event)}
+  />
+}
+
+view MovableProp(index: Size, prop: Prop) {
+  <g
+    class="prop"
+    class.crowded={is_crowded(:prop(index))}
+    id={id_of(:prop(index))}
+    role="button"
+    aria-pressed={arranging.selected == :prop(index)}
+    tabindex="0"
+    aria-label={guidance.name(@square, :prop(index))}
+    on.click={click(:prop(index), event)}
+    on.keydown={press_key(:prop(index), event)}
+  >
+    <Landmark obstacle={prop}/>
+    <circle class="rim" cx={prop.circle.center.x} cy={prop.circle.center.y} r={prop.circle.radius}/>
+  </g>
+}
+
+// A line from each ring to the next, which stops short of their labels.
+view OddLoop(centers: [Point]) {
+  <g class="odd-loop">
+    for i, from in centers key i {
+      to = centers[(i + 1) % centers.size]
+      length = from.squared_distance(to).isqrt()
+      <g transform="translate({from.x} {from.y}) rotate({from.angle_to(to).to_degrees()})">
+        <path class="casing" d="M{length / 5} 0H{length - length / 5}"/>
+        <path d="M{length / 5} 0H{length - length / 5}"/>
+      </g>
+    }
+  </g>
+}
+
+// A screen reader may click with no pointer.
+fn click(piece: Piece, event: PointerEvent) {
+  if event.click_count == 0 and not event.touch { arranging.select(piece) }
+}
+
+fn press_key(piece: Piece, event: KeyEvent) {
+  if event.ctrl or event.meta or event.alt { return }
+  if Arrow.of_key(event.key) is some(arrow) {
+    arranging.nudge(piece, arrow, event.shift)
+  } else {
+    match (event.key[..], piece) {
+      ("Enter" | " ", _) => arranging.select(piece)
+      ("Delete" | "Backspace", _) => if not event.repeat { arranging.remove(piece) }
+      ("+" | "=", :ring(i)) => arranging.add_dancers(i, 1)
+      ("-", :ring(i)) => arranging.add_dancers(i, -1)
+      ("m" | "M", :ring(i)) => if not event.repeat { arranging.toggle_maypole(i) }
+      else => return
+    }
+  }
+
+  event.prevent_default()
+}

@@ -1,0 +1,33 @@
+// Works the workshop as a player would.
+import test_tabs { BrowserTab, css }
+import ./playing { center, drag }
+import ./samples { garland_places }
+import ./troupe
+
+pub fn open_workshop(tab: BrowserTab) {
+  tab.click("All dances")
+  tab.click("Make a dance")
+}
+
+// The new ring is left selected.
+pub fn put_ring(tab: BrowserTab, place: (Int, Int), dancers: Int) {
+  tab.click("Add a ring")
+  for _ in 7..dancers { tab.click("More dancers") }
+  for _ in dancers..7 { tab.click("Fewer dancers") }
+  drag(tab, center(tab, troupe.of(tab.count(css(".ring")) - 1).name), place)
+}
+
+pub fn toggle_maypoles(tab: BrowserTab, names: Str) {
+  for name in names.words() {
+    playing.tap_rings(tab, name)
+    tab.click("Maypole")
+  }
+}
+
+pub fn build_garland(tab: BrowserTab) {
+  for place in garland_places { put_ring(tab, place, 7) }
+  toggle_maypoles(tab, "poppy lupin")
+}
+
+pub fn reasons(tab: BrowserTab) -> List<Text> { tab.texts(css(".reason")) }
+pub fn pairs(tab: BrowserTab) -> List<Text> { tab.texts(css(".pairs li")) }

@@ -1,0 +1,132 @@
+// The column beside the square, while a finished square is being arranged.
+import icons { Icon }
+import ./arranging
+import ./drafting_board
+import ./guidance
+import ./homemade { default_title }
+import ./judge { Landmark }
+import ./panel { Advice, Column, Heading, Tool, Tools }
+import ./report
+import ./ring { fewest_dancers, most_dancers }
+import ./square { Piece, Rule, Station, most_props, most_rings }
+import ./workshop
+
+live square = arranging.preview
+
+pub view ArrangingPanel() {
+  <Column>
+    <Heading billing="Workshop, step 1 of 2" title="The finished square"/>
+    <Supplies/>
+    <div class="editor" tabindex="-1">
+      <Advice>
+        if arranging.selected is some(piece) {
+          <Editor piece={piece}/>
+        } else {
+          <p>"Add rings, and drag them together. Those that touch are partners. Tap a ring or a landmark to change it."</p>
+        }
+      </Advice>
+    </div>
+    <TitleField/>
+    <Tools>
+      <Tool command={:undo} icon={icons.undo_2} label="Undo"/>
+      <Tool command={:redo} icon={icons.redo_2} label="Redo"/>
+    </Tools>
+    <Rules/>
+    <Partners/>
+  </Column>
+}
+
+view Supplies() {
+  <div class="supplies">
+    <Tools>
+      <button aria-label="Add a ring" disabled={not @square.has_room_for_ring()} on.click={arranging.add_ring(); hand_over(event)}>
+        <Icon name={icons.plus}/>"Ring"
+      </button>
+      for (kind, label) in [(Landmark.tree, "Tree"), (:well, "Well"), (:stall, "Stall")] key kind {
+        <button aria-label="Add a {kind.name}" disabled={not @square.has_room_for_prop()} on.click={arranging.add_prop(kind); hand_over(event)}>
+          <Icon name={icons.plus}/>{label}
+        </button>
+      }
+    </Tools>
+    <p class="tally">"{@square.stations.size} of {most_rings} rings, {@square.props.size} of {most_props} landmarks"</p>
+  </div>
+}
+
+// What's added by keyboard takes the focus, ready for the arrows.
+fn hand_over(event: PointerEvent) {
+  if event.click_count == 0 and not event.touch and arranging.selected is some(piece) {
+    Window.focus(drafting_board.id_of(piece))
+  }
+}
+
+view Editor(piece: Piece) {
+  live name = guidance.name(@square, piece)
+
+  <div class="controls">
+    <strong>{@name}</strong>
+    <button aria-label="Remove {@name}" on.click={arranging.remove(piece)}><Icon name={icons.trash}/>"Remove"</button>
+    if piece is :ring(i) { <RingControls index={i} station={@square.stations[i]}/> }
+  </div>
+}
+
+view RingControls(index: Size, station: Station) {
+  live dancers = station.ring.dancers
+
+  <div class="stepper">
+    <button class="icon" aria-label="Fewer dancers" disabled={@dancers == fewest_dancers} on.click={arranging.add_dancers(index, -1)}>
+      <Icon name={icons.minus}/>
+    </button>
+    <span>"{@dancers} dancers"</span>
+    <button class="icon" aria-label="More dancers" disabled={@dancers == most_dancers} on.click={arranging.add_dancers(index, 1)}>
+      <Icon name={icons.plus}/>
+    </button>
+  </div>
+  <label>
+    <input type="checkbox" checked={station.has_maypole} on.change={arranging.toggle_maypole(index)}/>
+    "Maypole"
+  </label>
+}
+
+view TitleField() {
+  <label class="title">
+    "Title"
+    <input
+      placeholder={default_title}
+      autocomplete="off"
+      value={Text(workshop.draft.title)}
+      on.input={workshop.retitle(value)}
+      on.blur={workshop.stop_typing()}
+    />
+  </label>
+}
+
+view Rules() {
+  <section aria-label="To go on">
+    <h3>"To go on"</h3>
+    <ul class="rules" aria-live="polite">
+      for rule in Rule.all {
+        reasons = guidance.reasons(@square, rule)
+        <li class.broken={not reasons.is_empty()}>
+          <span role="img" aria-label={if reasons.is_empty() { "Done" } else { "Not yet" }}>
+            <Icon name={if reasons.is_empty() { icons.check } else { icons.x }}/>
+          </span>
+          <div>
+            {guidance.wording(rule)}
+            for i, reason in reasons key i { <p class="reason">{reason}</p> }
+          </div>
+        </li>
+      }
+    </ul>
+  </section>
+}
+
+view Partners() {
+  live links = report.links(@square.layout())
+
+  <section aria-label="Partners">
+    <h3>"Partners" <span class="tally">{@links.size.with_noun("pair", "pairs")}</span></h3>
+    <ul class="pairs">
+      for link in @links { <li>{link.names()}</li> }
+    </ul>
+  </section>
+}
