@@ -21,6 +21,10 @@ pub const reminder = "Make every ring just touch its partners. Drag a ring to mo
 
 pub const about_hints = "A dotted circle shows where a ring stands in the dance master's own solution, and with how many dancers."
 
+pub const about_scrambling = "Scramble your square as a player would: move dancers, and drag the rings that have no maypole. Par is how many dancers must change rings to get back."
+
+pub const about_finishing = "To finish, move dancers until two partners at maypoles are apart or overlapping. Until then, dragging alone could win."
+
 pub fn about_giving(name: Str) -> Text {
   "Tap another ring to send it a dancer from {name}. Tap {name} again to stop."
 }

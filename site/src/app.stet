@@ -10,10 +10,12 @@ import ./drafting_board { DraftingBoard }
 import ./hand
 import ./help { Help }
 import ./panel { Panel }
+import ./scrambling { ScramblingPanel }
 import ./screen
 import ./session
 import ./spotlight
 import ./workbench { ArrangingPanel }
+import ./workshop
 
 var shows_help = false
 var listener = shortcuts.Listener()
@@ -38,6 +40,10 @@ view Page() {
       :dance => {
         <div class="stage"><Board key={"{session.dance.href()}"}/></div>
         <Panel/>
+      }
+      :workshop if workshop.draft.is_scrambling => {
+        <div class="stage"><Board/></div>
+        <ScramblingPanel/>
       }
       :workshop => {
         <div class="stage"><DraftingBoard/></div>

@@ -10,6 +10,7 @@ import ./links { Cord, Knot, PickedCord }
 import ./report
 import ./ring { Ring }
 import ./scenery { Landmark, Village }
+import ./screen
 import ./session
 import ./spotlight
 import ./troupe
@@ -22,7 +23,7 @@ pub view Board() {
   live others = @links.filter(link => not spotlight.picks_pair(link.pair))
 
   <Ground
-    class.dancing={session.is_solved}
+    class.dancing={screen.is_dancing}
     on.pointerdown={hand.press(event)}
     on.pointermove={hand.move(event)}
     on.pointerup={hand.release(event)}
@@ -33,20 +34,22 @@ pub view Board() {
   >
     <g class="square" transform="rotate({@tilt}) scale({square_scale(festival.beats)})">
       <Village/>
-      for i, obstacle in session.layout.plan.obstacles key i {
+      for i, obstacle in screen.layout.plan.obstacles key i {
         <Landmark obstacle={obstacle}/>
       }
-      if session.is_solved { <Evening/> }
+      if screen.is_dancing { <Evening/> }
       for link in @others { <Cord link={link} is_faint={is_aside(link)}/> }
       for i, ring in hand.preview.rings key i {
         if spotlight.picks_ring(i) { <Halo around={ring.circle()} class="troupe-{troupe.of(i).name}"/> }
       }
       for i, ring in hand.preview.rings key i { <Piece index={i} ring={ring}/> }
-      if session.is_solved {
+      if screen.is_dancing {
         for i, link in @links { <Clap link={link} moment={festival.steps.claps[i]}/> }
       } else {
-        for index in session.hinted {
-          <ChalkMark index={index} ring={session.game.puzzle.solution[index]}/>
+        if screen.current == :dance {
+          for index in session.hinted {
+            <ChalkMark index={index} ring={session.game.puzzle.solution[index]}/>
+          }
         }
         for link in @others { <Knot link={link} is_faint={is_aside(link)}/> }
         for link in @picked { <PickedCord link={link} picked={@picked}/> }
@@ -99,10 +102,10 @@ view Piece(index: Int, ring: Ring) {
     is_crowded={report.is_crowded(hand.preview, index)}
     is_giver={hand.giver == index}
     lifted={if hand.carried?.ring == index { hand.carried?.dancer } else { none }}
-    turn={festival.steps.degrees(index, festival.beats)}
+    turn={if screen.is_dancing { festival.steps.degrees(index, festival.beats) } else { 0.0 }}
     tilt={@tilt}
     role="button"
-    aria-disabled={session.is_solved}
+    aria-disabled={screen.is_dancing}
     aria-pressed={hand.giver == index}
     tabindex="0"
     aria-label={ring_label(index, ring, @has_maypole)}

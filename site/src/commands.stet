@@ -35,9 +35,7 @@ fn is_available_in_play(command: Command) -> Bool {
 pub fn run(command: Command) {
   if not is_available(command) { return }
 
-  // A gesture that's under way was about the square as it stood.
-  hand.let_go()
-  arranging.let_go()
+  let_go()
   is_drafting = screen.current == :workshop
   match command {
     :undo => if is_drafting { workshop.undo() } else { session.undo() }
@@ -48,12 +46,36 @@ pub fn run(command: Command) {
 }
 
 pub fn open(dance: Dance) {
-  hand.let_go()
+  let_go()
   screen.open(dance)
 }
 
 pub fn open_workshop() {
-  hand.let_go()
+  let_go()
   arranging.select(none)
   screen.open_workshop()
+}
+
+// These three take away the button that was pressed, so they say where the focus goes.
+pub fn go_on() {
+  let_go()
+  workshop.go_on()
+  Window.focus("go-back")
+}
+
+pub fn go_back() {
+  let_go()
+  workshop.go_back()
+  Window.focus("go-on")
+}
+
+pub fn finish() {
+  open(:homemade(workshop.draft.finish() else return))
+  Window.focus("copy-address")
+}
+
+// A gesture that's under way was about the square as it stood.
+fn let_go() {
+  hand.let_go()
+  arranging.let_go()
 }

@@ -1,5 +1,6 @@
 // What the player is in the middle of doing. A gesture changes the game only as it ends, so one
 // that's interrupted leaves nothing behind.
+import ./advice
 import ./arrows { Arrow }
 import ./geometry { Point }
 import ./layout { Layout }
@@ -7,7 +8,7 @@ import ./magnet
 import ./picking { Spot }
 import ./report
 import ./ring { fewest_dancers, transfer }
-import ./session
+import ./screen
 import ./spotlight
 import ./troupe
 
@@ -37,25 +38,30 @@ live drag = if @held?.is_drag == true { @held } else { none }
 pub live dragged = if @drag?.dancer is none { @drag?.ring } else { none }
 
 // A dancer who's been lifted, and isn't yet over a ring that would take them.
-pub live carried = if @dragged is none and @preview == session.layout { @drag } else { none }
+pub live carried = if @dragged is none and @preview == screen.layout { @drag } else { none }
+
+// What there is to say of the gesture, if anything.
+pub fn words() -> Text? {
+  @complaint else advice.about_giving(troupe.title(try @giver))
+}
 
 fn previewed() -> Layout {
-  var layout = copy session.layout
+  var layout = copy screen.layout
   grip = @drag else return layout
   if grip.dancer is none {
     layout.rings[grip.ring].center = landing(grip)
   } else if picking.ring_at(layout, grip.to) is some(to) {
     // A refusal is explained only if the dancer is dropped there.
-    transfer(edit layout.rings, grip.ring, to) catch _ { return session.layout }
+    transfer(edit layout.rings, grip.ring, to) catch _ { return screen.layout }
   }
 
   layout
 }
 
 fn landing(grip: Grip) -> Point {
-  center = session.layout.rings[grip.ring].center
+  center = screen.layout.rings[grip.ring].center
   magnet.settle(
-    session.layout,
+    screen.layout,
     grip.ring,
     center.x + grip.to.x - grip.from.x,
     center.y + grip.to.y - grip.from.y,
@@ -67,10 +73,10 @@ pub fn press(event: PointerEvent) {
   if is_second_finger or event.button != 0 or event.ctrl { return }
   spot = spot_of(event)
   spotlight.press(spot)
-  if session.is_solved { return }
+  if screen.is_dancing { return }
   @complaint = none
-  ring = picking.ring_at(session.layout, spot) else return let_go()
-  dancer = picking.dancer_at(session.layout.rings[ring], spot)
+  ring = picking.ring_at(screen.layout, spot) else return let_go()
+  dancer = picking.dancer_at(screen.layout.rings[ring], spot)
   @held = Grip { pointer: event.id, ring, dancer, from: spot, to: spot }
 }
 
@@ -82,7 +88,7 @@ pub fn move(event: PointerEvent) {
   @held = grip
   if not grip.is_drag { return }
   @giver = none
-  if grip.dancer is none and session.layout.has_maypole(grip.ring) { refuse_to_move(grip.ring) }
+  if grip.dancer is none and screen.layout.has_maypole(grip.ring) { refuse_to_move(grip.ring) }
 }
 
 pub fn release(event: PointerEvent) {
@@ -91,14 +97,14 @@ pub fn release(event: PointerEvent) {
   if not grip.is_drag {
     tap(grip.ring)
   } else if grip.dancer is none {
-    session.place(grip.ring, landing(grip))
-  } else if picking.ring_at(session.layout, grip.to) is some(to) and to != grip.ring {
+    screen.place(grip.ring, landing(grip))
+  } else if picking.ring_at(screen.layout, grip.to) is some(to) and to != grip.ring {
     send(grip.ring, to)
   }
 }
 
 pub fn tap(ring: Int) {
-  if session.is_solved { return }
+  if screen.is_dancing { return }
   @held = none
   @complaint = none
   match @giver {
@@ -108,15 +114,15 @@ pub fn tap(ring: Int) {
   }
 
   // A ring that has nobody to spare can't stay the giver.
-  if @giver is some(from) and session.layout.rings[from].dancers == fewest_dancers {
+  if @giver is some(from) and screen.layout.rings[from].dancers == fewest_dancers {
     @giver = none
     if from == ring { @complaint = report.explain(:too_few_left, from, from) }
   }
 }
 
 fn send(from: Int, to: Int) {
-  session.send_dancer(from, to) catch refusal { @complaint = report.explain(refusal, from, to) }
-  if session.is_solved { let_go() }
+  screen.send_dancer(from, to) catch refusal { @complaint = report.explain(refusal, from, to) }
+  if screen.is_dancing { let_go() }
 }
 
 pub fn cancel(event: PointerEvent) {
@@ -140,16 +146,16 @@ pub fn let_go() {
 
 // Moves a ring by an arrow key. One that a wall blocks doesn't even end a gesture.
 pub fn nudge(ring: Int, arrow: Arrow, is_fine: Bool) {
-  if session.is_solved { return }
-  if session.layout.has_maypole(ring) {
+  if screen.is_dancing { return }
+  if screen.layout.has_maypole(ring) {
     let_go()
     return refuse_to_move(ring)
   }
 
-  center = arrows.step(session.layout, ring, arrow, is_fine)
-  if center == session.layout.rings[ring].center { return }
+  center = arrows.step(screen.layout, ring, arrow, is_fine)
+  if center == screen.layout.rings[ring].center { return }
   let_go()
-  session.place(ring, center)
+  screen.place(ring, center)
 }
 
 fn refuse_to_move(ring: Int) {

@@ -12,7 +12,6 @@ import ./session
 import ./share { Share }
 import ./shelf
 import ./stars { StarRow }
-import ./troupe
 
 pub view Panel() {
   // This counts a dancer who's being held over another ring.
@@ -55,11 +54,11 @@ pub view Panel() {
       }
       <Tool command={:start_over} icon={icons.rotate_ccw} label="Start over"/>
     </Tools>
-    <dl class="score">
-      <div><dt>"dancers"</dt><dd>"{headcount(hand.preview.rings)}"</dd></div>
-      <div><dt>"moved"</dt><dd>"{@moved}"</dd></div>
-      <div><dt>"par"</dt><dd>"{session.game.puzzle.par()}"</dd></div>
-    </dl>
+    <Score>
+      <Figure name="dancers" number={headcount(hand.preview.rings)}/>
+      <Figure name="moved" number={@moved}/>
+      <Figure name="par" number={session.game.puzzle.par()}/>
+    </Score>
     <Checklist layout={hand.preview}/>
   </Column>
 }
@@ -75,6 +74,8 @@ fn next_dance() {
 pub view Column(children: view()) { <div class="panel">children()</div> }
 pub view Advice(children: view(), ...div) { <div class="advice" ...>children()</div> }
 pub view Tools(children: view()) { <div class="tools">children()</div> }
+pub view Score(children: view()) { <dl class="score">children()</dl> }
+pub view Figure(name: Str, number: Int) { <div><dt>{name}</dt><dd>"{number}"</dd></div> }
 
 pub view Heading(billing: Str, title: Str) {
   <div class="heading">
@@ -98,8 +99,7 @@ fn words() -> Text {
     return advice.verdict(game.dancers_moved, game.puzzle.par(), session.hinted.size)
   }
 
-  if hand.complaint is some(complaint) { return complaint }
-  if hand.giver is some(giver) { return advice.about_giving(troupe.title(giver)) }
+  if hand.words() is some(said) { return said }
   if not session.hinted.is_empty() { return advice.about_hints }
   if session.dance == :numbered(1) { advice.lesson(game) } else { advice.reminder }
 }

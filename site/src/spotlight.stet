@@ -4,7 +4,9 @@ import ./choreography { square_degrees, square_scale }
 import ./festival
 import ./judge { Pair }
 import ./picking { Spot }
+import ./screen
 import ./session
+import ./workshop
 
 pub type Subject = ring(Int) | pair(Pair)
 
@@ -28,7 +30,7 @@ fn pointed() -> Subject? {
 // A square that's dancing has turned and shrunk under the pointer.
 fn ring_under(spot: Spot) -> Int? {
   (degrees, scale) = (square_degrees(festival.beats), square_scale(festival.beats))
-  picking.ring_at(session.layout, spot.before_turning(degrees, scale))
+  picking.ring_at(screen.layout, spot.before_turning(degrees, scale))
 }
 
 pub fn picks_pair(pair: Pair) -> Bool {
@@ -42,7 +44,7 @@ pub fn picks_pair(pair: Pair) -> Bool {
 pub fn picks_ring(index: Int) -> Bool {
   match @subject {
     none => false
-    some(:ring(ring)) => session.layout.plan.are_partners(ring, index)
+    some(:ring(ring)) => screen.layout.plan.are_partners(ring, index)
     some(:pair(pair)) => pair.has(index)
   }
 }
@@ -68,7 +70,7 @@ pub fn blur(left: Subject) {
 }
 
 task clear_for_new_scene {
-  restart on session.dance, session.is_solved
+  restart on screen.current, screen.is_dancing, session.dance, workshop.draft.is_scrambling
 
   choose(none)
 }

@@ -1,6 +1,7 @@
 // The column beside the square, while a finished square is being arranged.
 import icons { Icon }
 import ./arranging
+import ./commands
 import ./drafting_board
 import ./guidance
 import ./homemade { default_title }
@@ -30,6 +31,9 @@ pub view ArrangingPanel() {
     <Tools>
       <Tool command={:undo} icon={icons.undo_2} label="Undo"/>
       <Tool command={:redo} icon={icons.redo_2} label="Redo"/>
+      <button id="go-on" class="primary" disabled={not @square.is_ready()} on.click={commands.go_on()}>
+        "Set the start"<Icon name={icons.arrow_right}/>
+      </button>
     </Tools>
     <Rules/>
     <Partners/>
@@ -87,7 +91,7 @@ view RingControls(index: Size, station: Station) {
   </label>
 }
 
-view TitleField() {
+pub view TitleField() {
   <label class="title">
     "Title"
     <input

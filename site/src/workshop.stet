@@ -3,7 +3,10 @@ import storage
 import extra/undo { History }
 import ./arranging
 import ./draft { Draft }
+import ./geometry { Point }
+import ./hand
 import ./homemade { longest_title }
+import ./screen
 import ./square { Square }
 
 live saved = storage.slot(
@@ -29,15 +32,17 @@ fn catch_up() {
   @history.clear()
   @is_typing = false
   arranging.let_go()
+  if screen.current == :workshop { hand.let_go() }
 }
 
+// Makes a change as one step to undo.
 fn change<E>(make_change: fn(edit Draft) fails E) fails E {
-  var changed = copy @draft
-  @history.change(edit changed, it => make_change(edit it))
-  save(changed)
+  update(whole => @history.change(edit whole, it => make_change(edit it)))
 }
 
-fn save(changed: Draft) {
+fn update<E>(make_change: fn(edit Draft) fails E) fails E {
+  var changed = copy @draft
+  make_change(edit changed)
   @is_typing = false
   if changed != @draft { @saved.set(changed) }
 }
@@ -49,24 +54,21 @@ pub fn rearrange(make_change: fn(edit Square)) {
 }
 
 pub fn retitle(typed: Str) {
-  var changed = copy @draft
-  changed.retitle(typed.first_chars(longest_title))
-  if changed == @draft { return }
+  title = typed.first_chars(longest_title)
+  if title == @draft.title { return }
   if not @is_typing { @history.record(@draft) }
-  save(changed)
+  update(it => it.retitle(title))
   @is_typing = true
 }
 
 pub fn stop_typing() { @is_typing = false }
 
-pub fn undo() {
-  var changed = copy @draft
-  @history.undo(edit changed)
-  save(changed)
-}
+pub fn place(index: Int, center: Point) { change(it => it.place(index, center)) }
+pub fn send_dancer(from: Int, to: Int) { change(it => it.send_dancer(from, to)) }
 
-pub fn redo() {
-  var changed = copy @draft
-  @history.redo(edit changed)
-  save(changed)
-}
+// Going on or back isn't a step to undo. Undo returns to where each change was made.
+pub fn go_on() { update(it => it.go_on()) }
+pub fn go_back() { update(it => it.go_back()) }
+
+pub fn undo() { update(it => @history.undo(edit it)) }
+pub fn redo() { update(it => @history.redo(edit it)) }
