@@ -1,8 +1,6 @@
-import test_tabs { BrowserTab, css, open_tab }
-import ./game { Game }
-import ./playing { advice, center, drag, tap_rings }
+import test_tabs { css, open_tab }
+import ./playing { advice, play_solution, tap_rings }
 import ./program
-import ./troupe
 
 with test_tabs
 
@@ -25,33 +23,6 @@ test "the first dance lists its partners and their gaps" {
   expect tab.is_visible("0 of 2 touching")
   expect tab.count(css(".cord")) == 2 and tab.count(css(".knot.apart")) == 2
   expect tab.texts(css(".troubles li")).is_empty()
-}
-
-// Plays the maker's solution with the pointer, aiming each ring a little carelessly.
-fn play_solution(tab: BrowserTab, dance: program.DanceNumber) {
-  var game = Game(program.puzzle(dance))
-  solution = copy game.puzzle.solution
-  for to, wanted in solution {
-    for from, spare in solution {
-      while game.rings[to].dancers < wanted.dancers and game.rings[from].dancers > spare.dancers {
-        game.send_dancer(from, to)
-        tab.press_in(playing.ring(troupe.of(from).name), "enter")
-        tab.press_in(playing.ring(troupe.of(to).name), "enter")
-        tab.press("escape")
-      }
-    }
-  }
-
-  // A ring can be drawn aside by a neighbor that hasn't moved yet, so there's a second round.
-  for _ in 0..2 {
-    for i, wanted in solution {
-      (x, y) = center(tab, troupe.of(i).name)
-      is_off = (x - wanted.center.x).abs() + (y - wanted.center.y).abs() > 16
-      if is_off {
-        drag(tab, (x, y), (wanted.center.x + 6, wanted.center.y - 6))
-      }
-    }
-  }
 }
 
 test "each named dance can be won on the page, for three stars" {

@@ -5,6 +5,7 @@ import ./dance { Dance }
 import ./hand
 import ./screen
 import ./session
+import ./square { Square }
 import ./workshop
 
 pub type Command = undo | redo | start_over | hint
@@ -56,7 +57,13 @@ pub fn open_workshop() {
   screen.open_workshop()
 }
 
-// These three take away the button that was pressed, so they say where the focus goes.
+// These four take away the button that was pressed, so they say where the focus goes.
+pub fn remix() {
+  workshop.remix(Square.of(session.layout))
+  open_workshop()
+  Window.focus("go-on")
+}
+
 pub fn go_on() {
   let_go()
   workshop.go_on()

@@ -54,6 +54,9 @@ pub view Panel() {
       }
       <Tool command={:start_over} icon={icons.rotate_ccw} label="Start over"/>
     </Tools>
+    if session.is_solved {
+      <Tools><button on.click={commands.remix()}><Icon name={icons.pencil}/>"Remix"</button></Tools>
+    }
     <Score>
       <Figure name="dancers" number={headcount(hand.preview.rings)}/>
       <Figure name="moved" number={@moved}/>

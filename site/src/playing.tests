@@ -1,7 +1,10 @@
 // Works the page as a player would. Places are given in the square's own centimeters.
 import test_tabs { BrowserTab, css }
 import ./address
+import ./game { Game }
 import ./homemade { Homemade }
+import ./program
+import ./troupe
 
 pub fn point(tab: BrowserTab, x: Int, y: Int) { tab.point_at(css(".board"), F64(x), F64(y)) }
 
@@ -60,3 +63,30 @@ pub fn link_to(dance: Homemade) -> Text { "/?h={address.code_of(dance)}" }
 pub fn solve_june(tab: BrowserTab) { tap_rings(tab, "iris poppy poppy") }
 
 pub fn stars(tab: BrowserTab) -> Int { tab.count(css(".advice .earned")) }
+
+// Plays the maker's solution with the pointer, aiming each ring a little carelessly.
+pub fn play_solution(tab: BrowserTab, dance: program.DanceNumber) {
+  var game = Game(program.puzzle(dance))
+  solution = copy game.puzzle.solution
+  for to, wanted in solution {
+    for from, spare in solution {
+      while game.rings[to].dancers < wanted.dancers and game.rings[from].dancers > spare.dancers {
+        game.send_dancer(from, to)
+        tab.press_in(ring(troupe.of(from).name), "enter")
+        tab.press_in(ring(troupe.of(to).name), "enter")
+        tab.press("escape")
+      }
+    }
+  }
+
+  // A ring can be drawn aside by a neighbor that hasn't moved yet, so there's a second round.
+  for _ in 0..2 {
+    for i, wanted in solution {
+      (x, y) = center(tab, troupe.of(i).name)
+      is_off = (x - wanted.center.x).abs() + (y - wanted.center.y).abs() > 16
+      if is_off {
+        drag(tab, (x, y), (wanted.center.x + 6, wanted.center.y - 6))
+      }
+    }
+  }
+}

@@ -53,6 +53,8 @@ pub fn rearrange(make_change: fn(edit Square)) {
   change(it => it.rearrange(square))
 }
 
+pub fn remix(square: Square) { change(it => it = Draft.of(square)) }
+
 pub fn retitle(typed: Str) {
   title = typed.first_chars(longest_title)
   if title == @draft.title { return }
