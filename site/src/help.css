@@ -1,6 +1,7 @@
 .help { width: 40rem; max-width: calc(100vw - 1rem); font-size: .92rem }
 header { display: flex; justify-content: space-between; align-items: center }
 h2, p, ul, figure { margin: 0 }
+h3 { margin: .75rem 0 .25rem }
 ul { padding-inline-start: 1.1rem }
 li + li { margin-top: .3rem }
 

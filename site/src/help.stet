@@ -34,12 +34,35 @@ pub view Help(on.close) {
         " of the tower, the houses, the trees, the wells and the stalls. Rings that aren't partners mustn't touch."
       </li>
       <li>
+        <b>"See who partners whom"</b>
+        " by pointing at, tapping or focusing a ring, or a row of the checklist."
+      </li>
+      <li>
         <b>"Earn stars"</b>
         " for finishing, for taking no hints, and for moving no more dancers than par. Moving rings is free, and Undo takes a move off your score."
       </li>
       <li>
         <b>"By keyboard,"</b>
         " Tab to a ring. Enter taps it and the arrows move it, in small steps with Shift. Escape lets go."
+      </li>
+    </ul>
+    <h3>"The workshop"</h3>
+    <ul>
+      <li>
+        <b>"Make a dance"</b>
+        " from All dances, or Remix one that you've won. First arrange the finished square: add rings and landmarks, drag them, and tap one to change or remove it. Rings that touch are partners."
+      </li>
+      <li>
+        <b>"Avoid odd loops."</b>
+        " Partners turn opposite ways, like gears, so a loop of three, five or any odd number of rings would jam. Link all the rings, let nothing overlap, and give two partners maypoles."
+      </li>
+      <li>
+        <b>"Set the start"</b>
+        " by scrambling your square, until two partners at maypoles are apart or overlapping. Then Finish, and copy the address for a friend."
+      </li>
+      <li>
+        <b>"By keyboard,"</b>
+        " Tab to a ring or a landmark. The arrows move it, Enter selects it and Delete removes it. Plus and minus change a ring's dancers, and M its maypole."
       </li>
     </ul>
     <shortcuts.Sheet commands={commands.keyed}/>

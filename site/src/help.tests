@@ -15,3 +15,9 @@ test "the help's three pictures show rings that overlap, touch and are too far a
   expect tab.texts(test_tabs.css("figcaption"))
     == ["Overlapping", "Touching: 0 to 20 cm", "Too far apart"]
 }
+
+test "the help explains the workshop, and opens from it" {
+  tab = open_tab("/?workshop")
+  tab.click("How to play")
+  expect tab.is_visible("The workshop") and tab.has_text(test_tabs.css(".help"), "would jam")
+}
