@@ -17,6 +17,13 @@ pub view ScramblingPanel() {
     <Advice role="status" class.complaint={hand.complaint is not none}>
       <p>{hand.words() else advice.about_scrambling}</p>
     </Advice>
+    <Score>
+      <Figure name="dancers" number={headcount(hand.preview.rings)}/>
+      <Figure
+        name="par"
+        number={dancers_to_move(hand.preview.rings, workshop.draft.square.rings())}
+      />
+    </Score>
     <TitleField/>
     <Tools>
       <button id="go-back" on.click={commands.go_back()}>
@@ -31,13 +38,6 @@ pub view ScramblingPanel() {
     if @is_refused {
       <p class="refusal" role="status">{advice.about_finishing}</p>
     }
-    <Score>
-      <Figure name="dancers" number={headcount(hand.preview.rings)}/>
-      <Figure
-        name="par"
-        number={dancers_to_move(hand.preview.rings, workshop.draft.square.rings())}
-      />
-    </Score>
     <Checklist layout={hand.preview}/>
   </Column>
 }
