@@ -21,7 +21,11 @@ var shows_help = false
 var listener = shortcuts.Listener()
 
 view Page() {
-  <main class.bare={screen.current == :bad_link} on.keydown={press_key(event)} on.pointerup={band.wake()}>
+  <main
+    class.bare={screen.current == :bad_link}
+    on.keydown={press_key(event)}
+    on.pointerup={band.wake()}
+  >
     <header>
       <h1>"Rings Around the Drum Tower"</h1>
       <button

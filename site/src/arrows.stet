@@ -3,11 +3,11 @@ import ./layout { Layout }
 import ./geometry { Circle, Point, half_side }
 import ./magnet
 
-pub table Arrow | key: Str | dx: Int | dy: Int {
-  left | "ArrowLeft" | -1 | 0
-  right | "ArrowRight" | 1 | 0
-  up | "ArrowUp" | 0 | -1
-  down | "ArrowDown" | 0 | 1
+pub table Arrow | key: Str     | dx: Int | dy: Int {
+  left          | "ArrowLeft"  | -1      | 0
+  right         | "ArrowRight" | 1       | 0
+  up            | "ArrowUp"    | 0       | -1
+  down          | "ArrowDown"  | 0       | 1
 }
 
 pub fn Arrow.of_key(key: Str) -> Arrow? { Arrow.all.first_where(arrow => arrow.key == key) }

@@ -40,7 +40,9 @@ pub view Board() {
       if screen.is_dancing { <Evening/> }
       for link in @others { <Cord link={link} is_faint={is_aside(link)}/> }
       for i, ring in hand.preview.rings key i {
-        if spotlight.picks_ring(i) { <Halo around={ring.circle()} class="troupe-{troupe.of(i).name}"/> }
+        if spotlight.picks_ring(i) {
+          <Halo around={ring.circle()} class="troupe-{troupe.of(i).name}"/>
+        }
       }
       for i, ring in hand.preview.rings key i { <Piece index={i} ring={ring}/> }
       if screen.is_dancing {
@@ -87,9 +89,7 @@ pub fn ring_label(index: Int, ring: Ring, has_maypole: Bool) -> Text {
 }
 
 // While a ring is being dragged, only its own partners matter.
-fn is_aside(link: report.Link) -> Bool {
-  hand.dragged is some(ring) and not link.pair.has(ring)
-}
+fn is_aside(link: report.Link) -> Bool { hand.dragged is some(ring) and not link.pair.has(ring) }
 
 // A ring that can be worked by the keyboard too.
 view Piece(index: Int, ring: Ring) {

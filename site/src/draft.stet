@@ -105,4 +105,8 @@ pub fn Draft.send_dancer(edit self, from: Int, to: Int) {
 }
 
 // It's none while there's a reason to refuse.
-pub fn Draft.finish(self) -> Homemade? { Homemade.of(@title, @square, @start) }
+pub fn Draft.finish(self) -> Homemade? {
+  claim if result is some(dance) { dance.square == @square and dance.puzzle.start == @start }
+
+  Homemade.of(@title, @square, @start)
+}

@@ -33,7 +33,9 @@ pub view DraftingBoard() {
     if arranging.selected is some(piece) { <Halo around={@square.circle(piece)}/> }
     for i, station in @square.stations key i { <MovableRing index={i} station={station}/> }
     for i, prop in @square.props key i { <MovableProp index={i} prop={prop}/> }
-    if @square.odd_loop() is some(rings) { <OddLoop centers={rings.map(i => @square.stations[i].ring.center)}/> }
+    if @square.odd_loop() is some(rings) {
+      <OddLoop centers={rings.map(i => @square.stations[i].ring.center)}/>
+    }
     for link in report.links(@square.layout()) { <Knot link={link}/> }
   </Ground>
 }

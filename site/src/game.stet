@@ -56,6 +56,7 @@ pub fn Game.has_maypole(self, index: Int) -> Bool { @puzzle.roles[index].has_may
 
 pub fn Game.layout(self) -> Layout {
   claim result.plan == @puzzle.plan and result.rings == @rings
+  claim every i, role in @puzzle.roles { result.maypoles[i] == role.has_maypole }
 
   Layout {
     plan: @puzzle.plan,

@@ -11,7 +11,11 @@ pub const default_title = "My dance"
 
 pub type Title = Text where it.char_count() <= longest_title
 
-pub type Homemade { pub readonly title: Title, pub readonly square: Square, pub readonly puzzle: Puzzle }
+pub type Homemade {
+  pub readonly title: Title,
+  pub readonly square: Square,
+  pub readonly puzzle: Puzzle,
+}
   claim @square.is_ready()
   // Its hints show the finished square, whose partners, landmarks and maypoles it keeps.
   claim @puzzle.solution == @square.rings() and @puzzle.plan == @square.plan()
@@ -24,7 +28,11 @@ pub fn Homemade.of(title: Title, square: Square, start: [Ring]) -> Homemade? {
   if not square.is_ready() { return none }
   plan = square.plan()
   spins = linkage.spins(plan, square.stations.size)
-  roles = List.filled_by(spins.size, i => Role { spin: spins[i], has_maypole: square.stations[i].has_maypole })
+  roles = List.filled_by(spins.size, i => Role {
+    spin: spins[i],
+    has_maypole: square.stations[i].has_maypole,
+  })
+
   Homemade {
     title: if unicode.trim(title).is_empty() { default_title } else { title },
     square,

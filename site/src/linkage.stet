@@ -11,6 +11,16 @@ pub spec fn is_route(plan: Plan, route: [Size], from: Int, to: Int) -> Bool {
     and every i in 1..route.size { plan.are_partners(route[i - 1], route[i]) }
 }
 
+spec fn is_linked(plan: Plan, from: Int, to: Int) -> Bool {
+  any route: List<Size> { is_route(plan, route, from, to) }
+}
+
+pub spec fn are_all_linked(plan: Plan, rings: Size) -> Bool {
+  any hub in 0..rings {
+    every ring in 0..rings { is_linked(plan, hub, ring) }
+  }
+}
+
 // A shortest route to each ring, which is empty if there's none.
 fn routes_from(plan: Plan, rings: Size, first: Size) -> List<List<Size>> {
   require first < rings
@@ -35,9 +45,25 @@ fn routes_from(plan: Plan, rings: Size, first: Size) -> List<List<Size>> {
 
 // The rings that aren't linked to the largest group, or to the first of the largest.
 pub fn strays(plan: Plan, rings: Size) -> List<Size> {
-  groups = List.filled_by(rings, first => routes_from(plan, rings, first))
-  largest = groups.min_by(routes => routes.count(route => route.is_empty())) else return []
-  List.filled_by(rings, i => Size(i)).filter(ring => largest[ring].is_empty())
+  claim if result.is_empty() and rings > 0 { are_all_linked(plan, rings) }
+
+  indexes = List.filled_by(rings, i => Size(i))
+  hub = indexes.min_by(first => cut_off_from(plan, rings, first).size) else return []
+  cut_off_from(plan, rings, hub)
+}
+
+fn cut_off_from(plan: Plan, rings: Size, hub: Size) -> List<Size> {
+  require hub < rings
+  claim if result.is_empty() {
+    every ring in 0..rings { is_linked(plan, hub, ring) }
+  }
+
+  routes = routes_from(plan, rings, hub)
+  prove every ring in 0..rings { routes[ring].is_empty() or is_linked(plan, hub, ring) } by {
+    prove routes[ring].is_empty() or is_route(plan, routes[ring], hub, ring)
+  }
+
+  List.filled_by(rings, i => Size(i)).filter(ring => routes[ring].is_empty())
 }
 
 // The rings of a shortest odd cycle, in order.

@@ -10,6 +10,12 @@ const spacing = 3
 
 // The best center for a ring that's held at (x, y). It's never through a wall.
 pub fn settle(layout: Layout, index: Int, x: Int, y: Int) -> Point {
+  spec at_wall = half_side - layout.rings[index].circle().radius
+  claim result.x.abs() <= at_wall and result.y.abs() <= at_wall
+  spec dx = result.x - x.clamp(-at_wall, at_wall)
+  spec dy = result.y - y.clamp(-at_wall, at_wall)
+  claim dx * dx + dy * dy <= 30 * 30
+
   limit = half_side - layout.rings[index].circle().radius
   held = Point { x: x.clamp(-limit, limit), y: y.clamp(-limit, limit) }
   var trial = copy layout.rings

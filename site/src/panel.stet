@@ -75,7 +75,7 @@ fn next_dance() {
 
 // The workshop's panels are made of these too.
 pub view Column(children: view()) { <div class="panel">children()</div> }
-pub view Advice(children: view(), ...div) { <div class="advice" ...>children()</div> }
+pub view Advice(children: view(), ...div) {<div class="advice" ...>children()</div>}
 pub view Tools(children: view()) { <div class="tools">children()</div> }
 pub view Score(children: view()) { <dl class="score">children()</dl> }
 pub view Figure(name: Str, number: Int) { <div><dt>{name}</dt><dd>"{number}"</dd></div> }

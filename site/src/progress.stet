@@ -78,7 +78,7 @@ pub fn Progress.resume(self, number: DanceNumber) -> (Game, List<Size>) {
 }
 
 // A dance as it was left, with its hints. It starts afresh if what's saved doesn't fit the puzzle.
-pub fn take_up(puzzle: Puzzle, saved: Attempt?) -> (Game, List<Size>) {
+pub fn take_up(puzzle: Puzzle, saved: read Attempt?) -> (Game, List<Size>) {
   if saved is some(attempt) and attempt.game(puzzle) is some(game) {
     return (game, List.filled_by(game.rings.size, i => Size(i)).filter(i => attempt.hinted.has(i)))
   }

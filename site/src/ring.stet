@@ -46,6 +46,8 @@ pub type Refusal = same_ring | too_few_left | ring_is_full
 
 // Sends one dancer from one ring to another.
 pub fn transfer(edit rings: List<Ring>, from: Int, to: Int) {
+  require 0 <= from < rings.size and 0 <= to < rings.size
+
   if from == to { fail Refusal.same_ring }
   if rings[from].dancers == fewest_dancers { fail Refusal.too_few_left }
   if rings[to].dancers == most_dancers { fail Refusal.ring_is_full }

@@ -26,11 +26,19 @@ pub fn row_of_three() -> Puzzle {
 }
 
 pub fn prop_at(kind: Landmark, x: Coordinate, y: Coordinate) -> Prop {
-  Obstacle { kind, circle: Circle { center: Point { x, y }, radius: if kind == :tree { 100 } else { 70 } } }
+  Obstacle {
+    kind,
+    circle: Circle { center: Point { x, y }, radius: if kind == :tree { 100 } else { 70 } },
+  }
 }
 
-pub const garland_places: List<(Int, Int)> = [(346, 0), (173, 300), (-173, 300), (-346, 0), (-173, -300), (173, -300)]
-pub const loop_places: List<(Int, Int)> = [(0, -396), (377, -122), (233, 320), (-233, 320), (-377, -122)]
+pub const garland_places: List<(Int, Int)> = [
+  (346, 0), (173, 300), (-173, 300), (-346, 0), (-173, -300), (173, -300),
+]
+
+pub const loop_places: List<(Int, Int)> = [
+  (0, -396), (377, -122), (233, 320), (-233, 320), (-377, -122),
+]
 
 pub fn garland() -> Square { square_of(garland_places, 7) }
 pub fn five_in_a_loop() -> Square { square_of(loop_places, 10) }
@@ -38,7 +46,10 @@ pub fn five_in_a_loop() -> Square { square_of(loop_places, 10) }
 // Poppy and Lupin have maypoles.
 fn square_of(places: [(Int, Int)], dancers: Count) -> Square {
   Square {
-    stations: List.filled_by(places.size, i => Station { ring: ring_at(places[i].0, places[i].1, dancers), has_maypole: i < 2 }),
+    stations: List.filled_by(places.size, i => Station {
+      ring: ring_at(places[i].0, places[i].1, dancers),
+      has_maypole: i < 2,
+    }),
   }
 }
 
@@ -51,7 +62,9 @@ pub fn six_for_june(title: Title = "Six for June") -> Homemade {
 
 // Broom has to stand at (0, 500) exactly, where it's just 20 cm from both Lupin and Iris.
 pub fn tight_squeeze() -> Homemade {
-  solution = [ring_at(-502, 500, 6), ring_at(-236, 500, 4), ring_at(0, 500, 4), ring_at(236, 500, 4)]
+  solution = [
+    ring_at(-502, 500, 6), ring_at(-236, 500, 4), ring_at(0, 500, 4), ring_at(236, 500, 4),
+  ]
   start = [ring_at(-502, 500, 5), solution[1], ring_at(401, -333, 5), solution[3]]
   stations = List.filled_by(4, i => Station { ring: solution[i], has_maypole: i != 2 })
   Homemade.of("Tight", Square { stations }, start) else panic("it's valid")

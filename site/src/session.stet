@@ -39,7 +39,11 @@ var last_win: (Game, List<Size>)? = none
 // The rings whose places in the solution have been shown.
 pub var hinted = resumed().1
 
-pub live layout = Layout { ..@game.layout(), goal: if @dance is :homemade(made) { made.puzzle.solution } else { none } }
+pub live layout = Layout {
+  ..@game.layout(),
+  goal: if @dance is :homemade(made) { made.puzzle.solution } else { none },
+}
+
 pub live stars = coaching.stars(@game, @hinted.size)
 pub live next_hint = coaching.next_hint(@game, @hinted)
 pub live is_solved = @game.is_solved()

@@ -39,7 +39,9 @@ pub fn entries() -> List<Entry> {
     code = key.trim_prefix(prefix)
     dance = address.dance_in(code) else continue
     keepsake = read(key) else continue
-    if key == key_of(dance) { found.push((keepsake.arrival, Entry { code, dance, best: keepsake.best })) }
+    if key == key_of(dance) {
+      found.push((keepsake.arrival, Entry { code, dance, best: keepsake.best }))
+    }
   }
 
   found.sorted_by(((arrival, _)) => -arrival).map(((_, entry)) => entry)

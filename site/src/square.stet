@@ -126,9 +126,20 @@ pub fn Square.add_dancers(edit self, ring: Size, more: Int) {
 }
 
 pub fn Square.plan(self) -> Plan {
+  claim every pair in result.partners { pair.first < pair.second < @stations.size }
+
+  // Rings are partners exactly when they touch.
+  claim every a in 0..@stations.size {
+    every b in 0..@stations.size { result.are_partners(a, b) == (a != b and touch(self, a, b)) }
+  }
+
   var partners = List<Pair>()
   for first in 0..@stations.size {
+    invariant lists_pairs_before(self, partners, first, 0)
+
     for second in first + 1..@stations.size {
+      invariant lists_pairs_before(self, partners, first, second)
+
       if @circle(:ring(first)).contact(@circle(:ring(second))) == :touching {
         partners.push(Pair { first, second })
       }
@@ -140,23 +151,82 @@ pub fn Square.plan(self) -> Plan {
   Plan { partners, obstacles }
 }
 
+spec fn touch(square: Square, a: Int, b: Int) -> Bool {
+  square.stations[a].ring.circle().contact(square.stations[b].ring.circle()) == :touching
+}
+
+spec fn lists_pairs_before(square: Square, pairs: [Pair], first: Int, second: Int) -> Bool {
+  (every pair in pairs {
+    pair.first < pair.second < square.stations.size and touch(square, pair.first, pair.second)
+  })
+    and every a in 0..square.stations.size {
+      every b in a + 1..square.stations.size {
+        if (a < first or (a == first and b < second)) and touch(square, a, b) {
+          pairs.has(Pair { first: a, second: b })
+        }
+      }
+    }
+}
+
 pub fn Square.layout(self) -> Layout {
   Layout { plan: @plan(), maypoles: @stations.map(station => station.has_maypole), rings: @rings() }
 }
 
 pub fn Square.clashes(self) -> List<Clash> {
+  claim result.is_empty() == is_clear(self)
+
   pieces = @pieces()
   var found = List<Clash>()
-  for i, piece in pieces {
-    circle = @circle(piece)
-    if circle.wall_gap() < 0 { found.push(:with_houses(piece)) }
-    if circle.contact(tower.circle) == :overlapping { found.push(:with_tower(piece)) }
-    for other in pieces[i + 1..] {
-      if circle.contact(@circle(other)) == :overlapping { found.push(:between(piece, other)) }
-    }
+  for i in 0..pieces.size {
+    invariant found.is_empty() == every k in 0..i { stands_clear(self, k) }
+
+    found.append(@clashes_from(pieces, i))
   }
 
   found
+}
+
+// A clash between two pieces is found from the earlier.
+fn Square.clashes_from(self, pieces: [Piece], i: Size) -> List<Clash> {
+  proved require pieces == @pieces() and i < pieces.size
+  claim result.is_empty() == stands_clear(self, i)
+
+  (piece, circle) = (pieces[i], @circle(pieces[i]))
+  var found = List<Clash>()
+  if circle.wall_gap() < 0 { found.push(:with_houses(piece)) }
+  if circle.contact(tower.circle) == :overlapping { found.push(:with_tower(piece)) }
+  spec is_clear_so_far = found.is_empty()
+  for j in i + 1..pieces.size {
+    invariant found.is_empty()
+      == (is_clear_so_far
+        and every k in i + 1..j { circle.contact(nth_circle(self, k)) != :overlapping })
+
+    if circle.contact(@circle(pieces[j])) == :overlapping { found.push(:between(piece, pieces[j])) }
+  }
+
+  found
+}
+
+// No ring or landmark overlaps anything, or runs into the houses.
+spec fn is_clear(square: Square) -> Bool {
+  every i in 0..square.stations.size + square.props.size { stands_clear(square, i) }
+}
+
+spec fn stands_clear(square: Square, i: Int) -> Bool {
+  circle = nth_circle(square, i)
+  circle.wall_gap() >= 0
+    and circle.contact(tower.circle) != :overlapping
+    and every j in i + 1..square.stations.size + square.props.size {
+      circle.contact(nth_circle(square, j)) != :overlapping
+    }
+}
+
+spec fn nth_circle(square: Square, i: Int) -> Circle {
+  if i < square.stations.size {
+    square.stations[i].ring.circle()
+  } else {
+    square.props[i - square.stations.size].circle
+  }
 }
 
 pub fn Square.strays(self) -> List<Size> { linkage.strays(@plan(), @stations.size) }
@@ -175,4 +245,17 @@ pub fn Square.keeps(self, rule: Rule) -> Bool {
   }
 }
 
-pub fn Square.is_ready(self) -> Bool { Rule.all.all(rule => @keeps(rule)) }
+pub fn Square.is_ready(self) -> Bool {
+  claim if result { 3 <= @stations.size <= 10 and @props.size <= 8 }
+  claim if result {
+    linkage.are_all_linked(@plan(), @stations.size) and is_clear(self)
+  }
+
+  claim if result {
+    any pair in @plan().partners {
+      @stations[pair.first].has_maypole and @stations[pair.second].has_maypole
+    }
+  }
+
+  Rule.all.all(rule => @keeps(rule))
+}

@@ -23,7 +23,9 @@ pub view ArrangingPanel() {
         if arranging.selected is some(piece) {
           <Editor piece={piece}/>
         } else {
-          <p>"Add rings, and drag them together. Those that touch are partners. Tap a ring or a landmark to change it."</p>
+          <p>
+            "Add rings, and drag them together. Those that touch are partners. Tap a ring or a landmark to change it."
+          </p>
         }
       </Advice>
     </div>
@@ -31,7 +33,12 @@ pub view ArrangingPanel() {
     <Tools>
       <Tool command={:undo} icon={icons.undo_2} label="Undo"/>
       <Tool command={:redo} icon={icons.redo_2} label="Redo"/>
-      <button id="go-on" class="primary" disabled={not @square.is_ready()} on.click={commands.go_on()}>
+      <button
+        id="go-on"
+        class="primary"
+        disabled={not @square.is_ready()}
+        on.click={commands.go_on()}
+      >
         "Set the start"<Icon name={icons.arrow_right}/>
       </button>
     </Tools>
@@ -43,16 +50,32 @@ pub view ArrangingPanel() {
 view Supplies() {
   <div class="supplies">
     <Tools>
-      <button aria-label="Add a ring" disabled={not @square.has_room_for_ring()} on.click={arranging.add_ring(); hand_over(event)}>
+      <button
+        aria-label="Add a ring"
+        disabled={not @square.has_room_for_ring()}
+        on.click={
+          arranging.add_ring()
+          hand_over(event)
+        }
+      >
         <Icon name={icons.plus}/>"Ring"
       </button>
       for (kind, label) in [(Landmark.tree, "Tree"), (:well, "Well"), (:stall, "Stall")] key kind {
-        <button aria-label="Add a {kind.name}" disabled={not @square.has_room_for_prop()} on.click={arranging.add_prop(kind); hand_over(event)}>
+        <button
+          aria-label="Add a {kind.name}"
+          disabled={not @square.has_room_for_prop()}
+          on.click={
+            arranging.add_prop(kind)
+            hand_over(event)
+          }
+        >
           <Icon name={icons.plus}/>{label}
         </button>
       }
     </Tools>
-    <p class="tally">"{@square.stations.size} of {most_rings} rings, {@square.props.size} of {most_props} landmarks"</p>
+    <p class="tally">
+      "{@square.stations.size} of {most_rings} rings, {@square.props.size} of {most_props} landmarks"
+    </p>
   </div>
 }
 
@@ -68,7 +91,9 @@ view Editor(piece: Piece) {
 
   <div class="controls">
     <strong>{@name}</strong>
-    <button aria-label="Remove {@name}" on.click={arranging.remove(piece)}><Icon name={icons.trash}/>"Remove"</button>
+    <button aria-label="Remove {@name}" on.click={arranging.remove(piece)}>
+      <Icon name={icons.trash}/>"Remove"
+    </button>
     if piece is :ring(i) { <RingControls index={i} station={@square.stations[i]}/> }
   </div>
 }
@@ -77,16 +102,30 @@ view RingControls(index: Size, station: Station) {
   live dancers = station.ring.dancers
 
   <div class="stepper">
-    <button class="icon" aria-label="Fewer dancers" disabled={@dancers == fewest_dancers} on.click={arranging.add_dancers(index, -1)}>
+    <button
+      class="icon"
+      aria-label="Fewer dancers"
+      disabled={@dancers == fewest_dancers}
+      on.click={arranging.add_dancers(index, -1)}
+    >
       <Icon name={icons.minus}/>
     </button>
     <span>"{@dancers} dancers"</span>
-    <button class="icon" aria-label="More dancers" disabled={@dancers == most_dancers} on.click={arranging.add_dancers(index, 1)}>
+    <button
+      class="icon"
+      aria-label="More dancers"
+      disabled={@dancers == most_dancers}
+      on.click={arranging.add_dancers(index, 1)}
+    >
       <Icon name={icons.plus}/>
     </button>
   </div>
   <label>
-    <input type="checkbox" checked={station.has_maypole} on.change={arranging.toggle_maypole(index)}/>
+    <input
+      type="checkbox"
+      checked={station.has_maypole}
+      on.change={arranging.toggle_maypole(index)}
+    />
     "Maypole"
   </label>
 }
