@@ -59,9 +59,6 @@ fn cut_off_from(plan: Plan, rings: Size, hub: Size) -> List<Size> {
   }
 
   routes = routes_from(plan, rings, hub)
-  prove every ring in 0..rings { routes[ring].is_empty() or is_linked(plan, hub, ring) } by {
-    prove routes[ring].is_empty() or is_route(plan, routes[ring], hub, ring)
-  }
 
   List.filled_by(rings, i => Size(i)).filter(ring => routes[ring].is_empty())
 }

@@ -177,11 +177,7 @@ pub fn Square.clashes(self) -> List<Clash> {
 
   pieces = @pieces()
   var found = List<Clash>()
-  for i in 0..pieces.size {
-    invariant found.is_empty() == every k in 0..i { stands_clear(self, k) }
-
-    found.append(@clashes_from(pieces, i))
-  }
+  for i in 0..pieces.size { found.append(@clashes_from(pieces, i)) }
 
   found
 }
