@@ -62,6 +62,9 @@ view Page() {
 
 fn press_key(event: KeyEvent) {
   band.wake()
+
+  // A context menu swallows the end of the press that opened it.
+  spotlight.set_pressing(false)
   if event.key == "Escape" {
     hand.let_go()
     spotlight.choose(none)

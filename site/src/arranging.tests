@@ -131,7 +131,7 @@ test "a title stops at 30 characters, however many bytes they take" {
   tab = open_tab("/?workshop")
   for typed in [31, 32] {
     tab.type("Title", "💃".repeat(typed))
-    expect tab.value("Title") == "💃".repeat(30)
+    expect tab.value("Title") == "💃".repeat(30) and tab.is_visible("30 of 30")
   }
 }
 

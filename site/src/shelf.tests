@@ -116,3 +116,16 @@ test "with no room to save, a homemade dance still plays, and says so" {
   tap_rings(tab, "poppy")
   expect not tab.is_visible(warning) and kept(tab).best == 3
 }
+
+test "a tab that opened on a homemade dance goes on to follow a numbered one, and back" {
+  (tab, twin) = (open_tab(june()), open_tab("/?dance=1"))
+  tab.click("All dances")
+  tab.click("First Steps, 0 of 3 stars")
+  tap_rings(twin, "lupin poppy")
+  expect counts(tab) == "10 7 11"
+  twin.click("All dances")
+  twin.click("Six for June, 0 of 3 stars")
+  tab.visit(june())
+  tap_rings(tab, "iris poppy")
+  expect counts(twin) == "6 7 7 8 7 7"
+}

@@ -86,6 +86,14 @@ test "the focus picks out a ring's partners or a row's pair, wherever the pointe
   expect picked_rows(tab) == ["Poppy & Lupin"]
 }
 
+test "a press whose end is never reported doesn't stop the keyboard from picking out" {
+  tab = open_tab("/?dance=12")
+  tab.focus(ring("fern"))
+  tab.fire_event(css(".board"), "mousedown")
+  tab.press("tab")
+  expect_rose(tab)
+}
+
 test "a finger's tap lasts until the ground is tapped, even on a ring with nobody to spare" {
   tab = open_blank_tab()
   tab.add_touch_screen()

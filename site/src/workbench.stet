@@ -4,7 +4,7 @@ import ./arranging
 import ./commands
 import ./drafting_board
 import ./guidance
-import ./homemade { default_title }
+import ./homemade { default_title, longest_title }
 import ./judge { Landmark }
 import ./panel { Advice, Column, Heading, Tool, Tools }
 import ./report
@@ -134,12 +134,14 @@ pub view TitleField() {
   <label class="title">
     "Title"
     <input
+      aria-label="Title"
       placeholder={default_title}
       autocomplete="off"
       value={Text(workshop.draft.title)}
       on.input={workshop.retitle(value)}
       on.blur={workshop.stop_typing()}
     />
+    <span class="tally">"{workshop.draft.title.char_count()} of {longest_title}"</span>
   </label>
 }
 
