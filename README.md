@@ -2,7 +2,7 @@
 
 A puzzle for the browser. At a summer festival, dancers join hands in rings, and a ring's size depends on how many they are. Move rings and dancers until every ring just touches its partners and hits nothing. Then dusk falls, the rings turn against each other like gears, and the whole square turns with them.
 
-There are twelve named dances, and then encores up to number 9999. An address such as `/?dance=517` gives a friend the same square. Progress is kept in the browser.
+There are twelve named dances, and then encores up to number 9999. An address such as `/?dance=517` gives a friend the same square. In the workshop you can make a dance of your own, and send that too. Progress is kept in the browser.
 
     stet run --watch    # serves it at http://127.0.0.1:8080
     stet test           # needs Node 22.15 or later, and Chromium
@@ -18,9 +18,25 @@ It's written in Stet, whose pages are experimental. It has been tried only in Ch
 |-|-|-|
 | Move a ring | Drag its middle | Tab to it and use the arrows, with Shift for small steps |
 | Move a dancer | Drag them to another ring, or tap one ring and then another | Enter on one ring and then another |
+| See who partners whom | Point at or tap a ring, or a row of the checklist | Tab to it |
 | Let go | Tap the ground | Escape |
 
 A dance earns a star for finishing, one for taking no hints, and one for moving no more dancers than par. Par is what the maker's own solution takes, so it can sometimes be beaten.
+
+## The workshop
+
+"Make a dance", in All dances, opens your draft. "Remix", on a won dance, replaces the draft with your winning square, and Undo brings the old one back.
+
+1. **Arrange the finished square.** Rings that touch are partners. The page lists what's still wrong, and marks any odd loop, which would jam because partners turn opposite ways.
+2. **Set the start,** by scrambling that square with a player's moves. Par shows as you go.
+3. **Finish** opens the dance, and offers its address to copy. It's then listed in All dances, under "Homemade".
+
+| In the finished square, to | Pointer or finger | Keyboard |
+|-|-|-|
+| Add a ring or a landmark | Press Ring, Tree, Well or Stall | The same, and the new one takes the focus |
+| Move one | Drag it | Tab to it and use the arrows, with Shift for small steps |
+| Change a ring's dancers or maypole | Tap it, and use the controls beside the square | Plus, minus and M, or Enter and then those controls |
+| Remove one | Tap it, and press Remove | Delete |
 
 ## The rules
 
@@ -71,6 +87,20 @@ Where the brief is silent, I decided that:
 - On a slow device, "All dances" opens with the encores that it has found in about half a second, and the rest follow.
 - An address with no number opens the dance that was played last, and then names it, unless it's the first.
 - Two tabs on the same dance share one attempt, with its hints. A move in one shows in the other, and clears the other's Undo. The best stars are always kept.
+- What was tapped or focused stays picked out until the ground is tapped, Escape is pressed or the focus moves on. A picked cord that would hide a shorter one bows aside.
+
+And for homemade dances, that:
+
+- A new ring has 7 dancers. Whatever is added goes where there's most room.
+- A new tree's radius is 100 cm, and a well's or a stall's 70. Remix keeps the sizes that it finds, so an address may have trees of 80 to 119 cm and the others of 60 to 79, and no other size.
+- In the finished square, the magnet pulls a ring toward any other, but never if that would add an overlap. It doesn't pull landmarks.
+- A homemade solution may fit only to the centimeter. So once every ring has its finished count, one that fits nowhere within the magnet's reach is pulled to its finished place, if that's within reach. Numbered dances keep the magnet that they had.
+- A title's characters are Unicode code points, so a flag or a joined emoji counts as several. Remix leaves the title blank.
+- The draft opens at the step where it was left. Going on or back isn't a step to undo, and a burst of typing is one step. Undo returns to the step where the change was made.
+- The draft's Undo lasts through visits to dances, and ends at a reload or another tab's change to the draft. Two tabs share one draft.
+- Damage to a draft costs only the damaged ring, landmark, title or start. A lost ring takes the start with it.
+- "Newest" is by when a dance was first made or opened in this browser. Opening one counts as playing it last.
+- If the browser won't store a homemade dance, it still plays, and the page says so. All saves share the browser's 5 MB or so, and a homemade dance takes under 1 KB.
 
 ## What's proved
 
@@ -85,8 +115,14 @@ Where the brief is silent, I decided that:
 - **Each star is earned as described.** An unsolved square earns none. A solved one earns one, another exactly when the score is at most par, and another exactly when there were no hints. Fewer moves or hints never earn fewer stars, however the rings are arranged.
 - **Saving an attempt keeps the better of its stars and the earlier ones,** and changes no other dance's attempt or stars. A game is rebuilt from a save, with its rings and score, exactly when it has the puzzle's rings, dancers and maypoles.
 - **Random encore's draw** is never below 13 or above 9999. That it can give each of those numbers is only tested.
+- **Every dance can be won in par,** by sending dancers and placing rings. That the pointer and the arrows can reach those places is only tested.
+- **A homemade dance is a puzzle, whatever its address said,** so all of the above holds for it. Its solution is its finished square, with that square's maypoles, and its partners are exactly the rings that touch there.
+- **A square that's ready to go on,** like that of every homemade dance, has 3 to 10 rings that are all linked through partners, at most eight landmarks, nothing that overlaps or runs into the houses, and two partners with maypoles. That every such square without an odd cycle is let through, and that one with an odd cycle is stopped before Finish, is only tested.
+- **A draft's start always has the finished square's dancers and maypoles.** Scrambling never changes the finished square, changing that square resets the start, and a new title changes nothing else.
+- **An address's code has at most 452 characters.** The site's own address and `?h=` go before it.
+- **Saving a homemade dance** writes only its own key and the note of what was played last, and keeps the better of its stars and the earlier ones. That different dances get different keys is only tested.
 
-The three about puzzles and dragging hold because each of the maker's proposals is checked, on every call, and is thrown away if it fails. The maker's search isn't proved.
+Those about puzzles, dragging and homemade dances hold because each of the maker's proposals, and each address, is checked on every call, and is thrown away if it fails. The maker's search isn't proved.
 
 The proofs stop at these rules. That the page calls them with the right game and number of hints, saves the answer and draws it, is only tested. So are finding a dance's own save and its hints, the sum that counts its dancers, and that every square has a tower to keep clear of. A save's score, hints and stars are taken on trust.
 
@@ -98,6 +134,11 @@ The proofs stop at these rules. That the page calls them with the right game and
 - **That damage to a save costs only the damaged part,** by putting impossible values in place of each number, entry and list of one.
 - **That Undo brings back a win** with its own hints and stars, even after more than 1000 moves.
 - **Which encores are listed,** and that 300 fit a phone. The time was only measured by hand: with 300, the dialog opened in 0.2 to 0.6 s, and in 0.9 s with the processor slowed four times.
+- **That an address gives the same dance in every release,** by two codes in address.tests that were written apart from the page's code. If they fail, links that were sent would break, so mend the code and leave them alone.
+- That a code reads back as the dance that was written, and is refused if it's cut short at any point or holds a dance that the workshop would refuse.
+- **Which rings are unlinked, and which odd cycle is named,** against a slow model that tries every way to split up to ten rings.
+- **That damage to a draft or a homemade dance's save** costs no other dance anything, and that a bad link changes nothing that's saved.
+- Making a dance by pointer, by keyboard alone and by touch on a narrow screen, Remix, the draft's Undo, the Homemade list, and which partners are picked out. The list's time was only measured by hand: All dances opened in 0.5 s with 1000 homemade dances, and in 1.5 s with 5000.
 - The magnet, what the pointer picks, the first dance's lesson, the hints, Undo, saving, two tabs, links, and the words and marks for what's in the way.
 - That partners are seen to turn opposite ways at the same speed. That dancers meet face to face is tested just for a chain, since in a loop they may not.
 - Every gesture, including interrupted ones.
@@ -107,18 +148,22 @@ The only colors that a test sees are those of the first dance's bands, which hav
 
 ## The code
 
-It's all in site/src, where a view's styles and a module's tests are beside it. The tests share samples.tests, playing.tests, which works the page, and measuring.tests, which measures it. The scripts in test/ open the built site in Chromium.
+It's all in site/src, where a view's styles and a module's tests are beside it. The tests share samples.tests, playing.tests and making.tests, which work the page, and measuring.tests, which measures it. The scripts in test/ open the built site in Chromium.
 
 | | |
 |-|-|
-| The rules | geometry, ring, judge, puzzle, game |
+| The rules | geometry, ring, judge, puzzle, game, perfect_play |
 | Making puzzles | sketch, maker, program |
-| Other plain functions | magnet, arrows, picking, report, advice, coaching, choreography, progress, troupe |
-| State | session, hand, commands, festival, band |
-| Views | app, board, scenery, dancers, links, finale, panel, checklist, stars, chooser, help |
+| Homemade dances | linkage, square, draft, homemade, address |
+| Other plain functions | dance, layout, magnet, arrows, picking, placing, report, advice, guidance, coaching, choreography, progress, keepsake, troupe |
+| State | screen, session, shelf, hand, spotlight, workshop, arranging, commands, festival, band |
+| Views | app, board, scenery, dancers, links, finale, panel, checklist, stars, share, chooser, help, bad_link |
+| The workshop's views | drafting_board, workbench, scrambling |
 
 The page uses Stet's look, icons, dialogs, shortcuts and extra/undo. It leaves these parts:
 
-- extra/data_table, since the checklist is a short list and the encores are a grid of buttons, each in a fixed order with nothing to sort, filter or select.
+- extra/data_table, since the checklist is a short list and the encores and homemade dances are grids of buttons, each in a fixed order with nothing to sort, filter or select.
 - extra/zoomable and extra/gestures, which pan and zoom a whole picture. Here a drag moves one piece, and the square is always in view.
 - Toasts and tooltips. A refusal is shown in the advice box, where it can't cover the square and a finger doesn't need to hover.
+- widgets/tabs, for the workshop's two steps, since the second is reached only by going on from the first.
+- storage.records, for homemade dances. It's read only after the page has opened, and the game takes up its save at once. Each has a key of its own in plain storage instead.
