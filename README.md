@@ -73,6 +73,13 @@ From the owner, about homemade dances:
 - Dances that differ in anything each have their own attempt and stars. "All dances" lists each one that was made or opened, once, newest first. After one, Next dance opens "All dances".
 - Nothing that's made or opened, and no damage to a draft or a homemade dance's save, costs another dance's square or stars.
 
+From the owner, about renaming:
+
+- Any homemade dance can be renamed, won or not, and no numbered one. The title follows the workshop's rule, and saving it unchanged does nothing.
+- Renaming changes nothing of a dance but its title. It keeps its square, score, hints, best stars, Undo, Redo and place under "Homemade". It isn't a move, and it leaves the draft alone.
+- The address then carries the new title, and a reload or the bare address resumes the dance under it. The old address gives the old title, as a dance that hasn't been played.
+- If the browser won't store the change, the page says so, and the dance keeps its old title and its progress.
+
 Where the brief is silent, I decided that:
 
 - Rings that aren't partners mustn't touch either, since they could be turning the same way.
@@ -101,6 +108,13 @@ And for homemade dances, that:
 - Damage to a draft costs only the damaged ring, landmark, title or start. A lost ring takes the start with it.
 - "Newest" is by when a dance was first made or opened in this browser. Opening one counts as playing it last.
 - If the browser won't store a homemade dance, it still plays, and the page says so. All saves share the browser's 5 MB or so, and a homemade dance takes under 1 KB.
+
+And for renaming, that:
+
+- **A question for the owner:** the same dance may already be listed under the new title, and one address can hold only one attempt. If that one has a star, a hint, or a square or score that differs from its start, renaming is refused, since it would cost one of the two its progress. If it has none of those, the renamed dance replaces it, and keeps its own place in the list.
+- The field is in a dialog, and a press outside that cancels. After a refusal it stays open, with what was typed.
+- Another tab that's showing the dance keeps the old title, goes back to the start and loses its Undo. The old title is listed again only once it's opened or played.
+- Renaming a dance counts as playing it last.
 
 ## What's proved
 
