@@ -34,8 +34,22 @@ pub fn Homemade.of(title: Title, square: Square, start: [Ring]) -> Homemade? {
   })
 
   Homemade {
-    title: if unicode.trim(title).is_empty() { default_title } else { title },
+    title: or_default(title),
     square,
     puzzle: try Puzzle.of(plan, roles, start, square.rings()),
   }
+}
+
+pub fn Homemade.retitled(self, title: Title) -> Homemade {
+  claim result.title == if unicode.trim(title).is_empty() { "My dance" } else { title }
+
+  // The puzzle has the start, the partners and the landmarks.
+  claim result.square == @square and result.puzzle == @puzzle
+  claim result.puzzle.par() == @puzzle.par()
+
+  Homemade { ..self, title: or_default(title) }
+}
+
+fn or_default(title: Title) -> Title {
+  if unicode.trim(title).is_empty() { default_title } else { title }
 }
