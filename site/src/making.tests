@@ -1,7 +1,9 @@
 // Works the workshop as a player would.
-import test_tabs { BrowserTab, css }
+import json
+import test_tabs { BrowserTab, css, open_blank_tab }
+import ./draft { Draft }
 import ./playing { center, drag }
-import ./samples { garland_places }
+import ./samples { garland, garland_places }
 import ./troupe
 
 pub fn open_workshop(tab: BrowserTab) {
@@ -27,6 +29,14 @@ pub fn toggle_maypoles(tab: BrowserTab, names: Str) {
 pub fn build_garland(tab: BrowserTab) {
   for place in garland_places { put_ring(tab, place, 7) }
   toggle_maypoles(tab, "poppy lupin")
+}
+
+pub fn scramble_garland() -> BrowserTab {
+  tab = open_blank_tab()
+  tab.store(:local, "drum-tower-draft", json.encode(Draft.of(garland())))
+  tab.visit("/?workshop")
+  tab.click("Set the start")
+  tab
 }
 
 pub fn reasons(tab: BrowserTab) -> List<Text> { tab.texts(css(".reason")) }

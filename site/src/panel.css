@@ -4,6 +4,12 @@
 .heading p { margin: 0; font-size: .72rem; font-weight: 600; letter-spacing: .08em; text-transform: uppercase; color: var(--primary-text) }
 .heading h2 { margin: 0; font: 700 1.45rem/1.15 var(--font-heading); white-space: pre-wrap; overflow-wrap: anywhere }
 .heading button { flex: none; font-size: .85rem }
+
+/* With Rename beside it, the title gets a row of its own. */
+.heading:has(:global(#rename)) { display: grid; grid-template-columns: minmax(0, 1fr) auto; row-gap: .25rem }
+.heading:has(:global(#rename)) hgroup { display: contents }
+.heading:has(:global(#rename)) h2 { grid-area: 2 / 1 }
+
 .alert { margin: 0 }
 
 /* It keeps its height as its words change, so that the list below doesn't jump. */

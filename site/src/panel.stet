@@ -7,6 +7,7 @@ import ./commands { Command }
 import ./festival
 import ./hand
 import ./program
+import ./rename { Rename }
 import ./ring { dancers_to_move, headcount }
 import ./session
 import ./share { Share }
@@ -18,7 +19,9 @@ pub view Panel() {
   live moved = session.game.dancers_moved + dancers_to_move(session.game.rings, hand.preview.rings)
 
   <Column>
-    <Heading billing={session.dance.billing()} title={session.dance.title()}/>
+    <Heading billing={session.dance.billing()} title={session.dance.title()}>
+      if session.dance is :homemade(made) { <Rename title={made.title}/> }
+    </Heading>
     if session.dance is :homemade(made) {
       <Share key={"{session.dance.href()}"} dance={session.dance}/>
       if shelf.is_unsaved(made) {
@@ -80,13 +83,15 @@ pub view Tools(children: view()) { <div class="tools">children()</div> }
 pub view Score(children: view()) { <dl class="score">children()</dl> }
 pub view Figure(name: Str, number: Int) { <div><dt>{name}</dt><dd>"{number}"</dd></div> }
 
-pub view Heading(billing: Str, title: Str) {
+// Any children go beside the title.
+pub view Heading(billing: Str, title: Str, children: view()) {
   <div class="heading">
     <hgroup>
       <p>{billing}</p>
       <h2>{title}</h2>
     </hgroup>
     <button on.click={chooser.open()}><Icon name={icons.layout_grid}/>"All dances"</button>
+    children()
   </div>
 }
 

@@ -1,11 +1,9 @@
-import json
-import test_tabs { BrowserTab, css, open_blank_tab, open_tab }
-import ./draft { Draft }
-import ./making { open_workshop, pairs, put_ring, reasons, toggle_maypoles }
+import test_tabs { BrowserTab, css, open_tab }
+import ./making { open_workshop, pairs, put_ring, reasons, scramble_garland, toggle_maypoles }
 import ./playing {
   advice, center, counts, drag, gaps, is_near, link_to, ring, score, solve_june, tap_rings,
 }
-import ./samples { garland, garland_places, six_for_june }
+import ./samples { garland_places, six_for_june }
 
 with test_tabs
 
@@ -14,14 +12,6 @@ const refusal = "To finish, move dancers until two partners at maypoles are apar
 fn is_refused(tab: BrowserTab) -> Bool {
   expect tab.is_visible(refusal) == tab.is_disabled("Finish")
   tab.is_disabled("Finish")
-}
-
-fn scramble_garland() -> BrowserTab {
-  tab = open_blank_tab()
-  tab.store(:local, "drum-tower-draft", json.encode(Draft.of(garland())))
-  tab.visit("/?workshop")
-  tab.click("Set the start")
-  tab
 }
 
 test "the garland is built, scrambled, finished and sent to a friend" {

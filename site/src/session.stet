@@ -9,6 +9,7 @@ import ./dance { Dance }
 import ./game { Game }
 import ./geometry { Point }
 import ./hand
+import ./homemade { Title }
 import ./layout { Layout }
 import ./program { DanceNumber }
 import ./progress { Attempt, Progress, take_up }
@@ -77,6 +78,16 @@ pub fn open(chosen: Dance) {
   end_undo()
   router.replace(chosen.href())
   save()
+}
+
+// It isn't a move, so the game, its hints and its Undo stay as they are.
+pub fn rename(title: Title) {
+  :homemade(made) = copy @dance else return
+  renamed = made.retitled(title)
+  if renamed == made { return }
+  shelf.rename(made, renamed)
+  @dance = :homemade(renamed)
+  router.replace(@dance.href())
 }
 
 // Takes up what another tab has done to this dance, which the next save would otherwise erase.

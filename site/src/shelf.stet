@@ -28,6 +28,8 @@ fn read(key: Str) -> Keepsake? {
   @unsaved.get(key) else Keepsake.from_save(try Storage.get(:local, key))
 }
 
+fn read_or_new(key: Str) -> Keepsake { read(key) else Keepsake { arrival: keys().size + 1 } }
+
 pub fn attempt(dance: Homemade) -> Attempt? { (try read(key_of(dance))).attempt }
 
 pub data Entry { key code: Text, dance: Homemade, best: Stars }
@@ -52,7 +54,7 @@ pub fn record(dance: Homemade, latest: Attempt, stars: Stars) {
   claim before Storage.set(key: written) { written == key_of(dance) or written == last_played_key }
 
   key = key_of(dance)
-  var keepsake = read(key) else Keepsake { arrival: keys().size + 1 }
+  var keepsake = read_or_new(key)
   keepsake.record(latest, stars)
   if Storage.set(:local, key, json.encode(keepsake)) {
     _ = @unsaved.swap_remove(key)
@@ -62,6 +64,27 @@ pub fn record(dance: Homemade, latest: Attempt, stars: Stars) {
 
   // If this fails too, the bare address just opens an earlier dance.
   _ = Storage.set(:local, last_played_key, address.code_of(dance))
+}
+
+pub type Refusal = title_taken | not_stored
+
+// Moves a dance's save to the key that has its new title, and notes it as the one played last.
+pub fn rename(dance: Homemade, renamed: Homemade) {
+  require key_of(renamed) != key_of(dance)
+
+  (old_key, new_key) = (key_of(dance), key_of(renamed))
+  if read(new_key) is not none { fail Refusal.title_taken }
+  keepsake = read_or_new(old_key)
+  if not Storage.set(:local, new_key, json.encode(keepsake)) { fail Refusal.not_stored }
+
+  // Without this note, the bare address would open the old title at its start.
+  if not Storage.set(:local, last_played_key, address.code_of(renamed)) {
+    _ = Storage.set(:local, new_key, none)
+    fail Refusal.not_stored
+  }
+
+  _ = Storage.set(:local, old_key, none)
+  _ = @unsaved.swap_remove(old_key)
 }
 
 // It's none if a numbered dance has been played since. A damaged one counts as the first dance.

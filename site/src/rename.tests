@@ -1,0 +1,188 @@
+import test_tabs { BrowserTab, css, open_tab }
+import ./making { open_workshop, scramble_garland }
+import ./playing { counts, link_to, score, solve_june, stars, tap_rings }
+import ./samples { six_for_june }
+
+with test_tabs
+
+fn june(title: Title = "Six for June") -> Text { link_to(six_for_june(title: title)) }
+fn heading(tab: BrowserTab) -> Text { tab.texts(css("hgroup h2")).join("") }
+
+fn rename_to(tab: BrowserTab, title: Str) {
+  tab.click("Rename")
+  tab.type("Title", title)
+  tab.click("Save")
+}
+
+// The homemade dances in their order, each with its best stars, as in "Reel 3".
+fn listed(tab: BrowserTab) -> List<Text> {
+  tab.click("All dances")
+  var found = List<Text>()
+  for i, title in tab.texts(css(".homemade .title")) {
+    found.push("{title} {tab.count(css(".homemade li:nth-child({i + 1}) .earned"))}")
+  }
+
+  tab.click("Close")
+  found
+}
+
+fn everything_stored(tab: BrowserTab) -> List<(Text, Text?)> {
+  tab.stored_keys(:local).map(key => (key, tab.stored(:local, key)))
+}
+
+test "a renamed dance keeps its square, score, hints, Undo and Redo" {
+  tab = scramble_garland()
+  tap_rings(tab, "poppy iris iris")
+  tab.type("Title", "Six for Jume")
+  tab.click("Finish")
+  tap_rings(tab, "iris poppy iris")
+  tab.click("Hint")
+  tab.click("Rename")
+  expect tab.value("Title") == "Six for Jume" and tab.is_focused("Title")
+  tab.type("Title", "Six for June")
+  tab.press("enter")
+  expect heading(tab) == "Six for June" and tab.address() == june() and tab.is_focused("Rename")
+  expect counts(tab) == "6 7 7 8 7 7" and score(tab) == "42 1 2"
+  expect tab.texts(css(".chalk text")) == ["Poppy: 7"]
+  tab.click("Undo")
+  expect counts(tab) == "5 7 7 9 7 7" and score(tab) == "42 0 2" and heading(tab) == "Six for June"
+  expect tab.is_disabled("Undo")
+  rename_to(tab, "June")
+  tab.click("Redo")
+  tap_rings(tab, "iris poppy")
+  expect stars(tab) == 2 and listed(tab) == ["June 2"]
+}
+
+test "a renamed dance keeps its stars, and the win that Undo brings back" {
+  tab = open_tab(june())
+  solve_june(tab)
+  tab.click("Start over")
+  rename_to(tab, "Midsummer Eve")
+  expect listed(tab) == ["Midsummer Eve 3"]
+  tab.click("Undo")
+  expect stars(tab) == 3
+  tab.reload()
+  expect heading(tab) == "Midsummer Eve" and stars(tab) == 3
+  tab.visit("/")
+  expect heading(tab) == "Midsummer Eve" and stars(tab) == 3
+}
+
+test "the new title is saved at once, with the attempt and its hints" {
+  tab = open_tab(june())
+  tap_rings(tab, "iris poppy")
+  tab.click("Hint")
+  open_tab("/?dance=2").click("Hint")
+  rename_to(tab, "Reel")
+  tab.visit("/")
+  expect tab.address() == june(title: "Reel") and tab.texts(css(".chalk text")) == ["Poppy: 7"]
+  expect counts(tab) == "6 7 7 8 7 7" and score(tab) == "42 1 2"
+}
+
+test "a renamed dance keeps its place in the list, and the draft is left alone" {
+  set_time_limit(2m)
+  tab = scramble_garland()
+  for (title, giver, taker) in [("One", "poppy", "iris"), ("Two", "lupin", "fern")] {
+    tap_rings(tab, "{giver} {taker} {taker}")
+    tab.type("Title", title)
+    tab.click("Finish")
+    open_workshop(tab)
+    tap_rings(tab, "{taker} {giver} {giver} {taker}")
+  }
+
+  tap_rings(tab, "iris poppy poppy")
+  tab.type("Title", "Three")
+  tab.click("Finish")
+  tab.click("All dances")
+  tab.click("Two, 0 of 3 stars")
+  rename_to(tab, "Reel")
+  expect counts(tab) == "7 5 7 7 9 7" and listed(tab) == ["Three 0", "Reel 0", "One 0"]
+  tab.reload()
+  expect listed(tab) == ["Three 0", "Reel 0", "One 0"]
+  open_workshop(tab)
+  expect tab.value("Title") == "Three" and counts(tab) == "9 7 7 5 7 7"
+}
+
+test "the copied address has the new title, and the old one opens a dance that's unplayed" {
+  title = "<b>Été</b> & 夏 #1?"
+  tab = open_tab(june())
+  solve_june(tab)
+  rename_to(tab, title)
+  expect stars(tab) == 3
+  tab.click("Copy address")
+  copied = tab.copied() else panic("nothing was copied")
+  expect copied.ends_with(tab.address())
+  friend = open_tab("/?{copied.cut('?').1 else panic("it has no query")}", browser: "phone")
+  expect heading(friend) == title and counts(friend) == "5 7 7 9 7 7" and score(friend) == "42 0 2"
+  tab.visit(june())
+  expect heading(tab) == "Six for June" and counts(tab) == "5 7 7 9 7 7" and score(tab) == "42 0 2"
+  expect listed(tab) == ["Six for June 0", "{title} 3"]
+}
+
+test "Escape, Cancel and saving the same title change nothing" {
+  link = "{june()}&from=a-friend"
+  tab = open_tab(link)
+  open_tab("/?dance=2").click("Hint")
+  before = everything_stored(tab)
+  for way in ["Escape", "Cancel", "Save"] {
+    tab.click("Rename")
+    expect tab.value("Title") == "Six for June"
+    if way != "Save" { tab.type("Title", "Oops") }
+    if way == "Escape" { tab.press("escape") } else { tab.click(way) }
+    expect not tab.is_visible("Save") and tab.is_focused("Rename")
+    expect heading(tab) == "Six for June" and tab.address() == link
+    expect listed(tab) == ["Six for June 0"] and everything_stored(tab) == before
+  }
+}
+
+test "a new title is My dance if blank, and has at most 30 characters" {
+  tab = open_tab(june())
+  for _ in 0..2 {
+    rename_to(tab, "   ")
+    expect heading(tab) == "My dance" and listed(tab) == ["My dance 0"]
+  }
+
+  for letter in ["夏", "🥁"] {
+    tab.click("Rename")
+    tab.type("Title", letter.repeat(31))
+    expect tab.value("Title") == letter.repeat(30) and tab.is_visible("30 of 30")
+    tab.press("x")
+    expect tab.value("Title") == letter.repeat(30)
+    tab.click("Save")
+    tab.reload()
+    expect heading(tab) == letter.repeat(30)
+  }
+}
+
+test "only a homemade dance offers Rename" {
+  tab = open_tab(june())
+  expect tab.is_visible("Rename")
+  for link in ["/?dance=1", "/?dance=517", "/?workshop"] {
+    tab.visit(link)
+    expect not tab.is_visible("Rename")
+  }
+}
+
+test "with no room to save, a dance keeps its old title and its progress, and says so" {
+  tab = open_tab(june())
+  tap_rings(tab, "iris poppy")
+  before = everything_stored(tab)
+  tab.set_storage_full(true)
+  rename_to(tab, "Reel")
+  expect tab.is_visible("This browser wouldn't save the new title, so the dance keeps its old one.")
+  expect heading(tab) == "Six for June" and tab.address() == june()
+  expect counts(tab) == "6 7 7 8 7 7" and everything_stored(tab) == before
+  tab.set_storage_full(false)
+  tab.click("Save")
+  expect heading(tab) == "Reel" and counts(tab) == "6 7 7 8 7 7" and listed(tab) == ["Reel 0"]
+}
+
+test "renaming saves a win that the browser had had no room for" {
+  tab = open_tab(june())
+  tab.set_storage_full(true)
+  solve_june(tab)
+  tab.set_storage_full(false)
+  rename_to(tab, "Reel")
+  expect listed(tab) == ["Reel 3"] and tab.count(css(".alert")) == 0
+  tab.reload()
+  expect stars(tab) == 3
+}
