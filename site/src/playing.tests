@@ -30,6 +30,21 @@ pub fn tap_rings(tab: BrowserTab, names: Str) {
   }
 }
 
+// Presses Tab, or Shift and Tab, until the target has the focus.
+pub fn tab_to(tab: BrowserTab, target: Str, key: Str = "tab") {
+  for _ in 0..30 {
+    if tab.is_focused(target) { return }
+    tab.press(key)
+  }
+
+  panic("the focus never got there")
+}
+
+pub fn enter(tab: BrowserTab, target: Str, key: Str = "tab") {
+  tab_to(tab, target, key: key)
+  tab.press("enter")
+}
+
 // Solves the first dance in par, from its start.
 pub fn solve_first_dance(tab: BrowserTab) {
   tap_rings(tab, "broom poppy lupin")

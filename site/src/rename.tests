@@ -1,6 +1,6 @@
-import test_tabs { BrowserTab, css, open_tab }
+import test_tabs { BrowserTab, css, open_blank_tab, open_tab }
 import ./making { open_workshop, scramble_garland }
-import ./playing { counts, link_to, score, solve_june, stars, tap_rings }
+import ./playing { counts, enter, link_to, ring, score, solve_june, stars, tap_rings }
 import ./samples { six_for_june }
 
 with test_tabs
@@ -185,4 +185,38 @@ test "renaming saves a win that the browser had had no room for" {
   expect listed(tab) == ["Reel 3"] and tab.count(css(".alert")) == 0
   tab.reload()
   expect stars(tab) == 3
+}
+
+test "a dance can be renamed by keyboard alone, and the field keeps its keys to itself" {
+  tab = open_tab(june(title: "Six for Jume"))
+  enter(tab, ring("iris"))
+  enter(tab, ring("poppy"), key: "shift+tab")
+  enter(tab, "Hint")
+  enter(tab, "Rename", key: "shift+tab")
+  for key in ["control+z", "left", "backspace", "n", "enter"] { tab.press(key) }
+  expect heading(tab) == "Six for June" and tab.is_focused("Rename") and not tab.is_visible("Save")
+  expect counts(tab) == "6 7 7 8 7 7" and tab.texts(css(".chalk text")) == ["Poppy: 7"]
+  tab.press("control+z")
+  expect counts(tab) == "5 7 7 9 7 7" and heading(tab) == "Six for June"
+}
+
+test "a dance can be renamed by touch, and the widest title fits a screen 390 pixels wide" {
+  tab = open_blank_tab()
+  tab.add_touch_screen()
+  tab.resize(390, 844)
+  tab.visit(june(title: "Six for Jume"))
+  for target in [ring("iris"), ring("poppy"), "Hint"] { tab.tap(target) }
+  for title in ["Six for June", "W".repeat(30)] {
+    tab.tap("Rename")
+    tab.type("Title", title)
+    field = tab.bounding_box("Title")
+    expect 0.0 <= field.x and field.x + field.width <= 390.0
+    tab.tap("Save")
+    expect heading(tab) == title and tab.is_focused("Rename")
+    expect counts(tab) == "6 7 7 8 7 7" and tab.texts(css(".chalk text")) == ["Poppy: 7"]
+    (words, button) = (tab.bounding_box(css("hgroup h2")), tab.bounding_box("Rename"))
+    expect words.x + words.width <= button.x and button.x + button.width <= 390.0
+    expect words.y < button.y + button.height / 2.0 < words.y + words.height
+    for box in ["html", "hgroup h2"] { expect not tab.overflows_horizontally(css(box)) }
+  }
 }

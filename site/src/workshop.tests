@@ -1,7 +1,8 @@
 import test_tabs { BrowserTab, css, open_blank_tab, open_tab }
 import ./making { build_garland, open_workshop, pairs, put_ring, reasons }
 import ./playing {
-  center, counts, drag, play_solution, ring, score, solve_first_dance, stars, tap_rings,
+  center, counts, drag, enter, play_solution, ring, score, solve_first_dance, stars, tab_to,
+  tap_rings,
 }
 import ./samples { garland_places }
 import ./troupe
@@ -91,21 +92,6 @@ test "with no room to save, the draft can still be worked on" {
   tab.set_storage_full(true)
   for _ in 0..2 { tab.click("Add a ring") }
   expect counts(tab) == "7 7"
-}
-
-// Presses Tab, or Shift and Tab, until the target has the focus.
-fn tab_to(tab: BrowserTab, target: Str, key: Str = "tab") {
-  for _ in 0..30 {
-    if tab.is_focused(target) { return }
-    tab.press(key)
-  }
-
-  panic("the focus never got there")
-}
-
-fn enter(tab: BrowserTab, target: Str, key: Str = "tab") {
-  tab_to(tab, target, key: key)
-  tab.press("enter")
 }
 
 // Whole steps go most of the way, and small ones the rest.
