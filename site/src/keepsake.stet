@@ -1,9 +1,10 @@
 // What's kept of one homemade dance between visits.
 import json { Json, RawJson }
 import ./coaching { Stars }
-import ./progress { Attempt, part }
+import ./progress { Attempt, is_begun, part }
+import ./puzzle { Puzzle }
 
-// `arrival` counts the homemade dances in this browser, up to and including this one.
+// `arrival` is higher for a dance that came to this browser later.
 pub data Keepsake { arrival: Size = 0, best: Stars = 0, attempt: Attempt? = none }
 pub Keepsake is Json { is_saved = true }
 
@@ -16,6 +17,9 @@ pub fn Keepsake.from_save(text: Str) -> Keepsake {
     attempt: part<Attempt>(save, "attempt"),
   }
 }
+
+// Whether the dance has anything to come back to.
+pub fn Keepsake.has_played(self, puzzle: Puzzle) -> Bool { @best > 0 or is_begun(puzzle, @attempt) }
 
 pub fn Keepsake.record(edit self, attempt: Attempt, stars: Stars) {
   claim @best == max(stars, old @best) and @attempt == attempt and @arrival == old @arrival

@@ -91,6 +91,11 @@ pub fn take_up(puzzle: Puzzle, saved: read Attempt?) -> (Game, List<Size>) {
 pub fn Progress.has_played(self, number: DanceNumber) -> Bool {
   if @stars(number) > 0 { return true }
   if not @attempts.has(number) { return false }
-  (game, hinted) = @resume(number)
+  is_begun(program.puzzle(number), @attempts.get(number))
+}
+
+// Whether an attempt has a hint that counts, or a square or score that differs from the start.
+pub fn is_begun(puzzle: Puzzle, saved: read Attempt?) -> Bool {
+  (game, hinted) = take_up(puzzle, saved)
   not hinted.is_empty() or game != Game(game.puzzle)
 }

@@ -58,6 +58,6 @@ view RenameDialog(title: Title, on.close) {
 }
 
 table explain(refusal: Refusal) -> Str {
-  :title_taken => "You already have this same dance under that title. Choose another."
+  :title_taken => "You've already played this same dance under that title. Choose another, so that both keep their progress."
   :not_stored  => "This browser wouldn't save the new title, so the dance keeps its old one."
 }

@@ -220,3 +220,51 @@ test "a dance can be renamed by touch, and the widest title fits a screen 390 pi
     for box in ["html", "hgroup h2"] { expect not tab.overflows_horizontally(css(box)) }
   }
 }
+
+test "renaming is refused if it would cost the same dance its progress under that title" {
+  set_time_limit(2m)
+  for progress in ["star", "hint", "score", "square"] {
+    tab = open_tab(june(), browser: progress)
+    match progress {
+      "star" => {
+        solve_june(tab)
+        tab.click("Start over")
+      }
+      "hint" => tab.click("Hint")
+      "score" => tap_rings(tab, "iris poppy iris poppy iris")
+      else => tab.press_in(ring("fern"), "up")
+    }
+
+    tab.visit(june(title: "Six for Jume"))
+    tap_rings(tab, "lupin broom")
+    before = everything_stored(tab)
+    rename_to(tab, "Six for June")
+    expect tab.has_text(css(".alert"), "You've already played this same dance under that title.")
+    expect heading(tab) == "Six for Jume" and everything_stored(tab) == before
+    tab.type("Title", "Reel")
+    expect tab.count(css(".alert")) == 0
+    tab.click("Save")
+    expect heading(tab) == "Reel" and counts(tab) == "5 6 8 9 7 7"
+    tab.close()
+  }
+}
+
+test "a renamed dance replaces an unplayed copy, and a later dance is still the newest" {
+  tab = open_tab(june(title: "A"))
+  solve_june(tab)
+  for title in ["B", "C", "D", "E", "A"] { tab.visit(june(title: title)) }
+  rename_to(tab, "C")
+  expect stars(tab) == 3 and listed(tab) == ["E 0", "D 0", "B 0", "C 3"]
+  rename_to(tab, "B")
+  tab.visit(june(title: "F"))
+  expect listed(tab) == ["F 0", "E 0", "D 0", "B 3"]
+}
+
+test "another dance with the same title doesn't stop a renaming" {
+  tab = open_tab(link_to(samples.tight_squeeze()))
+  tab.click("Hint")
+  tab.visit(june())
+  solve_june(tab)
+  rename_to(tab, "Tight")
+  expect listed(tab) == ["Tight 3", "Tight 0"]
+}

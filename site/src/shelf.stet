@@ -28,7 +28,13 @@ fn read(key: Str) -> Keepsake? {
   @unsaved.get(key) else Keepsake.from_save(try Storage.get(:local, key))
 }
 
-fn read_or_new(key: Str) -> Keepsake { read(key) else Keepsake { arrival: keys().size + 1 } }
+fn read_or_new(key: Str) -> Keepsake { read(key) else Keepsake { arrival: next_arrival() } }
+
+// Counting the dances wouldn't do, since one that's renamed can replace another. An arrival that
+// nothing could follow is damage, and is passed over.
+fn next_arrival() -> Size {
+  keys().filter_map(key => Size.of((try read(key)).arrival + 1)).max() else 1
+}
 
 pub fn attempt(dance: Homemade) -> Attempt? { (try read(key_of(dance))).attempt }
 
@@ -69,22 +75,23 @@ pub fn record(dance: Homemade, latest: Attempt, stars: Stars) {
 pub type Refusal = title_taken | not_stored
 
 // Moves a dance's save to the key that has its new title, and notes it as the one played last.
+// That key may have the same dance already, which is replaced only if it hasn't been played.
 pub fn rename(dance: Homemade, renamed: Homemade) {
   require key_of(renamed) != key_of(dance)
 
   (old_key, new_key) = (key_of(dance), key_of(renamed))
-  if read(new_key) is not none { fail Refusal.title_taken }
-  keepsake = read_or_new(old_key)
+  if read(new_key) is some(twin) and twin.has_played(renamed.puzzle) { fail Refusal.title_taken }
+  (keepsake, replaced) = (read_or_new(old_key), Storage.get(:local, new_key))
   if not Storage.set(:local, new_key, json.encode(keepsake)) { fail Refusal.not_stored }
 
   // Without this note, the bare address would open the old title at its start.
   if not Storage.set(:local, last_played_key, address.code_of(renamed)) {
-    _ = Storage.set(:local, new_key, none)
+    _ = Storage.set(:local, new_key, replaced)
     fail Refusal.not_stored
   }
 
   _ = Storage.set(:local, old_key, none)
-  _ = @unsaved.swap_remove(old_key)
+  @unsaved.retain((key, _) => key != old_key and key != new_key)
 }
 
 // It's none if a numbered dance has been played since. A damaged one counts as the first dance.

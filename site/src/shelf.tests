@@ -104,6 +104,17 @@ test "damage to a homemade dance's save costs only the damaged part" {
   }
 }
 
+test "a dance whose arrival is damaged doesn't stop a new one from being saved" {
+  tab = open_tab(july())
+  for arrival in ["9007199254740991", "72057594037927935", "72057594037927936"] {
+    tab.store(:local, key_of(six_for_june(title: "Six for July")), "\{\"arrival\":{arrival}}")
+    tab.store(:local, key_of(six_for_june()), none)
+    tab.visit(june())
+    solve_june(tab)
+    expect kept(tab).best == 3
+  }
+}
+
 test "with no room to save, a homemade dance still plays, and says so" {
   warning = "This browser wouldn't save this dance, so keep its address."
   tab = open_blank_tab()
