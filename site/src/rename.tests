@@ -268,3 +268,53 @@ test "another dance with the same title doesn't stop a renaming" {
   rename_to(tab, "Tight")
   expect listed(tab) == ["Tight 3", "Tight 0"]
 }
+
+test "another tab is left with the old title, as a dance that hasn't been played" {
+  (tab, twin) = (open_tab(june()), open_tab(june()))
+  tap_rings(twin, "iris poppy")
+  twin.click("Hint")
+  rename_to(tab, "Reel")
+  expect heading(twin) == "Six for June" and counts(twin) == "5 7 7 9 7 7"
+  expect twin.count(css(".chalk")) == 0 and twin.is_disabled("Undo") and listed(twin) == ["Reel 0"]
+  tap_rings(twin, "lupin broom")
+  expect counts(tab) == "6 7 7 8 7 7" and listed(tab) == ["Six for June 0", "Reel 0"]
+
+  // The renamed dance is shared with tabs at its new address.
+  twin.visit(tab.address())
+  tap_rings(twin, "iris poppy")
+  expect stars(tab) == 2
+}
+
+test "another tab's Undo doesn't bring a win back under the old title" {
+  (tab, twin) = (open_tab(june()), open_tab(june()))
+  solve_june(twin)
+  twin.click("Start over")
+  expect twin.is_enabled("Undo")
+  rename_to(tab, "Reel")
+  expect twin.is_disabled("Undo") and listed(twin) == ["Reel 3"]
+}
+
+test "a tab that's behind renames a dance without taking away its win" {
+  (winner, straggler) = (open_tab(june(), browser: "phone"), open_tab(june()))
+  solve_june(winner)
+  for (key, text) in everything_stored(winner) {
+    straggler.store(:local, key, text, is_heard: false)
+  }
+
+  rename_to(straggler, "Reel")
+  straggler.reload()
+  expect stars(straggler) == 3 and listed(straggler) == ["Reel 3"]
+}
+
+test "when two tabs rename one dance, the first keeps its progress" {
+  (tab, twin) = (open_tab(june()), open_tab(june()))
+  solve_june(tab)
+  twin.click("Rename")
+  twin.type("Title", "Reel")
+  rename_to(tab, "Reel")
+  twin.click("Save")
+  expect twin.count(css(".alert")) == 1
+  twin.type("Title", "Jig")
+  twin.click("Save")
+  expect stars(tab) == 3 and counts(twin) == "5 7 7 9 7 7" and listed(tab) == ["Jig 0", "Reel 3"]
+}

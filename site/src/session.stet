@@ -94,6 +94,9 @@ pub fn rename(title: Title) {
 fn catch_up() {
   (latest, hints) = resumed()
   @hinted = hints
+
+  // A dance that's been renamed elsewhere leaves nothing to undo here, even if it was at its start.
+  if @dance is :homemade(made) and shelf.attempt(made) is none { end_undo() }
   if latest == @saved_game { return }
 
   // Undo's steps and any gesture that's under way were about the square as it stood.
