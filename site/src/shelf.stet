@@ -4,9 +4,9 @@ import json
 import ./address
 import ./coaching { Stars }
 import ./dance { Dance }
-import ./homemade { Homemade }
+import ./homemade { Homemade, Title }
 import ./keepsake { Keepsake }
-import ./progress { Attempt }
+import ./progress { Attempt, take_up }
 
 pub const prefix = "drum-tower-homemade/"
 
@@ -79,6 +79,27 @@ pub type Refusal = title_taken | not_stored
 pub fn rename(dance: Homemade, renamed: Homemade) {
   require key_of(renamed) != key_of(dance)
 
+  // No third dance's save is touched, nor the draft.
+  claim before Storage.set(key: written) {
+    written == key_of(dance) or written == key_of(renamed) or written == last_played_key
+  }
+
+  // The old save goes only once all of it is stored under the new title, and never after a refusal.
+  claim before Storage.set(key: written) {
+    written != key_of(dance) or any read_or_new(from) returned kept {
+      from == written and Storage.set(:local, key_of(renamed), json.encode(kept)) returned true
+    }
+  }
+
+  claim succeeds == (Storage.set(key: key_of(dance)) called)
+
+  // Nothing is written if the dance has been played under the new title.
+  claim before Storage.set(_, _, _) {
+    any read(from) returned twin {
+      from == key_of(renamed) and not (twin is some(found) and found.has_played(renamed.puzzle))
+    }
+  }
+
   (old_key, new_key) = (key_of(dance), key_of(renamed))
   if read(new_key) is some(twin) and twin.has_played(renamed.puzzle) { fail Refusal.title_taken }
   (keepsake, replaced) = (read_or_new(old_key), Storage.get(:local, new_key))
@@ -92,6 +113,14 @@ pub fn rename(dance: Homemade, renamed: Homemade) {
 
   _ = Storage.set(:local, old_key, none)
   @unsaved.retain((key, _) => key != old_key and key != new_key)
+}
+
+// Under any title, a save gives the same square, score and hints, which earn the same stars.
+pub proof fn renaming_keeps_progress(dance: Homemade, title: Title, kept: Keepsake) {
+  was = take_up(dance.puzzle, kept.attempt)
+  now = take_up(dance.retitled(title).puzzle, kept.attempt)
+  claim now == was
+  claim coaching.stars(now.0, now.1.size) == coaching.stars(was.0, was.1.size)
 }
 
 // It's none if a numbered dance has been played since. A damaged one counts as the first dance.
