@@ -25,6 +25,7 @@ with first_visit() as tab:
         tab.drag(ring, ring)
     assert tab.becomes_true(f"{STARS} == 3"), "it wasn't solved"
     before = tab.evaluate(SAVES)
+    tab.evaluate("void (window.dusk = document.querySelector('.evening'))")
     tab.evaluate(FILL)
     tab.click("Rename")
     assert tab.becomes_true("document.activeElement.matches('dialog input')"), "the field didn't open"
@@ -43,6 +44,7 @@ with first_visit() as tab:
 
     assert 0 < refusals < 39, f"it was refused {refusals} times"
     assert len(tab.evaluate(SAVES)) == len(before), "the old title's save was left behind"
+    assert tab.evaluate("dusk.isConnected"), "the square was drawn afresh, so dusk fell again"
     tab.evaluate("document.querySelector('hgroup').remove()")  # So that `visit` waits for the new page.
     visit(tab, "/", LONGEST_TITLE)
     assert tab.evaluate(STARS) == 3, "the win was lost"

@@ -42,7 +42,7 @@ view Page() {
     </header>
     match screen.current {
       :dance => {
-        <div class="stage"><Board key={"{session.dance.href()}"}/></div>
+        <div class="stage"><Board key={session.opened_as}/></div>
         <Panel/>
       }
       :workshop if workshop.draft.is_scrambling => {

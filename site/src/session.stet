@@ -27,6 +27,10 @@ live other_tabs = storage.watch(shelf.prefix, on.outside_change: catch_up())
 pub live progress = @saved.value
 
 pub var dance: Dance = linked_dance() else shelf.last_played() else :numbered(@progress.current)
+
+// The address that the dance was opened by, which stays the same if it's renamed.
+pub var opened_as = "{@dance.href()}"
+
 pub var game = resumed().0
 var history = History<Game>.new()
 
@@ -73,7 +77,7 @@ pub fn arrive() {
 }
 
 pub fn open(chosen: Dance) {
-  @dance = chosen
+  (@dance, @opened_as) = (chosen, "{chosen.href()}")
   (@game, @hinted) = resumed()
   end_undo()
   router.replace(chosen.href())
