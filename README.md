@@ -38,6 +38,8 @@ A dance earns a star for finishing, one for taking no hints, and one for moving 
 | Change a ring's dancers or maypole | Tap it, and use the controls beside the square | Plus, minus and M, or Enter and then those controls |
 | Remove one | Tap it, and press Remove | Delete |
 
+"Rename", beside the title of any homemade dance, gives it a new title and so a new address, and keeps your progress. Enter or Save renames it, and Escape or Cancel changes nothing.
+
 ## The rules
 
 From the brief:
@@ -135,6 +137,8 @@ And for renaming, that:
 - **A draft's start always has the finished square's dancers and maypoles.** Scrambling never changes the finished square, changing that square resets the start, and a new title changes nothing else.
 - **An address's code has at most 452 characters.** The site's own address and `?h=` go before it.
 - **Saving a homemade dance** writes only its own key and the note of what was played last, and keeps the better of its stars and the earlier ones. That different dances get different keys is only tested.
+- **Renaming changes only the title,** which is "My dance" if blank. The start, partners, landmarks, finished square and par are as before, and a save gives the same square, score, hints and stars under either title.
+- **Renaming moves a save whole.** It writes only the two titles' keys and the note of what was played last. The old key is left alone until what was read from it has been stored under the new one, and is never touched if renaming is refused. Nothing is written if the save under the new title counts as played. Which saves count as played, that a save reads back as it was written, and that renaming goes through when it should, are only tested.
 
 Those about puzzles, dragging and homemade dances hold because each of the maker's proposals, and each address, is checked on every call, and is thrown away if it fails. The maker's search isn't proved.
 
@@ -152,7 +156,9 @@ The proofs stop at these rules. That the page calls them with the right game and
 - That a code reads back as the dance that was written, and is refused if it's cut short at any point or holds a dance that the workshop would refuse.
 - **Which rings are unlinked, and which odd cycle is named,** against a slow model that tries every way to split up to ten rings.
 - **That damage to a draft or a homemade dance's save** costs no other dance anything, and that a bad link changes nothing that's saved.
-- Making a dance by pointer, by keyboard alone and by touch on a narrow screen, Remix, the draft's Undo, the Homemade list, and which partners are picked out. The list's time was only measured by hand: All dances opened in 0.5 s with 1000 homemade dances, and in 1.5 s with 5000.
+- Making a dance by pointer, by keyboard alone and by touch on a narrow screen, Remix, the draft's Undo, the Homemade list, and which partners are picked out. The list's time was only measured by hand: All dances opened in 0.5 s with 1000 homemade dances, and in 1.5 s with 5000. Opening a new one for the first time took 0.1 s and 0.2 s.
+- **That the page keeps a renamed dance's** square, score, hints, stars, Undo, Redo and place in the list, by pointer, keyboard and touch, and what its old address and other tabs then show.
+- **That a renaming which the browser won't store changes nothing that's saved,** by filling Chromium's storage and freeing it a little at a time.
 - The magnet, what the pointer picks, the first dance's lesson, the hints, Undo, saving, two tabs, links, and the words and marks for what's in the way.
 - That partners are seen to turn opposite ways at the same speed. That dancers meet face to face is tested just for a chain, since in a loop they may not.
 - Every gesture, including interrupted ones.
@@ -171,13 +177,13 @@ It's all in site/src, where a view's styles and a module's tests are beside it. 
 | Homemade dances | linkage, square, draft, homemade, address |
 | Other plain functions | dance, layout, magnet, arrows, picking, placing, report, advice, guidance, coaching, choreography, progress, keepsake, troupe |
 | State | screen, session, shelf, hand, spotlight, workshop, arranging, commands, festival, band |
-| Views | app, board, scenery, dancers, links, finale, panel, checklist, stars, share, chooser, help, bad_link |
+| Views | app, board, scenery, dancers, links, finale, panel, checklist, stars, share, rename, chooser, help, bad_link |
 | The workshop's views | drafting_board, workbench, scrambling |
 
 The page uses Stet's look, icons, dialogs, shortcuts and extra/undo. It leaves these parts:
 
 - extra/data_table, since the checklist is a short list and the encores and homemade dances are grids of buttons, each in a fixed order with nothing to sort, filter or select.
 - extra/zoomable and extra/gestures, which pan and zoom a whole picture. Here a drag moves one piece, and the square is always in view.
-- Toasts and tooltips. A refusal is shown in the advice box, where it can't cover the square and a finger doesn't need to hover.
+- Toasts and tooltips. A refusal is shown in the advice box, where it can't cover the square and a finger doesn't need to hover. Rename's is shown under its field.
 - widgets/tabs, for the workshop's two steps, since the second is reached only by going on from the first.
 - storage.records, for homemade dances. It's read only after the page has opened, and the game takes up its save at once. Each has a key of its own in plain storage instead.

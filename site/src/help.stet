@@ -61,6 +61,10 @@ pub view Help(on.close) {
         " by scrambling your square, until two partners at maypoles are apart or overlapping. Then Finish, and copy the address for a friend."
       </li>
       <li>
+        <b>"Rename"</b>
+        " any homemade dance with the button beside its title. It keeps your progress and gets a new address. The old address still gives the old title."
+      </li>
+      <li>
         <b>"By keyboard,"</b>
         " Tab to a ring or a landmark. The arrows move it, Enter selects it and Delete removes it. Plus and minus change a ring's dancers, and M its maypole."
       </li>

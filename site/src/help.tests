@@ -21,3 +21,9 @@ test "the help explains the workshop, and opens from it" {
   tab.click("How to play")
   expect tab.is_visible("The workshop") and tab.has_text(test_tabs.css(".help"), "would jam")
 }
+
+test "the help mentions Rename" {
+  tab = open_tab("/")
+  tab.click("How to play")
+  expect tab.has_text(test_tabs.css(".help"), "Rename any homemade dance")
+}
