@@ -127,22 +127,25 @@ And for renaming, that:
 - **Every puzzle has a solution** with the same dancers and maypoles, and doesn't start out solved.
 - **Dragging alone can't solve any dance.** Wherever the rings are put, it's unsolved while they all have the counts that they began with.
 - **Moving a ring is free.** The score starts at 0, each move adds just the dancers who changed rings, and no move changes par. Par is how many dancers have to change rings to reach the maker's solution.
-- **An arrow's step** never goes against the arrow, or into the houses on any side, or further into them. It stops at a wall that it would cross, goes nowhere if the ring has already reached that wall, and otherwise gains ground. That each key takes its own step, and that a blocked one leaves nothing to undo, is only tested.
+- **An arrow's step** never goes against the arrow, or into the houses on any side, or further into them. It stops at a wall that it would cross, goes nowhere if the ring has already reached that wall, and otherwise gains ground. That's proved for play and for setting a start. Arrows in the workshop's finished square are only tested. That each key takes its own step, and that a blocked one leaves nothing to undo, is only tested too.
 - **Each star is earned as described.** An unsolved square earns none. A solved one earns one, another exactly when the score is at most par, and another exactly when there were no hints. Fewer moves or hints never earn fewer stars, however the rings are arranged.
-- **Saving an attempt keeps the better of its stars and the earlier ones,** and changes no other dance's attempt or stars. A game is rebuilt from a save, with its rings and score, exactly when it has the puzzle's rings, dancers and maypoles.
+- **Saving a numbered dance keeps its best stars,** and changes no other dance's attempt or stars.
+- **A saved game is taken up,** with its rings and score, exactly when it has the puzzle's number of rings, total of dancers and maypoles.
 - **Random encore's draw** is never below 13 or above 9999. That it can give each of those numbers is only tested.
 - **Every dance can be won in par,** by sending dancers and placing rings. That the pointer and the arrows can reach those places is only tested.
-- **A homemade dance is a puzzle, whatever its address said,** so all of the above holds for it. Its solution is its finished square, with that square's maypoles, and its partners are exactly the rings that touch there.
-- **A square that's ready to go on,** like that of every homemade dance, has 3 to 10 rings that are all linked through partners, at most eight landmarks, nothing that overlaps or runs into the houses, and two partners with maypoles. That every such square without an odd cycle is let through, and that one with an odd cycle is stopped before Finish, is only tested.
+- **A homemade dance is a puzzle, whatever its address said,** so the rules of play above hold for it. Its solution is its finished square, with that square's maypoles, and its partners are exactly the rings that touch there.
+- **A finished square that the workshop accepts,** like that of every homemade dance, has 3 to 10 rings that are all linked through partners, at most eight landmarks, nothing that overlaps or runs into the houses, and two partners with maypoles. That every such square without an odd cycle is let through, and that one with an odd cycle is stopped before Finish, is only tested.
 - **A draft's start always has the finished square's dancers and maypoles.** Scrambling never changes the finished square, changing that square resets the start, and a new title changes nothing else.
 - **An address's code has at most 452 characters.** The site's own address and `?h=` go before it.
-- **Saving a homemade dance** writes only its own key and the note of what was played last, and keeps the better of its stars and the earlier ones. That different dances get different keys is only tested.
+- **Saving a homemade dance** writes only its own save and the note of what was played last. Adding an attempt to a save keeps that save's best stars. That no two dances share a save is only tested.
 - **Renaming changes only the title,** which is "My dance" if blank. The start, partners, landmarks, finished square and par are as before, and a save gives the same square, score, hints and stars under either title.
-- **Renaming moves a save whole.** It writes only the two titles' keys and the note of what was played last. The old key is left alone until what was read from it has been stored under the new one, and is never touched if renaming is refused. Nothing is written if the save under the new title counts as played. Which saves count as played, that a save reads back as it was written, and that renaming goes through when it should, are only tested.
+- **Renaming writes the new save before it touches the old,** and leaves the old one alone if it's refused. It writes only the saves of the two titles and the note of what was played last, and nothing at all if the tab finds that the dance has been played under the new title. Telling whether it has been played, that a save reads back as it was written, and that renaming goes through when it should, are only tested.
 
-Those about puzzles, dragging and homemade dances hold because each of the maker's proposals, and each address, is checked on every call, and is thrown away if it fails. The maker's search isn't proved.
+The rules about what a puzzle or a homemade dance must be are checked on every call: each square that the maker proposes, and each address, is thrown away if it breaks one. The maker's search isn't proved.
 
-The proofs stop at these rules. That the page calls them with the right game and number of hints, saves the answer and draws it, is only tested. So are finding a dance's own save and its hints, the sum that counts its dancers, and that every square has a tower to keep clear of. A save's score, hints and stars are taken on trust.
+**The rules about saving and renaming cover the save as one tab sees it,** which may not be what the browser has stored. Once a full browser has refused a tab's save, that tab goes by its own copy. It can then erase stars that another tab has saved for a homemade dance, or stop saving numbered dances until it's reloaded. REVIEWS.md has both bugs.
+
+The proofs stop at these rules. That the page calls them with the right game and number of hints, saves the answer and draws it, is only tested. So are finding a dance's own save and its hints, the sum that counts its dancers, and that the judge is told of the tower and of each landmark. A save's score, hints and stars are taken on trust.
 
 ## What's only tested
 
