@@ -42,3 +42,55 @@ Rename loses them too, in two ways:
 - Huge and negative places in a damaged list, which cost no dance its stars. With 2000 homemade dances, opening, renaming and listing each took about a second or less.
 
 I didn't try sound, a screen reader, a real phone or another browser.
+
+## 2027-01-09, a second look
+
+I looked where the review above didn't: the workshop, the numbered dances, gestures and sound, all in the built site in Chromium. There are three more bugs, which need only one tab. None costs a star. The code hasn't changed, so bugs 1 and 2 are still open.
+
+Places are in centimeters from the tower, with y pointing down. June is as above.
+
+### Bug 3. After a click on one piece, Delete and the other keys can act on another
+
+**Input.** Win June, and press Remix. Drag Fern to (-312, -63), on top of Iris. Click Iris's middle, at (-346, 0). Iris gets the halo, and the panel shows "Iris" with its Remove button. Press Delete.
+
+**Right answer.** Iris is removed, or else nothing is. It's the piece that was clicked, and the only one that the page marks as chosen.
+
+**What it did.** It removed Fern, and left Iris. Undo brings Fern back. These go wrong too:
+
+- With Fern at (-400, -130), click Iris's middle and press plus and Up. Fern gains the dancer, and Fern moves.
+- With a well at (-346, 40), click Iris's middle and press Delete. The panel said "Iris", and the well goes.
+- Nothing has to overlap. Straight after the Remix, click Poppy's rim beside Lupin, at (263, 144), and press Delete. The panel said "Poppy", and Lupin goes.
+- In play, drag June's Fern to (-400, -130) and click Iris's middle. The advice names Iris, and Down moves Fern.
+
+### Bug 4. Choosing the dance that's already open ends Undo, and with it the way back to a win
+
+**Input.** Win June, and press Start over. Open All dances, and press June's own tile, which is marked as the current one.
+
+**Right answer.** Undo still brings back the win, as it does if the dialog is left by Close. The owner's rule in README.md is that "A reload, another dance or another tab's move ends Undo", and this is none of those.
+
+**What it did.** Undo is disabled, and Ctrl+Z does nothing. The stars are kept, but the winning square is gone, and Remix isn't offered until the dance is won again. Dance 1 loses its Undo in the same way.
+
+### Bug 5. Encore 39 is dance 5
+
+**Input.** Open `/?dance=5`, "Maypole Row", and then `/?dance=39`.
+
+**Right answer.** Two different squares. All dances says "Every encore is a new square."
+
+**What it did.** They're the same puzzle, with the same start, landmarks, partners and solution. No other two of the 9999 numbers share a solution. README.md also promises that a number always means the same square, so the owner has to say which promise gives way.
+
+### For the owner to decide
+
+- **After a failed save, a tab can erase another tab's work on the draft.** In tab A's workshop, fill the storage, add a ring and free the storage. In tab B, add a tree and a well, which are saved. A doesn't show them. Add a ring in A, and they're gone from B too, with no Undo. README.md says "Two tabs share one draft", and its warning about a full browser names only stars and numbered dances.
+- **A visit to the workshop ends a dance's Undo,** though the draft's Undo lasts through visits to dances. README.md doesn't list it among the things that do.
+
+### Tried, and found right
+
+- About 12,000 random steps by mouse, touch and keyboard, in the workshop and in play, with keys and buttons pressed in the middle of drags. Nothing panicked, the dancers on the square always came to the total shown, and each reload gave back the same square. In the finished square, the number of partners and of overlapping rings always matched my own geometry.
+- Double clicks on a tile, Remix and Start over, a double tap on a tile, and a held Enter on Next dance. None set off the button that took its place.
+- A finger that carries a dancer over another ring and lets go outside the picture. Back to a page in the browser's cache, after its dance or the draft had changed.
+- Storage that's blocked altogether, saves that can't be read, and huge saved scores. Odd numbers after `?dance=`.
+- The workshop's title at its limit, with an input method and with Ctrl+Z.
+- Notes stop for mute, Pause and the workshop, and mute lasts through a reload. I counted them, and didn't listen.
+- Five screens from 320 to 900 pixels wide, upright and sideways, none of which scrolled sideways. With 9000 starred encores in the save, a hint took 0.4 s and the whole list 2.4 s.
+
+I didn't try a screen reader, a real phone or another browser.
