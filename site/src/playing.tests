@@ -79,6 +79,37 @@ pub fn solve_june(tab: BrowserTab) { tap_rings(tab, "iris poppy poppy") }
 
 pub fn stars(tab: BrowserTab) -> Int { tab.count(css(".advice .earned")) }
 
+pub fn heading(tab: BrowserTab) -> Text { tab.texts(css("hgroup h2")).join("") }
+
+pub fn rename_to(tab: BrowserTab, title: Str) {
+  tab.click("Rename")
+  tab.type("Title", title)
+  tab.click("Save")
+}
+
+// The homemade dances in their order, each with its best stars, as in "Reel 3".
+pub fn listed(tab: BrowserTab) -> List<Text> {
+  tab.click("All dances")
+  var found = List<Text>()
+  for i, title in tab.texts(css(".homemade .title")) {
+    found.push("{title} {tab.count(css(".homemade li:nth-child({i + 1}) .earned"))}")
+  }
+
+  tab.click("Close")
+  found
+}
+
+pub fn choose(tab: BrowserTab, tile: Str) {
+  tab.click("All dances")
+  tab.click(tile)
+}
+
+// Sends a dancer by keyboard, which needs no layout.
+pub fn send(tab: BrowserTab, from: Str, to: Str) {
+  for name in [from, to] { tab.press_in(ring(name), "enter") }
+  tab.press("escape")
+}
+
 // Plays the maker's solution with the pointer, aiming each ring a little carelessly.
 pub fn play_solution(tab: BrowserTab, dance: program.DanceNumber) {
   var game = Game(program.puzzle(dance))

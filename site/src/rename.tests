@@ -1,30 +1,13 @@
 import test_tabs { BrowserTab, css, open_blank_tab, open_tab }
 import ./making { open_workshop, scramble_garland }
-import ./playing { counts, enter, link_to, ring, score, solve_june, stars, tap_rings }
+import ./playing {
+  counts, enter, heading, link_to, listed, rename_to, ring, score, solve_june, stars, tap_rings,
+}
 import ./samples { six_for_june }
 
 with test_tabs
 
 fn june(title: Title = "Six for June") -> Text { link_to(six_for_june(title: title)) }
-fn heading(tab: BrowserTab) -> Text { tab.texts(css("hgroup h2")).join("") }
-
-fn rename_to(tab: BrowserTab, title: Str) {
-  tab.click("Rename")
-  tab.type("Title", title)
-  tab.click("Save")
-}
-
-// The homemade dances in their order, each with its best stars, as in "Reel 3".
-fn listed(tab: BrowserTab) -> List<Text> {
-  tab.click("All dances")
-  var found = List<Text>()
-  for i, title in tab.texts(css(".homemade .title")) {
-    found.push("{title} {tab.count(css(".homemade li:nth-child({i + 1}) .earned"))}")
-  }
-
-  tab.click("Close")
-  found
-}
 
 fn everything_stored(tab: BrowserTab) -> List<(Text, Text?)> {
   tab.stored_keys(:local).map(key => (key, tab.stored(:local, key)))
