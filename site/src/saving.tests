@@ -1,9 +1,13 @@
 // What two tabs keep, in a browser whose storage fills and is freed.
+import random
 import test_tabs { BrowserTab, css, open_tab }
+import ./address
+import ./keepsake { Keepsake }
 import ./playing {
   choose, counts, heading, link_to, listed, rename_to, score, send, solve_first_dance, solve_june,
   stars,
 }
+import ./progress { Progress }
 import ./samples { six_for_june }
 
 with test_tabs
@@ -106,4 +110,151 @@ test "a change to the draft that wasn't saved gives way to another tab's" {
     either.reload()
     expect pieces(either) == [1, 1, 1]
   }
+}
+
+table Place | link: Text   | title: Str {
+  first     | "/?dance=1"  | "First Steps"
+  second    | "/?dance=2"  | "The Go-Between"
+  june      | june()       | "Six for June"
+  workshop  | "/?workshop" | ""
+}
+
+// What a tab shows of a dance or the draft.
+fn shown(tab: BrowserTab) -> Text {
+  places = tab.count(css(".ring"))
+  last = if places > 2 { playing.center(tab, "broom") } else { (0, 0) }
+  "{counts(tab)}, Broom at {last.0} {last.1}, score {score(tab)}, {hints(tab)} hints"
+}
+
+fn stored_stars(tab: BrowserTab, place: Place) -> Int {
+  numbered = Progress.from_save(tab.stored(:local, "drum-tower") else "") else Progress {}
+  june_key = "drum-tower-homemade/{address.code_of(six_for_june())}"
+  match place {
+    :first => numbered.stars(1)
+    :second => numbered.stars(2)
+    :june => Keepsake.from_save(tab.stored(:local, june_key) else "").best
+    :workshop => 0
+  }
+}
+
+// The rules of saving, from README.md's words. There are two tabs, which are numbered 0 and 1.
+type Model {
+  is_full: Bool = false,
+  saved: Map<Place, Text> = Map(),
+  best: Map<Place, Int> = Map(),
+  unsaved: Map<(Int, Place), Text> = Map(),
+  won: Map<(Int, Place), Int> = Map(),
+}
+
+fn Model.shown(self, tab: Int, place: Place) -> Text {
+  @unsaved.get((tab, place)) else @saved[place]
+}
+
+fn Model.play(edit self, tab: Int, place: Place, square: Text, earned: Int) {
+  @unsaved[(tab, place)] = square
+  @won[(tab, place)] = max(earned, @won.get((tab, place)) else 0)
+  if @is_full { return }
+  for each_place in Place.all {
+    @save_stars(tab, each_place)
+    latest = @unsaved.swap_remove((tab, each_place)) else continue
+    if latest == @saved[each_place] { continue }
+    @saved[each_place] = latest
+    _ = @unsaved.swap_remove((1 - tab, each_place))
+    @save_stars(1 - tab, each_place)
+  }
+}
+
+fn Model.save_stars(edit self, tab: Int, place: Place) {
+  @best[place] = max(@best[place], @won.swap_remove((tab, place)) else 0)
+}
+
+fn Model.reload(edit self, tab: Int) {
+  @unsaved.retain((key, _) => key.0 != tab)
+  @won.retain((key, _) => key.0 != tab)
+}
+
+type Move = press(button: Text) | send(from: Text, to: Text) | drag_broom_home
+
+// A move, or all of those that win the dance.
+fn draw_moves(edit rng: random.Rng, place: Place) -> List<Move> {
+  match (place, rng.below(6)) {
+    (:workshop, 0 | 1) => [:press("Undo")]
+    (:workshop, _) => [:press("Add a ring")]
+    (:june, 0 | 1) => [:press("Start over"), :send("iris", "poppy"), :send("iris", "poppy")]
+    (:first, 0 | 1) => [
+      :press("Start over"), :send("broom", "poppy"), :send("broom", "lupin"), :drag_broom_home,
+    ]
+    (_, 2) => [:press("Hint")]
+    (_, 3) => [:press("Undo")]
+    (_, 4) => [:press("Start over")]
+    else => [:send("lupin", "broom")]
+  }
+}
+
+fn make_move(tab: BrowserTab, move: Move) {
+  match move {
+    :press(button) => if tab.is_visible(button) and tab.is_enabled(button) { tab.click(button) }
+    :send(from, to) => send(tab, from, to)
+    :drag_broom_home => playing.drag(tab, (428, 325), (-84, -429))
+  }
+}
+
+fn go_to(tab: BrowserTab, place: Place) {
+  if place == :workshop { return choose(tab, "Make a dance") }
+  tab.click("All dances")
+  tab.click(css(".tile .title", showing: place.title))
+}
+
+fn play_at_random(seed: u64) {
+  browser = "seed {seed}"
+  tabs = [open_tab("/", browser: browser), open_tab("/", browser: browser)]
+  var model = Model {}, rng = random.new(seed), places = [Place.first, Place.first]
+  for place in reverse Place.all {
+    tabs[0].visit(place.link)
+    (model.saved[place], model.best[place]) = (shown(tabs[0]), 0)
+  }
+
+  for _ in 0..60 {
+    who = rng.below(2)
+    tab = tabs[who]
+    match rng.below(12) {
+      0..=2 => {
+        model.is_full = not model.is_full
+        tab.set_storage_full(model.is_full)
+      }
+      3 => {
+        tab.reload()
+        model.reload(who)
+      }
+      4..=6 => {
+        // Tabs are often brought together, since that's where their changes meet.
+        place = if places[0] == places[1] { Place.all[rng.below(4)] } else { places[1 - who] }
+        if place == places[who] { continue }
+        go_to(tab, place)
+        places[who] = place
+        if place != :workshop { model.play(who, place, model.shown(who, place), 0) }
+      }
+      else => for move in draw_moves(edit rng, places[who]) {
+        before = shown(tab)
+        make_move(tab, move)
+        if shown(tab) != before { model.play(who, places[who], shown(tab), stars(tab)) }
+      }
+    }
+
+    for i, either in tabs { expect shown(either) == model.shown(i, places[i]) }
+    for place in Place.all { expect stored_stars(tab, place) == model.best[place] }
+  }
+
+  tabs[1].close()
+  for place in Place.all {
+    tabs[0].visit(place.link)
+    expect shown(tabs[0]) == model.saved[place]
+  }
+
+  tabs[0].close()
+}
+
+test "however two tabs play as the storage fills and is freed, what's kept agrees with a model" {
+  set_time_limit(10m)
+  for seed in 1..=3 { play_at_random(u64(seed)) }
 }
