@@ -92,10 +92,14 @@ pub fn rename(title: Title) {
   shelf.rename(made, renamed)
   @dance = :homemade(renamed)
   router.replace(@dance.href())
+
+  // The save that was moved may be one that this tab hadn't heard of.
+  catch_up()
 }
 
 // Takes up what another tab has done to this dance, which the next save would otherwise erase.
 fn catch_up() {
+  shelf.give_way()
   (latest, hints) = resumed()
   @hinted = hints
 
@@ -161,7 +165,10 @@ fn save() {
       @saved.change(it => it.record(number, attempt, earned))
       shelf.forget_last_played()
     }
-    :homemade(made) => shelf.record(made, attempt, earned)
+    :homemade(made) => if not shelf.record(made, attempt, earned) {
+      @saved_game = played
+      return catch_up()
+    }
   }
 
   // A save that this tab hadn't heard of runs `catch_up` during that change, which replaces it.

@@ -7,14 +7,15 @@ import ./dance { Dance }
 import ./homemade { Homemade, Title }
 import ./keepsake { Keepsake }
 import ./progress { Attempt, take_up }
+import ./unsaved { Unsaved }
 
 pub const prefix = "drum-tower-homemade/"
 
 // It has a code just while a homemade dance is the one that was played last.
 const last_played_key = "drum-tower-last-homemade"
 
-// What the browser wouldn't store, by its key. It lasts until the page is closed.
-var unsaved = Map<Text, Keepsake>()
+// What the browser wouldn't store, by its key.
+var unsaved = Map<Text, Unsaved>()
 
 pub fn is_unsaved(dance: Homemade) -> Bool { @unsaved.has(key_of(dance)) }
 
@@ -24,8 +25,13 @@ fn keys() -> Set<Text> {
   Set.of(Storage.keys(:local).filter(key => key.starts_with(prefix)) + @unsaved.keys())
 }
 
+fn stored(key: Str) -> Keepsake? { Keepsake.from_save(try Storage.get(:local, key)) }
+
+// What's stored now, with whatever this tab still has to add to it.
 fn read(key: Str) -> Keepsake? {
-  @unsaved.get(key) else Keepsake.from_save(try Storage.get(:local, key))
+  found = stored(key)
+  change = @unsaved.get(key)?.onto(found else Keepsake {}) else return found
+  change.latest
 }
 
 fn read_or_new(key: Str) -> Keepsake { read(key) else Keepsake { arrival: next_arrival() } }
@@ -55,21 +61,40 @@ pub fn entries() -> List<Entry> {
   found.sorted_by(((arrival, _)) => -arrival).map(((_, entry)) => entry)
 }
 
-pub fn record(dance: Homemade, latest: Attempt, stars: Stars) {
+// Returns false if the attempt has given way to another tab's, which this one hadn't heard of.
+pub fn record(dance: Homemade, latest: Attempt, stars: Stars) -> Bool {
   // No other dance's save is touched.
   claim before Storage.set(key: written) { written == key_of(dance) or written == last_played_key }
 
   key = key_of(dance)
-  var keepsake = read_or_new(key)
-  keepsake.record(latest, stars)
-  if Storage.set(:local, key, json.encode(keepsake)) {
-    _ = @unsaved.swap_remove(key)
-  } else {
-    @unsaved[key] = keepsake
-  }
+  var change = copy @unsaved.get(key) else Unsaved(dance.puzzle, read_or_new(key))
+  change.latest.record(latest, stars)
+  stands = not is_overtaken(key, change)
+  store(key, change)
 
   // If this fails too, the bare address just opens an earlier dance.
   _ = Storage.set(:local, last_played_key, address.code_of(dance))
+  stands
+}
+
+fn is_overtaken(key: Str, change: Unsaved) -> Bool {
+  change.is_overtaken_by(stored(key) else Keepsake {})
+}
+
+fn store(key: Str, change: Unsaved) {
+  if change.onto(stored(key) else Keepsake {}) is some(left)
+      and not Storage.set(:local, key, json.encode(left.latest)) {
+    @unsaved[key] = left
+  } else {
+    _ = @unsaved.swap_remove(key)
+  }
+}
+
+// Drops each attempt that another tab's has overtaken, and saves any better stars that it had won.
+pub fn give_way() {
+  for key, change in copy @unsaved {
+    if is_overtaken(key, change) { store(key, change) }
+  }
 }
 
 pub type Refusal = title_taken | not_stored

@@ -1,0 +1,29 @@
+// Play in one dance that the browser hasn't stored yet. It remembers which save it began from, and
+// so can tell when another tab has got there first.
+import ./keepsake { Keepsake }
+import ./progress { take_up }
+import ./puzzle { Puzzle }
+
+// `latest` is what this tab has made of `base`.
+pub data Unsaved { puzzle: Puzzle, base: Keepsake, latest: Keepsake }
+
+pub fn Unsaved.new(puzzle: Puzzle, stored: Keepsake) -> Unsaved {
+  Unsaved { puzzle, base: stored, latest: stored }
+}
+
+// Whether another tab has since changed the dance, or renamed it. Just opening one saves an attempt
+// too, which changes nothing.
+pub fn Unsaved.is_overtaken_by(self, stored: Keepsake) -> Bool {
+  if stored.attempt is none { return @base.attempt is not none }
+  take_up(@puzzle, stored.attempt) != take_up(@puzzle, @base.attempt)
+}
+
+// The same play, as a change to what's stored now. It's none if that leaves nothing to save.
+pub fn Unsaved.onto(self, stored: Keepsake) -> Unsaved? {
+  // Stars that were stored already may have gone to another title, so only new ones are added.
+  best = if @latest.best > @base.best { max(stored.best, @latest.best) } else { stored.best }
+  attempt = if @is_overtaken_by(stored) { stored.attempt } else { @latest.attempt }
+  if best == stored.best and attempt == stored.attempt { return none }
+  arrival = if stored.attempt is none { @latest.arrival } else { stored.arrival }
+  Unsaved { puzzle: @puzzle, base: stored, latest: Keepsake { arrival, best, attempt } }
+}
