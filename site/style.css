@@ -14,6 +14,9 @@
 
 body { background: light-dark(#f8f0df, #1d1a21) }
 
+/* The one toast has a Dismiss button already. */
+.toast-dismiss { display: none }
+
 .troupe-poppy { --troupe: #d9482b }
 .troupe-lupin { --troupe: #2f6fd0 }
 .troupe-broom { --troupe: #dfa100 }

@@ -10,6 +10,7 @@ import ./drafting_board { DraftingBoard }
 import ./hand
 import ./help { Help }
 import ./panel { Panel }
+import ./saving
 import ./scrambling { ScramblingPanel }
 import ./screen
 import ./session
@@ -57,6 +58,7 @@ view Page() {
     }
     if chooser.is_open { <Chooser/> }
     if @shows_help { <Help on.close={@shows_help = false}/> }
+    <saving.Notice/>
   </main>
 }
 

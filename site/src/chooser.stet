@@ -6,8 +6,8 @@ import ./commands
 import ./dance { Dance }
 import ./geometry { Circle, half_side }
 import ./program { DanceNumber, last_number, named_dances }
+import ./scorebook
 import ./screen
-import ./session
 import ./shelf
 import ./stars { StarRow }
 import ./troupe
@@ -27,12 +27,12 @@ pub view Chooser() {
 
   // On a slow device, the dialog opens with the encores found so far, and the rest follow.
   task find_encores {
-    restart on session.progress
+    restart on scorebook.progress
 
     @encores = []
     var draw_at = Clock.monotonic() + 450ms
     for number in named_dances + 1..=last_number {
-      if session.progress.has_played(number) { @encores.push(number) }
+      if scorebook.progress.has_played(number) { @encores.push(number) }
       if Clock.monotonic() > draw_at {
         _ = await Window.next_frame()
         draw_at = Clock.monotonic() + 50ms
@@ -102,7 +102,7 @@ fn random_encore() -> DanceNumber {
 }
 
 view Tile(number: DanceNumber, on.choose) {
-  live stars = session.progress.stars(number)
+  live stars = scorebook.progress.stars(number)
   live puzzle = program.puzzle(number)
 
   <button
@@ -131,7 +131,7 @@ view Tile(number: DanceNumber, on.choose) {
 
 // There may be hundreds of these, so it does without a picture.
 view Encore(number: DanceNumber, on.choose) {
-  live stars = session.progress.stars(number)
+  live stars = scorebook.progress.stars(number)
 
   <button
     class="plain tile"

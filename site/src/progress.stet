@@ -17,7 +17,7 @@ pub data Progress {
   best: Map<Int, Stars> = Map(),
 }
 
-pub Progress is Json
+pub Progress is Json { is_saved = true }
 
 // Reads a save, and leaves out just the parts that are damaged.
 pub fn Progress.from_save(text: Str) -> Progress? {
@@ -54,7 +54,7 @@ fn intact_entries<T: Json + Owned>(save: Map<Text, RawJson>, name: Str) -> List<
 
 pub fn Progress.stars(self, number: DanceNumber) -> Stars { @best.get(number) else 0 }
 
-pub fn Progress.record(edit self, number: DanceNumber, attempt: Attempt, stars: Stars) {
+pub fn Progress.record(edit self, number: DanceNumber, attempt: Attempt?, stars: Stars) {
   // Dancing again never costs a star.
   claim every dance: DanceNumber { @stars(dance) >= old @stars(dance) }
   claim @stars(number) >= stars
@@ -69,7 +69,7 @@ pub fn Progress.record(edit self, number: DanceNumber, attempt: Attempt, stars: 
   }
 
   @current = number
-  @attempts[number] = attempt
+  if attempt is some(kept) { @attempts[number] = kept } else { _ = @attempts.swap_remove(number) }
   if stars > @stars(number) { @best[number] = stars }
 }
 

@@ -1,6 +1,6 @@
 // What two tabs keep, in a browser whose storage fills and is freed.
 import random
-import test_tabs { BrowserTab, css, open_tab }
+import test_tabs { BrowserTab, css, open_tab, role }
 import ./address
 import ./keepsake { Keepsake }
 import ./playing {
@@ -11,8 +11,6 @@ import ./progress { Progress }
 import ./samples { six_for_june }
 
 with test_tabs
-
-const notice = "Your changes couldn't be saved on this device."
 
 fn june() -> Text { link_to(six_for_june()) }
 fn hints(tab: BrowserTab) -> Int { tab.count(css(".chalk")) }
@@ -92,6 +90,29 @@ test "a win that can't be saved says so, even after the notice was dismissed" {
   expect not tab.is_visible(notice)
   playing.drag(tab, (428, 325), (-84, -429))
   expect stars(tab) == 3 and tab.is_visible(notice)
+}
+
+test "the notice lasts until all is saved, and comes back at the next failure" {
+  tab = open_tab("/")
+  for is_dismissed in [true, false] {
+    while_full(tab, () => send(tab, "lupin", "poppy"))
+    expect tab.has_text(role(:alert), notice)
+    if is_dismissed { tab.click("Dismiss") }
+    send(tab, "poppy", "lupin")
+    expect tab.count(role(:alert)) == 0
+  }
+}
+
+test "a save that couldn't be read in full is kept beside the next one" {
+  tab = open_tab("/")
+  for (damaged, copy_key) in [
+    (`{"curr`, "drum-tower.unread"),
+    (`{"attempts":[[2,7]]}`, "drum-tower.replaced"),
+  ] {
+    tab.store(:local, "drum-tower", damaged)
+    for _ in 0..2 { tab.click("Hint") }
+    expect tab.stored(:local, copy_key) == damaged
+  }
 }
 
 // How many rings, trees and wells there are.

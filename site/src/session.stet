@@ -12,30 +12,21 @@ import ./hand
 import ./homemade { Title }
 import ./layout { Layout }
 import ./program { DanceNumber }
-import ./progress { Attempt, Progress, take_up }
+import ./progress { Attempt, take_up }
+import ./saving
+import ./scorebook
 import ./shelf
-
-live saved = storage.slot(
-  "drum-tower",
-  Progress {},
-  from_text: Progress.from_save,
-  on.outside_change: catch_up(),
-)
 
 live other_tabs = storage.watch(shelf.prefix, on.outside_change: catch_up())
 
-pub live progress = @saved.value
-
-pub var dance: Dance = linked_dance() else shelf.last_played() else :numbered(@progress.current)
+pub var dance: Dance =
+  linked_dance() else shelf.last_played() else :numbered(scorebook.progress.current)
 
 // The address that the dance was opened by, which stays the same if it's renamed.
 pub var opened_as = "{@dance.href()}"
 
 pub var game = resumed().0
 var history = History<Game>.new()
-
-// The game as this tab last read or saved it. It's behind `game` only while a move is being saved.
-var saved_game = @game
 
 // The win that Start over left behind, with its own hints. Undo comes to it after the history's
 // steps, and it's kept apart from them since a long history forgets its oldest.
@@ -63,7 +54,7 @@ pub fn linked_dance() -> Dance? {
 
 fn resumed() -> (Game, List<Size>) {
   match @dance {
-    :numbered(number) => @progress.resume(number)
+    :numbered(number) => scorebook.progress.resume(number)
     :homemade(made) => take_up(made.puzzle, shelf.attempt(made))
   }
 }
@@ -98,17 +89,18 @@ pub fn rename(title: Title) {
 }
 
 // Takes up what another tab has done to this dance, which the next save would otherwise erase.
-fn catch_up() {
+pub fn catch_up() {
+  scorebook.give_way()
   shelf.give_way()
   (latest, hints) = resumed()
   @hinted = hints
 
   // A dance that's been renamed elsewhere leaves nothing to undo here, even if it was at its start.
   if @dance is :homemade(made) and shelf.attempt(made) is none { end_undo() }
-  if latest == @saved_game { return }
+  if latest == @game { return }
 
   // Undo's steps and any gesture that's under way were about the square as it stood.
-  (@game, @saved_game) = (latest, latest)
+  @game = latest
   end_undo()
   hand.let_go()
 }
@@ -159,18 +151,19 @@ pub fn redo() {
 
 fn save() {
   attempt = Attempt { rings: @game.rings, dancers_moved: @game.dancers_moved, hinted: @hinted }
-  (earned, played) = (@stars, copy @game)
   match copy @dance {
     :numbered(number) => {
-      @saved.change(it => it.record(number, attempt, earned))
+      if not scorebook.record(number, @game.puzzle, attempt, @stars) { catch_up() }
       shelf.forget_last_played()
+      if not scorebook.is_unsaved(number) {
+        saving.try_again()
+      } else if @is_solved {
+        saving.warn_again()
+      }
     }
-    :homemade(made) => if not shelf.record(made, attempt, earned) {
-      @saved_game = played
-      return catch_up()
+    :homemade(made) => {
+      if not shelf.record(made, attempt, @stars) { catch_up() }
+      if not shelf.is_unsaved(made) { saving.try_again() }
     }
   }
-
-  // A save that this tab hadn't heard of runs `catch_up` during that change, which replaces it.
-  (@game, @saved_game, @hinted) = (played, played, attempt.hinted)
 }

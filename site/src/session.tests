@@ -2,6 +2,7 @@ import json
 import random
 import test_tabs { BrowserTab, css, open_blank_tab, open_tab }
 import ./playing { center, counts, drag, hold, is_near, score, solve_first_dance, tap_rings }
+import ./progress { Progress }
 
 with test_tabs
 

@@ -97,6 +97,10 @@ pub fn give_way() {
   }
 }
 
+pub fn try_again() {
+  for key, change in copy @unsaved { store(key, change) }
+}
+
 pub type Refusal = title_taken | not_stored
 
 // Moves a dance's save to the key that has its new title, and notes it as the one played last.
