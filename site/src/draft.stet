@@ -17,7 +17,7 @@ pub type Draft {
   // The start has the finished square's rings, dancers and maypoles.
   claim is_scramble(@square, @start)
 
-pub Draft is Json
+pub Draft is Json { is_saved = true }
 
 fn is_scramble(square: Square, start: [Ring]) -> Bool {
   start.size == square.stations.size

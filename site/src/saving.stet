@@ -2,11 +2,12 @@
 import widgets/toasts
 import ./scorebook
 import ./shelf
+import ./workshop
 
 const notice = "Your changes couldn't be saved on this device."
 
 // A homemade dance has a warning of its own, which can't be dismissed.
-live has_unsaved = scorebook.has_unsaved
+live has_unsaved = scorebook.has_unsaved or workshop.is_unsaved
 
 var is_dismissed = false
 
@@ -34,4 +35,5 @@ task warn_of_next_failure {
 pub fn try_again() {
   scorebook.try_again()
   shelf.try_again()
+  workshop.try_again()
 }

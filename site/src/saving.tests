@@ -133,6 +133,42 @@ test "a change to the draft that wasn't saved gives way to another tab's" {
   }
 }
 
+test "unsaved play gives way even to a save that the tab hasn't heard of, and keeps its stars" {
+  for place in [Place.first, :june, :workshop] {
+    (tab, other) = (open_tab(place.link, browser: place.name), open_tab(place.link))
+    button = if place == :workshop { "Add a ring" } else { "Hint" }
+    for _ in 0..3 { other.click(button) }
+    while_full(tab, () => match place {
+      :first => solve_first_dance(tab)
+      :june => solve_june(tab)
+      else => tab.click(button)
+    })
+
+    for key in other.stored_keys(:local) {
+      tab.store(:local, key, other.stored(:local, key), is_heard: false)
+    }
+
+    tab.click(if place == :workshop { button } else { "Start over" })
+    expect shown(tab) == shown(other)
+    tab.reload()
+    expect shown(tab) == shown(other)
+    expect stored_stars(tab, place) == if place == :workshop { 0 } else { 3 }
+  }
+}
+
+test "another tab's move saves the stars of a win that it overtakes" {
+  for place in [Place.first, :june] {
+    tab = open_tab(place.link)
+    while_full(tab, () => if place == :june { solve_june(tab) } else { solve_first_dance(tab) })
+    other = open_tab(place.link)
+    expect stars(tab) == 3
+    send(other, "lupin", "broom")
+    expect shown(tab) == shown(other) and stars(tab) == 0 and tab.is_disabled("Undo")
+    expect stored_stars(tab, place) == 3 and tab.count(role(:alert)) == 0
+    expect other.is_enabled("Undo")
+  }
+}
+
 table Place | link: Text   | title: Str {
   first     | "/?dance=1"  | "First Steps"
   second    | "/?dance=2"  | "The Go-Between"
@@ -228,7 +264,7 @@ fn go_to(tab: BrowserTab, place: Place) {
 
 fn play_at_random(seed: u64) {
   browser = "seed {seed}"
-  tabs = [open_tab("/", browser: browser), open_tab("/", browser: browser)]
+  tabs = List.filled_by(2, _ => open_tab(Place.first.link, browser: browser))
   var model = Model {}, rng = random.new(seed), places = [Place.first, Place.first]
   for place in reverse Place.all {
     tabs[0].visit(place.link)

@@ -1,22 +1,23 @@
 // The draft that's being worked on. Every change to it is saved at once, and every tab follows.
-import storage
 import extra/undo { History }
 import ./arranging
 import ./draft { Draft }
 import ./geometry { Point }
 import ./hand
 import ./homemade { longest_title }
+import ./locker { locker }
+import ./saving
 import ./screen
 import ./square { Square }
 
-live saved = storage.slot(
-  "drum-tower-draft",
-  Draft.of(Square {}),
-  from_text: Draft.from_save,
-  on.outside_change: catch_up(),
-)
+live saved =
+  locker("drum-tower-draft", Draft.of(Square {}), Draft.from_save, on.outside_change: catch_up())
 
-pub live draft = @saved.value
+// The draft as this tab has it, while the browser won't store that.
+var unsaved: Draft? = none
+
+pub live is_unsaved = @unsaved is not none
+pub live draft = @unsaved else @saved.value
 
 // It outlasts a visit to a dance, so that Undo can lead back past a Remix.
 var history = History<Draft>.new()
@@ -27,8 +28,9 @@ var is_typing = false
 pub live can_undo = @history.can_undo()
 pub live can_redo = @history.can_redo()
 
-// Undo's steps and any gesture that's under way were about the draft as it stood.
+// Whatever is unsaved, Undo's steps and any gesture under way were about the draft as it stood.
 fn catch_up() {
+  @unsaved = none
   @history.clear()
   @is_typing = false
   arranging.let_go()
@@ -44,7 +46,18 @@ fn update<E>(make_change: fn(edit Draft) fails E) fails E {
   var changed = copy @draft
   make_change(edit changed)
   @is_typing = false
-  if changed != @draft { @saved.set(changed) }
+  if changed == @draft { return }
+  store(changed)
+  if not @is_unsaved { saving.try_again() }
+}
+
+fn store(changed: Draft) {
+  if @saved.read_again() and @is_unsaved { return catch_up() }
+  @unsaved = if changed == @saved.value or @saved.set(changed) { none } else { changed }
+}
+
+pub fn try_again() {
+  if copy @unsaved is some(changed) { store(changed) }
 }
 
 pub fn rearrange(make_change: fn(edit Square)) {
