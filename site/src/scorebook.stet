@@ -52,11 +52,21 @@ fn store(number: DanceNumber, change: Unsaved, last_played: DanceNumber) {
   }
 
   whole.current = last_played
-  if whole != @saved.value and not @saved.set(whole) and left is some(refused) {
+  if whole != @saved.value and not write(whole, number) and left is some(refused) {
     @unsaved[number] = refused
   } else {
     _ = @unsaved.swap_remove(number)
   }
+}
+
+fn write(whole: Progress, changed: DanceNumber) -> Bool {
+  // It has every stored star, and every other dance's attempt.
+  proved require every dance: DanceNumber {
+    whole.stars(dance) >= @saved.value.stars(dance)
+      and (dance == changed or whole.attempts.get(dance) == @saved.value.attempts.get(dance))
+  }
+
+  @saved.set(whole)
 }
 
 // Drops each attempt that another tab's has overtaken, and saves any better stars that it had won.

@@ -29,6 +29,11 @@ fn stored(key: Str) -> Keepsake? { Keepsake.from_save(try Storage.get(:local, ke
 
 // What's stored now, with whatever this tab still has to add to it.
 fn read(key: Str) -> Keepsake? {
+  // A tab never sees fewer stars than are stored, and so renaming can't lose them.
+  claim any stored(from) returned held {
+    from == key and (result?.best else 0) >= (held?.best else 0)
+  }
+
   found = stored(key)
   change = @unsaved.get(key)?.onto(found else Keepsake {}) else return found
   change.latest
@@ -82,6 +87,16 @@ fn is_overtaken(key: Str, change: Unsaved) -> Bool {
 }
 
 fn store(key: Str, change: Unsaved) {
+  // What's written has been put onto what the browser holds, and has at least its stars.
+  claim before Storage.set(_, written, text) {
+    any stored(from) returned found {
+      from == written
+        and change.onto(found else Keepsake {}) is some(left)
+        and text == json.encode(left.latest)
+        and left.latest.best >= (found?.best else 0)
+    }
+  }
+
   if change.onto(stored(key) else Keepsake {}) is some(left)
       and not Storage.set(:local, key, json.encode(left.latest)) {
     @unsaved[key] = left

@@ -20,6 +20,20 @@ pub fn Unsaved.is_overtaken_by(self, stored: Keepsake) -> Bool {
 
 // The same play, as a change to what's stored now. It's none if that leaves nothing to save.
 pub fn Unsaved.onto(self, stored: Keepsake) -> Unsaved? {
+  spec kept = result?.latest else stored
+  claim if result is some(left) { left.base == stored }
+
+  // No stored star is lost, nor one that this tab has won since, and none is made up.
+  claim stored.best <= kept.best <= max(stored.best, @latest.best)
+  claim if @latest.best > @base.best { kept.best >= @latest.best }
+
+  // Another tab's square, score and hints stand, and if there are none, this tab's do.
+  claim if take_up(@puzzle, stored.attempt) != take_up(@puzzle, @base.attempt) {
+    kept.attempt == stored.attempt
+  }
+
+  claim if stored.attempt == @base.attempt { kept.attempt == @latest.attempt }
+
   // Stars that were stored already may have gone to another title, so only new ones are added.
   best = if @latest.best > @base.best { max(stored.best, @latest.best) } else { stored.best }
   attempt = if @is_overtaken_by(stored) { stored.attempt } else { @latest.attempt }
