@@ -1,7 +1,15 @@
 // Which piece the keys act on, after a click or a tap.
-import test_tabs { BrowserTab, css, open_tab }
+import json
+import random
+import test_tabs { BrowserTab, css, open_blank_tab, open_tab }
+import ./address
+import ./draft { Draft }
+import ./geometry { Point }
+import ./keepsake { Keepsake }
 import ./playing { center, counts, drag, is_near, link_to, point, solve_june }
-import ./samples { six_for_june }
+import ./progress { Attempt }
+import ./samples { garland, prop_at, six_for_june }
+import ./shelf
 import ./troupe
 
 with test_tabs
@@ -64,4 +72,89 @@ test "in play, an arrow moves the ring that was clicked" {
   click_at(tab, -346, 0)
   tab.press("down")
   expect center(tab, "iris").1 > 0 and center(tab, "fern") == fern
+}
+
+type Scene = playing | arranging | scrambling
+
+// Everything that can move is heaped about the tower.
+fn open_crowded(scene: Scene, edit rng: random.Rng) -> BrowserTab {
+  var heap = garland()
+  for i in 2..6 {
+    heap.place(:ring(i), Point { x: rng.below(600) - 300, y: rng.below(600) - 300 })
+  }
+
+  var draft = Draft.of(garland())
+  if scene == :arranging {
+    heap.props = [prop_at(:well, 300, 60), prop_at(:tree, -100, 0), prop_at(:stall, -60, 60)]
+    draft.rearrange(heap)
+  } else {
+    draft.go_on()
+    for i, ring in heap.rings() { draft.place(i, ring.center) }
+  }
+
+  tab = open_blank_tab(browser: scene.name)
+  tab.add_touch_screen()
+  attempt = Attempt { rings: heap.rings(), dancers_moved: 0, hinted: [] }
+  tab.store(:local, shelf.prefix + address.code_of(six_for_june()), json.encode(Keepsake {
+    attempt,
+  }))
+
+  tab.store(:local, "drum-tower-draft", json.encode(draft))
+  tab.visit(if scene == :playing { link_to(six_for_june()) } else { "/?workshop" })
+  tab
+}
+
+const pieces = ["Poppy", "Lupin", "Broom", "Iris", "Fern", "Rose", "Well", "Tree", "Stall"]
+
+fn piece(name: Str, state: Str = "") -> Text { ".board [aria-label^={name}]{state}" }
+
+// Where each of `pieces` is drawn. Those that aren't there have no place.
+fn places(tab: BrowserTab) -> List<Text?> {
+  pieces.map(name => {
+    if tab.count(css(piece(name))) == 0 { return none }
+    tab.attribute(css(piece(name)), "transform") else tab.attribute(css("{piece(name)} .rim"), "cy")
+  })
+}
+
+test "wherever a crowded square is pressed, an arrow then moves just the piece that's marked" {
+  set_time_limit(8m)
+  var rng = random.new(1)
+  for scene in Scene.all {
+    tab = open_crowded(scene, edit rng)
+    var moves = 0
+    for _ in 0..20 {
+      (x, y) = (rng.below(1000) - 500, rng.below(1000) - 500)
+      match rng.below(4) {
+        0 | 1 => click_at(tab, x, y)
+        gesture => {
+          tab.finger_down(css(".board"), F64(x), F64(y))
+
+          // Only in the finished square does a drag leave a piece marked.
+          if gesture == 3 and scene == :arranging {
+            tab.finger_move(css(".board"), F64(x + 60), F64(y))
+          }
+
+          tab.finger_up()
+        }
+      }
+
+      // A maypole holds its ring, except in the finished square.
+      state = if scene == :arranging {
+        "[aria-pressed=true]"
+      } else {
+        "[aria-pressed=true]:not(.tied)"
+      }
+
+      marked = pieces.filter(name => tab.count(css(piece(name, state: state))) == 1)
+      before = places(tab)
+      tab.press("shift+down")
+      after = places(tab)
+      moved = List.filled_by(pieces.size, i => i).filter(i => after[i] != before[i])
+      expect moved.map(i => pieces[i]) == marked
+      moves += moved.size
+      tab.press("escape")
+    }
+
+    expect moves >= 5
+  }
 }
