@@ -9,6 +9,7 @@ import ./commands
 import ./drafting_board { DraftingBoard }
 import ./hand
 import ./help { Help }
+import ./keyboard
 import ./panel { Panel }
 import ./saving
 import ./scrambling { ScramblingPanel }
@@ -64,9 +65,7 @@ view Page() {
 
 fn press_key(event: KeyEvent) {
   band.wake()
-
-  // A context menu swallows the end of the press that opened it.
-  spotlight.set_pressing(false)
+  keyboard.note_key()
   if event.key == "Escape" {
     hand.let_go()
     spotlight.choose(none)

@@ -4,6 +4,7 @@ import ./arrows { Arrow }
 import ./geometry { Point }
 import ./hand { spot_of }
 import ./judge { Landmark }
+import ./keyboard
 import ./picking { Spot }
 import ./placing
 import ./square { Piece, Square }
@@ -46,7 +47,7 @@ pub fn press(event: PointerEvent) {
   is_second_finger = @held is some(grip) and grip.pointer != event.id
   if is_second_finger or event.button != 0 or event.ctrl { return }
   spot = spot_of(event)
-  select(placing.piece_at(@square, spot))
+  choose(placing.piece_at(@square, spot))
   @held = Grip { pointer: event.id, piece: @selected else return, from: spot, to: spot }
 }
 
@@ -87,6 +88,12 @@ pub fn let_go() { @held = none }
 pub fn select(piece: Piece?) {
   let_go()
   @last_touched = piece
+}
+
+// A piece that's pressed gets the keys too.
+pub fn choose(piece: Piece?) {
+  select(piece)
+  keyboard.give_to(piece)
 }
 
 fn place(piece: Piece, center: Point) { workshop.rearrange(it => it.place(piece, center)) }

@@ -6,6 +6,7 @@ import ./festival
 import ./finale { Clap, Evening }
 import ./geometry { half_side }
 import ./hand { half_view }
+import ./keyboard
 import ./links { Cord, Knot, PickedCord }
 import ./report
 import ./ring { Ring }
@@ -29,8 +30,6 @@ pub view Board() {
     on.pointerup={hand.release(event)}
     on.pointercancel={hand.cancel(event)}
     on.pointerleave={spotlight.point_at(none)}
-    on.mousedown={spotlight.set_pressing(true)}
-    on.mouseup={spotlight.set_pressing(false)}
   >
     <g class="square" transform="rotate({@tilt}) scale({square_scale(festival.beats)})">
       <Village/>
@@ -75,9 +74,12 @@ pub view Board() {
 pub view Ground(children: view(), ...svg) {
   <svg
     class="board"
+    class.keyed={keyboard.is_in_use}
     viewBox="{-half_view} {-half_view} {2 * half_view} {2 * half_view}"
     role="group"
     aria-label="The village square"
+    // The page says where a press puts the focus.
+    on.mousedown={event.prevent_default()}
     ...
   >
     children()
@@ -92,7 +94,7 @@ pub fn ring_label(index: Int, ring: Ring, has_maypole: Bool) -> Text {
 fn is_aside(link: report.Link) -> Bool { hand.dragged is some(ring) and not link.pair.has(ring) }
 
 // A ring that can be worked by the keyboard too.
-view Piece(index: Int, ring: Ring) {
+view Piece(index: Size, ring: Ring) {
   live has_maypole = hand.preview.has_maypole(index)
 
   <DancingRing
@@ -104,15 +106,19 @@ view Piece(index: Int, ring: Ring) {
     lifted={if hand.carried?.ring == index { hand.carried?.dancer } else { none }}
     turn={if screen.is_dancing { festival.steps.degrees(index, festival.beats) } else { 0.0 }}
     tilt={@tilt}
+    id={keyboard.id_of(:ring(index))}
     role="button"
     aria-disabled={screen.is_dancing}
     aria-pressed={hand.giver == index}
     tabindex="0"
     aria-label={ring_label(index, ring, @has_maypole)}
     // A screen reader may click with no pointer.
-    on.click={if event.click_count == 0 and not event.touch { hand.tap(index) }}
+    on.click={if event.click_count == 0 and not event.touch {
+      keyboard.give_to(:ring(index))
+      hand.tap(index)
+    }}
     on.keydown={press_key(index, event)}
-    on.focus={spotlight.focus(:ring(index))}
+    on.focus={spotlight.choose(:ring(index))}
     on.blur={spotlight.blur(:ring(index))}
   />
 }

@@ -37,7 +37,7 @@ view Row(link: Link) {
       on.pointerenter={if not event.touch { spotlight.point_at_row(link.pair) }}
       on.pointerleave={spotlight.point_at_row(none)}
       on.click={spotlight.choose(:pair(link.pair))}
-      on.focus={spotlight.focus(:pair(link.pair))}
+      on.focus={spotlight.choose(:pair(link.pair))}
       on.blur={spotlight.blur(:pair(link.pair))}
     >
       <span class="swatch troupe-{troupe.of(link.pair.first).name}"></span>

@@ -1,6 +1,6 @@
 .ring { cursor: grab; outline: none; opacity: 1 }
 .ring.tied { cursor: pointer }
-.ring:focus-visible .floor { stroke: var(--ink); stroke-width: 10 }
+:global(.keyed) .ring:focus-visible .floor { stroke: var(--ink); stroke-width: 10 }
 .reach { fill: none; stroke: var(--troupe); opacity: .27 }
 .floor { fill: color-mix(in srgb, var(--troupe) 42%, #fffaf0); fill-opacity: .88; stroke: var(--troupe); stroke-width: 4 }
 .crowded .floor { fill-opacity: .6; stroke: var(--bad); stroke-width: 8; stroke-dasharray: 20 12 }

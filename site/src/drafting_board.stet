@@ -6,6 +6,7 @@ import ./dancers { DancingRing, Halo }
 import ./geometry { Point }
 import ./guidance
 import ./judge { tower }
+import ./keyboard { id_of }
 import ./links { Knot }
 import ./report
 import ./scenery { Landmark, Village }
@@ -13,13 +14,6 @@ import ./square { Piece, Prop, Station }
 
 live square = arranging.preview
 live clashes = @square.clashes()
-
-pub fn id_of(piece: Piece) -> HtmlName {
-  match piece {
-    :ring(i) => "ring-{i}"
-    :prop(i) => "prop-{i}"
-  }
-}
 
 pub view DraftingBoard() {
   <Ground
@@ -91,7 +85,7 @@ view OddLoop(centers: [Point]) {
 
 // A screen reader may click with no pointer.
 fn click(piece: Piece, event: PointerEvent) {
-  if event.click_count == 0 and not event.touch { arranging.select(piece) }
+  if event.click_count == 0 and not event.touch { arranging.choose(piece) }
 }
 
 fn press_key(piece: Piece, event: KeyEvent) {

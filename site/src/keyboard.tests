@@ -74,6 +74,30 @@ test "in play, an arrow moves the ring that was clicked" {
   expect center(tab, "iris").1 > 0 and center(tab, "fern") == fern
 }
 
+test "a press doesn't scroll the square, and outlines the focus only once a key is pressed" {
+  tab = remix_june()
+  tab.resize(390, 300)
+  outlined = css(".keyed .ring.troupe-poppy:focus-visible")
+
+  // Poppy's lower edge is out of sight.
+  point(tab, 346, -60)
+  top = tab.bounding_box(css(".board")).y
+  tab.pointer_down()
+  tab.pointer_up()
+  expect tab.is_focused(playing.ring("poppy")) and tab.bounding_box(css(".board")).y == top
+  expect tab.count(outlined) == 0
+  tab.press("escape")
+  expect tab.count(outlined) == 1
+}
+
+test "the other button chooses nothing, and leaves the keys with the piece that's marked" {
+  tab = remix_june()
+  click_at(tab, -346, 0)
+  tab.right_click(playing.ring("poppy"))
+  tab.press("+")
+  expect counts(tab) == "7 7 7 8 7 7"
+}
+
 type Scene = playing | arranging | scrambling
 
 // Everything that can move is heaped about the tower.

@@ -3,9 +3,11 @@
 import ./choreography { square_degrees, square_scale }
 import ./festival
 import ./judge { Pair }
+import ./keyboard
 import ./picking { Spot }
 import ./screen
 import ./session
+import ./square { Piece }
 import ./workshop
 
 pub type Subject = ring(Int) | pair(Pair)
@@ -16,9 +18,6 @@ var pointed_row: Pair? = none
 
 // What was pressed or focused, which stays picked out.
 var chosen: Subject? = none
-
-// A press gives the focus to the ring that's drawn on top, which may not be the one that it takes.
-var is_pressing = false
 
 live subject = pointed() else @chosen
 
@@ -56,17 +55,15 @@ pub fn choose(choice: Subject?) {
   (@chosen, @pointed_spot, @pointed_row) = (choice, none, none)
 }
 
-pub fn press(spot: Spot) { choose(ring_under(spot).map(ring => Subject.ring(ring))) }
-
-// The browser moves the focus between its mousedown and its mouseup, even for a finger.
-pub fn set_pressing(is_down: Bool) { @is_pressing = is_down }
-
-pub fn focus(focused: Subject) {
-  if not @is_pressing { choose(focused) }
+// The ring that's pressed gets the keys too.
+pub fn press(spot: Spot) {
+  pressed = ring_under(spot)
+  keyboard.give_to(pressed.map(ring => Piece.ring(ring)))
+  choose(pressed.map(ring => Subject.ring(ring)))
 }
 
 pub fn blur(left: Subject) {
-  if not @is_pressing and @chosen == left { @chosen = none }
+  if @chosen == left { @chosen = none }
 }
 
 task clear_for_new_scene {

@@ -2,10 +2,10 @@
 import icons { Icon }
 import ./arranging
 import ./commands
-import ./drafting_board
 import ./guidance
 import ./homemade { default_title, longest_title }
 import ./judge { Landmark }
+import ./keyboard
 import ./panel { Advice, Column, Heading, Tool, Tools }
 import ./report
 import ./ring { fewest_dancers, most_dancers }
@@ -82,7 +82,7 @@ view Supplies() {
 // What's added by keyboard takes the focus, ready for the arrows.
 fn hand_over(event: PointerEvent) {
   if event.click_count == 0 and not event.touch and arranging.selected is some(piece) {
-    Window.focus(drafting_board.id_of(piece))
+    Window.focus(keyboard.id_of(piece))
   }
 }
 
