@@ -2,7 +2,7 @@ import json
 import test_tabs { css, open_blank_tab, open_tab }
 import ./homemade { Homemade }
 import ./measuring { measure_in }
-import ./playing { counts, link_to, score, solve_june, tap_rings }
+import ./playing { choose, counts, link_to, score, send, solve_june, stars, tap_rings }
 import ./progress { Progress }
 import ./samples { six_for_june }
 
@@ -146,4 +146,29 @@ test "dances with one title are told apart, and a damaged key hides no other" {
   expect counts(tab) == "5 7 7 9 7 7" and tab.count(css(".homemade li")) == 2
   expect tab.is_visible("Six for June, 0 of 3 stars")
     and tab.is_visible("Six for June, 3 of 3 stars")
+}
+
+test "a homemade dance's own tile just closes the list, and Undo still brings back its win" {
+  tab = open_tab(link_to(six_for_june()))
+  solve_june(tab)
+  tab.click("Start over")
+  choose(tab, "Six for June, 3 of 3 stars")
+  expect not tab.is_visible("The program") and tab.is_enabled("Undo")
+  tab.click("Undo")
+  expect stars(tab) == 3 and tab.is_visible("Remix")
+}
+
+test "a numbered dance's own tile keeps its Undo and Redo, and another dance's ends them" {
+  tab = open_tab("/")
+  for taker in ["poppy", "lupin"] { send(tab, "broom", taker) }
+  tab.click("Undo")
+  choose(tab, "First Steps, 0 of 3 stars")
+  expect counts(tab) == "10 8 10" and tab.is_enabled("Redo")
+  tab.click("Redo")
+  expect counts(tab) == "10 9 9"
+  for _ in 0..2 { tab.click("Undo") }
+  expect counts(tab) == "9 8 11"
+  tab.click("Redo")
+  for title in ["The Go-Between", "First Steps"] { choose(tab, "{title}, 0 of 3 stars") }
+  expect counts(tab) == "10 8 10" and tab.is_disabled("Undo") and tab.is_disabled("Redo")
 }
