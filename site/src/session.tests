@@ -3,6 +3,7 @@ import random
 import test_tabs { BrowserTab, css, open_blank_tab, open_tab }
 import ./playing { center, counts, drag, hold, is_near, score, solve_first_dance, tap_rings }
 import ./progress { Progress }
+import ./samples { six_for_june }
 
 with test_tabs
 
@@ -140,6 +141,42 @@ test "playing a dance in two tabs comes to the same as playing it in one" {
   }
 
   expect attempt_shown(open_tab("/")) == attempt_shown(alone)
+}
+
+// None of these is a move, or leads to another dance.
+const asides: List<List<Text>> = [
+  ["All dances", css(".tile[aria-current=true]")],
+  ["All dances", "Close"],
+  ["How to play", "Close"],
+  ["Sound"],
+  ["Rename", "Save"],
+  ["Rename", "Cancel"],
+]
+
+test "whatever else is done between moves, Undo and Redo go on as if it hadn't been" {
+  set_time_limit(8m)
+  var rng = random.new(1)
+  for link in ["/?dance=1", "/?dance=517", playing.link_to(six_for_june())] {
+    (tab, steady) = (open_tab(link), open_tab(link, browser: "phone"))
+
+    // An encore is listed only while it has been played.
+    for either in [tab, steady] { either.click("Hint") }
+    for turn in 0..2 * asides.size {
+      step = steps[rng.below(steps.size)]
+      is_blocked = step is :press(button) and steady.is_disabled(button)
+      if not is_blocked {
+        for either in [tab, steady] { take_step(either, step) }
+      }
+
+      aside = asides[turn % asides.size]
+      if not tab.is_visible(aside[0]) { continue }
+      for target in aside { tab.click(target) }
+      expect attempt_shown(tab) == attempt_shown(steady)
+      for tool in ["Undo", "Redo"] { expect tab.is_enabled(tool) == steady.is_enabled(tool) }
+    }
+
+    for either in [tab, steady] { either.close() }
+  }
 }
 
 test "another tab ends this one's drag and its Undo only by changing the same square" {
