@@ -47,6 +47,7 @@ pub fn run(command: Command) {
 }
 
 pub fn open(dance: Dance) {
+  if screen.is_playing(dance) { return }
   let_go()
   screen.open(dance)
 }
