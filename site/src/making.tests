@@ -4,6 +4,7 @@ import test_tabs { BrowserTab, css, open_blank_tab }
 import ./draft { Draft }
 import ./playing { center, drag }
 import ./samples { garland, garland_places }
+import ./square { Square }
 import ./troupe
 
 pub fn open_workshop(tab: BrowserTab) {
@@ -31,10 +32,15 @@ pub fn build_garland(tab: BrowserTab) {
   toggle_maypoles(tab, "poppy lupin")
 }
 
-pub fn scramble_garland() -> BrowserTab {
+pub fn open_square(square: Square) -> BrowserTab {
   tab = open_blank_tab()
-  tab.store(:local, "drum-tower-draft", json.encode(Draft.of(garland())))
+  tab.store(:local, "drum-tower-draft", json.encode(Draft.of(square)))
   tab.visit("/?workshop")
+  tab
+}
+
+pub fn scramble_garland() -> BrowserTab {
+  tab = open_square(garland())
   tab.click("Set the start")
   tab
 }

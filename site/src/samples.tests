@@ -43,13 +43,14 @@ pub const loop_places: List<(Int, Int)> = [
 pub fn garland() -> Square { square_of(garland_places, 7) }
 pub fn five_in_a_loop() -> Square { square_of(loop_places, 10) }
 
-// Poppy and Lupin have maypoles.
 fn square_of(places: [(Int, Int)], dancers: Count) -> Square {
+  square_with(places.map(((x, y)) => ring_at(x, y, dancers)))
+}
+
+// Poppy and Lupin have maypoles.
+pub fn square_with(rings: [Ring]) -> Square {
   Square {
-    stations: List.filled_by(places.size, i => Station {
-      ring: ring_at(places[i].0, places[i].1, dancers),
-      has_maypole: i < 2,
-    }),
+    stations: List.filled_by(rings.size, i => Station { ring: rings[i], has_maypole: i < 2 }),
   }
 }
 

@@ -1,9 +1,11 @@
 import test_tabs { BrowserTab, css, open_tab }
-import ./making { open_workshop, pairs, put_ring, reasons, scramble_garland, toggle_maypoles }
+import ./making {
+  open_square, open_workshop, pairs, put_ring, reasons, scramble_garland, toggle_maypoles,
+}
 import ./playing {
   advice, center, counts, drag, gaps, is_near, link_to, ring, score, solve_june, tap_rings,
 }
-import ./samples { garland_places, six_for_june }
+import ./samples { garland_places, ring_at, six_for_june, square_with }
 
 with test_tabs
 
@@ -103,6 +105,29 @@ test "another tab's change to the draft ends a gesture on its start" {
   twin.click("Set the start")
   tab.pointer_up()
   expect counts(tab) == "7 7 7 7 7" and tab.count(css(".giver")) == 0
+}
+
+const too_few = "Too few dancers can move, since a ring keeps at least 4, so the partners at maypoles would always touch. Give a ring more dancers."
+const too_many = "Too few dancers can move, since a ring holds at most 12, so the partners at maypoles would always touch. Give a ring fewer dancers."
+
+test "a square that could never be finished doesn't go on, and the page says what to change" {
+  for (rings, reason) in [
+    ([ring_at(400, 400, 4), ring_at(400, 174, 4), ring_at(174, 400, 4)], too_few),
+    ([ring_at(500, 500, 12), ring_at(500, -46, 12), ring_at(-46, 500, 12)], too_many),
+    ([ring_at(400, 400, 4), ring_at(400, 164, 4), ring_at(154, 400, 5)], too_few),
+  ] {
+    tab = open_square(square_with(rings))
+    expect tab.is_disabled("Set the start") and reasons(tab) == [reason]
+    tab.close()
+  }
+}
+
+test "one spare dancer is enough, if it makes the maypoles' rings overlap" {
+  tab = open_square(square_with([ring_at(400, 400, 4), ring_at(400, 174, 4), ring_at(154, 400, 5)]))
+  tab.click("Set the start")
+  playing.send(tab, "broom", "poppy")
+  tab.click("Finish")
+  expect counts(tab) == "5 4 4" and score(tab) == "13 0 1" and tab.is_visible("Homemade dance")
 }
 
 test "clicking about the workshop at random breaks nothing" {
