@@ -1,5 +1,7 @@
+import random
 import ./geometry { Coordinate }
-import ./samples { five_in_a_loop, garland, prop_at, six_for_june }
+import ./ring { Count, radius_for }
+import ./samples { five_in_a_loop, garland, prop_at, ring_at, six_for_june, square_with }
 
 fn june_draft() -> Draft {
   var draft = Draft.of(garland())
@@ -41,6 +43,96 @@ test "Finish is refused exactly while the maypoles' rings touch" (
   }
 
   expect (draft.finish() is none) == (draft.start[0].dancers + draft.start[1].dancers == 14)
+}
+
+// A slow model, which tries every way to move dancers. It gives the shortest list of moves that
+// leaves two partners at maypoles apart or overlapping.
+fn moves_to_upset(square: Square) -> List<(Int, Int)>? {
+  var found: List<(List<Ring>, List<(Int, Int)>)> = [(square.rings(), [])]
+  var seen = Set.of([square.rings()]), next = 0
+  tied = square.plan().partners.filter(
+    pair => square.stations[pair.first].has_maypole and square.stations[pair.second].has_maypole
+  )
+  if tied.is_empty() { return none }
+  while next < found.size {
+    (rings, moves) = copy found[next]
+    next += 1
+    if tied.any(pair => rings[pair.first].circle().gap(rings[pair.second].circle()) is not 0..=20) {
+      return moves
+    }
+
+    for from in 0..rings.size {
+      for to in 0..rings.size {
+        var moved = copy rings
+        transfer(edit moved, from, to) catch _ { continue }
+        if seen.has(moved) { continue }
+        seen.add(moved)
+        found.push((moved, moves + [(from, to)]))
+      }
+    }
+  }
+
+  none
+}
+
+// The square keeps every rule but perhaps the one about maypoles. Returns whether it goes on.
+fn expect_to_go_on_just_if_finishable(square: Square) -> Bool {
+  var draft = Draft.of(square)
+  draft.go_on()
+  moves = moves_to_upset(square)
+  expect draft.is_scrambling == (moves is not none)
+  for (from, to) in moves else return false { draft.send_dancer(from, to) }
+  expect draft.finish() is not none
+  true
+}
+
+test "three rings go on exactly if they can be finished, whatever their counts and gaps" {
+  set_time_limit(3m)
+  var stopped = 0
+  for code in 0..9 * 9 * 9 {
+    (a, b, c) = (Count(4 + code % 9), Count(4 + code / 9 % 9), Count(4 + code / 81))
+    for (gap, other_gap) in [(0, 0), (0, 20), (1, 20), (19, 0), (20, 0), (20, 20)] {
+      var square = square_with([
+        ring_at(530, 530, a),
+        ring_at(530, 530 - radius_for(a) - radius_for(b) - gap, b),
+        ring_at(530 - radius_for(a) - radius_for(c) - other_gap, 530, c),
+      ])
+
+      if not square.keeps(:clear) or not square.keeps(:even) { continue }
+      for has_third_maypole in [false, true] {
+        square.stations[2].has_maypole = has_third_maypole
+        if not expect_to_go_on_just_if_finishable(square) { stopped += 1 }
+      }
+    }
+  }
+
+  expect stopped > 20
+}
+
+// Each new ring touches an earlier one. They're nearly all as small as they can be, or as large.
+fn draw_square(edit rng: random.Rng) -> Square {
+  (usual, odd) = [(4, 5), (4, 5), (12, 11), (4, 8)][rng.below(4)]
+  var square = square_with([ring_at(530, 530, usual)])
+  wanted = 3 + rng.below(8)
+  for _ in 0..200 {
+    if square.stations.size == wanted { break }
+    dancers = Count(if rng.below(6) == 0 { odd } else { usual })
+    beside = square.circle(:ring(rng.below(square.stations.size)))
+    distance = beside.radius + radius_for(dancers) + [0, 10, 20][rng.below(3)]
+    (dx, dy) = [(1, 0), (0, 1), (-1, 0), (0, -1)][rng.below(4)]
+    center = Point.nearest(beside.center.x + dx * distance, beside.center.y + dy * distance)
+    var grown = copy square
+    grown.stations.push(Station { ring: Ring { center, dancers }, has_maypole: rng.below(2) == 0 })
+    if grown.keeps(:clear) and grown.keeps(:even) and grown.strays().is_empty() { square = grown }
+  }
+
+  square
+}
+
+test "a drawn square goes on exactly if it can be finished" (seed: u64) {
+  var rng = random.new(seed)
+  square = draw_square(edit rng)
+  if square.keeps(:linked) { _ = expect_to_go_on_just_if_finishable(square) }
 }
 
 fn read_with(part: Str, damaged: Str, draft: Draft) -> Draft? {
