@@ -1,11 +1,12 @@
 // What the workshop says of a finished square.
+import ./ring { fewest_dancers, headcount, most_dancers }
 import ./square { Clash, Piece, Rule, Square, fewest_rings }
 import ./troupe { title }
 
 pub table wording(rule: Rule) -> Str {
   :linked   => "At least three rings, all linked through partners"
   :clear    => "Nothing overlaps, or runs into the houses"
-  :anchored => "Two partners who both have maypoles"
+  :anchored => "Two partners who both have maypoles, and dancers free to move in or out of them"
   :even     => "No loop with an odd number of rings"
 }
 
@@ -15,7 +16,7 @@ pub fn reasons(square: Square, rule: Rule) -> List<Text> {
   match rule {
     :linked => about_links(square)
     :clear => square.clashes().map(clash => about_clash(square, clash))
-    :anchored => ["No two partners both have maypoles, so dragging alone could win."]
+    :anchored => [about_maypoles(square)]
     :even => [about_loop(square.odd_loop() else panic("there's a loop"))]
   }
 }
@@ -42,6 +43,22 @@ fn about_clash(square: Square, clash: Clash) -> Text {
     :with_tower(piece) => "{name(square, piece)} overlaps the tower."
     :with_houses(piece) => "{name(square, piece)} runs into the houses."
   }
+}
+
+fn about_maypoles(square: Square) -> Text {
+  if square.tied_partners().is_empty() {
+    return "No two partners both have maypoles, so dragging alone could win."
+  }
+
+  // The rings are all within a dancer of one limit or the other.
+  is_sparse = 2 * headcount(square.rings()) < square.stations.size * (fewest_dancers + most_dancers)
+  (limit, change) = if is_sparse {
+    ("keeps at least {fewest_dancers}", "more")
+  } else {
+    ("holds at most {most_dancers}", "fewer")
+  }
+
+  "Too few dancers can move, since a ring {limit}, so the partners at maypoles would always touch. Give a ring {change} dancers."
 }
 
 fn about_loop(rings: [Size]) -> Text {

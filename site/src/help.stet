@@ -54,7 +54,7 @@ pub view Help(on.close) {
       </li>
       <li>
         <b>"Avoid odd loops."</b>
-        " Partners turn opposite ways, like gears, so a loop of three, five or any odd number of rings would jam. Link all the rings, let nothing overlap, and give two partners maypoles."
+        " Partners turn opposite ways, like gears, so a loop of three, five or any odd number of rings would jam. Link all the rings, let nothing overlap, and give two partners maypoles. Leave dancers free to move, so not every ring has {fewest_dancers}, or {most_dancers}."
       </li>
       <li>
         <b>"Set the start"</b>

@@ -4,6 +4,7 @@ import json { Json }
 import ./geometry { Circle, Point, Radius, half_side }
 import ./judge { Landmark, Obstacle, Pair, Plan, tower }
 import ./layout { Layout }
+import ./leeway
 import ./linkage
 import ./ring { Count, Ring, radius_for }
 
@@ -228,6 +229,11 @@ spec fn nth_circle(square: Square, i: Int) -> Circle {
 pub fn Square.strays(self) -> List<Size> { linkage.strays(@plan(), @stations.size) }
 pub fn Square.odd_loop(self) -> List<Size>? { linkage.odd_loop(@plan(), @stations.size) }
 
+pub fn Square.tied_partners(self) -> List<Pair> {
+  @plan().partners
+    .filter(pair => @stations[pair.first].has_maypole and @stations[pair.second].has_maypole)
+}
+
 // What a square has to have, before a start can be set for it.
 pub type Rule = linked | clear | anchored | even
 
@@ -235,8 +241,10 @@ pub fn Square.keeps(self, rule: Rule) -> Bool {
   match rule {
     :linked => @stations.size >= fewest_rings and @strays().is_empty()
     :clear => @clashes().is_empty()
-    :anchored => @plan().partners
-      .any(pair => @stations[pair.first].has_maypole and @stations[pair.second].has_maypole)
+    // Whether dancers have room to move is asked only once there are enough rings.
+    :anchored => @tied_partners().any(
+      pair => @stations.size < fewest_rings or leeway.can_upset(@rings(), pair.first, pair.second)
+    )
     :even => @odd_loop() is none
   }
 }
