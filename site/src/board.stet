@@ -113,10 +113,12 @@ view Piece(index: Size, ring: Ring) {
     tabindex="0"
     aria-label={ring_label(index, ring, @has_maypole)}
     // A screen reader may click with no pointer.
-    on.click={if event.click_count == 0 and not event.touch {
-      keyboard.give_to(:ring(index))
-      hand.tap(index)
-    }}
+    on.click={
+      if event.click_count == 0 and not event.touch {
+        keyboard.give_to(:ring(index))
+        hand.tap(index)
+      }
+    }
     on.keydown={press_key(index, event)}
     on.focus={spotlight.choose(:ring(index))}
     on.blur={spotlight.blur(:ring(index))}

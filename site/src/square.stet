@@ -255,11 +255,21 @@ pub fn Square.is_ready(self) -> Bool {
     linkage.are_all_linked(@plan(), @stations.size) and is_clear(self)
   }
 
+  // Two partners have maypoles, and moving dancers could leave them apart or overlapping.
   claim if result {
     any pair in @plan().partners {
-      @stations[pair.first].has_maypole and @stations[pair.second].has_maypole
+      @stations[pair.first].has_maypole
+        and @stations[pair.second].has_maypole
+        and any start: List<Ring> { leeway.is_upset(@rings(), start, pair.first, pair.second) }
     }
   }
 
   Rule.all.all(rule => @keeps(rule))
+}
+
+// The rule about maypoles turns away no square that has a start, wherever its other rings stand.
+pub proof fn any_start_will_do(square: Square, start: [Ring], pair: Pair) {
+  require square.tied_partners().has(pair)
+  require leeway.is_upset(square.rings(), start, pair.first, pair.second)
+  claim square.keeps(:anchored)
 }
