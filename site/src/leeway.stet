@@ -11,6 +11,8 @@ pub fn can_upset(rings: [Ring], a: Size, b: Size) -> Bool {
   fewest = max(2 * fewest_dancers, total - others * most_dancers)
   most = min(2 * most_dancers, total - others * fewest_dancers)
   proof others_within(rings, a, b, 4, 12)
+
+  // Some start has each of those numbers, and no start has fewer or more.
   proof upset_by(rings, a, b, fewest)
   proof upset_by(rings, a, b, most)
   prove every start: List<Ring> {
@@ -83,6 +85,7 @@ proof fn others_within(rings: [Ring], a: Size, b: Size, low: Int, high: Int) {
   require every i in 0..rings.size { i == a or i == b or low <= rings[i].dancers <= high }
   claim low * (rings.size - 2) <= headcount(rings) - between(rings, a, b) <= high * (rings.size - 2)
 
+  // The sum over the others is a sum of that many counts.
   sum_without(rings, b, ring => ring.dancers)
   sum_without(rings.without(b), a, ring => ring.dancers)
   sum_bounds(rings.without(b).without(a), ring => ring.dancers, low, high)
