@@ -172,3 +172,13 @@ test "a numbered dance's own tile keeps its Undo and Redo, and another dance's e
   for title in ["The Go-Between", "First Steps"] { choose(tab, "{title}, 0 of 3 stars") }
   expect counts(tab) == "10 8 10" and tab.is_disabled("Undo") and tab.is_disabled("Redo")
 }
+
+test "encore 39 is still dance 5, and the page doesn't say that every encore is new" {
+  for number in [5, 39] {
+    tab = open_tab("/?dance={number}")
+    expect counts(tab) == "6 9 10 4 7 6"
+    tab.click("All dances")
+    expect tab.texts(css("dialog footer p"))
+      == ["Send an encore's address to a friend, and they'll get the same square."]
+  }
+}
