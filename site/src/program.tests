@@ -109,3 +109,14 @@ test "every encore is the square that was published" {
   expect fingerprint(100, 999) == "3f1aa74c9406e36c"
   expect fingerprint(1000, 9999) == "f26efbbefa95a3cd"
 }
+
+test "encore 39 is dance 5, and no other two numbers share a solution" {
+  set_time_limit(5m)
+  var first_with = Map<List<Ring>, Int>(), repeats = List<(Int, Int)>()
+  for number in 1..=last_number {
+    first = first_with.get_or_insert(puzzle(number).solution, number)
+    if first != number { repeats.push((first, number)) }
+  }
+
+  expect repeats == [(5, 39)] and puzzle(39) == puzzle(5)
+}
