@@ -85,9 +85,7 @@ pub view Chooser() {
       }
     </div>
     <footer>
-      <p>
-        "Every encore is a new square. Send its address to a friend, and they'll get the same one."
-      </p>
+      <p>"Send an encore's address to a friend, and they'll get the same square."</p>
       <button on.click={choose(:numbered(random_encore()))}>
         <Icon name={icons.dices}/>"Random encore"
       </button>
