@@ -51,7 +51,10 @@ class Tab:
         return {"x": board["x"] + x, "y": board["y"] + y}
 
     def color_at(self, place):
-        clip = {**self.pixel_of(place), "width": 1, "height": 1, "scale": 1}
+        return self.color_at_pixel(**self.pixel_of(place))
+
+    def color_at_pixel(self, x, y):
+        clip = {"x": x, "y": y, "width": 1, "height": 1, "scale": 1}
         png = base64.b64decode(self.call("Page.captureScreenshot", clip=clip)["data"])
 
         # A picture of one pixel holds a filter's number, and then red, green and blue.
