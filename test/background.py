@@ -1,10 +1,10 @@
 #!/usr/bin/env -S python3 -B
-"""The page's background has one color down to the window's bottom edge."""
+"""The page's background has one color down to the bottom edge, on every screen and in any window."""
 from support.chromium import first_visit
 
 COLORS = {"light": (0xF8, 0xF0, 0xDF), "dark": (0x1D, 0x1A, 0x21)}
-WINDOWS = [(1100, 950), (820, 1180)]
-ADDRESSES = ["/?dance=3"]
+WINDOWS = [(1100, 950), (820, 1180), (390, 2000), (2400, 700), (700, 1600)]
+ADDRESSES = ["/?h=AE", "/?workshop", "/?dance=3"]
 
 with first_visit() as tab:
     for address in ADDRESSES:
