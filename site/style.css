@@ -12,7 +12,7 @@
   --bad: #d11a2a;
 }
 
-body { background: light-dark(#f8f0df, #1d1a21) }
+:root, body { background: light-dark(#f8f0df, #1d1a21) }
 
 /* The one toast has a Dismiss button already. */
 .toast-dismiss { display: none }

@@ -11,7 +11,7 @@ header { grid-area: header; display: flex; align-items: center; border-bottom: 1
 header button { background: none }
 h1 { flex: 1; margin: 0; font-size: 1.15rem; line-height: 1.15 }
 .stage { grid-area: stage; position: sticky; top: 1rem; align-self: start }
-main.bare { grid-template: "header" "message" / minmax(0, 44rem); align-content: start; min-height: 100dvh }
+main.bare { grid-template: "header" "message" / minmax(0, 44rem) }
 
 @media (max-width: 56rem) and (orientation: portrait), (max-width: 40rem) {
   main { grid-template: "header" "stage" "panel" / minmax(0, 44rem); padding: .5rem }
