@@ -169,6 +169,18 @@ test "another tab's move saves the stars of a win that it overtakes" {
   }
 }
 
+test "another tab's move ends Undo even if it's the one that this tab couldn't save" {
+  for place in [Place.first, :june] {
+    tab = open_tab(place.link)
+    while_full(tab, () => send(tab, "lupin", "broom"))
+    open_tab("/?dance=3").click("Hint")
+    expect tab.is_enabled("Undo")
+    other = open_tab(place.link)
+    send(other, "lupin", "broom")
+    expect shown(tab) == shown(other) and tab.is_disabled("Undo")
+  }
+}
+
 table Place | link: Text   | title: Str {
   first     | "/?dance=1"  | "First Steps"
   second    | "/?dance=2"  | "The Go-Between"

@@ -28,6 +28,10 @@ pub var opened_as = "{@dance.href()}"
 pub var game = resumed().0
 var history = History<Game>.new()
 
+// The game as this tab last read or saved it. It's behind `game` while the browser won't store
+// that.
+var saved_game = @game
+
 // The win that Start over left behind, with its own hints. Undo comes to it after the history's
 // steps, and it's kept apart from them since a long history forgets its oldest.
 var last_win: (Game, List<Size>)? = none
@@ -70,6 +74,7 @@ pub fn arrive() {
 pub fn open(chosen: Dance) {
   (@dance, @opened_as) = (chosen, "{chosen.href()}")
   (@game, @hinted) = resumed()
+  @saved_game = @game
   end_undo()
   router.replace(chosen.href())
   save()
@@ -97,10 +102,10 @@ pub fn catch_up() {
 
   // A dance that's been renamed elsewhere leaves nothing to undo here, even if it was at its start.
   if @dance is :homemade(made) and shelf.attempt(made) is none { end_undo() }
-  if latest == @game { return }
+  if latest == @game and (latest == @saved_game or is_unsaved()) { return }
 
   // Undo's steps and any gesture that's under way were about the square as it stood.
-  @game = latest
+  (@game, @saved_game) = (latest, latest)
   end_undo()
   hand.let_go()
 }
@@ -151,19 +156,26 @@ pub fn redo() {
 
 fn save() {
   attempt = Attempt { rings: @game.rings, dancers_moved: @game.dancers_moved, hinted: @hinted }
-  match copy @dance {
+  stands = match copy @dance {
     :numbered(number) => {
-      if not scorebook.record(number, @game.puzzle, attempt, @stars) { catch_up() }
       shelf.forget_last_played()
-      if not scorebook.is_unsaved(number) {
-        saving.try_again()
-      } else if @is_solved {
-        saving.warn_again()
-      }
+      scorebook.record(number, @game.puzzle, attempt, @stars)
     }
-    :homemade(made) => {
-      if not shelf.record(made, attempt, @stars) { catch_up() }
-      if not shelf.is_unsaved(made) { saving.try_again() }
-    }
+    :homemade(made) => shelf.record(made, attempt, @stars)
+  }
+
+  if not stands { catch_up() }
+  if not is_unsaved() {
+    @saved_game = @game
+    saving.try_again()
+  } else if @is_solved {
+    saving.warn_again()
+  }
+}
+
+fn is_unsaved() -> Bool {
+  match @dance {
+    :numbered(number) => scorebook.is_unsaved(number)
+    :homemade(made) => shelf.is_unsaved(made)
   }
 }
