@@ -2,7 +2,7 @@
 
 A puzzle for the browser. At a summer festival, dancers join hands in rings, and a ring's size depends on how many they are. Move rings and dancers until every ring just touches its partners and hits nothing. Then dusk falls, the rings turn against each other like gears, and the whole square turns with them.
 
-There are twelve named dances, and then encores up to number 9999. An address such as `/?dance=517` gives a friend the same square. In the workshop you can make a dance of your own, and send that too. Progress is kept in the browser.
+There are twelve named dances, and then encores up to number 9999. No two have the same solution, except that encore 39 is dance 5. An address such as `/?dance=517` gives a friend the same square. In the workshop you can make a dance of your own, and send that too. Progress is kept in the browser.
 
     stet run --watch    # serves it at http://127.0.0.1:8080
     stet test           # needs Node 22.15 or later, and Chromium
@@ -55,20 +55,29 @@ From the owner:
 - Damage to a save costs only the part that's damaged. A bad attempt starts that dance afresh and keeps its stars, bad stars count as none, and a bad "last played" counts as dance 1. Only a save that can't be read at all starts everything afresh.
 - An arrow key never moves a ring against the arrow, into the houses or further into them. A step that would cross a wall stops at it. If the ring already meets or crosses that wall, the key does nothing.
 - Start over after a win begins a fresh attempt with no hints. Undo leads back through that attempt's moves to the win, with the rings, score, hints and stars that it had.
-- A won square offers no Undo or Redo. A reload, another dance or another tab's move ends Undo.
+- A won square offers no Undo or Redo. A reload, another dance, a visit to the workshop or another tab's move ends Undo. The open dance's own tile in All dances just closes the list.
 - "All dances" lists under "Your encores" each encore that has a star, a hint that still counts, or a square or score that differs from its start, lowest number first.
-- Random encore can give every number from 13 to 9999, and no other.
+- Random encore can give every number from 13 to 9999, and no other. Every number keeps its square, so the page doesn't promise that an encore is new.
 - A replay can earn the star for no hints.
 - Dancers in a loop of rings needn't meet exactly at each clap.
 - A player who edits their own save may award themselves stars.
 - Pointing at, holding, tapping or focusing a ring picks out its partners and its rows in the checklist, and draws its cords on top. Pointing at or tapping a row does that for its pair.
+- Straight after a click or tap, a piece's keys act only on the one that's marked as chosen, in play and in both steps of the workshop.
+
+From the owner, about saving:
+
+- A failed save never leads a tab to erase what another tab has saved, and saved best stars never go down.
+- Once there's room, the next move is saved, whatever other tabs have done.
+- Where an unsaved change meets one that another tab has since saved, to the same dance or the draft, the saved one stands, and the better stars are kept.
+- If a win can't be saved, the page says so, even if an earlier notice was dismissed.
 
 From the owner, about homemade dances:
 
 - A finished square has 3 to 10 rings, all linked through partners, and up to eight trees, wells or stalls. Rings that touch are partners. Nothing overlaps anything or runs into the houses, some pair of partners both have maypoles, and there's no odd cycle.
-- A title has up to 30 characters, and is "My dance" if blank.
+- "Set the start" is offered only if moving dancers could leave some two partners at maypoles apart or overlapping, so a square that goes on can be finished. Otherwise the page says why, and what to change.
+- A title has up to 30 characters, and is "My dance" if blank. Typing inside a full title drops its last character, and a title may be invisible.
 - The start is the finished square after a player's moves, with some pair of partners at maypoles apart or overlapping. Par is how many dancers must change rings to get back. Changing anything but the title resets the start.
-- Undo and Redo cover every change to the draft, including a Remix, and the draft is kept between visits.
+- Undo and Redo cover every change to the draft, including a Remix, and the draft is kept between visits. Remix doesn't ask, so the old draft is gone once its Undo ends.
 - An address holds the whole dance in at most 600 characters, and gives everyone the same dance, in every release.
 - Whatever its address says, a homemade dance that opens can be won in par, can't be won by dragging alone, and has no odd cycle.
 - An address that's cut short, or holds a dance that the workshop would refuse, says so, offers the last dance, and changes nothing that's saved.
@@ -81,6 +90,7 @@ From the owner, about renaming:
 - Renaming changes nothing of a dance but its title. It keeps its square, score, hints, best stars, Undo, Redo and place under "Homemade". It isn't a move, and it leaves the draft alone.
 - The address then carries the new title, and a reload or the bare address resumes the dance under it. The old address gives the old title, as a dance that hasn't been played.
 - If the browser won't store the change, the page says so, and the dance keeps its old title and its progress.
+- If the same dance is already listed under the new title, and has a star, a hint, or a square or score that differs from its start, renaming is refused. If it has none of those, the renamed dance replaces it, and keeps its own place in the list.
 
 Where the brief is silent, I decided that:
 
@@ -97,6 +107,14 @@ Where the brief is silent, I decided that:
 - An address with no number opens the dance that was played last, and then names it, unless it's the first.
 - Two tabs on the same dance share one attempt, with its hints. A move in one shows in the other, and clears the other's Undo. The best stars are always kept.
 - What was tapped or focused stays picked out until the ground is tapped, Escape is pressed or the focus moves on. A picked cord that would hide a shorter one bows aside.
+- In play, the keys act on the ring that was pressed last, whose partners are picked out. After a tap that sends a dancer, that's the ring that took them. After a press on the ground, they act on none.
+
+And for saving, that:
+
+- What the browser won't store is kept until the tab is closed or reloaded. A save that goes through brings all of it along, from any dance and the draft.
+- Another tab's move, hint or renaming is a change to a dance, and just opening it isn't. When a win gives way to such a change, its stars are saved at once if there's room. After a renaming, they stay with the old title.
+- A move that's made on an unsaved square gives way with it, if another tab has saved a change that this one hasn't yet heard of.
+- The notice of a failed save goes once the numbered dances and the draft are saved. If it's dismissed, it comes back for a win, or for a failure after they've been saved. A homemade dance has its own warning, which can't be dismissed.
 
 And for homemade dances, that:
 
@@ -105,7 +123,7 @@ And for homemade dances, that:
 - In the finished square, the magnet pulls a ring toward any other, but never if that would add an overlap. It doesn't pull landmarks.
 - A homemade solution may fit only to the centimeter. So once every ring has its finished count, one that fits nowhere within the magnet's reach is pulled to its finished place, if that's within reach. Numbered dances keep the magnet that they had.
 - A title's characters are Unicode code points, so a flag or a joined emoji counts as several. Remix leaves the title blank.
-- The draft opens at the step where it was left. Going on or back isn't a step to undo, and a burst of typing is one step. Undo returns to the step where the change was made.
+- The draft opens at the step where it was left, or at the first if its square can't go on. Going on or back isn't a step to undo, and a burst of typing is one step. Undo returns to the step where the change was made.
 - The draft's Undo lasts through visits to dances, and ends at a reload or another tab's change to the draft. Two tabs share one draft.
 - Damage to a draft costs only the damaged ring, landmark, title or start. A lost ring takes the start with it.
 - "Newest" is by when a dance was first made or opened in this browser. Opening one counts as playing it last.
@@ -113,7 +131,6 @@ And for homemade dances, that:
 
 And for renaming, that:
 
-- **A question for the owner:** the same dance may already be listed under the new title, and one address can hold only one attempt. If that one has a star, a hint, or a square or score that differs from its start, renaming is refused, since it would cost one of the two its progress. If it has none of those, the renamed dance replaces it, and keeps its own place in the list.
 - The field is in a dialog, and a press outside that cancels. After a refusal it stays open, with what was typed.
 - Another tab that's showing the dance keeps the old title, goes back to the start and loses its Undo. The old title is listed again only once it's opened or played.
 - Renaming a dance counts as playing it last.
@@ -129,31 +146,36 @@ And for renaming, that:
 - **Moving a ring is free.** The score starts at 0, each move adds just the dancers who changed rings, and no move changes par. Par is how many dancers have to change rings to reach the maker's solution.
 - **An arrow's step** never goes against the arrow, or into the houses on any side, or further into them. It stops at a wall that it would cross, goes nowhere if the ring has already reached that wall, and otherwise gains ground. That's proved for play and for setting a start. Arrows in the workshop's finished square are only tested. That each key takes its own step, and that a blocked one leaves nothing to undo, is only tested too.
 - **Each star is earned as described.** An unsolved square earns none. A solved one earns one, another exactly when the score is at most par, and another exactly when there were no hints. Fewer moves or hints never earn fewer stars, however the rings are arranged.
-- **Saving a numbered dance keeps its best stars,** and changes no other dance's attempt or stars.
+- **A numbered dance's save has every star that the tab last found stored,** and every other dance's attempt.
+- **Putting unsaved play onto a dance's save** loses none of that save's stars, nor better ones that were won since, and makes none up. If the saved square, score or hints have changed meanwhile, they stand, and if the attempt is just as it was, the unsaved one does.
 - **A saved game is taken up,** with its rings and score, exactly when it has the puzzle's number of rings, total of dancers and maypoles.
 - **Random encore's draw** is never below 13 or above 9999. That it can give each of those numbers is only tested.
 - **Every dance can be won in par,** by sending dancers and placing rings. That the pointer and the arrows can reach those places is only tested.
 - **A homemade dance is a puzzle, whatever its address said,** so the rules of play above hold for it. Its solution is its finished square, with that square's maypoles, and its partners are exactly the rings that touch there.
-- **A finished square that the workshop accepts,** like that of every homemade dance, has 3 to 10 rings that are all linked through partners, at most eight landmarks, nothing that overlaps or runs into the houses, and two partners with maypoles. That every such square without an odd cycle is let through, and that one with an odd cycle is stopped before Finish, is only tested.
+- **A finished square that the workshop accepts,** like that of every homemade dance, has 3 to 10 rings that are all linked through partners, at most eight landmarks, nothing that overlaps or runs into the houses, and two partners with maypoles. That every such square is let through if it has a start and no odd cycle, and that one with an odd cycle is stopped before Finish, is only tested.
+- **A square that goes on has a start:** its dancers can be shared out so that two partners at maypoles don't touch. The rule about maypoles stops no square that has one. That a player's moves reach that start, and that Finish then takes it, is only tested.
 - **A draft's start always has the finished square's dancers and maypoles.** Scrambling never changes the finished square, changing that square resets the start, and a new title changes nothing else.
 - **An address's code has at most 452 characters.** The site's own address and `?h=` go before it.
-- **Saving a homemade dance** writes only its own save and the note of what was played last. Adding an attempt to a save keeps that save's best stars. That no two dances share a save is only tested.
+- **Saving a homemade dance** writes only its own save and the note of what was played last. What it writes has been put onto the save that it has just read from the browser, and has at least that one's stars. That no two dances share a save is only tested.
 - **Renaming changes only the title,** which is "My dance" if blank. The start, partners, landmarks, finished square and par are as before, and a save gives the same square, score, hints and stars under either title.
 - **Renaming writes the new save before it touches the old,** and leaves the old one alone if it's refused. It writes only the saves of the two titles and the note of what was played last, and nothing at all if the tab finds that the dance has been played under the new title. Telling whether it has been played, that a save reads back as it was written, and that renaming goes through when it should, are only tested.
 
 The rules about what a puzzle or a homemade dance must be are checked on every call: each square that the maker proposes, and each address, is thrown away if it breaks one. The maker's search isn't proved.
 
-**The rules about saving and renaming cover the save as one tab sees it,** which may not be what the browser has stored. Once a full browser has refused a tab's save, that tab goes by its own copy. It can then erase stars that another tab has saved for a homemade dance, or stop saving numbered dances until it's reloaded. REVIEWS.md has both bugs.
+**That a tab reads the numbered dances' save again before it writes, and that an unsaved draft gives way, is only tested.** A browser has no lock on its storage, so if two tabs save within a few milliseconds of each other, one change may still be lost.
 
 The proofs stop at these rules. That the page calls them with the right game and number of hints, saves the answer and draws it, is only tested. So are finding a dance's own save and its hints, the sum that counts its dancers, and that the judge is told of the tower and of each landmark. A save's score, hints and stars are taken on trust.
 
 ## What's only tested
 
-- **For all 9999 numbers,** that the maker finds a puzzle, that it can be solved in par by a player's moves, and that it's still the square that was published. That last is a fingerprint in program.tests. If it fails, old links and saves would break, so mend the maker and leave the fingerprint alone. These tests run as native code, and `stet test --js site/src/program.tests` runs them as the page's JavaScript.
+- **For all 9999 numbers,** that the maker finds a puzzle, that it can be solved in par by a player's moves, that no other has its solution but for 5 and 39, and that it's still the square that was published. That last is a fingerprint in program.tests. If it fails, old links and saves would break, so mend the maker and leave the fingerprint alone. These tests run as native code, and `stet test --js site/src/program.tests` runs them as the page's JavaScript.
 - **That what's drawn is what's judged,** by measuring the page in Chromium. On the named dances and three encores, that's the place and size of each landmark, ring and band, and where each dancer stands. On the first dance, it's also where the paint of the walls, landmarks and bands ends, to within 2 cm, and the cords, gauges, hints and turning square. A tree is judged as the circle around its lobes, whose notches are up to a tenth of its radius deep.
 - That each named dance can be won on the page.
 - **That damage to a save costs only the damaged part,** by putting impossible values in place of each number, entry and list of one.
-- **That Undo brings back a win** with its own hints and stars, even after more than 1000 moves.
+- **That Undo brings back a win** with its own hints and stars, even after more than 1000 moves, and that dialogs and a dance's own tile leave Undo alone.
+- **What two tabs show and keep as the storage fills and is freed,** against a model, on random play in two numbered dances, a homemade one and the draft. The notice, Rename and saves that a tab hasn't heard of have cases of their own.
+- **That the keys act on the marked piece,** by pressing crowded squares at random with a mouse and a finger.
+- **That a square goes on exactly if it can be finished,** against a slow model that tries every way to move dancers.
 - **Which encores are listed,** and that 300 fit a phone. The time was only measured by hand: with 300, the dialog opened in 0.2 to 0.6 s, and in 0.9 s with the processor slowed four times.
 - **That an address gives the same dance in every release,** by two codes in address.tests that were written apart from the page's code. If they fail, links that were sent would break, so mend the code and leave them alone.
 - That a code reads back as the dance that was written, and is refused if it's cut short at any point or holds a dance that the workshop would refuse.
@@ -167,7 +189,7 @@ The proofs stop at these rules. That the page calls them with the right game and
 - Every gesture, including interrupted ones.
 - When each note is due, and that Chromium plays notes once the first dance is solved.
 
-The only colors that a test sees are those of the first dance's bands, which have to stand out. Nobody has listened to the sound, or tried the page with a screen reader or on a real phone.
+The only colors that a test sees are those of the first dance's bands, which have to stand out, and the page's background, which has to fill the window. Nobody has listened to the sound, or tried the page with a screen reader or on a real phone.
 
 ## The code
 
@@ -177,16 +199,17 @@ It's all in site/src, where a view's styles and a module's tests are beside it. 
 |-|-|
 | The rules | geometry, ring, judge, puzzle, game, perfect_play |
 | Making puzzles | sketch, maker, program |
-| Homemade dances | linkage, square, draft, homemade, address |
-| Other plain functions | dance, layout, magnet, arrows, picking, placing, report, advice, guidance, coaching, choreography, progress, keepsake, troupe |
-| State | screen, session, shelf, hand, spotlight, workshop, arranging, commands, festival, band |
+| Homemade dances | linkage, leeway, square, draft, homemade, address |
+| Other plain functions | dance, layout, magnet, arrows, picking, placing, report, advice, guidance, coaching, choreography, progress, keepsake, unsaved, troupe |
+| State | screen, session, scorebook, shelf, locker, saving, hand, keyboard, spotlight, workshop, arranging, commands, festival, band |
 | Views | app, board, scenery, dancers, links, finale, panel, checklist, stars, share, rename, chooser, help, bad_link |
 | The workshop's views | drafting_board, workbench, scrambling |
 
-The page uses Stet's look, icons, dialogs, shortcuts and extra/undo. It leaves these parts:
+The page uses Stet's look, icons, dialogs, shortcuts and extra/undo, and a toast for a failed save. It leaves these parts:
 
 - extra/data_table, since the checklist is a short list and the encores and homemade dances are grids of buttons, each in a fixed order with nothing to sort, filter or select.
 - extra/zoomable and extra/gestures, which pan and zoom a whole picture. Here a drag moves one piece, and the square is always in view.
-- Toasts and tooltips. A refusal is shown in the advice box, where it can't cover the square and a finger doesn't need to hover. Rename's is shown under its field.
+- Toasts and tooltips, for refusals. One is shown in the advice box, where it can't cover the square and a finger doesn't need to hover. Rename's is shown under its field.
 - widgets/tabs, for the workshop's two steps, since the second is reached only by going on from the first.
+- storage.slot, for the numbered dances and the draft. After a failed save it keeps the refused value and stops hearing other tabs, so they use locker.stet, with the same keys.
 - storage.records, for homemade dances. It's read only after the page has opened, and the game takes up its save at once. Each has a key of its own in plain storage instead.

@@ -1,5 +1,7 @@
 # Reviews
 
+Bugs 1 to 5 below have since been fixed, and README.md gives the owner's decisions.
+
 ## 2027-01-09, after Rename
 
 I read the rules, the state and the main views, and tried the built site in Chromium. There are two bugs. Both lose stars, and both need two tabs and a browser whose storage is or was full, so they'll be rare.
