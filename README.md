@@ -2,7 +2,7 @@
 
 A puzzle for the browser. At a summer festival, dancers join hands in rings, and a ring's size depends on how many they are. Move rings and dancers until every ring just touches its partners and hits nothing. Then dusk falls, the rings turn against each other like gears, and the whole square turns with them.
 
-There are twelve named dances, and then encores up to number 9999. No two have the same solution, except that encore 39 is dance 5. An address such as `/?dance=517` gives a friend the same square. In the workshop you can make a dance of your own, and send that too. Progress is kept in the browser.
+There are twelve named dances, and then encores up to number 9999. An address such as `/?dance=517` gives a friend the same square. In the workshop you can make a dance of your own, and send that too. Progress is kept in the browser.
 
     stet run --watch    # serves it at http://127.0.0.1:8080
     stet test           # needs Node 22.15 or later, and Chromium
@@ -21,8 +21,6 @@ It's written in Stet, whose pages are experimental. It has been tried only in Ch
 | See who partners whom | Point at or tap a ring, or a row of the checklist | Tab to it |
 | Let go | Tap the ground | Escape |
 
-A dance earns a star for finishing, one for taking no hints, and one for moving no more dancers than par. Par is what the maker's own solution takes, so it can sometimes be beaten.
-
 ## The workshop
 
 "Make a dance", in All dances, opens your draft. "Remix", on a won dance, replaces the draft with your winning square, and Undo brings the old one back.
@@ -38,102 +36,82 @@ A dance earns a star for finishing, one for taking no hints, and one for moving 
 | Change a ring's dancers or maypole | Tap it, and use the controls beside the square | Plus, minus and M, or Enter and then those controls |
 | Remove one | Tap it, and press Remove | Delete |
 
-"Rename", beside the title of any homemade dance, gives it a new title and so a new address, and keeps your progress. Enter or Save renames it, and Escape or Cancel changes nothing.
+"Rename", beside the title of any homemade dance, gives it a new title and so a new address, and keeps your progress.
 
-## The rules
+## Rules that must always hold
 
-From the brief:
+1. The number of dancers in a dance never changes.
+2. A ring's size follows from its count alone. Its radius is 28 cm, plus 20 cm for each dancer.
+3. Two rings touch when the gap between them is from 0 to 20 cm. That one tolerance is drawn as a pale band around each ring, and on each gauge in the checklist.
+4. No dance asks for an odd cycle of partners, since partners turn opposite ways and would jam.
+5. Every dance that opens, whatever its address says, can be won in par and can't be won by dragging alone.
+6. A dance's number or address gives everyone the same square, in every release.
+7. Saved best stars never go down, and a failed save never leads a tab to erase what another tab has saved.
+8. Damage to a save costs only the part that's damaged. Nothing that's made or opened costs another dance its square or stars.
 
-- The number of dancers never changes.
-- A ring's size follows from its count alone. Its radius is 28 cm, plus 20 cm for each dancer.
-- Partners touch when the gap between them is from 0 to 20 cm. That one tolerance is drawn as a pale band around each ring, and on each gauge in the checklist.
-- No ring may overlap the tower or another ring.
-- No dance asks for an odd cycle of touching rings.
+## The other rules
 
-From the owner:
+### Winning
 
-- Damage to a save costs only the part that's damaged. A bad attempt starts that dance afresh and keeps its stars, bad stars count as none, and a bad "last played" counts as dance 1. Only a save that can't be read at all starts everything afresh.
-- An arrow key never moves a ring against the arrow, into the houses or further into them. A step that would cross a wall stops at it. If the ring already meets or crosses that wall, the key does nothing.
-- Start over after a win begins a fresh attempt with no hints. Undo leads back through that attempt's moves to the win, with the rings, score, hints and stars that it had.
-- A won square offers no Undo or Redo. A reload, another dance, a visit to the workshop or another tab's move ends Undo. The open dance's own tile in All dances just closes the list.
-- "All dances" lists under "Your encores" each encore that has a star, a hint that still counts, or a square or score that differs from its start, lowest number first.
-- Random encore can give every number from 13 to 9999, and no other. Every number keeps its square, so the page doesn't promise that an encore is new.
-- A replay can earn the star for no hints.
-- Dancers in a loop of rings needn't meet exactly at each clap.
-- A player who edits their own save may award themselves stars.
-- Pointing at, holding, tapping or focusing a ring picks out its partners and its rows in the checklist, and draws its cords on top. Pointing at or tapping a row does that for its pair.
-- Straight after a click or tap, a piece's keys act only on the one that's marked as chosen, in play and in both steps of the workshop.
+- A dance is won once the last move is let go, by any arrangement in which partners touch, other rings don't, and no ring overlaps anything or runs into the houses.
+- A ring has 4 to 12 dancers. One at a maypole can be resized but not moved, and every dance starts with two partners at maypoles who are apart or overlapping.
+- A dance earns a star for finishing, one for taking no hints, and one for moving no more dancers than par. Par is how many dancers must change rings to reach the maker's solution, so it can sometimes be beaten.
+- Hints count until the dance is won, even after Start over. Start over after a win begins a fresh attempt with no hints, which can earn that star.
+- In a loop of rings, dancers needn't meet exactly at each clap.
 
-From the owner, about saving:
+### The pointer and the keys
 
-- A failed save never leads a tab to erase what another tab has saved, and saved best stars never go down.
-- Once there's room, the next move is saved, whatever other tabs have done.
-- Where an unsaved change meets one that another tab has since saved, to the same dance or the draft, the saved one stands, and the better stars are kept.
-- If a win can't be saved, the page says so, even if an earlier notice was dismissed.
-
-From the owner, about homemade dances:
-
-- A finished square has 3 to 10 rings, all linked through partners, and up to eight trees, wells or stalls. Rings that touch are partners. Nothing overlaps anything or runs into the houses, some pair of partners both have maypoles, and there's no odd cycle.
-- "Set the start" is offered only if moving dancers could leave some two partners at maypoles apart or overlapping, so a square that goes on can be finished. Otherwise the page says why, and what to change.
-- A title has up to 30 characters, and is "My dance" if blank. Typing inside a full title drops its last character, and a title may be invisible.
-- The start is the finished square after a player's moves, with some pair of partners at maypoles apart or overlapping. Par is how many dancers must change rings to get back. Changing anything but the title resets the start.
-- Undo and Redo cover every change to the draft, including a Remix, and the draft is kept between visits. Remix doesn't ask, so the old draft is gone once its Undo ends.
-- An address holds the whole dance in at most 600 characters, and gives everyone the same dance, in every release.
-- Whatever its address says, a homemade dance that opens can be won in par, can't be won by dragging alone, and has no odd cycle.
-- An address that's cut short, or holds a dance that the workshop would refuse, says so, offers the last dance, and changes nothing that's saved.
-- Dances that differ in anything each have their own attempt and stars. "All dances" lists each one that was made or opened, once, newest first. After one, Next dance opens "All dances".
-- Nothing that's made or opened, and no damage to a draft or a homemade dance's save, costs another dance's square or stars.
-
-From the owner, about renaming:
-
-- Any homemade dance can be renamed, won or not, and no numbered one. The title follows the workshop's rule, and saving it unchanged does nothing.
-- Renaming changes nothing of a dance but its title. It keeps its square, score, hints, best stars, Undo, Redo and place under "Homemade". It isn't a move, and it leaves the draft alone.
-- The address then carries the new title, and a reload or the bare address resumes the dance under it. The old address gives the old title, as a dance that hasn't been played.
-- If the browser won't store the change, the page says so, and the dance keeps its old title and its progress.
-- If the same dance is already listed under the new title, and has a star, a hint, or a square or score that differs from its start, renaming is refused. If it has none of those, the renamed dance replaces it, and keeps its own place in the list.
-
-Where the brief is silent, I decided that:
-
-- Rings that aren't partners mustn't touch either, since they could be turning the same way.
-- Some rings stand at maypoles, and can be resized but not moved. Every dance starts with two of them who are partners and don't touch, which is what makes the counts matter.
-- A dance's number always means the same square, in every release.
-- A ring has 4 to 12 dancers, and has to stay inside the square and clear of its trees, wells and stalls.
-- A dragged ring is pulled up to 30 cm toward a spot where it fits better. That doesn't loosen the judging. An arrow's step is pulled too, unless Shift is held or a wall cuts it short.
-- Any arrangement that keeps the rules wins, once the last move is let go.
 - Where rings overlap, the pointer takes a ring's middle first, then a dancer, then a floor, then a band.
-- Hints count until the dance is won, even after Start over.
-- Undo remembers 1000 moves. Past the oldest of those, it goes straight to the win that was started over, if there is one.
-- On a slow device, "All dances" opens with the encores that it has found in about half a second, and the rest follow.
-- An address with no number opens the dance that was played last, and then names it, unless it's the first.
-- Two tabs on the same dance share one attempt, with its hints. A move in one shows in the other, and clears the other's Undo. The best stars are always kept.
-- What was tapped or focused stays picked out until the ground is tapped, Escape is pressed or the focus moves on. A picked cord that would hide a shorter one bows aside.
-- In play, the keys act on the ring that was pressed last, whose partners are picked out. After a tap that sends a dancer, that's the ring that took them. After a press on the ground, they act on none.
+- Straight after a click or tap, the keys act only on the piece that it marked as chosen, in play and in both steps of the workshop. After a tap that sends a dancer, that's the ring that took them, though the giver stays highlighted. After a press on the ground, it's none.
+- Pointing at, holding, tapping or focusing a ring picks out its partners and its rows in the checklist, and draws its cords on top. A row does that for its pair. What was tapped or focused stays picked out until the ground is tapped, Escape is pressed or the focus moves on. A picked cord that would hide a shorter one bows aside.
+- An arrow never moves a ring against the arrow, into the houses or further into them. A step stops at a wall, and does nothing if the ring already meets or crosses that wall.
+- A magnet pulls a dragged ring up to 30 cm toward a spot where it fits better, which doesn't loosen the judging. It pulls an arrow's step too, unless Shift is held or a wall cuts the step short.
+- A homemade solution may fit only to the centimeter. So in a homemade dance whose rings all have their finished counts, a ring that fits nowhere within the magnet's reach is pulled to its finished place, if that's within reach.
+- In the workshop's finished square, the magnet pulls a ring toward any other, but never if that would add an overlap. It doesn't pull landmarks.
 
-And for saving, that:
+### Undo
 
-- What the browser won't store is kept until the tab is closed or reloaded. A save that goes through brings all of it along, from any dance and the draft.
-- Another tab's move, hint or renaming is a change to a dance, and just opening it isn't. When a win gives way to such a change, its stars are saved at once if there's room. After a renaming, they stay with the old title.
-- A move that's made on an unsaved square gives way with it, if another tab has saved a change that this one hasn't yet heard of.
-- The notice of a failed save goes once the numbered dances and the draft are saved. If it's dismissed, it comes back for a win, or for a failure after they've been saved. A homemade dance has its own warning, which can't be dismissed.
+- Undo remembers 1000 moves, and a won square offers no Undo or Redo.
+- After a win is started over, Undo leads back through the new attempt, however long it is, to the win with its rings, score, hints and stars.
+- A dance's Undo ends at a reload, another dance, a visit to the workshop, or another tab's move or renaming. The open dance's own tile in All dances just closes the list.
+- The draft's Undo and Redo cover every change to it, and return to the step where the change was made. A burst of typing is one change, and going on or back is none. They last through visits to dances, and end at a reload or another tab's change to the draft.
 
-And for homemade dances, that:
+### Addresses and the list of dances
 
-- A new ring has 7 dancers. Whatever is added goes where there's most room.
-- A new tree's radius is 100 cm, and a well's or a stall's 70. Remix keeps the sizes that it finds, so an address may have trees of 80 to 119 cm and the others of 60 to 79, and no other size.
-- In the finished square, the magnet pulls a ring toward any other, but never if that would add an overlap. It doesn't pull landmarks.
-- A homemade solution may fit only to the centimeter. So once every ring has its finished count, one that fits nowhere within the magnet's reach is pulled to its finished place, if that's within reach. Numbered dances keep the magnet that they had.
-- A title's characters are Unicode code points, so a flag or a joined emoji counts as several. Remix leaves the title blank.
-- The draft opens at the step where it was left, or at the first if its square can't go on. Going on or back isn't a step to undo, and a burst of typing is one step. Undo returns to the step where the change was made.
-- The draft's Undo lasts through visits to dances, and ends at a reload or another tab's change to the draft. Two tabs share one draft.
-- Damage to a draft costs only the damaged ring, landmark, title or start. A lost ring takes the start with it.
-- "Newest" is by when a dance was first made or opened in this browser. Opening one counts as playing it last.
-- If the browser won't store a homemade dance, it still plays, and the page says so. All saves share the browser's 5 MB or so, and a homemade dance takes under 1 KB.
+- Random encore can give every number from 13 to 9999, and no other. No two numbers have the same solution, except that encore 39 is dance 5, so the page doesn't promise that an encore is new.
+- An address with no dance opens the one that was played last, and then names it, unless it's dance 1. Opening or renaming a homemade dance counts as playing it.
+- A homemade dance's address holds all of it in at most 600 characters. One that's cut short, or holds a dance that the workshop would refuse, says so, offers the last dance and changes nothing that's saved.
+- A dance has been *played* if it has a star, a hint that still counts, or a square or score that differs from its start.
+- All dances lists the encores that have been played under "Your encores", lowest number first. On a slow device, it opens with those that it has found in about half a second, and the rest follow.
+- It lists each homemade dance once under "Homemade", newest first by when it was first made or opened in this browser. After a homemade dance, Next dance opens that list.
 
-And for renaming, that:
+### The workshop
 
-- The field is in a dialog, and a press outside that cancels. After a refusal it stays open, with what was typed.
-- Another tab that's showing the dance keeps the old title, goes back to the start and loses its Undo. The old title is listed again only once it's opened or played.
-- Renaming a dance counts as playing it last.
+- A finished square has 3 to 10 rings, all linked through partners, and up to eight trees, wells or stalls. Rings that touch are partners. Nothing overlaps anything or runs into the houses, and there's no odd cycle.
+- "Set the start" is offered only for such a square, and only if moving dancers could leave some two partners at maypoles apart or overlapping, so a square that goes on can be finished. Otherwise the page says why, and what to change.
+- The start is the finished square after a player's moves. Changing anything but the title resets it.
+- A new ring has 7 dancers, a new tree has a radius of 100 cm, and a new well or stall has one of 70. Whatever is added goes where there's most room.
+- Remix replaces the draft without asking, so the old one is gone once its Undo ends. It leaves the title blank and keeps the sizes that it finds, so an address may have trees of 80 to 119 cm and wells and stalls of 60 to 79, and no other size.
+- The draft is kept between visits. It opens at the step where it was left, or at the first if its square can't go on.
+
+### Titles and renaming
+
+- A title has up to 30 Unicode code points, so a flag or a joined emoji counts as several. Typing inside a full title drops its last character. A blank title is "My dance", and an invisible one is allowed.
+- Any homemade dance can be renamed, won or not, and no numbered one. In Rename's dialog, Enter or Save renames it. Escape, Cancel, a press outside or saving the same title changes nothing.
+- Renaming changes only the title, and so the address, where a reload resumes the dance. It isn't a move, and the dance keeps its square, score, hints, best stars, Undo, Redo and place in the list. The draft is left alone.
+- The old address gives the old title as a dance that hasn't been played, which is listed again only once it's opened or played. Another tab that's showing it keeps that title and goes back to the start.
+- Renaming is refused if the browser won't store it, or if the same dance has been played under the new title. The dialog then says so and stays open with what was typed, and nothing changes. A copy that hasn't been played is replaced.
+
+### Saving
+
+- Dances that differ in anything each have their own attempt and stars. All saves share the browser's 5 MB or so, and a homemade dance takes under 1 KB.
+- Two tabs share one draft, and one attempt at each dance with its hints, so a change in one shows in the other.
+- What the browser won't store still plays, and is kept until the tab is closed or reloaded. Once there's room, the next move is saved whatever other tabs have done, and brings along all that was waiting, from any dance and the draft.
+- The exception is that an unsaved change gives way to one that another tab has since saved, to the same dance or the draft. So does a move that's made on top of it before this tab has heard. A move, a hint or a renaming is such a change, and just opening a dance isn't.
+- When a win gives way, the better stars are kept, and saved at once if there's room. After a renaming, they stay with the old title.
+- A notice tells of a failed save, until the numbered dances and the draft are saved. If it's dismissed, it comes back for a win that can't be saved, or for a failure after they've been saved. A homemade dance has its own warning, which can't be dismissed.
+- A damaged attempt starts that dance afresh and keeps its stars, damaged stars count as none, and a damaged "last played" counts as dance 1. A draft loses only the damaged ring, landmark, title or start, and a lost ring takes the start with it. Only a save that can't be read at all starts afresh.
+- A player who edits their own save may award themselves stars.
 
 ## What's proved
 
