@@ -1,7 +1,6 @@
-import ./game { Game }
 import ./judge { Pair }
 import ./program { DanceNumber }
-import ./samples { five_in_a_loop, garland, prop_at, ring_at, six_for_june }
+import ./samples { five_in_a_loop, garland, prop_at, ring_at, six_for_june, solved }
 
 // These two were written by another program, from the format's description. If their tests fail,
 // links that have been sent would break, so mend the code and leave them alone.
@@ -29,9 +28,9 @@ test "a code from the first release gives the dance that it always did" {
 }
 
 fn remade(number: DanceNumber, title: Title) -> Homemade {
-  puzzle = program.puzzle(number)
-  won = Game.resume(puzzle, puzzle.solution, 0) else panic("it's the solution")
-  Homemade.of(title, Square.of(won.layout()), puzzle.start) else panic("the workshop refused it")
+  won = solved(number)
+  Homemade.of(title, Square.of(won.layout()), won.puzzle.start)
+    else panic("the workshop refused it")
 }
 
 test "any numbered dance can be made by hand, under any title, and read back" (

@@ -1,18 +1,9 @@
-import json
-import test_tabs { BrowserTab, css, open_blank_tab, open_tab }
-import ./draft { Draft }
-import ./making { put_ring, open_workshop, pairs, reasons, toggle_maypoles }
+import test_tabs { BrowserTab, css, open_tab }
+import ./making { open_square, open_workshop, pairs, put_ring, reasons, toggle_maypoles }
 import ./playing { center, counts, drag, hold, is_near, ring, tap_rings }
 import ./samples { garland, loop_places }
 
 with test_tabs
-
-fn open_garland() -> BrowserTab {
-  tab = open_blank_tab()
-  tab.store(:local, "drum-tower-draft", json.encode(Draft.of(garland())))
-  tab.visit("/?workshop")
-  tab
-}
 
 test "a first draft has only the tower" {
   tab = open_tab("/")
@@ -61,7 +52,7 @@ test "there are at most ten rings and eight landmarks, and 4 to 12 dancers in a 
 }
 
 test "a landmark that's dragged onto a ring is marked and named" {
-  tab = open_garland()
+  tab = open_square(garland())
   tab.click("Add a well")
   hold(tab, (-710, -710), (500, 0))
   expect reasons(tab) == ["Poppy overlaps Well 1."] and tab.count(css(".crowded")) == 2
@@ -73,7 +64,7 @@ test "a landmark that's dragged onto a ring is marked and named" {
 }
 
 test "a drag that's interrupted changes nothing" {
-  tab = open_garland()
+  tab = open_square(garland())
   hold(tab, (346, 0), (600, 600))
   expect is_near(center(tab, "poppy"), (600, 600)) and pairs(tab).size == 4
   tab.press("escape")
@@ -87,7 +78,7 @@ test "a drag that's interrupted changes nothing" {
   expect center(tab, "poppy") == (346, 0) and tab.is_disabled("Undo")
 }
 
-fn shown(tab: BrowserTab) -> (Text, (Int, Int), Int, Int, Text) {
+fn draft_shown(tab: BrowserTab) -> (Text, (Int, Int), Int, Int, Text) {
   (
     counts(tab),
     center(tab, "poppy"),
@@ -98,8 +89,8 @@ fn shown(tab: BrowserTab) -> (Text, (Int, Int), Int, Int, Text) {
 }
 
 test "Undo and Redo cover every change, and a burst of typing is one" {
-  tab = open_garland()
-  var states = List.filled(1, shown(tab))
+  tab = open_square(garland())
+  var states = List.filled(1, draft_shown(tab))
   for step in 0..7 {
     match step {
       0 => drag(tab, (346, 0), (600, 0))
@@ -111,19 +102,19 @@ test "Undo and Redo cover every change, and a burst of typing is one" {
       else => tab.click("Add a ring")
     }
 
-    states.push(shown(tab))
+    states.push(draft_shown(tab))
   }
 
   expect Set.of(states).size == 8
   for state in reverse states[..7] {
     tab.press("ctrl+z")
-    expect shown(tab) == state
+    expect draft_shown(tab) == state
   }
 
   expect tab.is_disabled("Undo")
   for state in states[1..] {
     tab.click("Redo")
-    expect shown(tab) == state
+    expect draft_shown(tab) == state
   }
 }
 
@@ -136,7 +127,7 @@ test "a title stops at 30 characters, however many bytes they take" {
 }
 
 test "two tabs share the draft, and a change in one ends the other's drag and Undo" {
-  (tab, twin) = (open_garland(), open_tab("/?workshop"))
+  (tab, twin) = (open_square(garland()), open_tab("/?workshop"))
   tab.press_in(ring("poppy"), "=")
   expect counts(twin) == "8 7 7 7 7 7" and tab.is_enabled("Undo")
   hold(tab, (173, -300), (600, -600))

@@ -1,25 +1,21 @@
-import test_tabs { BrowserTab, css, open_tab }
+import test_tabs { css, open_tab }
 import ./address
-import ./playing { counts, link_to, solve_first_dance, stars }
+import ./playing { counts, everything_stored, june, solve_first_dance, stars }
 import ./samples { five_in_a_loop, garland, six_for_june }
 
 with test_tabs
 
-fn all_that_is_saved(tab: BrowserTab) -> List<(Text, Text?)> {
-  tab.stored_keys(:local).map(key => (key, tab.stored(:local, key)))
-}
-
 test "an address that holds no dance says so, changes nothing, and offers the last dance" {
   tab = open_tab("/")
   solve_first_dance(tab)
-  before = all_that_is_saved(tab)
-  june = link_to(six_for_june())
+  before = everything_stored(tab)
+  whole = june()
   var loop_start = five_in_a_loop().rings(), too_many = copy six_for_june().puzzle.start
   (loop_start[0].dancers, loop_start[2].dancers) = (8, 12)
   too_many[5].dancers = 8
   links: List<Text> = [
-    june[..june.size - 1],
-    june[..june.size - 10],
+    whole[..whole.size - 1],
+    whole[..whole.size - 10],
     "/?h=",
     "/?h",
     "/?dance=2&h=%FF",
@@ -32,7 +28,7 @@ test "an address that holds no dance says so, changes nothing, and offers the la
     expect tab.is_visible("This link doesn't hold a dance.") and tab.is_visible("First Steps")
     expect tab.count(css(".ring")) == 0
       and tab.address() == link
-      and all_that_is_saved(tab) == before
+      and everything_stored(tab) == before
   }
 
   tab.click("Open my last dance")
@@ -40,8 +36,8 @@ test "an address that holds no dance says so, changes nothing, and offers the la
 }
 
 test "the last dance may be homemade" {
-  tab = open_tab(link_to(six_for_june()))
+  tab = open_tab(june())
   tab.visit("/?h=AE")
   tab.click("Open my last dance")
-  expect tab.texts(css("h2")) == ["Six for June"] and tab.address() == link_to(six_for_june())
+  expect tab.texts(css("h2")) == ["Six for June"] and tab.address() == june()
 }

@@ -2,7 +2,7 @@ import json
 import test_tabs { css, open_blank_tab, open_tab }
 import ./homemade { Homemade }
 import ./measuring { measure_in }
-import ./playing { choose, counts, link_to, score, send, solve_june, stars, tap_rings }
+import ./playing { choose, counts, june, link_to, score, send, solve_june, stars, tap_rings }
 import ./progress { Progress }
 import ./samples { six_for_june }
 
@@ -120,27 +120,27 @@ test "each homemade dance is listed once, newest first, with its own best stars"
   tab.click("Open my last dance")
   tab.click("All dances")
   expect not tab.is_visible("Homemade")
-  for title in ["B", "C", "A"] { tab.visit(link_to(six_for_june(title: title))) }
-  tab.visit(link_to(six_for_june(title: "C")))
+  for title in ["B", "C", "A"] { tab.visit(june(title: title)) }
+  tab.visit(june(title: "C"))
   solve_june(tab)
   tab.click("Start over")
   tab.click("All dances")
   expect tab.is_visible("Homemade") and tab.texts(css(".homemade .title")) == ["A", "C", "B"]
   expect tab.count(css(".homemade .earned")) == 3 and tab.is_visible("C, 3 of 3 stars")
   expect tab.texts(css("[aria-current=true] .title")) == ["C"]
-  open_tab(link_to(six_for_june(title: "D"))).close()
+  open_tab(june(title: "D")).close()
   expect tab.texts(css(".homemade .title")) == ["D", "A", "C", "B"]
   tab.click("B, 0 of 3 stars")
-  expect tab.texts(css("h2")) == ["B"] and tab.address() == link_to(six_for_june(title: "B"))
+  expect tab.texts(css("h2")) == ["B"] and tab.address() == june(title: "B")
 }
 
 test "dances with one title are told apart, and a damaged key hides no other" {
-  june = six_for_june()
-  var start = copy june.puzzle.start
+  first = six_for_june()
+  var start = copy first.puzzle.start
   start[4].center.y -= 1
-  tab = open_tab(link_to(june))
+  tab = open_tab(link_to(first))
   solve_june(tab)
-  tab.visit(link_to(Homemade.of(june.title, june.square, start) else panic("it's valid")))
+  tab.visit(link_to(Homemade.of(first.title, first.square, start) else panic("it's valid")))
   tab.store(:local, shelf.prefix + "AEDA", "")
   tab.click("All dances")
   expect counts(tab) == "5 7 7 9 7 7" and tab.count(css(".homemade li")) == 2
@@ -149,7 +149,7 @@ test "dances with one title are told apart, and a damaged key hides no other" {
 }
 
 test "a homemade dance's own tile just closes the list, and Undo still brings back its win" {
-  tab = open_tab(link_to(six_for_june()))
+  tab = open_tab(june())
   solve_june(tab)
   tab.click("Start over")
   choose(tab, "Six for June, 3 of 3 stars")

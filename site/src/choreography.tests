@@ -1,9 +1,5 @@
 import ./program { DanceNumber }
-
-fn solved(number: DanceNumber) -> Game {
-  puzzle = program.puzzle(number)
-  Game.resume(puzzle, puzzle.solution, 0) else panic("a solution is a rearrangement")
-}
+import ./samples { solved }
 
 test "partners turn opposite ways, and their dancers pass at the same speed" (number: DanceNumber) {
   game = solved(number)

@@ -6,7 +6,7 @@ import ./address
 import ./draft { Draft }
 import ./geometry { Point }
 import ./keepsake { Keepsake }
-import ./playing { center, counts, drag, is_near, link_to, point, solve_june }
+import ./playing { center, click_at, counts, drag, is_near, june, point, solve_june }
 import ./progress { Attempt }
 import ./samples { garland, prop_at, six_for_june }
 import ./shelf
@@ -14,14 +14,8 @@ import ./troupe
 
 with test_tabs
 
-fn click_at(tab: BrowserTab, x: Int, y: Int) {
-  point(tab, x, y)
-  tab.pointer_down()
-  tab.pointer_up()
-}
-
 fn remix_june() -> BrowserTab {
-  tab = open_tab(link_to(six_for_june()))
+  tab = open_tab(june())
   solve_june(tab)
   tab.click("Remix")
   tab
@@ -66,7 +60,7 @@ test "at the rim of two rings that touch, Delete removes the one that the panel 
 }
 
 test "in play, an arrow moves the ring that was clicked" {
-  tab = open_tab(link_to(six_for_june()))
+  tab = open_tab(june())
   drag(tab, (-173, -300), (-400, -130))
   fern = center(tab, "fern")
   click_at(tab, -346, 0)
@@ -124,7 +118,7 @@ fn open_crowded(scene: Scene, edit rng: random.Rng) -> BrowserTab {
   }))
 
   tab.store(:local, "drum-tower-draft", json.encode(draft))
-  tab.visit(if scene == :playing { link_to(six_for_june()) } else { "/?workshop" })
+  tab.visit(if scene == :playing { june() } else { "/?workshop" })
   tab
 }
 

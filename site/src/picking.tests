@@ -13,8 +13,8 @@ test "a dancer is found at their own place, and nobody between places or in the 
 
 // Rings often overlap at the start of a dance, and always touch at its end.
 fn start_and_end(number: DanceNumber) -> List<Game> {
-  puzzle = program.puzzle(number)
-  [Game(puzzle), Game.resume(puzzle, puzzle.solution, 0) else panic("it's the solution")]
+  won = samples.solved(number)
+  [Game(won.puzzle), won]
 }
 
 fn middle_of(ring: Ring) -> Spot { Spot { x: ring.center.x, y: ring.center.y } }

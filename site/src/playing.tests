@@ -2,8 +2,9 @@
 import test_tabs { BrowserTab, css }
 import ./address
 import ./game { Game }
-import ./homemade { Homemade }
+import ./homemade { Homemade, Title }
 import ./program
+import ./samples { six_for_june }
 import ./troupe
 
 pub fn point(tab: BrowserTab, x: Int, y: Int) { tab.point_at(css(".board"), F64(x), F64(y)) }
@@ -20,13 +21,17 @@ pub fn drag(tab: BrowserTab, from: (Int, Int), to: (Int, Int)) {
   tab.pointer_up()
 }
 
+pub fn click_at(tab: BrowserTab, x: Int, y: Int) {
+  point(tab, x, y)
+  tab.pointer_down()
+  tab.pointer_up()
+}
+
 // Taps each of the named rings in turn.
 pub fn tap_rings(tab: BrowserTab, names: Str) {
   for name in names.words() {
     (x, y) = center(tab, name)
-    point(tab, x, y)
-    tab.pointer_down()
-    tab.pointer_up()
+    click_at(tab, x, y)
   }
 }
 
@@ -74,11 +79,13 @@ pub fn score(tab: BrowserTab) -> Text { tab.texts(css(".score dd")).join(" ") }
 
 pub fn link_to(dance: Homemade) -> Text { "/?h={address.code_of(dance)}" }
 
-// Solves samples.six_for_june in par, from its start.
+pub fn june(title: Title = "Six for June") -> Text { link_to(six_for_june(title: title)) }
+
+// Solves June in par, from its start.
 pub fn solve_june(tab: BrowserTab) { tap_rings(tab, "iris poppy poppy") }
 
 pub fn stars(tab: BrowserTab) -> Int { tab.count(css(".advice .earned")) }
-
+pub fn hints(tab: BrowserTab) -> Int { tab.count(css(".chalk")) }
 pub fn heading(tab: BrowserTab) -> Text { tab.texts(css("hgroup h2")).join("") }
 
 pub fn rename_to(tab: BrowserTab, title: Str) {
@@ -118,9 +125,7 @@ pub fn play_solution(tab: BrowserTab, dance: program.DanceNumber) {
     for from, spare in solution {
       while game.rings[to].dancers < wanted.dancers and game.rings[from].dancers > spare.dancers {
         game.send_dancer(from, to)
-        tab.press_in(ring(troupe.of(from).name), "enter")
-        tab.press_in(ring(troupe.of(to).name), "enter")
-        tab.press("escape")
+        send(tab, troupe.of(from).name, troupe.of(to).name)
       }
     }
   }
@@ -135,4 +140,8 @@ pub fn play_solution(tab: BrowserTab, dance: program.DanceNumber) {
       }
     }
   }
+}
+
+pub fn everything_stored(tab: BrowserTab) -> List<(Text, Text?)> {
+  tab.stored_keys(:local).map(key => (key, tab.stored(:local, key)))
 }

@@ -1,17 +1,12 @@
-import test_tabs { BrowserTab, css, open_blank_tab, open_tab }
+import test_tabs { css, open_blank_tab, open_tab }
 import ./making { open_workshop, scramble_garland }
 import ./playing {
-  counts, enter, heading, link_to, listed, rename_to, ring, score, solve_june, stars, tap_rings,
+  counts, enter, everything_stored, heading, june, link_to, listed, rename_to, ring, score,
+  solve_june, stars, tap_rings,
 }
-import ./samples { six_for_june }
+import ./samples
 
 with test_tabs
-
-fn june(title: Title = "Six for June") -> Text { link_to(six_for_june(title: title)) }
-
-fn everything_stored(tab: BrowserTab) -> List<(Text, Text?)> {
-  tab.stored_keys(:local).map(key => (key, tab.stored(:local, key)))
-}
 
 test "a renamed dance keeps its square, score, hints, Undo and Redo" {
   tab = scramble_garland()

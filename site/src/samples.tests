@@ -1,7 +1,9 @@
 // A small puzzle and some squares, worked out by hand, for the tests of several modules.
+import ./game { Game }
 import ./geometry { Circle, Coordinate, Point }
 import ./homemade { Homemade, Title }
 import ./judge { Landmark, Obstacle, Pair, Plan }
+import ./program { DanceNumber }
 import ./puzzle { Puzzle, Role }
 import ./ring { Count, Ring, transfer }
 import ./square { Prop, Square, Station }
@@ -69,4 +71,10 @@ pub fn tight_squeeze() -> Homemade {
   start = [ring_at(-502, 500, 5), solution[1], ring_at(401, -333, 5), solution[3]]
   stations = List.filled_by(4, i => Station { ring: solution[i], has_maypole: i != 2 })
   Homemade.of("Tight", Square { stations }, start) else panic("it's valid")
+}
+
+// A numbered dance, as the maker solved it.
+pub fn solved(number: DanceNumber) -> Game {
+  puzzle = program.puzzle(number)
+  Game.resume(puzzle, puzzle.solution, 0) else panic("it's the solution")
 }

@@ -3,17 +3,15 @@ import random
 import test_tabs { BrowserTab, css, open_tab, role }
 import ./address
 import ./keepsake { Keepsake }
+import ./moves { Move, make_move, shown }
 import ./playing {
-  choose, counts, heading, link_to, listed, rename_to, score, send, solve_first_dance, solve_june,
-  stars,
+  choose, counts, heading, hints, june, listed, rename_to, score, send, solve_first_dance,
+  solve_june, stars,
 }
 import ./progress { Progress }
 import ./samples { six_for_june }
 
 with test_tabs
-
-fn june() -> Text { link_to(six_for_june()) }
-fn hints(tab: BrowserTab) -> Int { tab.count(css(".chalk")) }
 
 fn while_full(tab: BrowserTab, play: fn()) {
   tab.set_storage_full(true)
@@ -47,7 +45,7 @@ test "renaming after a failed save keeps another tab's win" {
 }
 
 test "renaming after a failed save doesn't replace a copy that another tab has won" {
-  tab = open_tab(link_to(six_for_june(title: "Six for Jume")))
+  tab = open_tab(june(title: "Six for Jume"))
   while_full(tab, () => {
     tab.visit(june())
     choose(tab, "Six for Jume, 0 of 3 stars")
@@ -188,13 +186,6 @@ table Place | link: Text   | title: Str {
   workshop  | "/?workshop" | ""
 }
 
-// What a tab shows of a dance or the draft.
-fn shown(tab: BrowserTab) -> Text {
-  places = tab.count(css(".ring"))
-  last = if places > 2 { playing.center(tab, "broom") } else { (0, 0) }
-  "{counts(tab)}, Broom at {last.0} {last.1}, score {score(tab)}, {hints(tab)} hints"
-}
-
 fn stored_stars(tab: BrowserTab, place: Place) -> Int {
   numbered = Progress.from_save(tab.stored(:local, "drum-tower") else "") else Progress {}
   june_key = "drum-tower-homemade/{address.code_of(six_for_june())}"
@@ -242,29 +233,22 @@ fn Model.reload(edit self, tab: Int) {
   @won.retain((key, _) => key.0 != tab)
 }
 
-type Move = press(button: Text) | send(from: Text, to: Text) | drag_broom_home
-
 // A move, or all of those that win the dance.
 fn draw_moves(edit rng: random.Rng, place: Place) -> List<Move> {
   match (place, rng.below(6)) {
     (:workshop, 0 | 1) => [:press("Undo")]
     (:workshop, _) => [:press("Add a ring")]
-    (:june, 0 | 1) => [:press("Start over"), :send("iris", "poppy"), :send("iris", "poppy")]
+    (:june, 0 | 1) => [
+      :press("Start over"), :send_by_keys("iris", "poppy"), :send_by_keys("iris", "poppy"),
+    ]
     (:first, 0 | 1) => [
-      :press("Start over"), :send("broom", "poppy"), :send("broom", "lupin"), :drag_broom_home,
+      :press("Start over"), :send_by_keys("broom", "poppy"), :send_by_keys("broom", "lupin"),
+      :drag_broom_home,
     ]
     (_, 2) => [:press("Hint")]
     (_, 3) => [:press("Undo")]
     (_, 4) => [:press("Start over")]
-    else => [:send("lupin", "broom")]
-  }
-}
-
-fn make_move(tab: BrowserTab, move: Move) {
-  match move {
-    :press(button) => if tab.is_visible(button) and tab.is_enabled(button) { tab.click(button) }
-    :send(from, to) => send(tab, from, to)
-    :drag_broom_home => playing.drag(tab, (428, 325), (-84, -429))
+    else => [:send_by_keys("lupin", "broom")]
   }
 }
 
@@ -304,6 +288,10 @@ fn play_at_random(seed: u64) {
         if place != :workshop { model.play(who, place, model.shown(who, place), 0) }
       }
       else => for move in draw_moves(edit rng, places[who]) {
+        if move is :press(button) and not (tab.is_visible(button) and tab.is_enabled(button)) {
+          continue
+        }
+
         before = shown(tab)
         make_move(tab, move)
         if shown(tab) != before { model.play(who, places[who], shown(tab), stars(tab)) }

@@ -3,9 +3,9 @@ import ./making {
   open_square, open_workshop, pairs, put_ring, reasons, scramble_garland, toggle_maypoles,
 }
 import ./playing {
-  advice, center, counts, drag, gaps, is_near, link_to, ring, score, solve_june, tap_rings,
+  advice, center, counts, drag, gaps, is_near, june, ring, score, solve_june, tap_rings,
 }
-import ./samples { garland_places, ring_at, six_for_june, square_with }
+import ./samples { garland_places, ring_at, square_with }
 
 with test_tabs
 
@@ -83,12 +83,12 @@ test "a new title makes another dance, with the same start and stars of its own"
   tap_rings(tab, "poppy iris iris")
   tab.type("Title", "Six for June")
   tab.click("Finish")
-  expect tab.address() == link_to(six_for_june())
+  expect tab.address() == june()
   solve_june(tab)
   open_workshop(tab)
   tab.type("Title", title)
   tab.click("Finish")
-  expect tab.address() == link_to(six_for_june(title: title)) and tab.texts(css("h2")) == [title]
+  expect tab.address() == june(title: title) and tab.texts(css("h2")) == [title]
   expect counts(tab) == "5 7 7 9 7 7"
   tab.click("All dances")
   expect tab.texts(css(".homemade .title")) == [title, "Six for June"]

@@ -1,9 +1,9 @@
 import json
 import random
 import test_tabs { BrowserTab, css, open_blank_tab, open_tab }
-import ./playing { center, counts, drag, hold, is_near, score, solve_first_dance, tap_rings }
+import ./moves { Move, make_move, random_move, shown }
+import ./playing { center, counts, drag, hold, is_near, june, score, solve_first_dance, tap_rings }
 import ./progress { Progress }
-import ./samples { six_for_june }
 
 with test_tabs
 
@@ -105,42 +105,20 @@ test "a hint in one tab doesn't erase the moves that were made in another" {
   expect counts(first) == "11 6 11" and first.count(css(".chalk")) == 1
 }
 
-type Step = send(from: Text, to: Text) | nudge(key: Text) | press(button: Text)
-
-const steps: List<Step> = [
-  :send("lupin", "poppy"), :send("poppy", "broom"), :nudge("up"), :nudge("shift+left"),
-  :press("Hint"), :press("Undo"), :press("Redo"), :press("Start over"),
-]
-
-fn take_step(tab: BrowserTab, step: Step) {
-  match step {
-    :send(from, to) => {
-      tap_rings(tab, "{from} {to}")
-      tab.press("escape")
-    }
-    :nudge(key) => tab.press_in(playing.ring("broom"), key)
-    :press(button) => tab.click(button)
-  }
-}
-
-fn attempt_shown(tab: BrowserTab) -> (Text, (Int, Int), Text, Int) {
-  (counts(tab), center(tab, "broom"), score(tab), tab.count(css(".chalk")))
-}
-
 test "playing a dance in two tabs comes to the same as playing it in one" {
   set_time_limit(4m)
   tabs = [open_tab("/"), open_tab("/")]
   alone = open_tab("/", browser: "phone")
   var rng = random.new(1)
   for _ in 0..60 {
-    (tab, step) = (tabs[rng.below(2)], steps[rng.below(steps.size)])
-    if step is :press(button) and tab.is_disabled(button) { continue }
-    take_step(tab, step)
-    take_step(alone, step)
-    for either in tabs { expect attempt_shown(either) == attempt_shown(alone) }
+    (tab, move) = (tabs[rng.below(2)], random_move(edit rng))
+    if move is :press(button) and tab.is_disabled(button) { continue }
+    make_move(tab, move)
+    make_move(alone, move)
+    for either in tabs { expect shown(either) == shown(alone) }
   }
 
-  expect attempt_shown(open_tab("/")) == attempt_shown(alone)
+  expect shown(open_tab("/")) == shown(alone)
 }
 
 // None of these is a move, or leads to another dance.
@@ -156,22 +134,22 @@ const asides: List<List<Text>> = [
 test "whatever else is done between moves, Undo and Redo go on as if it hadn't been" {
   set_time_limit(8m)
   var rng = random.new(1)
-  for link in ["/?dance=1", "/?dance=517", playing.link_to(six_for_june())] {
+  for link in ["/?dance=1", "/?dance=517", june()] {
     (tab, steady) = (open_tab(link), open_tab(link, browser: "phone"))
 
     // An encore is listed only while it has been played.
     for either in [tab, steady] { either.click("Hint") }
     for turn in 0..2 * asides.size {
-      step = steps[rng.below(steps.size)]
-      is_blocked = step is :press(button) and steady.is_disabled(button)
+      move = random_move(edit rng)
+      is_blocked = move is :press(button) and steady.is_disabled(button)
       if not is_blocked {
-        for either in [tab, steady] { take_step(either, step) }
+        for either in [tab, steady] { make_move(either, move) }
       }
 
       aside = asides[turn % asides.size]
       if not tab.is_visible(aside[0]) { continue }
       for target in aside { tab.click(target) }
-      expect attempt_shown(tab) == attempt_shown(steady)
+      expect shown(tab) == shown(steady)
       for tool in ["Undo", "Redo"] { expect tab.is_enabled(tool) == steady.is_enabled(tool) }
     }
 
@@ -323,13 +301,13 @@ fn miss_a_save(tab: BrowserTab) {
 test "a save of another dance that's heard of late doesn't end the way back to a win" {
   tab = open_tab("/")
   solve_first_dance(tab)
-  path: List<Step> = [
-    :press("Start over"), :send("lupin", "poppy"), :nudge("up"), :press("Hint"), :press("Undo"),
-    :press("Redo"), :press("Undo"), :press("Undo"), :press("Undo"),
+  path: List<Move> = [
+    :press("Start over"), :send_by_taps("lupin", "poppy"), :nudge_broom("up"), :press("Hint"),
+    :press("Undo"), :press("Redo"), :press("Undo"), :press("Undo"), :press("Undo"),
   ]
-  for step in path {
+  for move in path {
     miss_a_save(tab)
-    take_step(tab, step)
+    make_move(tab, move)
     expect tab.is_visible("Next dance") or tab.is_enabled("Undo")
   }
 

@@ -1,11 +1,10 @@
 import test_tabs { open_tab }
-import ./playing { counts, link_to }
-import ./samples { six_for_june }
+import ./playing { counts, june }
 
 with test_tabs
 
 test "the address that's copied is whole, and is offered only for a homemade dance" {
-  link = link_to(six_for_june())
+  link = june()
   tab = open_tab("{link}&from=a-friend")
   tab.click("Copy address")
   copied = tab.copied() else panic("nothing was copied")

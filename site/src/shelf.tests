@@ -1,11 +1,10 @@
 import test_tabs { BrowserTab, css, open_blank_tab, open_tab }
-import ./playing { advice, counts, link_to, score, solve_first_dance, solve_june, stars, tap_rings }
+import ./playing { advice, counts, june, score, solve_first_dance, solve_june, stars, tap_rings }
 import ./samples { six_for_june }
 
 with test_tabs
 
-fn june() -> Text { link_to(six_for_june()) }
-fn july() -> Text { link_to(six_for_june(title: "Six for July")) }
+fn july() -> Text { june(title: "Six for July") }
 
 test "an address opens its dance, which plays like any other" {
   tab = open_tab(june())
