@@ -1,5 +1,5 @@
 import test_tabs { css, open_tab }
-import ./playing { advice, play_solution, tap_rings }
+import ./playing { advice, counts, gaps, play_solution, stars, tap_rings }
 import ./program
 
 with test_tabs
@@ -30,7 +30,7 @@ test "each named dance can be won on the page, for three stars" {
   for dance in 1..=program.named_dances {
     tab = open_tab("/?dance={dance}")
     play_solution(tab, dance)
-    expect tab.is_visible("The whole square turns!") and tab.count(css(".advice .earned")) == 3
+    expect tab.is_visible("The whole square turns!") and stars(tab) == 3
     tab.close()
   }
 }
@@ -55,7 +55,7 @@ test "the first dance teaches each step in turn" {
 test "the lesson doesn't go on to Broom while Lupin has grown into the tower" {
   tab = open_tab("/")
   tap_rings(tab, "broom lupin lupin broom poppy lupin lupin poppy")
-  expect playing.counts(tab) == "7 12 9" and playing.gaps(tab)[0] == "touching"
+  expect counts(tab) == "7 12 9" and gaps(tab)[0] == "touching"
   expect advice(tab).starts_with("They touch, but Lupin hits the tower.")
 }
 

@@ -1,6 +1,6 @@
 import test_tabs { css, open_tab }
 import ./address
-import ./playing { counts, everything_stored, june, solve_first_dance, stars }
+import ./playing { counts, everything_stored, heading, june, solve_first_dance, stars }
 import ./samples { five_in_a_loop, garland, six_for_june }
 
 with test_tabs
@@ -39,5 +39,5 @@ test "the last dance may be homemade" {
   tab = open_tab(june())
   tab.visit("/?h=AE")
   tab.click("Open my last dance")
-  expect tab.texts(css("h2")) == ["Six for June"] and tab.address() == june()
+  expect heading(tab) == "Six for June" and tab.address() == june()
 }

@@ -2,7 +2,9 @@ import json
 import test_tabs { css, open_blank_tab, open_tab }
 import ./homemade { Homemade }
 import ./measuring { measure_in }
-import ./playing { choose, counts, june, link_to, score, send, solve_june, stars, tap_rings }
+import ./playing {
+  choose, counts, heading, june, link_to, score, send, solve_june, stars, tap_rings,
+}
 import ./progress { Progress }
 import ./samples { six_for_june }
 
@@ -42,8 +44,7 @@ test "twenty presses of Random encore don't all open the same one" {
   tab = open_tab("/")
   var opened = Set<Int>()
   for _ in 0..20 {
-    tab.click("All dances")
-    tab.click("Random encore")
+    choose(tab, "Random encore")
     number = tab.address().strip_prefix("/?dance=")?.to_int() else panic("it has no number")
     expect 13 <= number <= 9999 and tab.is_visible("Dance {number}")
     opened.add(number)
@@ -131,7 +132,8 @@ test "each homemade dance is listed once, newest first, with its own best stars"
   open_tab(june(title: "D")).close()
   expect tab.texts(css(".homemade .title")) == ["D", "A", "C", "B"]
   tab.click("B, 0 of 3 stars")
-  expect tab.texts(css("h2")) == ["B"] and tab.address() == june(title: "B")
+  expect not tab.is_visible("The program")
+  expect heading(tab) == "B" and tab.address() == june(title: "B")
 }
 
 test "dances with one title are told apart, and a damaged key hides no other" {

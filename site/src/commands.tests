@@ -1,6 +1,7 @@
 import test_tabs { BrowserTab, css, open_tab }
 import ./playing {
-  advice, center, counts, drag, hold, is_near, ring, score, solve_first_dance, tap_rings,
+  advice, center, choose, counts, drag, hint_labels, hints, hold, is_near, ring, score,
+  solve_first_dance, stars, tap_rings,
 }
 
 with test_tabs
@@ -36,7 +37,7 @@ test "moving a ring about, by pointer or keyboard, costs no move and no star" {
   expect is_near(center(tab, "broom"), (496, 140)) and score(tab) == "28 0 2"
   drag(tab, center(tab, "broom"), (428, 325))
   solve_first_dance(tab)
-  expect score(tab) == "28 2 2" and tab.count(css(".advice .earned")) == 3
+  expect score(tab) == "28 2 2" and stars(tab) == 3
 }
 
 test "starting over can be undone" {
@@ -60,15 +61,15 @@ test "Undo in the middle of a drag ends the drag" {
 test "each hint chalks one more ring, and following them solves the dance" {
   tab = open_tab("/")
   tab.click("Hint")
-  expect tab.texts(css(".chalk text")) == ["Poppy: 10"]
+  expect hint_labels(tab) == ["Poppy: 10"]
   tab.click("Hint")
   tab.click("Hint")
-  expect tab.texts(css(".chalk text")) == ["Poppy: 10", "Lupin: 9", "Broom: 9"]
+  expect hint_labels(tab) == ["Poppy: 10", "Lupin: 9", "Broom: 9"]
   expect tab.attribute(css(".chalk.troupe-broom"), "transform") == "translate(-84 -429)"
   expect tab.is_disabled("Hint")
   solve_first_dance(tab)
   expect advice(tab) == "You moved 2 dancers, right on par, and took 3 hints."
-  expect tab.count(css(".advice .earned")) == 2 and tab.count(css(".chalk")) == 0
+  expect stars(tab) == 2 and hints(tab) == 0
 }
 
 test "a hint still counts after starting over, but not once the dance has been solved" {
@@ -79,18 +80,18 @@ test "a hint still counts after starting over, but not once the dance has been s
   tap_rings(tab, "lupin poppy lupin poppy lupin poppy")
   solve_first_dance(tab)
   expect advice(tab) == "You moved 4 dancers, 2 over par, and took 1 hint."
-  expect tab.count(css(".advice .earned")) == 1
+  expect stars(tab) == 1
 
   tab.click("Start over")
   expect tab.is_enabled("Undo")
   solve_first_dance(tab)
   expect advice(tab) == "You moved 2 dancers, right on par, and took no hints."
-  expect tab.count(css(".advice .earned")) == 3
+  expect stars(tab) == 3
 }
 
 // The counts, Broom's place, the score, the verdict and the stars.
 fn win_shown(tab: BrowserTab) -> (Text, (Int, Int), Text, Text, Int) {
-  (counts(tab), center(tab, "broom"), score(tab), advice(tab), tab.count(css(".advice .earned")))
+  (counts(tab), center(tab, "broom"), score(tab), advice(tab), stars(tab))
 }
 
 test "Undo brings back a win that was started over, with its hint" {
@@ -100,7 +101,7 @@ test "Undo brings back a win that was started over, with its hint" {
   verdict = "You moved 2 dancers, right on par, and took 1 hint."
   win = ("10 9 9", center(tab, "broom"), "28 2 2", verdict, 2)
   tab.click("Start over")
-  expect counts(tab) == "9 8 11" and score(tab) == "28 0 2" and tab.count(css(".chalk")) == 0
+  expect counts(tab) == "9 8 11" and score(tab) == "28 0 2" and hints(tab) == 0
   tab.click("Undo")
   expect win_shown(tab) == win
   tab.reload()
@@ -119,7 +120,7 @@ test "a hint in the fresh attempt doesn't count against the win before it" {
   tap_rings(tab, "lupin poppy")
   expect counts(tab) == "10 7 11"
   tab.click("Undo")
-  expect counts(tab) == "9 8 11" and tab.count(css(".chalk")) == 1
+  expect counts(tab) == "9 8 11" and hints(tab) == 1
   tab.click("Undo")
   expect win_shown(tab) == win
 
@@ -163,8 +164,7 @@ test "a reload, another dance or another tab's move ends the way back to a win" 
     match ending {
       "reload" => tab.reload()
       "another dance" => for title in ["The Garland, 0 of 3 stars", "First Steps, 3 of 3 stars"] {
-        tab.click("All dances")
-        tab.click(title)
+        choose(tab, title)
         expect tab.is_disabled("Undo")
       }
       else => tap_rings(open_tab("/"), "lupin poppy")
@@ -180,7 +180,7 @@ test "another tab's hint leaves the way back to a win, and that tab sees it retu
   win = win_shown(tab)
   tab.click("Start over")
   twin.click("Hint")
-  expect tab.count(css(".chalk")) == 1
+  expect hints(tab) == 1
   tab.click("Undo")
   expect win.4 == 3 and win_shown(tab) == win and win_shown(twin) == win
 }

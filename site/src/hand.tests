@@ -2,7 +2,7 @@
 // is the only one without a maypole, 11 at (428, 325).
 import random
 import test_tabs { css, open_tab }
-import ./playing { advice, center, counts, drag, gaps, hold, is_near, ring, tap_rings }
+import ./playing { advice, center, counts, drag, gaps, hold, is_near, ring, stars, tap_rings }
 import ./program
 import ./samples
 
@@ -252,9 +252,9 @@ test "a homemade dance that hangs on one centimeter can be won in par, by pointe
   tab = open_tab(playing.link_to(samples.tight_squeeze()))
   tap_rings(tab, "broom poppy")
   drag(tab, (401, -333), (11, 487))
-  expect playing.stars(tab) == 3
+  expect stars(tab) == 3
   tab.click("Start over")
   tap_rings(tab, "broom poppy")
   for key in List.filled(10, "left") + List.filled(21, "down") { tab.press_in(ring("broom"), key) }
-  expect playing.stars(tab) == 3
+  expect stars(tab) == 3
 }

@@ -2,15 +2,12 @@
 import json
 import test_tabs { BrowserTab, css, open_blank_tab }
 import ./draft { Draft }
-import ./playing { center, drag }
+import ./playing { center, choose, drag }
 import ./samples { garland, garland_places }
 import ./square { Square }
 import ./troupe
 
-pub fn open_workshop(tab: BrowserTab) {
-  tab.click("All dances")
-  tab.click("Make a dance")
-}
+pub fn open_workshop(tab: BrowserTab) { choose(tab, "Make a dance") }
 
 // The new ring is left selected.
 pub fn put_ring(tab: BrowserTab, place: (Int, Int), dancers: Int) {

@@ -86,6 +86,10 @@ pub fn solve_june(tab: BrowserTab) { tap_rings(tab, "iris poppy poppy") }
 
 pub fn stars(tab: BrowserTab) -> Int { tab.count(css(".advice .earned")) }
 pub fn hints(tab: BrowserTab) -> Int { tab.count(css(".chalk")) }
+
+// What each hint says, as in "Poppy: 7".
+pub fn hint_labels(tab: BrowserTab) -> List<Text> { tab.texts(css(".chalk text")) }
+
 pub fn heading(tab: BrowserTab) -> Text { tab.texts(css("hgroup h2")).join("") }
 
 pub fn rename_to(tab: BrowserTab, title: Str) {
@@ -106,9 +110,11 @@ pub fn listed(tab: BrowserTab) -> List<Text> {
   found
 }
 
-pub fn choose(tab: BrowserTab, tile: Str) {
+// Presses a button in All dances, which has to close it.
+pub fn choose(tab: BrowserTab, button: Str) {
   tab.click("All dances")
-  tab.click(tile)
+  tab.click(button)
+  expect not tab.is_visible("The program")
 }
 
 // Sends a dancer by keyboard, which needs no layout.

@@ -1,8 +1,8 @@
 import test_tabs { css, open_blank_tab, open_tab }
 import ./making { open_workshop, scramble_garland }
 import ./playing {
-  counts, enter, everything_stored, heading, june, link_to, listed, rename_to, ring, score,
-  solve_june, stars, tap_rings,
+  choose, counts, enter, everything_stored, heading, hint_labels, hints, june, link_to, listed,
+  rename_to, ring, score, solve_june, stars, tap_rings,
 }
 import ./samples
 
@@ -21,7 +21,7 @@ test "a renamed dance keeps its square, score, hints, Undo and Redo" {
   tab.press("enter")
   expect heading(tab) == "Six for June" and tab.address() == june() and tab.is_focused("Rename")
   expect counts(tab) == "6 7 7 8 7 7" and score(tab) == "42 1 2"
-  expect tab.texts(css(".chalk text")) == ["Poppy: 7"]
+  expect hint_labels(tab) == ["Poppy: 7"]
   tab.click("Undo")
   expect counts(tab) == "5 7 7 9 7 7" and score(tab) == "42 0 2" and heading(tab) == "Six for June"
   expect tab.is_disabled("Undo")
@@ -52,7 +52,7 @@ test "the new title is saved at once, with the attempt and its hints" {
   open_tab("/?dance=2").click("Hint")
   rename_to(tab, "Reel")
   tab.visit("/")
-  expect tab.address() == june(title: "Reel") and tab.texts(css(".chalk text")) == ["Poppy: 7"]
+  expect tab.address() == june(title: "Reel") and hint_labels(tab) == ["Poppy: 7"]
   expect counts(tab) == "6 7 7 8 7 7" and score(tab) == "42 1 2"
 }
 
@@ -70,8 +70,7 @@ test "a renamed dance keeps its place in the list, and the draft is left alone" 
   tap_rings(tab, "iris poppy poppy")
   tab.type("Title", "Three")
   tab.click("Finish")
-  tab.click("All dances")
-  tab.click("Two, 0 of 3 stars")
+  choose(tab, "Two, 0 of 3 stars")
   rename_to(tab, "Reel")
   expect counts(tab) == "7 5 7 7 9 7" and listed(tab) == ["Three 0", "Reel 0", "One 0"]
   tab.reload()
@@ -173,7 +172,7 @@ test "a dance can be renamed by keyboard alone, and the field keeps its keys to 
   enter(tab, "Rename", key: "shift+tab")
   for key in ["control+z", "left", "backspace", "n", "enter"] { tab.press(key) }
   expect heading(tab) == "Six for June" and tab.is_focused("Rename") and not tab.is_visible("Save")
-  expect counts(tab) == "6 7 7 8 7 7" and tab.texts(css(".chalk text")) == ["Poppy: 7"]
+  expect counts(tab) == "6 7 7 8 7 7" and hint_labels(tab) == ["Poppy: 7"]
   tab.press("control+z")
   expect counts(tab) == "5 7 7 9 7 7" and heading(tab) == "Six for June"
 }
@@ -191,7 +190,7 @@ test "a dance can be renamed by touch, and the widest title fits a screen 390 pi
     expect 0.0 <= field.x and field.x + field.width <= 390.0
     tab.tap("Save")
     expect heading(tab) == title and tab.is_focused("Rename")
-    expect counts(tab) == "6 7 7 8 7 7" and tab.texts(css(".chalk text")) == ["Poppy: 7"]
+    expect counts(tab) == "6 7 7 8 7 7" and hint_labels(tab) == ["Poppy: 7"]
     (words, button) = (tab.bounding_box(css("hgroup h2")), tab.bounding_box("Rename"))
     expect words.x + words.width <= button.x and button.x + button.width <= 390.0
     expect words.y < button.y + button.height / 2.0 < words.y + words.height
@@ -253,7 +252,7 @@ test "another tab is left with the old title, as a dance that hasn't been played
   twin.click("Hint")
   rename_to(tab, "Reel")
   expect heading(twin) == "Six for June" and counts(twin) == "5 7 7 9 7 7"
-  expect twin.count(css(".chalk")) == 0 and twin.is_disabled("Undo") and listed(twin) == ["Reel 0"]
+  expect hints(twin) == 0 and twin.is_disabled("Undo") and listed(twin) == ["Reel 0"]
   tap_rings(twin, "lupin broom")
   expect counts(tab) == "6 7 7 8 7 7" and listed(tab) == ["Six for June 0", "Reel 0"]
 

@@ -3,6 +3,7 @@ import random
 import test_tabs { BrowserTab, css, open_tab, role }
 import ./address
 import ./keepsake { Keepsake }
+import ./making { open_workshop }
 import ./moves { Move, make_move, shown }
 import ./playing {
   choose, counts, heading, hints, june, listed, rename_to, score, send, solve_first_dance,
@@ -253,9 +254,8 @@ fn draw_moves(edit rng: random.Rng, place: Place) -> List<Move> {
 }
 
 fn go_to(tab: BrowserTab, place: Place) {
-  if place == :workshop { return choose(tab, "Make a dance") }
-  tab.click("All dances")
-  tab.click(css(".tile .title", showing: place.title))
+  if place == :workshop { return open_workshop(tab) }
+  choose(tab, css(".tile .title", showing: place.title))
 }
 
 fn play_at_random(seed: u64) {

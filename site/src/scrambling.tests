@@ -3,7 +3,7 @@ import ./making {
   open_square, open_workshop, pairs, put_ring, reasons, scramble_garland, toggle_maypoles,
 }
 import ./playing {
-  advice, center, counts, drag, gaps, is_near, june, ring, score, solve_june, tap_rings,
+  advice, center, counts, drag, gaps, heading, is_near, june, ring, score, solve_june, tap_rings,
 }
 import ./samples { garland_places, ring_at, square_with }
 
@@ -37,7 +37,7 @@ test "the garland is built, scrambled, finished and sent to a friend" {
   expect tab.is_focused("Copy address") and tab.is_disabled("Undo")
   friend = open_tab(tab.address(), browser: "phone")
   for either in [tab, friend] {
-    expect either.texts(css("h2")) == ["Six for June"]
+    expect heading(either) == "Six for June"
     expect counts(either) == "5 7 7 9 7 7" and score(either) == "42 0 2"
     expect center(either, "rose") == center(tab, "rose")
   }
@@ -88,7 +88,7 @@ test "a new title makes another dance, with the same start and stars of its own"
   open_workshop(tab)
   tab.type("Title", title)
   tab.click("Finish")
-  expect tab.address() == june(title: title) and tab.texts(css("h2")) == [title]
+  expect tab.address() == june(title: title) and heading(tab) == title
   expect counts(tab) == "5 7 7 9 7 7"
   tab.click("All dances")
   expect tab.texts(css(".homemade .title")) == [title, "Six for June"]

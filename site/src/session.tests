@@ -2,7 +2,10 @@ import json
 import random
 import test_tabs { BrowserTab, css, open_blank_tab, open_tab }
 import ./moves { Move, make_move, random_move, shown }
-import ./playing { center, counts, drag, hold, is_near, june, score, solve_first_dance, tap_rings }
+import ./playing {
+  center, choose, counts, drag, heading, hint_labels, hints, hold, is_near, june, score,
+  solve_first_dance, stars, tap_rings,
+}
 import ./progress { Progress }
 
 with test_tabs
@@ -13,12 +16,10 @@ test "a half-arranged square survives a reload, and a visit to another dance" {
   drag(tab, (428, 325), (450, -400))
   tab.click("Hint")
   tab.reload()
-  tab.click("All dances")
-  tab.click("The Garland, 0 of 3 stars")
-  expect tab.count(css(".ring")) == 6 and tab.count(css(".chalk")) == 0 and tab.is_disabled("Undo")
-  tab.click("All dances")
-  tab.click("First Steps, 0 of 3 stars")
-  expect counts(tab) == "10 7 11" and score(tab) == "28 1 2" and tab.count(css(".chalk")) == 1
+  choose(tab, "The Garland, 0 of 3 stars")
+  expect tab.count(css(".ring")) == 6 and hints(tab) == 0 and tab.is_disabled("Undo")
+  choose(tab, "First Steps, 0 of 3 stars")
+  expect counts(tab) == "10 7 11" and score(tab) == "28 1 2" and hints(tab) == 1
   expect is_near(center(tab, "broom"), (450, -400))
 }
 
@@ -28,7 +29,7 @@ test "Next dance goes on, and the page comes back to it" {
   tab.click("Next dance")
   expect tab.address() == "/?dance=2" and tab.count(css(".evening")) == 0
   tab.visit("/")
-  expect tab.texts(css("h2")) == ["The Go-Between"]
+  expect heading(tab) == "The Go-Between"
 }
 
 test "the program keeps the best stars" {
@@ -45,18 +46,16 @@ test "a giver from one dance is forgotten in the next" {
   tab = open_tab("/?dance=8")
   tab.press_in(playing.ring("sage"), "enter")
   expect tab.count(css(".giver")) == 1
-  tab.click("All dances")
-  tab.click("First Steps, 0 of 3 stars")
+  choose(tab, "First Steps, 0 of 3 stars")
   tap_rings(tab, "poppy")
   expect counts(tab) == "9 8 11"
 }
 
 test "an encore's address gives a friend the same square" {
   tab = open_tab("/")
-  tab.click("All dances")
-  tab.click("Random encore")
+  choose(tab, "Random encore")
   friend = open_tab(tab.address(), browser: "phone")
-  expect friend.texts(css("h2")) == ["Encore"]
+  expect heading(friend) == "Encore"
   expect counts(friend) == counts(tab) and center(friend, "poppy") == center(tab, "poppy")
 }
 
@@ -83,7 +82,7 @@ test "however a dance was reached, its address gives a newcomer the same one" {
 
 test "an address with no such dance opens the usual one" {
   for dance in ["0", "10000", "waltz"] {
-    expect open_tab("/?dance={dance}").texts(css("h2")) == ["First Steps"]
+    expect heading(open_tab("/?dance={dance}")) == "First Steps"
   }
 }
 
@@ -94,7 +93,7 @@ test "two tabs on different dances keep each other's work" {
   second.click("Hint")
   first.reload()
   second.reload()
-  expect counts(first) == "10 7 11" and second.count(css(".chalk")) == 2
+  expect counts(first) == "10 7 11" and hints(second) == 2
 }
 
 test "a hint in one tab doesn't erase the moves that were made in another" {
@@ -102,7 +101,7 @@ test "a hint in one tab doesn't erase the moves that were made in another" {
   tap_rings(first, "lupin poppy poppy")
   second.click("Hint")
   first.reload()
-  expect counts(first) == "11 6 11" and first.count(css(".chalk")) == 1
+  expect counts(first) == "11 6 11" and hints(first) == 1
 }
 
 test "playing a dance in two tabs comes to the same as playing it in one" {
@@ -204,8 +203,7 @@ test "Undo and Redo can't bring one dance's square into another" {
   tap_rings(tab, "lupin poppy poppy")
   tab.click("Undo")
   expect tab.is_enabled("Undo") and tab.is_enabled("Redo")
-  tab.click("All dances")
-  tab.click("The Garland, 0 of 3 stars")
+  choose(tab, "The Garland, 0 of 3 stars")
   expect tab.is_disabled("Undo") and tab.is_disabled("Redo")
   tab.press("ctrl+z")
   expect tab.count(css(".ring")) == 6
@@ -217,7 +215,7 @@ test "the program is given just the stars that were earned, and a reload forgive
   tab.reload()
   solve_first_dance(tab)
   tab.reload()
-  expect tab.count(css(".advice .earned")) == 2
+  expect stars(tab) == 2
   tab.click("All dances")
   expect tab.is_visible("First Steps, 2 of 3 stars") and tab.count(css(".tile .earned")) == 2
 }
@@ -260,7 +258,7 @@ test "an attempt that an earlier release saved is taken up as it was left" {
   tab.store(:local, "drum-tower", saved_encore)
   tab.visit("/")
   expect tab.is_visible("Dance 517") and counts(tab) == "10 11 7 7 6 8 5" and score(tab) == "54 2 7"
-  expect center(tab, "iris") == (560, -600) and tab.texts(css(".chalk text")) == ["Poppy: 7"]
+  expect center(tab, "iris") == (560, -600) and hint_labels(tab) == ["Poppy: 7"]
   tab.click("All dances")
   expect tab.is_visible("First Steps, 2 of 3 stars") and tab.is_visible("Encore 517, 0 of 3 stars")
 }
@@ -282,7 +280,7 @@ test "an impossible ring in one dance's save costs only that attempt" {
   expect text.contains(`"dancers":6`)
   tab.store(:local, "drum-tower", text.replace(`"dancers":6`, `"dancers":13`), is_heard: false)
   tab.reload()
-  expect counts(tab) == "9 9 10 6" and tab.count(css(".chalk")) == 0
+  expect counts(tab) == "9 9 10 6" and hints(tab) == 0
   tab.click("Hint")
   tab.reload()
   tab.click("All dances")
@@ -311,5 +309,5 @@ test "a save of another dance that's heard of late doesn't end the way back to a
     expect tab.is_visible("Next dance") or tab.is_enabled("Undo")
   }
 
-  expect counts(tab) == "10 9 9" and tab.count(css(".advice .earned")) == 3
+  expect counts(tab) == "10 9 9" and stars(tab) == 3
 }

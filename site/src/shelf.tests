@@ -1,5 +1,8 @@
-import test_tabs { BrowserTab, css, open_blank_tab, open_tab }
-import ./playing { advice, counts, june, score, solve_first_dance, solve_june, stars, tap_rings }
+import test_tabs { BrowserTab, open_blank_tab, open_tab }
+import ./playing {
+  advice, choose, counts, heading, hint_labels, hints, june, score, solve_first_dance, solve_june,
+  stars, tap_rings,
+}
 import ./samples { six_for_june }
 
 with test_tabs
@@ -8,10 +11,10 @@ fn july() -> Text { june(title: "Six for July") }
 
 test "an address opens its dance, which plays like any other" {
   tab = open_tab(june())
-  expect tab.texts(css("h2")) == ["Six for June"] and tab.is_visible("Homemade dance")
+  expect heading(tab) == "Six for June" and tab.is_visible("Homemade dance")
   expect counts(tab) == "5 7 7 9 7 7" and score(tab) == "42 0 2"
   tab.click("Hint")
-  expect tab.texts(css(".chalk text")) == ["Poppy: 7"]
+  expect hint_labels(tab) == ["Poppy: 7"]
   tap_rings(tab, "lupin broom")
   tab.click("Undo")
   solve_june(tab)
@@ -38,7 +41,7 @@ test "the bare address resumes a homemade dance just if it was played last" {
   expect tab.address() == "/?dance=3"
   tab.store(:local, last_played_key, "AEDA")
   tab.visit("/")
-  expect tab.texts(css("h2")) == ["First Steps"]
+  expect heading(tab) == "First Steps"
 }
 
 test "two tabs share a homemade dance's attempt, and another dance leaves it alone" {
@@ -49,7 +52,7 @@ test "two tabs share a homemade dance's attempt, and another dance leaves it alo
   tap_rings(other, "lupin broom")
   tap_rings(first, "lupin poppy")
   twin.click("Hint")
-  expect tab.is_enabled("Undo") and tab.count(css(".chalk")) == 1 and first.is_enabled("Undo")
+  expect tab.is_enabled("Undo") and hints(tab) == 1 and first.is_enabled("Undo")
   tap_rings(twin, "fern rose")
   expect tab.is_disabled("Undo") and counts(tab) == "6 7 7 8 6 8"
   for each_tab in [other, first] { each_tab.reload() }
@@ -129,12 +132,10 @@ test "with no room to save, a homemade dance still plays, and says so" {
 
 test "a tab that opened on a homemade dance goes on to follow a numbered one, and back" {
   (tab, twin) = (open_tab(june()), open_tab("/?dance=1"))
-  tab.click("All dances")
-  tab.click("First Steps, 0 of 3 stars")
+  choose(tab, "First Steps, 0 of 3 stars")
   tap_rings(twin, "lupin poppy")
   expect counts(tab) == "10 7 11"
-  twin.click("All dances")
-  twin.click("Six for June, 0 of 3 stars")
+  choose(twin, "Six for June, 0 of 3 stars")
   tab.visit(june())
   tap_rings(tab, "iris poppy")
   expect counts(twin) == "6 7 7 8 7 7"

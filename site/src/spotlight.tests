@@ -128,7 +128,6 @@ test "a win clears the spotlight, which then follows the square as it turns" {
 test "one dance's spotlight isn't carried into the next" {
   tab = open_tab("/?dance=12")
   tap_rings(tab, "lupin")
-  tab.click("All dances")
-  tab.click("First Steps, 0 of 3 stars")
+  playing.choose(tab, "First Steps, 0 of 3 stars")
   expect_nobody(tab)
 }

@@ -1,8 +1,8 @@
 import test_tabs { BrowserTab, css, open_blank_tab, open_tab }
 import ./making { build_garland, open_workshop, pairs, put_ring, reasons }
 import ./playing {
-  center, counts, drag, enter, play_solution, ring, score, solve_first_dance, stars, tab_to,
-  tap_rings,
+  center, choose, counts, drag, enter, heading, play_solution, ring, score, solve_first_dance,
+  stars, tab_to, tap_rings,
 }
 import ./samples { garland_places }
 import ./troupe
@@ -19,8 +19,7 @@ test "Remix replaces the draft with the winning square, and Undo brings the old 
   open_workshop(tab)
   build_garland(tab)
   tab.type("Title", "Garland")
-  tab.click("All dances")
-  tab.click("First Steps, 0 of 3 stars")
+  choose(tab, "First Steps, 0 of 3 stars")
   expect not tab.is_visible("Remix")
   solve_first_dance(tab)
   tab.click("Remix")
@@ -38,8 +37,7 @@ test "Remix replaces the draft with the winning square, and Undo brings the old 
   tab.click("Undo")
   expect counts(tab) == "7 7 7 7 7 7" and landmarks(tab) == [1, 0, 0, 0]
   expect pairs(tab).size == 6 and tab.value("Title") == "Garland"
-  tab.click("All dances")
-  tab.click("First Steps, 3 of 3 stars")
+  choose(tab, "First Steps, 3 of 3 stars")
   expect stars(tab) == 3 and counts(tab) == "10 9 9"
 }
 
@@ -54,7 +52,7 @@ test "Remix takes the player's own solution, and its start is unscrambled" {
   expect score(tab) == "28 0" and tab.count(css(".evening")) == 0
   tap_rings(tab, "poppy broom")
   tab.click("Finish")
-  expect tab.texts(css("h2")) == ["My dance"]
+  expect heading(tab) == "My dance"
 }
 
 test "the largest dance that can be made has an address of at most 600 characters" {
@@ -71,7 +69,7 @@ test "the largest dance that can be made has an address of at most 600 character
   tab.click("Copy address")
   expect (tab.copied() else panic("nothing was copied")).size <= 600
   friend = open_tab(tab.address(), browser: "phone")
-  expect friend.texts(css("h2")) == ["夏".repeat(30)] and score(friend) == "72 0 1"
+  expect heading(friend) == "夏".repeat(30) and score(friend) == "72 0 1"
   expect landmarks(friend) == [1, 4, 2, 2]
   friend.resize(340, 700)
   expect not friend.overflows_horizontally(css("html"))
@@ -110,7 +108,7 @@ fn steer(tab: BrowserTab, name: Str, to: (Int, Int)) {
 }
 
 fn expect_six_for_june(tab: BrowserTab) {
-  expect tab.texts(css("h2")) == ["Six for June"]
+  expect heading(tab) == "Six for June"
   expect counts(tab) == "5 7 7 9 7 7" and score(tab) == "42 0 2"
 }
 
