@@ -1,7 +1,8 @@
 import test_tabs { css, open_tab }
 import ./address
-import ./playing { counts, everything_stored, heading, june, solve_first_dance, stars }
+import ./playing { counts, heading, june, solve_first_dance, stars }
 import ./samples { five_in_a_loop, garland, six_for_june }
+import ./storing { everything_stored }
 
 with test_tabs
 

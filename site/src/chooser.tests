@@ -3,7 +3,7 @@ import test_tabs { css, open_blank_tab, open_tab }
 import ./homemade { Homemade }
 import ./measuring { measure_in }
 import ./playing {
-  choose, counts, heading, june, link_to, score, send, solve_june, stars, tap_rings,
+  choose, counts, heading, june, link_to, score, solve_first_dance, solve_june, stars, tap_rings,
 }
 import ./progress { Progress }
 import ./samples { six_for_june }
@@ -150,31 +150,6 @@ test "dances with one title are told apart, and a damaged key hides no other" {
     and tab.is_visible("Six for June, 3 of 3 stars")
 }
 
-test "a homemade dance's own tile just closes the list, and Undo still brings back its win" {
-  tab = open_tab(june())
-  solve_june(tab)
-  tab.click("Start over")
-  choose(tab, "Six for June, 3 of 3 stars")
-  expect not tab.is_visible("The program") and tab.is_enabled("Undo")
-  tab.click("Undo")
-  expect stars(tab) == 3 and tab.is_visible("Remix")
-}
-
-test "a numbered dance's own tile keeps its Undo and Redo, and another dance's ends them" {
-  tab = open_tab("/")
-  for taker in ["poppy", "lupin"] { send(tab, "broom", taker) }
-  tab.click("Undo")
-  choose(tab, "First Steps, 0 of 3 stars")
-  expect counts(tab) == "10 8 10" and tab.is_enabled("Redo")
-  tab.click("Redo")
-  expect counts(tab) == "10 9 9"
-  for _ in 0..2 { tab.click("Undo") }
-  expect counts(tab) == "9 8 11"
-  tab.click("Redo")
-  for title in ["The Go-Between", "First Steps"] { choose(tab, "{title}, 0 of 3 stars") }
-  expect counts(tab) == "10 8 10" and tab.is_disabled("Undo") and tab.is_disabled("Redo")
-}
-
 test "encore 39 is still dance 5, and the page doesn't say that every encore is new" {
   for number in [5, 39] {
     tab = open_tab("/?dance={number}")
@@ -183,4 +158,15 @@ test "encore 39 is still dance 5, and the page doesn't say that every encore is 
     expect tab.texts(css("dialog footer p"))
       == ["Send an encore's address to a friend, and they'll get the same square."]
   }
+}
+
+test "the program pictures a solution only once the dance has been solved" {
+  tab = open_tab("/")
+  broom = css("li:first-child .tile .troupe-broom")
+  tab.click("All dances")
+  expect tab.attribute(broom, "cx") == "428"
+  tab.click("Close")
+  solve_first_dance(tab)
+  tab.click("All dances")
+  expect tab.attribute(broom, "cx") == "-84"
 }

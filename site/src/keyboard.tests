@@ -2,14 +2,13 @@
 import json
 import random
 import test_tabs { BrowserTab, css, open_blank_tab, open_tab }
-import ./address
 import ./draft { Draft }
 import ./geometry { Point }
 import ./keepsake { Keepsake }
 import ./playing { center, click_at, counts, drag, is_near, june, point, solve_june }
 import ./progress { Attempt }
-import ./samples { garland, prop_at, six_for_june }
-import ./shelf
+import ./samples { garland, prop_at }
+import ./storing { june_key }
 import ./troupe
 
 with test_tabs
@@ -113,10 +112,7 @@ fn open_crowded(scene: Scene, edit rng: random.Rng) -> BrowserTab {
   tab = open_blank_tab(browser: scene.name)
   tab.add_touch_screen()
   attempt = Attempt { rings: heap.rings(), dancers_moved: 0, hinted: [] }
-  tab.store(:local, shelf.prefix + address.code_of(six_for_june()), json.encode(Keepsake {
-    attempt,
-  }))
-
+  tab.store(:local, june_key(), json.encode(Keepsake { attempt }))
   tab.store(:local, "drum-tower-draft", json.encode(draft))
   tab.visit(if scene == :playing { june() } else { "/?workshop" })
   tab

@@ -80,6 +80,7 @@ pub fn score(tab: BrowserTab) -> Text { tab.texts(css(".score dd")).join(" ") }
 pub fn link_to(dance: Homemade) -> Text { "/?h={address.code_of(dance)}" }
 
 pub fn june(title: Title = "Six for June") -> Text { link_to(six_for_june(title: title)) }
+pub fn july() -> Text { june(title: "Six for July") }
 
 // Solves June in par, from its start.
 pub fn solve_june(tab: BrowserTab) { tap_rings(tab, "iris poppy poppy") }
@@ -146,8 +147,4 @@ pub fn play_solution(tab: BrowserTab, dance: program.DanceNumber) {
       }
     }
   }
-}
-
-pub fn everything_stored(tab: BrowserTab) -> List<(Text, Text?)> {
-  tab.stored_keys(:local).map(key => (key, tab.stored(:local, key)))
 }

@@ -1,10 +1,11 @@
 import test_tabs { css, open_blank_tab, open_tab }
 import ./making { open_workshop, scramble_garland }
 import ./playing {
-  choose, counts, enter, everything_stored, heading, hint_labels, hints, june, link_to, listed,
-  rename_to, ring, score, solve_june, stars, tap_rings,
+  choose, counts, enter, heading, hint_labels, hints, june, link_to, listed, rename_to, ring, score,
+  solve_june, stars, tap_rings,
 }
 import ./samples
+import ./storing { everything_stored }
 
 with test_tabs
 

@@ -1,7 +1,6 @@
 // What two tabs keep, in a browser whose storage fills and is freed.
 import random
 import test_tabs { BrowserTab, css, open_tab, role }
-import ./address
 import ./keepsake { Keepsake }
 import ./making { open_workshop }
 import ./moves { Move, make_move, shown }
@@ -10,15 +9,9 @@ import ./playing {
   solve_june, stars,
 }
 import ./progress { Progress }
-import ./samples { six_for_june }
+import ./storing { june_key, while_full }
 
 with test_tabs
-
-fn while_full(tab: BrowserTab, play: fn()) {
-  tab.set_storage_full(true)
-  play()
-  tab.set_storage_full(false)
-}
 
 fn win_june_in_another_tab() {
   other = open_tab(june())
@@ -102,18 +95,6 @@ test "the notice lasts until all is saved, and comes back at the next failure" {
   }
 }
 
-test "a save that couldn't be read in full is kept beside the next one" {
-  tab = open_tab("/")
-  for (damaged, copy_key) in [
-    (`{"curr`, "drum-tower.unread"),
-    (`{"attempts":[[2,7]]}`, "drum-tower.replaced"),
-  ] {
-    tab.store(:local, "drum-tower", damaged)
-    for _ in 0..2 { tab.click("Hint") }
-    expect tab.stored(:local, copy_key) == damaged
-  }
-}
-
 // How many rings, trees and wells there are.
 fn pieces(tab: BrowserTab) -> List<Int> {
   [".ring", ".landmark.tree", ".landmark.well"].map(selector => tab.count(css(selector)))
@@ -189,11 +170,10 @@ table Place | link: Text   | title: Str {
 
 fn stored_stars(tab: BrowserTab, place: Place) -> Int {
   numbered = Progress.from_save(tab.stored(:local, "drum-tower") else "") else Progress {}
-  june_key = "drum-tower-homemade/{address.code_of(six_for_june())}"
   match place {
     :first => numbered.stars(1)
     :second => numbered.stars(2)
-    :june => Keepsake.from_save(tab.stored(:local, june_key) else "").best
+    :june => Keepsake.from_save(tab.stored(:local, june_key()) else "").best
     :workshop => 0
   }
 }

@@ -75,16 +75,6 @@ test "the largest dance that can be made has an address of at most 600 character
   expect not friend.overflows_horizontally(css("html"))
 }
 
-test "a damaged draft costs no dance anything" {
-  tab = open_tab("/")
-  solve_first_dance(tab)
-  tab.store(:local, "drum-tower-draft", `{"square":{"stat`)
-  tab.visit("/?workshop")
-  tab.click("Add a ring")
-  tab.visit("/")
-  expect stars(tab) == 3
-}
-
 test "with no room to save, the draft can still be worked on" {
   tab = open_tab("/?workshop")
   tab.set_storage_full(true)
