@@ -1,11 +1,7 @@
 #!/usr/bin/env -S python3 -B
 """However little room the browser has, renaming a won dance either happens whole or changes nothing."""
-from support.chromium import first_visit
+from support.chromium import JUNE, first_visit
 
-JUNE = (
-    "AEDACBD2AMQAOBD2AMQAKAIDZUCEYBYDZUCEYBYAAJZQITAHAJZQITAHAAA4MAZAA4A4MAZABEAAE4YB6Q"
-    "DQE4YB6QDQAA6NAH2AOA6NAH2AOAAMKNUXQIDGN5ZCASTVNZSQ"
-)
 POPPY, IRIS, LONGEST_TITLE = (346, 0), (-346, 0), "🥁" * 30
 TITLE = "document.querySelector('hgroup h2')?.textContent"
 STARS = "document.querySelectorAll('.advice .earned').length"

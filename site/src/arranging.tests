@@ -135,3 +135,12 @@ test "two tabs share the draft, and a change in one ends the other's drag and Un
   tab.pointer_up()
   expect counts(tab) == "8 7 7 7 7" and tab.is_disabled("Undo") and twin.is_enabled("Undo")
 }
+
+test "a piece that Undo takes away is no longer chosen, until Redo brings it back" {
+  tab = open_square(garland())
+  tab.click("Add a well")
+  tab.click("Undo")
+  expect not tab.is_visible("Remove Well 1") and tab.count(css(".halo")) == 0
+  tab.click("Redo")
+  expect tab.is_visible("Remove Well 1") and tab.count(css(".halo")) == 1
+}

@@ -1,5 +1,5 @@
 // What the page makes of a damaged save. progress.tests and draft.tests try each part of one.
-import test_tabs { open_tab }
+import test_tabs { css, open_blank_tab, open_tab }
 import ./playing {
   counts, hints, july, june, ring, solve_first_dance, solve_june, stars, tap_rings,
 }
@@ -100,4 +100,15 @@ test "a damaged draft costs no dance anything" {
   tab.click("Add a ring")
   tab.visit("/")
   expect stars(tab) == 3
+}
+
+test "a draft that can't be read starts afresh, and is kept beside the next one" {
+  damaged = `{"square":{"stat`
+  tab = open_blank_tab()
+  tab.store(:local, "drum-tower-draft", damaged)
+  tab.visit("/?workshop")
+  expect tab.count(css(".ring")) == 0
+  for _ in 0..2 { tab.click("Add a ring") }
+  tab.reload()
+  expect counts(tab) == "7 7" and tab.stored(:local, "drum-tower-draft.unread") == damaged
 }

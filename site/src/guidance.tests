@@ -24,3 +24,10 @@ test "each stray and each clash is named" {
     "Tree 1 overlaps Tree 2.",
   ]
 }
+
+// Two rings always have all the dancers between them, so nothing could upset them.
+test "two partners at maypoles are told just to add a ring" {
+  var square = garland()
+  square.stations.truncate(2)
+  expect all_reasons(square) == ["Add 1 more ring."]
+}

@@ -127,7 +127,7 @@ test "a press on the ground stops the giving" {
   tap_rings(tab, "lupin")
   drag(tab, (0, 650), (0, 650))
   tap_rings(tab, "poppy")
-  expect counts(tab) == "9 8 11" and tab.texts(css(".giver .name")) == ["Poppy"]
+  expect counts(tab) == "9 8 11" and playing.giver(tab) == "Poppy"
 }
 
 test "a full ring and a ring of four both refuse, and say why" {
@@ -233,7 +233,7 @@ test "a ring that has grown into the houses can step out of them, but no further
   expect counts(tab) == "9 7 12" and tab.is_visible("Broom runs into the houses.")
   for key in ["right", "shift+right"] {
     tab.press_in(ring("broom"), key)
-    expect center(tab, "broom") == (552, 325) and tab.texts(css(".giver .name")) == ["Lupin"]
+    expect center(tab, "broom") == (552, 325) and playing.giver(tab) == "Lupin"
   }
 
   tab.press("shift+left")

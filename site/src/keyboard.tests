@@ -5,20 +5,14 @@ import test_tabs { BrowserTab, css, open_blank_tab, open_tab }
 import ./draft { Draft }
 import ./geometry { Point }
 import ./keepsake { Keepsake }
-import ./playing { center, click_at, counts, drag, is_near, june, point, solve_june }
+import ./making { remix_june }
+import ./playing { center, click_at, counts, drag, giver, is_near, june, point, tap_rings }
 import ./progress { Attempt }
 import ./samples { garland, prop_at }
 import ./storing { june_key }
 import ./troupe
 
 with test_tabs
-
-fn remix_june() -> BrowserTab {
-  tab = open_tab(june())
-  solve_june(tab)
-  tab.click("Remix")
-  tab
-}
 
 fn has_ring_at(tab: BrowserTab, place: (Int, Int)) -> Bool {
   tab.count(css(".ring")).any_below(i => is_near(center(tab, troupe.of(i).name), place))
@@ -65,6 +59,15 @@ test "in play, an arrow moves the ring that was clicked" {
   click_at(tab, -346, 0)
   tab.press("down")
   expect center(tab, "iris").1 > 0 and center(tab, "fern") == fern
+}
+
+test "after a tap that sends a dancer, the keys act on the ring that took them" {
+  tab = open_tab(june())
+  tap_rings(tab, "iris fern")
+  expect counts(tab) == "5 7 7 8 8 7" and giver(tab) == "Iris"
+  tab.press("shift+up")
+  expect center(tab, "fern") == (-173, -304) and center(tab, "iris") == (-346, 0)
+  expect giver(tab) == ""
 }
 
 test "a press doesn't scroll the square, and outlines the focus only once a key is pressed" {

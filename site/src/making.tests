@@ -1,8 +1,8 @@
 // Works the workshop as a player would.
 import json
-import test_tabs { BrowserTab, css, open_blank_tab }
+import test_tabs { BrowserTab, css, open_blank_tab, open_tab }
 import ./draft { Draft }
-import ./playing { center, choose, drag }
+import ./playing { center, choose, drag, june, solve_june }
 import ./samples { garland, garland_places }
 import ./square { Square }
 import ./troupe
@@ -44,3 +44,10 @@ pub fn scramble_garland() -> BrowserTab {
 
 pub fn reasons(tab: BrowserTab) -> List<Text> { tab.texts(css(".reason")) }
 pub fn pairs(tab: BrowserTab) -> List<Text> { tab.texts(css(".pairs li")) }
+
+pub fn remix_june() -> BrowserTab {
+  tab = open_tab(june())
+  solve_june(tab)
+  tab.click("Remix")
+  tab
+}

@@ -72,6 +72,7 @@ pub fn is_near(a: (Int, Int), b: (Int, Int)) -> Bool {
 
 pub fn gaps(tab: BrowserTab) -> List<Text> { tab.texts(css(".links .state")) }
 pub fn counts(tab: BrowserTab) -> Text { tab.texts(css(".ring .count")).join(" ") }
+pub fn giver(tab: BrowserTab) -> Text { tab.texts(css(".giver .name")).join(" ") }
 pub fn advice(tab: BrowserTab) -> Text { tab.texts(css(".advice p")).join("") }
 
 // The number of dancers, how many have been moved, and par.

@@ -95,6 +95,36 @@ test "the notice lasts until all is saved, and comes back at the next failure" {
   }
 }
 
+const warning = "This browser wouldn't save this dance, so keep its address."
+
+test "a change to the draft that's saved brings along a homemade win and a numbered one" {
+  tab = open_tab(june())
+  while_full(tab, () => {
+    solve_june(tab)
+    expect tab.is_visible(warning)
+    choose(tab, "First Steps, 0 of 3 stars")
+    solve_first_dance(tab)
+    tab.click("Remix")
+    expect tab.is_visible(notice)
+  })
+
+  tab.click("Add a tree")
+  expect not tab.is_visible(notice)
+  tab.reload()
+  expect counts(tab) == "10 9 9" and tab.count(css(".landmark.tree")) == 3
+  expect listed(tab) == ["Six for June 3"] and stored_stars(tab, :first) == 3
+}
+
+test "a win that wasn't saved gives way to another tab's renaming, and its stars stay behind" {
+  tab = open_tab(june())
+  while_full(tab, () => solve_june(tab))
+  rename_to(open_tab(june()), "Reel")
+  expect heading(tab) == "Six for June" and counts(tab) == "5 7 7 9 7 7"
+  expect tab.is_disabled("Undo") and not tab.is_visible(warning)
+  tab.reload()
+  expect listed(tab).sorted() == ["Reel 0", "Six for June 3"]
+}
+
 // How many rings, trees and wells there are.
 fn pieces(tab: BrowserTab) -> List<Int> {
   [".ring", ".landmark.tree", ".landmark.well"].map(selector => tab.count(css(selector)))

@@ -13,6 +13,12 @@ import zlib
 
 HALF_VIEW = 880
 
+# The code in the address of "Six for June".
+JUNE = (
+    "AEDACBD2AMQAOBD2AMQAKAIDZUCEYBYDZUCEYBYAAJZQITAHAJZQITAHAAA4MAZAA4A4MAZABEAAE4YB6Q"
+    "DQE4YB6QDQAA6NAH2AOA6NAH2AOAAMKNUXQIDGN5ZCASTVNZSQ"
+)
+
 
 class Tab:
     """Speaks the DevTools protocol. Places are given in the square's own centimeters."""
