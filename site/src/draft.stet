@@ -1,10 +1,10 @@
 // The dance that's being made, which is kept between visits.
-import json { Json, RawJson }
+import json { Json }
 import ./geometry { Point }
 import ./homemade { Homemade, Title }
 import ./layout { Layout }
-import ./progress { part }
 import ./ring { Ring, headcount, transfer }
+import ./salvage { Parts, intact_items, part, parts_of }
 import ./square { Prop, Square, Station, most_props, most_rings }
 
 pub type Draft {
@@ -33,13 +33,14 @@ pub fn Draft.of(square: Square) -> Draft { Draft { square, start: square.rings()
 pub fn Draft.from_save(text: Str) -> Draft? {
   claim if result is some(draft) and draft.is_scrambling { draft.square.is_ready() }
 
-  save = try json.try_decode<Map<Text, RawJson>>(text)
-  lists = part<Map<Text, RawJson>>(save, "square") else Map()
-  var draft = Draft.of(Square {
-    stations: intact_items<Station>(lists, "stations", most_rings),
-    props: intact_items<Prop>(lists, "props", most_props),
-  })
+  save = try parts_of(text)
+  lists = part<Parts>(save, "square") else Map()
+  var stations = intact_items<Station>(lists, "stations")
+  var props = intact_items<Prop>(lists, "props")
+  stations.truncate(most_rings)
+  props.truncate(most_props)
 
+  var draft = Draft.of(Square { stations, props })
   draft.retitle(part<Title>(save, "title") else "")
   if part<List<Ring>>(save, "start") is some(start) and is_scramble(draft.square, start) {
     draft.start = start
@@ -47,13 +48,6 @@ pub fn Draft.from_save(text: Str) -> Draft? {
 
   if part<Bool>(save, "is_scrambling") == true { draft.go_on() }
   draft
-}
-
-fn intact_items<T: Json + Owned>(lists: Map<Text, RawJson>, name: Str, most: Size) -> List<T> {
-  items = part<List<RawJson>>(lists, name) else return []
-  var intact = items.filter_map(item => json.try_decode<T>(item.text()))
-  intact.truncate(most)
-  intact
 }
 
 pub fn Draft.retitle(edit self, title: Title) {

@@ -1,8 +1,9 @@
 // What's kept of one homemade dance between visits.
-import json { Json, RawJson }
+import json { Json }
 import ./coaching { Stars }
-import ./progress { Attempt, is_begun, part }
+import ./progress { Attempt, is_begun }
 import ./puzzle { Puzzle }
+import ./salvage { part, parts_of }
 
 // `arrival` is higher for a dance that came to this browser later.
 pub data Keepsake { arrival: Size = 0, best: Stars = 0, attempt: Attempt? = none }
@@ -10,7 +11,7 @@ pub Keepsake is Json { is_saved = true }
 
 // Reads a save, and leaves out just the parts that are damaged.
 pub fn Keepsake.from_save(text: Str) -> Keepsake {
-  save = json.try_decode<Map<Text, RawJson>>(text) else return Keepsake {}
+  save = parts_of(text) else return Keepsake {}
   Keepsake {
     arrival: part<Size>(save, "arrival") else 0,
     best: part<Stars>(save, "best") else 0,

@@ -1,10 +1,11 @@
 // What's kept between visits.
-import json { Json, RawJson }
+import json { Json }
 import ./coaching { Stars }
 import ./game { Game }
 import ./program { DanceNumber }
 import ./puzzle { Puzzle }
 import ./ring { Ring }
+import ./salvage { intact_items, part, parts_of }
 
 pub data Attempt { rings: List<Ring>, dancers_moved: Size, hinted: List<Size> }
 pub Attempt is Json
@@ -21,35 +22,26 @@ pub Progress is Json { is_saved = true }
 
 // Reads a save, and leaves out just the parts that are damaged.
 pub fn Progress.from_save(text: Str) -> Progress? {
-  whole = json.try_decode<Progress>(text) else return salvage(text)
+  whole = json.try_decode<Progress>(text) else return from_parts(text)
   numbers = whole.attempts.keys() + whole.best.keys()
-  if numbers.all(number => DanceNumber.of(number) is not none) { whole } else { salvage(text) }
+  if numbers.all(number => DanceNumber.of(number) is not none) { whole } else { from_parts(text) }
 }
 
 // It's none if the text has no parts to tell apart.
-fn salvage(text: Str) -> Progress? {
-  save = try json.try_decode<Map<Text, RawJson>>(text)
+fn from_parts(text: Str) -> Progress? {
+  save = try parts_of(text)
   var progress = Progress { current: part<DanceNumber>(save, "current") else 1 }
-  for (number, stars) in intact_entries<Stars>(save, "best") {
+  for (number, stars) in intact_items<(DanceNumber, Stars)>(save, "best") {
     progress.best[number] = max(stars, progress.stars(number))
   }
 
-  for (number, attempt) in intact_entries<Attempt>(save, "attempts") {
+  for (number, attempt) in intact_items<(DanceNumber, Attempt)>(save, "attempts") {
     // If damage has given two attempts one number, it goes to the one that fits that dance.
     is_stray = progress.attempts.has(number) and attempt.game(program.puzzle(number)) is none
     if not is_stray { progress.attempts[number] = attempt }
   }
 
   progress
-}
-
-pub fn part<T: Json>(save: Map<Text, RawJson>, name: Str) -> T? {
-  json.try_decode<T>((try save.get(name)).text())
-}
-
-fn intact_entries<T: Json + Owned>(save: Map<Text, RawJson>, name: Str) -> List<(DanceNumber, T)> {
-  entries = part<List<RawJson>>(save, name) else return []
-  entries.filter_map(entry => json.try_decode<(DanceNumber, T)>(entry.text()))
 }
 
 pub fn Progress.stars(self, number: DanceNumber) -> Stars { @best.get(number) else 0 }
