@@ -32,7 +32,8 @@ pub view Chooser() {
     @encores = []
     var draw_at = Clock.monotonic() + 450ms
     for number in named_dances + 1..=last_number {
-      if scorebook.progress.has_played(number) { @encores.push(number) }
+      kept = scorebook.progress.keepsake(number)
+      if kept.has_played(() => program.puzzle(number)) { @encores.push(number) }
       if Clock.monotonic() > draw_at {
         _ = await Window.next_frame()
         draw_at = Clock.monotonic() + 50ms

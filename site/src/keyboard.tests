@@ -4,10 +4,9 @@ import random
 import test_tabs { BrowserTab, css, open_blank_tab, open_tab }
 import ./draft { Draft }
 import ./geometry { Point }
-import ./keepsake { Keepsake }
+import ./keepsake { Attempt, Keepsake }
 import ./making { remix_june }
 import ./playing { center, click_at, counts, drag, giver, is_near, june, point, tap_rings }
-import ./progress { Attempt }
 import ./samples { garland, prop_at }
 import ./storing { june_key }
 import ./troupe

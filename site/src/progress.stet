@@ -1,16 +1,13 @@
-// What's kept between visits.
+// The save that the numbered dances share. It's stored as two maps, and gives and takes one dance's
+// part as a Keepsake.
 import json { Json }
 import ./coaching { Stars }
-import ./game { Game }
+import ./game
+import ./keepsake { Attempt, Keepsake }
 import ./program { DanceNumber }
-import ./puzzle { Puzzle }
-import ./ring { Ring }
+import ./puzzle
+import ./ring
 import ./salvage { intact_items, part, parts_of }
-
-pub data Attempt { rings: List<Ring>, dancers_moved: Size, hinted: List<Size> }
-pub Attempt is Json
-
-fn Attempt.game(self, puzzle: Puzzle) -> Game? { Game.resume(puzzle, @rings, @dancers_moved) }
 
 pub data Progress {
   current: DanceNumber = 1,
@@ -37,8 +34,8 @@ fn from_parts(text: Str) -> Progress? {
 
   for (number, attempt) in intact_items<(DanceNumber, Attempt)>(save, "attempts") {
     // If damage has given two attempts one number, it goes to the one that fits that dance.
-    is_stray = progress.attempts.has(number) and attempt.game(program.puzzle(number)) is none
-    if not is_stray { progress.attempts[number] = attempt }
+    is_misfiled = progress.attempts.has(number) and attempt.game(program.puzzle(number)) is none
+    if not is_misfiled { progress.attempts[number] = attempt }
   }
 
   progress
@@ -46,14 +43,18 @@ fn from_parts(text: Str) -> Progress? {
 
 pub fn Progress.stars(self, number: DanceNumber) -> Stars { @best.get(number) else 0 }
 
-pub fn Progress.record(edit self, number: DanceNumber, attempt: Attempt?, stars: Stars) {
+pub fn Progress.keepsake(self, number: DanceNumber) -> Keepsake {
+  Keepsake { best: @stars(number), attempt: @attempts.get(number) }
+}
+
+pub fn Progress.record(edit self, number: DanceNumber, kept: Keepsake) {
   // Dancing again never costs a star.
   claim every dance: DanceNumber { @stars(dance) >= old @stars(dance) }
-  claim @stars(number) >= stars
+  claim @stars(number) >= kept.best
 
   // No star is made up either, and no other dance is touched.
-  claim (@best.get(number) else 0) == max(stars, old @best.get(number) else 0)
-  claim @current == number and @attempts.get(number) == attempt
+  claim (@best.get(number) else 0) == max(kept.best, old @best.get(number) else 0)
+  claim @current == number and @attempts.get(number) == kept.attempt
   claim every other: Int {
     other == number
       or (@best.get(other) == old @best.get(other)
@@ -61,33 +62,11 @@ pub fn Progress.record(edit self, number: DanceNumber, attempt: Attempt?, stars:
   }
 
   @current = number
-  if attempt is some(kept) { @attempts[number] = kept } else { _ = @attempts.swap_remove(number) }
-  if stars > @stars(number) { @best[number] = stars }
-}
-
-pub fn Progress.resume(self, number: DanceNumber) -> (Game, List<Size>) {
-  take_up(program.puzzle(number), @attempts.get(number))
-}
-
-// A dance as it was left, with its hints. It starts afresh if what's saved doesn't fit the puzzle.
-pub fn take_up(puzzle: Puzzle, saved: read Attempt?) -> (Game, List<Size>) {
-  if saved is some(attempt) and attempt.game(puzzle) is some(game) {
-    return (game, List.filled_by(game.rings.size, i => Size(i)).filter(i => attempt.hinted.has(i)))
+  if kept.attempt is some(attempt) {
+    @attempts[number] = attempt
+  } else {
+    _ = @attempts.swap_remove(number)
   }
 
-  (Game(puzzle), [])
-}
-
-// Whether a dance has anything to come back to. Just opening one saves an attempt, so this may have
-// to make its puzzle, which takes a few milliseconds.
-pub fn Progress.has_played(self, number: DanceNumber) -> Bool {
-  if @stars(number) > 0 { return true }
-  if not @attempts.has(number) { return false }
-  is_begun(program.puzzle(number), @attempts.get(number))
-}
-
-// Whether an attempt has a hint that counts, or a square or score that differs from the start.
-pub fn is_begun(puzzle: Puzzle, saved: read Attempt?) -> Bool {
-  (game, hinted) = take_up(puzzle, saved)
-  not hinted.is_empty() or game != Game(game.puzzle)
+  if kept.best > @stars(number) { @best[number] = kept.best }
 }

@@ -5,7 +5,7 @@ fn intact() -> Progress {
   var progress = Progress {}
   for i, dance in dances {
     attempt = Attempt { rings: program.puzzle(dance).solution, dancers_moved: 20, hinted: [1] }
-    progress.record(dance, attempt, i + 1)
+    progress.record(dance, Keepsake { best: i + 1, attempt })
   }
 
   progress
@@ -95,7 +95,8 @@ test "a dance that's saved under another's number doesn't take that one's square
       text = json.encode(intact()).replace("[{dance},", "[{other},")
       found = Progress.from_save(text) else panic("it can be read")
       for kept in dances.filter(kept => kept != dance) {
-        expect found.resume(kept) == intact().resume(kept)
+        puzzle = program.puzzle(kept)
+        expect found.keepsake(kept).take_up(puzzle) == intact().keepsake(kept).take_up(puzzle)
         expect found.stars(kept) >= intact().stars(kept)
       }
     }
@@ -113,23 +114,27 @@ fn opened(number: DanceNumber) -> Attempt {
   Attempt { rings: program.puzzle(number).start, dancers_moved: 0, hinted: [] }
 }
 
+fn has_played(progress: Progress, number: DanceNumber) -> Bool {
+  progress.keepsake(number).has_played(() => program.puzzle(number))
+}
+
 test "a dance has been played if it has a star, a hint, or another square or score" {
   var dragged = opened(517)
   dragged.rings[3].center.x += 1
   var progress = Progress {}
-  progress.record(9999, opened(9999), 1)
-  progress.record(517, dragged, 0)
-  progress.record(13, Attempt { ..opened(13), hinted: [0] }, 0)
-  progress.record(1000, Attempt { ..opened(1000), dancers_moved: 2 }, 0)
+  progress.record(9999, Keepsake { best: 1, attempt: opened(9999) })
+  progress.record(517, Keepsake { attempt: dragged })
+  progress.record(13, Keepsake { attempt: Attempt { ..opened(13), hinted: [0] } })
+  progress.record(1000, Keepsake { attempt: Attempt { ..opened(1000), dancers_moved: 2 } })
   progress.best[83] = 3
-  for number in [13, 83, 517, 1000, 9999] { expect progress.has_played(number) }
+  for number in [13, 83, 517, 1000, 9999] { expect has_played(progress, number) }
 }
 
 test "one with no star that would open as it starts hasn't been played" {
   var progress = Progress {}
-  progress.record(600, opened(600), 0)
-  progress.record(601, Attempt { ..opened(601), hinted: [99] }, 0)
-  progress.record(602, Attempt { ..opened(1), dancers_moved: 2, hinted: [0] }, 0)
+  progress.record(600, Keepsake { attempt: opened(600) })
+  progress.record(601, Keepsake { attempt: Attempt { ..opened(601), hinted: [99] } })
+  progress.record(602, Keepsake { attempt: Attempt { ..opened(1), dancers_moved: 2, hinted: [0] } })
   progress.best[603] = 0
-  for number in 600..=604 { expect not progress.has_played(number) }
+  for number in 600..=604 { expect not has_played(progress, number) }
 }

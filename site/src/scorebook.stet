@@ -1,9 +1,9 @@
 // The numbered dances' attempts and stars, which share one save.
 import ./coaching { Stars }
-import ./keepsake { Keepsake }
+import ./keepsake { Attempt, Keepsake }
 import ./locker { locker }
 import ./program { DanceNumber }
-import ./progress { Attempt, Progress }
+import ./progress { Progress }
 import ./puzzle { Puzzle }
 import ./session
 import ./unsaved { Unsaved }
@@ -24,15 +24,13 @@ fn with_unsaved() -> Progress {
   var whole = copy @saved.value
   for number, change in @unsaved {
     left = change.onto(stored(number)) else continue
-    whole.record(number, left.latest.attempt, left.latest.best)
+    whole.record(number, left.latest)
   }
 
   whole
 }
 
-fn stored(number: DanceNumber) -> Keepsake {
-  Keepsake { best: @saved.value.stars(number), attempt: @saved.value.attempts.get(number) }
-}
+fn stored(number: DanceNumber) -> Keepsake { @saved.value.keepsake(number) }
 
 // Returns false if the attempt has given way to another tab's, which this one hadn't heard of.
 pub fn record(number: DanceNumber, puzzle: Puzzle, latest: Attempt, stars: Stars) -> Bool {
@@ -47,9 +45,7 @@ pub fn record(number: DanceNumber, puzzle: Puzzle, latest: Attempt, stars: Stars
 fn store(number: DanceNumber, change: Unsaved, last_played: DanceNumber) {
   var whole = copy @saved.value
   left = change.onto(stored(number))
-  if left is some(added) {
-    whole.record(number, added.latest.attempt, added.latest.best)
-  }
+  if left is some(added) { whole.record(number, added.latest) }
 
   whole.current = last_played
   if whole != @saved.value and not write(whole, number) and left is some(refused) {

@@ -10,9 +10,9 @@ import ./game { Game }
 import ./geometry { Point }
 import ./hand
 import ./homemade { Title }
+import ./keepsake { Attempt }
 import ./layout { Layout }
 import ./program { DanceNumber }
-import ./progress { Attempt, take_up }
 import ./saving
 import ./scorebook
 import ./shelf
@@ -58,8 +58,8 @@ pub fn linked_dance() -> Dance? {
 
 fn resumed() -> (Game, List<Size>) {
   match @dance {
-    :numbered(number) => scorebook.progress.resume(number)
-    :homemade(made) => take_up(made.puzzle, shelf.attempt(made))
+    :numbered(number) => scorebook.progress.keepsake(number).take_up(program.puzzle(number))
+    :homemade(made) => shelf.keepsake(made).take_up(made.puzzle)
   }
 }
 
@@ -101,7 +101,7 @@ pub fn catch_up() {
   @hinted = hints
 
   // A dance that's been renamed elsewhere leaves nothing to undo here, even if it was at its start.
-  if @dance is :homemade(made) and shelf.attempt(made) is none { end_undo() }
+  if @dance is :homemade(made) and shelf.keepsake(made).attempt is none { end_undo() }
   if latest == @game and (latest == @saved_game or is_unsaved()) { return }
 
   // Undo's steps and any gesture that's under way were about the square as it stood.

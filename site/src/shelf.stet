@@ -5,8 +5,7 @@ import ./address
 import ./coaching { Stars }
 import ./dance { Dance }
 import ./homemade { Homemade, Title }
-import ./keepsake { Keepsake }
-import ./progress { Attempt, take_up }
+import ./keepsake { Attempt, Keepsake }
 import ./unsaved { Unsaved }
 
 pub const prefix = "drum-tower-homemade/"
@@ -47,7 +46,7 @@ fn next_arrival() -> Size {
   keys().filter_map(key => Size.of((try read(key)).arrival + 1)).max() else 1
 }
 
-pub fn attempt(dance: Homemade) -> Attempt? { (try read(key_of(dance))).attempt }
+pub fn keepsake(dance: Homemade) -> Keepsake { read(key_of(dance)) else Keepsake {} }
 
 pub data Entry { key code: Text, dance: Homemade, best: Stars }
 
@@ -140,12 +139,16 @@ pub fn rename(dance: Homemade, renamed: Homemade) {
   // Nothing is written if the dance has been played under the new title.
   claim before Storage.set(_, _, _) {
     any read(from) returned twin {
-      from == key_of(renamed) and not (twin is some(found) and found.has_played(renamed.puzzle))
+      from == key_of(renamed)
+        and not (twin is some(found) and found.has_played(() => renamed.puzzle))
     }
   }
 
   (old_key, new_key) = (key_of(dance), key_of(renamed))
-  if read(new_key) is some(twin) and twin.has_played(renamed.puzzle) { fail Refusal.title_taken }
+  if read(new_key) is some(twin) and twin.has_played(() => renamed.puzzle) {
+    fail Refusal.title_taken
+  }
+
   (keepsake, replaced) = (read_or_new(old_key), Storage.get(:local, new_key))
   if not Storage.set(:local, new_key, json.encode(keepsake)) { fail Refusal.not_stored }
 
@@ -161,8 +164,8 @@ pub fn rename(dance: Homemade, renamed: Homemade) {
 
 // Under any title, a save gives the same square, score and hints, which earn the same stars.
 pub proof fn renaming_keeps_progress(dance: Homemade, title: Title, kept: Keepsake) {
-  was = take_up(dance.puzzle, kept.attempt)
-  now = take_up(dance.retitled(title).puzzle, kept.attempt)
+  was = kept.take_up(dance.puzzle)
+  now = kept.take_up(dance.retitled(title).puzzle)
   claim now == was
   claim coaching.stars(now.0, now.1.size) == coaching.stars(was.0, was.1.size)
 }

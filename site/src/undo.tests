@@ -2,13 +2,14 @@
 import json
 import random
 import test_tabs { BrowserTab, css, open_tab }
+import ./keepsake { Attempt, Keepsake }
 import ./moves { Move, make_move, random_move, shown }
 import ./playing {
   advice, center, choose, counts, drag, hints, hold, is_near, june, ring, score, send,
   solve_first_dance, solve_june, stars, tap_rings,
 }
 import ./program
-import ./progress { Attempt, Progress }
+import ./progress { Progress }
 
 with test_tabs
 
@@ -244,7 +245,8 @@ test "another tab's hint leaves the way back to a win, and that tab sees it retu
 // Another tab plays the fourth dance, and this one hears of it only as it next saves.
 fn miss_a_save(tab: BrowserTab) {
   var latest = Progress.from_save(tab.stored(:local, "drum-tower") else "") else panic("no save")
-  latest.record(4, Attempt { rings: program.puzzle(4).start, dancers_moved: 0, hinted: [0] }, 0)
+  attempt = Attempt { rings: program.puzzle(4).start, dancers_moved: 0, hinted: [0] }
+  latest.record(4, Keepsake { attempt })
   tab.store(:local, "drum-tower", json.encode(latest), is_heard: false)
 }
 

@@ -1,7 +1,6 @@
 // Play in one dance that the browser hasn't stored yet. It remembers which save it began from, and
 // so can tell when another tab has got there first.
 import ./keepsake { Keepsake }
-import ./progress { take_up }
 import ./puzzle { Puzzle }
 
 // `latest` is what this tab has made of `base`.
@@ -15,7 +14,7 @@ pub fn Unsaved.new(puzzle: Puzzle, stored: Keepsake) -> Unsaved {
 // too, which changes nothing.
 pub fn Unsaved.is_overtaken_by(self, stored: Keepsake) -> Bool {
   if stored.attempt is none { return @base.attempt is not none }
-  take_up(@puzzle, stored.attempt) != take_up(@puzzle, @base.attempt)
+  stored.take_up(@puzzle) != @base.take_up(@puzzle)
 }
 
 // The same play, as a change to what's stored now. It's none if that leaves nothing to save.
@@ -28,9 +27,7 @@ pub fn Unsaved.onto(self, stored: Keepsake) -> Unsaved? {
   claim if @latest.best > @base.best { kept.best >= @latest.best }
 
   // Another tab's square, score and hints stand, and if there are none, this tab's do.
-  claim if take_up(@puzzle, stored.attempt) != take_up(@puzzle, @base.attempt) {
-    kept.attempt == stored.attempt
-  }
+  claim if stored.take_up(@puzzle) != @base.take_up(@puzzle) { kept.attempt == stored.attempt }
 
   claim if stored.attempt == @base.attempt { kept.attempt == @latest.attempt }
 

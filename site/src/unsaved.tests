@@ -1,4 +1,4 @@
-import ./progress { Attempt }
+import ./keepsake { Attempt }
 import ./samples { ring_at, row_of_three }
 
 fn attempt(hinted: List<Size>) -> Attempt {
