@@ -10,8 +10,8 @@ import ./drafting_board { DraftingBoard }
 import ./hand
 import ./help { Help }
 import ./keyboard
+import ./notice { Notice }
 import ./panel { Panel }
-import ./saving
 import ./scrambling { ScramblingPanel }
 import ./screen
 import ./session
@@ -59,7 +59,7 @@ view Page() {
     }
     if chooser.is_open { <Chooser/> }
     if @shows_help { <Help on.close={@shows_help = false}/> }
-    <saving.Notice/>
+    <Notice/>
   </main>
 }
 

@@ -2,11 +2,13 @@
 import icons { Icon }
 import storage
 import widgets/dialog { Dialog }
+import ./coaching { Stars }
 import ./commands
 import ./dance { Dance }
 import ./geometry { Circle, half_side }
+import ./homemade { Homemade }
 import ./program { DanceNumber, last_number, named_dances }
-import ./scorebook
+import ./saving
 import ./screen
 import ./shelf
 import ./stars { StarRow }
@@ -19,20 +21,20 @@ fn close() { @is_open = false }
 
 pub view Chooser() {
   var encores: List<DanceNumber> = []
-  var homemade = shelf.entries()
+  var homemade = homemade_entries()
 
   live other_tabs = storage.watch(shelf.prefix, on.outside_change: read_shelf())
 
-  fn read_shelf() { @homemade = shelf.entries() }
+  fn read_shelf() { @homemade = homemade_entries() }
 
   // On a slow device, the dialog opens with the encores found so far, and the rest follow.
   task find_encores {
-    restart on scorebook.progress
+    restart on saving.all_numbered
 
     @encores = []
     var draw_at = Clock.monotonic() + 450ms
     for number in named_dances + 1..=last_number {
-      kept = scorebook.progress.keepsake(number)
+      kept = saving.all_numbered.keepsake(number)
       if kept.has_played(() => program.puzzle(number)) { @encores.push(number) }
       if Clock.monotonic() > draw_at {
         _ = await Window.next_frame()
@@ -94,6 +96,20 @@ pub view Chooser() {
   </Dialog>
 }
 
+data Entry { key id: Text, dance: Homemade, arrival: Size, best: Stars }
+
+// Newest first.
+fn homemade_entries() -> List<Entry> {
+  var entries = List<Entry>()
+  for key, kept in saving.all_homemade() {
+    dance = shelf.dance_at(key) else continue
+    entries.push(Entry { id: key, dance, arrival: kept.arrival, best: kept.best })
+  }
+
+  entries.sort_by(entry => -entry.arrival)
+  entries
+}
+
 fn random_encore() -> DanceNumber {
   claim 13 <= result <= 9999
 
@@ -101,7 +117,7 @@ fn random_encore() -> DanceNumber {
 }
 
 view Tile(number: DanceNumber, on.choose) {
-  live stars = scorebook.progress.stars(number)
+  live stars = saving.all_numbered.stars(number)
   live puzzle = program.puzzle(number)
 
   <button
@@ -130,7 +146,7 @@ view Tile(number: DanceNumber, on.choose) {
 
 // There may be hundreds of these, so it does without a picture.
 view Encore(number: DanceNumber, on.choose) {
-  live stars = scorebook.progress.stars(number)
+  live stars = saving.all_numbered.stars(number)
 
   <button
     class="plain tile"
@@ -143,7 +159,7 @@ view Encore(number: DanceNumber, on.choose) {
   </button>
 }
 
-view HomemadeTile(entry: shelf.Entry, on.choose) {
+view HomemadeTile(entry: Entry, on.choose) {
   <button
     class="plain tile"
     aria-label="{entry.dance.title}, {entry.best} of 3 stars"

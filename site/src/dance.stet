@@ -2,6 +2,7 @@
 import ./address
 import ./homemade { Homemade }
 import ./program { DanceNumber }
+import ./puzzle { Puzzle }
 
 pub type Dance = numbered(DanceNumber) | homemade(Homemade)
 
@@ -9,6 +10,13 @@ pub fn Dance.title(self) -> Text {
   match self {
     :numbered(number) => program.title(number)
     :homemade(dance) => dance.title
+  }
+}
+
+pub fn Dance.puzzle(self) -> Puzzle {
+  match self {
+    :numbered(number) => program.puzzle(number)
+    :homemade(dance) => dance.puzzle
   }
 }
 

@@ -9,9 +9,9 @@ import ./hand
 import ./program
 import ./rename { Rename }
 import ./ring { dancers_to_move, headcount }
+import ./saving
 import ./session
 import ./share { Share }
-import ./shelf
 import ./stars { StarRow }
 
 pub view Panel() {
@@ -22,9 +22,9 @@ pub view Panel() {
     <Heading billing={session.dance.billing()} title={session.dance.title()}>
       if session.dance is :homemade(made) { <Rename title={made.title}/> }
     </Heading>
-    if session.dance is :homemade(made) {
+    if session.dance is :homemade(_) {
       <Share key={"{session.dance.href()}"} dance={session.dance}/>
-      if shelf.is_unsaved(made) {
+      if saving.is_unsaved(session.dance) {
         <p class="alert warning" role="alert">
           "This browser wouldn't save this dance, so keep its address."
         </p>

@@ -2,8 +2,8 @@
 import icons { Icon }
 import widgets/dialog { Dialog }
 import ./homemade { Title, default_title, longest_title }
+import ./saving { Refusal }
 import ./session
-import ./shelf { Refusal }
 
 pub view Rename(title: Title) {
   var is_open = false

@@ -4,6 +4,7 @@ import test_tabs { BrowserTab, css, open_tab, role }
 import ./keepsake { Keepsake }
 import ./making { open_workshop }
 import ./moves { Move, make_move, shown }
+import ./notice
 import ./playing {
   choose, counts, heading, hints, june, listed, rename_to, score, send, solve_first_dance,
   solve_june, stars,
@@ -76,19 +77,19 @@ test "a win that can't be saved says so, even after the notice was dismissed" {
   tab = open_tab("/")
   tab.set_storage_full(true)
   send(tab, "broom", "poppy")
-  expect tab.is_visible(notice)
+  expect tab.is_visible(notice.message)
   tab.click("Dismiss")
   send(tab, "broom", "lupin")
-  expect not tab.is_visible(notice)
+  expect not tab.is_visible(notice.message)
   playing.drag(tab, (428, 325), (-84, -429))
-  expect stars(tab) == 3 and tab.is_visible(notice)
+  expect stars(tab) == 3 and tab.is_visible(notice.message)
 }
 
 test "the notice lasts until all is saved, and comes back at the next failure" {
   tab = open_tab("/")
   for is_dismissed in [true, false] {
     while_full(tab, () => send(tab, "lupin", "poppy"))
-    expect tab.has_text(role(:alert), notice)
+    expect tab.has_text(role(:alert), notice.message)
     if is_dismissed { tab.click("Dismiss") }
     send(tab, "poppy", "lupin")
     expect tab.count(role(:alert)) == 0
@@ -105,11 +106,11 @@ test "a change to the draft that's saved brings along a homemade win and a numbe
     choose(tab, "First Steps, 0 of 3 stars")
     solve_first_dance(tab)
     tab.click("Remix")
-    expect tab.is_visible(notice)
+    expect tab.is_visible(notice.message)
   })
 
   tab.click("Add a tree")
-  expect not tab.is_visible(notice)
+  expect not tab.is_visible(notice.message)
   tab.reload()
   expect counts(tab) == "10 9 9" and tab.count(css(".landmark.tree")) == 3
   expect listed(tab) == ["Six for June 3"] and stored_stars(tab, :first) == 3

@@ -1,7 +1,6 @@
-// The dance that's being arranged. Every change to it is saved at once, and every tab that
-// shows it follows.
+// The dance that's being played. Every change to it is saved at once, and every tab that shows it
+// follows.
 import router
-import storage
 import extra/undo { History }
 import ./address
 import ./coaching
@@ -10,17 +9,13 @@ import ./game { Game }
 import ./geometry { Point }
 import ./hand
 import ./homemade { Title }
-import ./keepsake { Attempt }
+import ./keepsake { Attempt, Keepsake }
 import ./layout { Layout }
+import ./notice
 import ./program { DanceNumber }
 import ./saving
-import ./scorebook
-import ./shelf
 
-live other_tabs = storage.watch(shelf.prefix, on.outside_change: catch_up())
-
-pub var dance: Dance =
-  linked_dance() else shelf.last_played() else :numbered(scorebook.progress.current)
+pub var dance: Dance = linked_dance() else saving.last_played()
 
 // The address that the dance was opened by, which stays the same if it's renamed.
 pub var opened_as = "{@dance.href()}"
@@ -56,12 +51,8 @@ pub fn linked_dance() -> Dance? {
   :numbered(try DanceNumber.of(try (try router.query("dance")).to_int()))
 }
 
-fn resumed() -> (Game, List<Size>) {
-  match @dance {
-    :numbered(number) => scorebook.progress.keepsake(number).take_up(program.puzzle(number))
-    :homemade(made) => shelf.keepsake(made).take_up(made.puzzle)
-  }
-}
+fn resumed() -> (Game, List<Size>) { kept().take_up(@dance.puzzle()) }
+fn kept() -> Keepsake { saving.kept(@dance) else Keepsake {} }
 
 // Runs as the page opens on a dance. A homemade one is saved at once, so that it's listed.
 pub fn arrive() {
@@ -85,7 +76,7 @@ pub fn rename(title: Title) {
   :homemade(made) = copy @dance else return
   renamed = made.retitled(title)
   if renamed == made { return }
-  shelf.rename(made, renamed)
+  saving.rename(made, renamed)
   @dance = :homemade(renamed)
   router.replace(@dance.href())
 
@@ -95,14 +86,17 @@ pub fn rename(title: Title) {
 
 // Takes up what another tab has done to this dance, which the next save would otherwise erase.
 pub fn catch_up() {
-  scorebook.give_way()
-  shelf.give_way()
+  saving.give_way()
   (latest, hints) = resumed()
   @hinted = hints
 
   // A dance that's been renamed elsewhere leaves nothing to undo here, even if it was at its start.
-  if @dance is :homemade(made) and shelf.keepsake(made).attempt is none { end_undo() }
-  if latest == @game and (latest == @saved_game or is_unsaved()) { return }
+  if @dance is :homemade(_) and kept().attempt is none { end_undo() }
+
+  // Another tab may have saved the very move that this one couldn't. The square is then the same,
+  // but it's that tab's move, and ends Undo like any other.
+  was_saved_elsewhere = latest != @saved_game and not saving.is_unsaved(@dance)
+  if latest == @game and not was_saved_elsewhere { return }
 
   // Undo's steps and any gesture that's under way were about the square as it stood.
   (@game, @saved_game) = (latest, latest)
@@ -156,26 +150,11 @@ pub fn redo() {
 
 fn save() {
   attempt = Attempt { rings: @game.rings, dancers_moved: @game.dancers_moved, hinted: @hinted }
-  stands = match copy @dance {
-    :numbered(number) => {
-      shelf.forget_last_played()
-      scorebook.record(number, @game.puzzle, attempt, @stars)
-    }
-    :homemade(made) => shelf.record(made, attempt, @stars)
-  }
-
-  if not stands { catch_up() }
-  if not is_unsaved() {
+  if not saving.record(copy @dance, @game.puzzle, attempt, @stars) { catch_up() }
+  if not saving.is_unsaved(@dance) {
     @saved_game = @game
     saving.try_again()
   } else if @is_solved {
-    saving.warn_again()
-  }
-}
-
-fn is_unsaved() -> Bool {
-  match @dance {
-    :numbered(number) => scorebook.is_unsaved(number)
-    :homemade(made) => shelf.is_unsaved(made)
+    notice.warn_again()
   }
 }
