@@ -1,12 +1,11 @@
 // Tells the player that the browser won't store something.
 import widgets/toasts
 import ./saving
-import ./workshop
 
 pub const message = "Your changes couldn't be saved on this device."
 
 // A homemade dance has a warning of its own, which can't be dismissed.
-live has_unsaved = saving.waiting.any(dance => dance is :numbered(_)) or workshop.is_unsaved
+live has_unsaved = saving.waiting.any(dance => dance is :numbered(_)) or saving.is_draft_unsaved
 
 var is_dismissed = false
 

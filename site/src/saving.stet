@@ -1,25 +1,29 @@
-// Every dance is read and saved through here, whether the scorebook or the shelf stores it. What
-// the browser refuses waits in this tab, until there's room or it gives way to another tab's save.
+// Every dance and the draft are read and saved through here. What the browser refuses waits in this
+// tab, until there's room or it gives way to another tab's save.
 import json
 import ./coaching { Stars }
 import ./dance { Dance }
+import ./draft { Draft }
 import ./homemade { Homemade, Title }
 import ./keepsake { Attempt, Keepsake }
+import ./locker { locker }
 import ./progress { Progress }
 import ./puzzle { Puzzle }
 import ./scorebook
 import ./shelf { key_of, last_played_key }
+import ./square { Square }
 import ./unsaved { Unsaved }
 import ./workshop
 
 var unsaved = Map<Dance, Unsaved>()
+var unsaved_draft: Draft? = none
 
 // The dances that have unsaved play. The numbered ones come first, if there's room for only some.
 pub live waiting = @unsaved.keys().sorted_by(dance => dance is :homemade(_))
 
 pub fn is_unsaved(dance: Dance) -> Bool { @unsaved.has(dance) }
+pub live is_draft_unsaved = @unsaved_draft is not none
 
-// These two functions are all that tells the stores apart, when one dance is read or written.
 fn stored(dance: Dance) -> Keepsake? {
   match dance {
     :numbered(number) => scorebook.stored.keepsake(number)
@@ -134,11 +138,37 @@ pub fn give_way() {
   }
 }
 
+live stored_draft = locker(
+  "drum-tower-draft",
+  Draft.of(Square {}),
+  Draft.from_save,
+  on.outside_change: take_stored_draft(),
+)
+
+pub live draft = @unsaved_draft else @stored_draft.value
+
+pub fn record_draft(changed: Draft) {
+  store_draft(changed)
+  if not @is_draft_unsaved { try_again() }
+}
+
+fn store_draft(changed: Draft) {
+  if @stored_draft.read_again() and @is_draft_unsaved { return take_stored_draft() }
+  is_stored = changed == @stored_draft.value or @stored_draft.set(changed)
+  @unsaved_draft = if is_stored { none } else { changed }
+}
+
+// A draft has no stars to put onto another tab's, so it gives way whole.
+fn take_stored_draft() {
+  @unsaved_draft = none
+  workshop.catch_up()
+}
+
 // A save that goes through calls this, since there may now be room for those that didn't.
 pub fn try_again() {
   scorebook.read_again()
   for dance in copy @waiting { store(dance, copy @unsaved[dance]) }
-  workshop.try_again()
+  if copy @unsaved_draft is some(changed) { store_draft(changed) }
 }
 
 pub type Refusal = title_taken | not_stored

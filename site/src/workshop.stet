@@ -5,19 +5,11 @@ import ./draft { Draft }
 import ./geometry { Point }
 import ./hand
 import ./homemade { longest_title }
-import ./locker { locker }
 import ./saving
 import ./screen
 import ./square { Square }
 
-live saved =
-  locker("drum-tower-draft", Draft.of(Square {}), Draft.from_save, on.outside_change: catch_up())
-
-// The draft as this tab has it, while the browser won't store that.
-var unsaved: Draft? = none
-
-pub live is_unsaved = @unsaved is not none
-pub live draft = @unsaved else @saved.value
+pub live draft = saving.draft
 
 // It outlasts a visit to a dance, so that Undo can lead back past a Remix.
 var history = History<Draft>.new()
@@ -28,9 +20,8 @@ var is_typing = false
 pub live can_undo = @history.can_undo()
 pub live can_redo = @history.can_redo()
 
-// Whatever is unsaved, Undo's steps and any gesture under way were about the draft as it stood.
-fn catch_up() {
-  @unsaved = none
+// Another tab has changed the draft. Undo's steps and any gesture were about it as it stood.
+pub fn catch_up() {
   @history.clear()
   @is_typing = false
   arranging.let_go()
@@ -46,18 +37,7 @@ fn update<E>(make_change: fn(edit Draft) fails E) fails E {
   var changed = copy @draft
   make_change(edit changed)
   @is_typing = false
-  if changed == @draft { return }
-  store(changed)
-  if not @is_unsaved { saving.try_again() }
-}
-
-fn store(changed: Draft) {
-  if @saved.read_again() and @is_unsaved { return catch_up() }
-  @unsaved = if changed == @saved.value or @saved.set(changed) { none } else { changed }
-}
-
-pub fn try_again() {
-  if copy @unsaved is some(changed) { store(changed) }
+  if changed != @draft { saving.record_draft(changed) }
 }
 
 pub fn rearrange(make_change: fn(edit Square)) {
