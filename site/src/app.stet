@@ -69,7 +69,7 @@ fn press_key(event: KeyEvent) {
   if event.key == "Escape" {
     hand.let_go()
     spotlight.choose(none)
-    arranging.select(none)
+    arranging.choose(none)
   }
 
   if @listener.press(event, commands.keyed) is some(command) { commands.run(command) }

@@ -2,128 +2,88 @@
 // changes the draft only as it ends.
 import ./arrows { Arrow }
 import ./geometry { Point }
-import ./hand { spot_of }
+import ./gesture { Grip, Press, gesture }
 import ./judge { Landmark }
 import ./keyboard
-import ./picking { Spot }
+import ./picking
 import ./placing
 import ./square { Piece, Square }
 import ./workshop
 
-data Grip { pointer: Int, piece: Piece, from: Spot, to: Spot, is_drag: Bool = false }
-
-var held: Grip? = none
-var last_touched: Piece? = none
-
 live square = workshop.draft.square
 
-// The piece that the panel's controls change. Undo may have taken it away.
-pub live selected = if @last_touched is some(piece) and @square.pieces().has(piece) {
-  piece
-} else {
-  none
-}
+pub live pointer = gesture<Piece>(on.press: reach_for(value), on.release: release(value))
+
+// The piece that's marked, which the panel's controls change. It's none while Undo has taken the
+// latest choice away.
+pub live chosen = if @choice is some(piece) and @square.pieces().has(piece) { piece } else { none }
+var choice: Piece? = none
 
 // The square as it would be if the gesture ended now.
 pub live preview = previewed()
 
 fn previewed() -> Square {
   var moved = copy @square
-  if @held is some(grip) and grip.is_drag { moved.place(grip.piece, landing(grip)) }
+  if @pointer.drag is some(grip) { moved.place(grip.target, landing(grip)) }
   moved
 }
 
-fn landing(grip: Grip) -> Point {
-  center = @square.circle(grip.piece).center
-  placing.settle(
-    @square,
-    grip.piece,
-    center.x + grip.to.x - grip.from.x,
-    center.y + grip.to.y - grip.from.y,
-  )
+fn landing(grip: Grip<Piece>) -> Point {
+  held = grip.carry(@square.circle(grip.target).center)
+  placing.settle(@square, grip.target, held.x, held.y)
 }
 
-pub fn press(event: PointerEvent) {
-  is_second_finger = @held is some(grip) and grip.pointer != event.id
-  if is_second_finger or event.button != 0 or event.ctrl { return }
-  spot = spot_of(event)
-  choose(placing.piece_at(@square, spot))
-  @held = Grip { pointer: event.id, piece: @selected else return, from: spot, to: spot }
+fn reach_for(press: Press) {
+  click(placing.piece_at(@square, press.spot))
+  if @chosen is some(piece) { @pointer.take_hold(piece, press) }
 }
 
-pub fn move(event: PointerEvent) {
-  var grip = grip_of(event) else return
-  grip.to = spot_of(event)
-  if hand.has_dragged(grip.from, event) { grip.is_drag = true }
-  @held = grip
+fn release(grip: Grip<Piece>) {
+  if grip.is_drag { place(grip.target, landing(grip)) }
 }
 
-pub fn release(event: PointerEvent) {
-  grip = grip_of(event) else return
-  @held = none
-  if grip.is_drag { place(grip.piece, landing(grip)) }
-}
-
-pub fn cancel(event: PointerEvent) {
-  if grip_of(event) is not none { @held = none }
-}
-
-// A second finger has no say in the first one's gesture.
-fn grip_of(event: PointerEvent) -> Grip? {
-  grip = try @held
-  if grip.pointer == event.id { grip } else { none }
-}
-
-// A button that's let go in another window may never be reported.
-task let_go_on_leaving {
-  loop {
-    await Window.wait_for(["blur"])
-    let_go()
-  }
-}
-
-pub fn let_go() { @held = none }
-
-// Every other change begins with this, and so ends any drag.
-pub fn select(piece: Piece?) {
-  let_go()
-  @last_touched = piece
-}
-
-// A piece that's pressed gets the keys too.
-pub fn choose(piece: Piece?) {
-  select(piece)
+// A piece that's clicked, with a pointer or without, gets the keys too.
+pub fn click(piece: Piece?) {
+  choose(piece)
   keyboard.give_to(piece)
+}
+
+pub fn let_go() { @pointer.let_go() }
+
+// Every change begins with this, and so ends any drag.
+pub fn choose(piece: Piece?) {
+  let_go()
+  @choice = piece
 }
 
 fn place(piece: Piece, center: Point) { workshop.rearrange(it => it.place(piece, center)) }
 
 pub fn nudge(piece: Piece, arrow: Arrow, is_fine: Bool) {
-  select(piece)
+  choose(piece)
   place(piece, placing.step(@square, piece, arrow, is_fine))
 }
 
 pub fn add_ring() {
-  select(:ring(@square.stations.size))
+  choose(:ring(@square.stations.size))
   workshop.rearrange(it => it.add_ring())
 }
 
 pub fn add_prop(kind: Landmark) {
-  select(:prop(@square.props.size))
+  choose(:prop(@square.props.size))
   workshop.rearrange(it => it.add_prop(kind))
 }
 
 pub fn remove(piece: Piece) {
-  select(none)
+  choose(none)
   workshop.rearrange(it => it.remove(piece))
 }
 
 pub fn add_dancers(ring: Size, more: Int) {
-  select(:ring(ring))
+  choose(:ring(ring))
   workshop.rearrange(it => it.add_dancers(ring, more))
 }
 
 pub fn toggle_maypole(ring: Size) {
-  select(:ring(ring))
+  choose(:ring(ring))
   workshop.rearrange(it => it.stations[ring].has_maypole = not it.stations[ring].has_maypole)
 }

@@ -5,7 +5,8 @@ import ./dancers { ChalkMark, Dancer, DancingRing, Halo }
 import ./festival
 import ./finale { Clap, Evening }
 import ./geometry { half_side }
-import ./hand { half_view }
+import ./gesture { half_view, has_no_pointer }
+import ./hand
 import ./keyboard
 import ./links { Cord, Knot, PickedCord }
 import ./report
@@ -25,10 +26,10 @@ pub view Board() {
 
   <Ground
     class.dancing={screen.is_dancing}
-    on.pointerdown={hand.press(event)}
-    on.pointermove={hand.move(event)}
-    on.pointerup={hand.release(event)}
-    on.pointercancel={hand.cancel(event)}
+    on.pointerdown={hand.pointer.press(event)}
+    on.pointermove={hand.pointer.move(event)}
+    on.pointerup={hand.pointer.release(event)}
+    on.pointercancel={hand.pointer.cancel(event)}
     on.pointerleave={spotlight.point_at(none)}
   >
     <g class="square" transform="rotate({@tilt}) scale({square_scale(festival.beats)})">
@@ -61,10 +62,10 @@ pub view Board() {
       // The dancer stays in sight when the pointer leaves the picture.
       (x, y) = (grip.to.x.clamp(-half_side, half_side), grip.to.y.clamp(-half_side, half_side))
       <g
-        class="carried troupe-{troupe.of(grip.ring).name}"
+        class="carried troupe-{troupe.of(grip.target.ring).name}"
         transform="translate({x} {y}) scale(1.6)"
       >
-        <Dancer look={grip.ring * 2 + (grip.dancer else 0)}/>
+        <Dancer look={grip.target.ring * 2 + (grip.target.dancer else 0)}/>
       </g>
     }
   </Ground>
@@ -103,7 +104,7 @@ view Piece(index: Size, ring: Ring) {
     has_maypole={@has_maypole}
     is_crowded={report.is_crowded(hand.preview, index)}
     is_giver={hand.giver == index}
-    lifted={if hand.carried?.ring == index { hand.carried?.dancer } else { none }}
+    lifted={if hand.carried?.target.ring == index { hand.carried?.target.dancer } else { none }}
     turn={if screen.is_dancing { festival.steps.degrees(index, festival.beats) } else { 0.0 }}
     tilt={@tilt}
     id={keyboard.id_of(:ring(index))}
@@ -112,13 +113,7 @@ view Piece(index: Size, ring: Ring) {
     aria-pressed={hand.giver == index}
     tabindex="0"
     aria-label={ring_label(index, ring, @has_maypole)}
-    // A screen reader may click with no pointer.
-    on.click={
-      if event.click_count == 0 and not event.touch {
-        keyboard.give_to(:ring(index))
-        hand.tap(index)
-      }
-    }
+    on.click={if has_no_pointer(event) { hand.click(index) }}
     on.keydown={press_key(index, event)}
     on.focus={spotlight.choose(:ring(index))}
     on.blur={spotlight.blur(:ring(index))}

@@ -54,7 +54,7 @@ pub fn open(dance: Dance) {
 
 pub fn open_workshop() {
   let_go()
-  arranging.select(none)
+  arranging.choose(none)
   screen.open_workshop()
 }
 

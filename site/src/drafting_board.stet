@@ -4,6 +4,7 @@ import ./arrows { Arrow }
 import ./board { Ground, ring_label }
 import ./dancers { DancingRing, Halo }
 import ./geometry { Point }
+import ./gesture { has_no_pointer }
 import ./guidance
 import ./judge { tower }
 import ./keyboard { id_of }
@@ -17,14 +18,14 @@ live clashes = @square.clashes()
 
 pub view DraftingBoard() {
   <Ground
-    on.pointerdown={arranging.press(event)}
-    on.pointermove={arranging.move(event)}
-    on.pointerup={arranging.release(event)}
-    on.pointercancel={arranging.cancel(event)}
+    on.pointerdown={arranging.pointer.press(event)}
+    on.pointermove={arranging.pointer.move(event)}
+    on.pointerup={arranging.pointer.release(event)}
+    on.pointercancel={arranging.pointer.cancel(event)}
   >
     <Village/>
     <Landmark obstacle={tower}/>
-    if arranging.selected is some(piece) { <Halo around={@square.circle(piece)}/> }
+    if arranging.chosen is some(piece) { <Halo around={@square.circle(piece)}/> }
     for i, station in @square.stations key i { <MovableRing index={i} station={station}/> }
     for i, prop in @square.props key i { <MovableProp index={i} prop={prop}/> }
     if @square.odd_loop() is some(rings) {
@@ -44,10 +45,10 @@ view MovableRing(index: Size, station: Station) {
     is_crowded={is_crowded(:ring(index))}
     id={id_of(:ring(index))}
     role="button"
-    aria-pressed={arranging.selected == :ring(index)}
+    aria-pressed={arranging.chosen == :ring(index)}
     tabindex="0"
     aria-label={ring_label(index, station.ring, station.has_maypole)}
-    on.click={click(:ring(index), event)}
+    on.click={if has_no_pointer(event) { arranging.click(:ring(index)) }}
     on.keydown={press_key(:ring(index), event)}
   />
 }
@@ -58,10 +59,10 @@ view MovableProp(index: Size, prop: Prop) {
     class.crowded={is_crowded(:prop(index))}
     id={id_of(:prop(index))}
     role="button"
-    aria-pressed={arranging.selected == :prop(index)}
+    aria-pressed={arranging.chosen == :prop(index)}
     tabindex="0"
     aria-label={guidance.name(@square, :prop(index))}
-    on.click={click(:prop(index), event)}
+    on.click={if has_no_pointer(event) { arranging.click(:prop(index)) }}
     on.keydown={press_key(:prop(index), event)}
   >
     <Landmark obstacle={prop}/>
@@ -83,18 +84,13 @@ view OddLoop(centers: [Point]) {
   </g>
 }
 
-// A screen reader may click with no pointer.
-fn click(piece: Piece, event: PointerEvent) {
-  if event.click_count == 0 and not event.touch { arranging.choose(piece) }
-}
-
 fn press_key(piece: Piece, event: KeyEvent) {
   if event.ctrl or event.meta or event.alt { return }
   if Arrow.of_key(event.key) is some(arrow) {
     arranging.nudge(piece, arrow, event.shift)
   } else {
     match (event.key[..], piece) {
-      ("Enter" | " ", _) => arranging.select(piece)
+      ("Enter" | " ", _) => arranging.choose(piece)
       ("Delete" | "Backspace", _) => if not event.repeat { arranging.remove(piece) }
       ("+" | "=", :ring(i)) => arranging.add_dancers(i, 1)
       ("-", :ring(i)) => arranging.add_dancers(i, -1)

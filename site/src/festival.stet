@@ -1,6 +1,7 @@
 // The dance itself, which runs for as long as the square is solved.
 import ./band
-import ./choreography { Choreography, comes_round }
+import ./choreography { Choreography, comes_round, square_degrees, square_scale }
+import ./picking { Spot }
 import ./screen
 import ./session
 
@@ -13,6 +14,12 @@ pub live beats = if screen.is_dancing { @elapsed } else { 0.0 }
 pub live steps = Choreography(session.game)
 
 pub fn toggle_pause() { @is_paused = not @is_paused }
+
+// A square that's dancing has turned and shrunk under the pointer.
+pub fn ring_under(spot: Spot) -> Int? {
+  (degrees, scale) = (square_degrees(@beats), square_scale(@beats))
+  picking.ring_at(screen.layout, spot.before_turning(degrees, scale))
+}
 
 task rewind {
   restart on session.game

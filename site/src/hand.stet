@@ -2,26 +2,29 @@
 // that's interrupted leaves nothing behind.
 import ./advice
 import ./arrows { Arrow }
+import ./festival
 import ./geometry { Point }
+import ./gesture { Grip, Press, gesture }
+import ./keyboard
 import ./layout { Layout }
 import ./magnet
-import ./picking { Spot }
+import ./picking
 import ./report
 import ./ring { fewest_dancers, transfer }
 import ./screen
-import ./spotlight
+import ./spotlight { Subject }
+import ./square { Piece }
 import ./troupe
 
-// The picture reaches this far from the tower, which takes in the houses beyond the walls.
-pub const half_view = 880
-
-// A press becomes a drag once it has moved this many pixels.
-const drag_threshold = 6.0
-
 // `dancer` is the place of the dancer who was gripped, or none for the ring as a whole.
-pub data Grip { pointer: Int, ring: Int, dancer: Int?, from: Spot, to: Spot, is_drag: Bool = false }
+pub data Hold { ring: Int, dancer: Int? }
 
-var held: Grip? = none
+pub live pointer = gesture<Hold>(
+  on.press: reach_for(value),
+  on.hover: spotlight.point_at(value),
+  on.drag: pull(value),
+  on.release: release(value),
+)
 
 // The ring that was tapped, which sends a dancer to each ring that's tapped after it.
 pub var giver: Int? = none
@@ -32,13 +35,15 @@ pub var complaint: Text? = none
 // The square as it would be if the gesture ended now.
 pub live preview = previewed()
 
-live drag = if @held?.is_drag == true { @held } else { none }
-
 // The ring that's being dragged whole.
-pub live dragged = if @drag?.dancer is none { @drag?.ring } else { none }
+pub live dragged = if @pointer.drag?.target.dancer is none {
+  @pointer.drag?.target.ring
+} else {
+  none
+}
 
 // A dancer who's been lifted, and isn't yet over a ring that would take them.
-pub live carried = if @dragged is none and @preview == screen.layout { @drag } else { none }
+pub live carried = if @dragged is none and @preview == screen.layout { @pointer.drag } else { none }
 
 // What there is to say of the gesture, if anything.
 pub fn words() -> Text? {
@@ -47,65 +52,60 @@ pub fn words() -> Text? {
 
 fn previewed() -> Layout {
   var layout = copy screen.layout
-  grip = @drag else return layout
-  if grip.dancer is none {
-    layout.rings[grip.ring].center = landing(grip)
+  grip = @pointer.drag else return layout
+  Hold { ring, dancer } = grip.target
+  if dancer is none {
+    layout.rings[ring].center = landing(grip)
   } else if picking.ring_at(layout, grip.to) is some(to) {
     // A refusal is explained only if the dancer is dropped there.
-    transfer(edit layout.rings, grip.ring, to) catch _ { return screen.layout }
+    transfer(edit layout.rings, ring, to) catch _ { return screen.layout }
   }
 
   layout
 }
 
-fn landing(grip: Grip) -> Point {
-  center = screen.layout.rings[grip.ring].center
-  magnet.settle(
-    screen.layout,
-    grip.ring,
-    center.x + grip.to.x - grip.from.x,
-    center.y + grip.to.y - grip.from.y,
-  )
+fn landing(grip: Grip<Hold>) -> Point {
+  held = grip.carry(screen.layout.rings[grip.target.ring].center)
+  magnet.settle(screen.layout, grip.target.ring, held.x, held.y)
 }
 
-pub fn press(event: PointerEvent) {
-  is_second_finger = @held is some(grip) and grip.pointer != event.id
-  if is_second_finger or event.button != 0 or event.ctrl { return }
-  spot = spot_of(event)
-  spotlight.press(spot)
+// The ring that's pressed gets the keys and the spotlight, even while the square dances.
+fn reach_for(press: Press) {
+  pressed = festival.ring_under(press.spot)
+  keyboard.give_to(pressed.map(ring => Piece.ring(ring)))
+  spotlight.choose(pressed.map(ring => Subject.ring(ring)))
   if screen.is_dancing { return }
   @complaint = none
-  ring = picking.ring_at(screen.layout, spot) else return let_go()
-  dancer = picking.dancer_at(screen.layout.rings[ring], spot)
-  @held = Grip { pointer: event.id, ring, dancer, from: spot, to: spot }
+  ring = pressed else return let_go()
+  dancer = picking.dancer_at(screen.layout.rings[ring], press.spot)
+  @pointer.take_hold(Hold { ring, dancer }, press)
 }
 
-pub fn move(event: PointerEvent) {
-  if @held is none and not event.touch { spotlight.point_at(spot_of(event)) }
-  var grip = grip_of(event) else return
-  grip.to = spot_of(event)
-  if has_dragged(grip.from, event) { grip.is_drag = true }
-  @held = grip
-  if not grip.is_drag { return }
+fn pull(hold: Hold) {
   @giver = none
-  if grip.dancer is none and screen.layout.has_maypole(grip.ring) { refuse_to_move(grip.ring) }
+  if hold.dancer is none and screen.layout.has_maypole(hold.ring) { refuse_to_move(hold.ring) }
 }
 
-pub fn release(event: PointerEvent) {
-  grip = grip_of(event) else return
-  @held = none
+fn release(grip: Grip<Hold>) {
+  Hold { ring, dancer } = grip.target
   if not grip.is_drag {
-    tap(grip.ring)
-  } else if grip.dancer is none {
-    screen.place(grip.ring, landing(grip))
-  } else if picking.ring_at(screen.layout, grip.to) is some(to) and to != grip.ring {
-    send(grip.ring, to)
+    tap(ring)
+  } else if dancer is none {
+    screen.place(ring, landing(grip))
+  } else if picking.ring_at(screen.layout, grip.to) is some(to) and to != ring {
+    send(ring, to)
   }
+}
+
+// A click with no pointer had no press, which would have handed over the keys.
+pub fn click(ring: Size) {
+  keyboard.give_to(:ring(ring))
+  tap(ring)
 }
 
 pub fn tap(ring: Int) {
   if screen.is_dancing { return }
-  @held = none
+  @pointer.let_go()
   @complaint = none
   match @giver {
     none => @giver = ring
@@ -125,21 +125,9 @@ fn send(from: Int, to: Int) {
   if screen.is_dancing { let_go() }
 }
 
-pub fn cancel(event: PointerEvent) {
-  if grip_of(event) is not none { @held = none }
-}
-
-// A button that's let go in another window may never be reported.
-task let_go_on_leaving {
-  loop {
-    await Window.wait_for(["blur"])
-    @held = none
-  }
-}
-
 // Drops whatever is under way.
 pub fn let_go() {
-  @held = none
+  @pointer.let_go()
   @giver = none
   @complaint = none
 }
@@ -159,26 +147,6 @@ pub fn nudge(ring: Int, arrow: Arrow, is_fine: Bool) {
 }
 
 fn refuse_to_move(ring: Int) {
-  @held = none
+  @pointer.let_go()
   @complaint = "{troupe.title(ring)} is tied to its maypole. Change its size instead."
-}
-
-// A second finger has no say in the first one's gesture.
-fn grip_of(event: PointerEvent) -> Grip? {
-  grip = try @held
-  if grip.pointer == event.id { grip } else { none }
-}
-
-pub fn has_dragged(from: Spot, event: PointerEvent) -> Bool {
-  to = spot_of(event)
-  distance = F64(to.x - from.x).hypot(F64(to.y - from.y))
-  distance * event.width / F64(2 * half_view) >= drag_threshold
-}
-
-pub fn spot_of(event: PointerEvent) -> Spot {
-  Spot { x: coordinate(event.x, event.width), y: coordinate(event.y, event.height) }
-}
-
-fn coordinate(pixel: F64, size: F64) -> Int {
-  ((2.0 * pixel / size - 1.0) * F64(half_view)).round().to_int_clamped()
 }

@@ -2,7 +2,7 @@
 // square's own centimeters.
 import test_tabs { BrowserTab, css, open_tab }
 import ./geometry { Circle }
-import ./hand { half_view }
+import ./gesture { half_view }
 import ./playing
 
 // Between them, these have rings of every count and landmarks of every kind.

@@ -1,13 +1,10 @@
 // Which partners are picked out. It follows whatever the player last pointed at, pressed or
 // focused, and changes nothing on the square.
-import ./choreography { square_degrees, square_scale }
 import ./festival
 import ./judge { Pair }
-import ./keyboard
 import ./picking { Spot }
 import ./screen
 import ./session
-import ./square { Piece }
 import ./workshop
 
 pub type Subject = ring(Int) | pair(Pair)
@@ -23,13 +20,7 @@ live subject = pointed() else @chosen
 
 fn pointed() -> Subject? {
   if @pointed_row is some(pair) { return :pair(pair) }
-  :ring(try ring_under(try @pointed_spot))
-}
-
-// A square that's dancing has turned and shrunk under the pointer.
-fn ring_under(spot: Spot) -> Int? {
-  (degrees, scale) = (square_degrees(festival.beats), square_scale(festival.beats))
-  picking.ring_at(screen.layout, spot.before_turning(degrees, scale))
+  :ring(try festival.ring_under(try @pointed_spot))
 }
 
 pub fn picks_pair(pair: Pair) -> Bool {
@@ -53,13 +44,6 @@ pub fn point_at_row(pair: Pair?) { @pointed_row = pair }
 
 pub fn choose(choice: Subject?) {
   (@chosen, @pointed_spot, @pointed_row) = (choice, none, none)
-}
-
-// The ring that's pressed gets the keys too.
-pub fn press(spot: Spot) {
-  pressed = ring_under(spot)
-  keyboard.give_to(pressed.map(ring => Piece.ring(ring)))
-  choose(pressed.map(ring => Subject.ring(ring)))
 }
 
 pub fn blur(left: Subject) {

@@ -2,6 +2,7 @@
 import icons { Icon }
 import ./arranging
 import ./commands
+import ./gesture { has_no_pointer }
 import ./guidance
 import ./homemade { default_title, longest_title }
 import ./judge { Landmark }
@@ -20,7 +21,7 @@ pub view ArrangingPanel() {
     <Supplies/>
     <div class="editor" tabindex="-1">
       <Advice>
-        if arranging.selected is some(piece) {
+        if arranging.chosen is some(piece) {
           <Editor piece={piece}/>
         } else {
           <p>
@@ -81,7 +82,7 @@ view Supplies() {
 
 // What's added by keyboard takes the focus, ready for the arrows.
 fn hand_over(event: PointerEvent) {
-  if event.click_count == 0 and not event.touch and arranging.selected is some(piece) {
+  if has_no_pointer(event) and arranging.chosen is some(piece) {
     Window.focus(keyboard.id_of(piece))
   }
 }
