@@ -71,11 +71,11 @@ test "a well-formed code holds no dance if the workshop would refuse it" {
     expect dance_in(write("", garland(), refused)) is none
   }
 
-  var stray = garland(), crowded = garland(), untied = garland(), two = garland()
-  stray.stations[4].ring.center = Point { x: -600, y: -600 }
+  var unlinked = garland(), crowded = garland(), untied = garland(), two = garland()
+  unlinked.stations[4].ring.center = Point { x: -600, y: -600 }
   crowded.props = [prop_at(:tree, 600, 600), prop_at(:well, 600, 650)]
   untied.stations[1].has_maypole = false
-  for refused in [stray, crowded, untied] { expect dance_in(write("", refused, start)) is none }
+  for refused in [unlinked, crowded, untied] { expect dance_in(write("", refused, start)) is none }
   two.stations.truncate(2)
   expect dance_in(write("", two, [ring_at(346, 0, 4), ring_at(173, 300, 10)])) is none
 

@@ -1,22 +1,22 @@
 import icons { Icon }
 import widgets/shortcuts
 import ./arranging
+import ./arranging_board { ArrangingBoard }
+import ./arranging_panel { ArrangingPanel }
 import ./bad_link { BadLink }
-import ./band
 import ./board { Board }
 import ./chooser { Chooser }
 import ./commands
-import ./drafting_board { DraftingBoard }
 import ./hand
 import ./help { Help }
 import ./keyboard
+import ./music
 import ./notice { Notice }
-import ./panel { Panel }
-import ./scrambling { ScramblingPanel }
+import ./play_panel { PlayPanel }
+import ./scrambling_panel { ScramblingPanel }
 import ./screen
 import ./session
 import ./spotlight
-import ./workbench { ArrangingPanel }
 import ./workshop
 
 var shows_help = false
@@ -26,17 +26,17 @@ view Page() {
   <main
     class.bare={screen.current == :bad_link}
     on.keydown={press_key(event)}
-    on.pointerup={band.wake()}
+    on.pointerup={music.wake()}
   >
     <header>
       <h1>"Rings Around the Drum Tower"</h1>
       <button
         class="ghost icon"
         aria-label="Sound"
-        aria-pressed={not band.is_muted}
-        on.click={band.toggle()}
+        aria-pressed={not music.is_muted}
+        on.click={music.toggle()}
       >
-        <Icon name={if band.is_muted { icons.volume_x } else { icons.volume_2 }}/>
+        <Icon name={if music.is_muted { icons.volume_x } else { icons.volume_2 }}/>
       </button>
       <button class="ghost icon" aria-label="How to play" on.click={@shows_help = true}>
         <Icon name={icons.circle_help}/>
@@ -45,14 +45,14 @@ view Page() {
     match screen.current {
       :dance => {
         <div class="stage"><Board key={session.opened_as}/></div>
-        <Panel/>
+        <PlayPanel/>
       }
       :workshop if workshop.draft.is_scrambling => {
         <div class="stage"><Board/></div>
         <ScramblingPanel/>
       }
       :workshop => {
-        <div class="stage"><DraftingBoard/></div>
+        <div class="stage"><ArrangingBoard/></div>
         <ArrangingPanel/>
       }
       :bad_link => <BadLink/>
@@ -64,7 +64,7 @@ view Page() {
 }
 
 fn press_key(event: KeyEvent) {
-  band.wake()
+  music.wake()
   keyboard.note_key()
   if event.key == "Escape" {
     hand.let_go()

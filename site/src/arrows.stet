@@ -1,6 +1,6 @@
 // Where an arrow key takes a ring.
-import ./layout { Layout }
 import ./geometry { Circle, Point, half_side }
+import ./layout { Layout }
 import ./magnet
 
 pub table Arrow | key: Str     | dx: Int | dy: Int {

@@ -44,7 +44,7 @@ pub view Board() {
           <Halo around={ring.circle()} class="troupe-{troupe.of(i).name}"/>
         }
       }
-      for i, ring in hand.preview.rings key i { <Piece index={i} ring={ring}/> }
+      for i, ring in hand.preview.rings key i { <PlayableRing index={i} ring={ring}/> }
       if screen.is_dancing {
         for i, link in @links { <Clap link={link} moment={festival.steps.claps[i]}/> }
       } else {
@@ -95,7 +95,7 @@ pub fn ring_label(index: Int, ring: Ring, has_maypole: Bool) -> Text {
 fn is_aside(link: report.Link) -> Bool { hand.dragged is some(ring) and not link.pair.has(ring) }
 
 // A ring that can be worked by the keyboard too.
-view Piece(index: Size, ring: Ring) {
+view PlayableRing(index: Size, ring: Ring) {
   live has_maypole = hand.preview.has_maypole(index)
 
   <DancingRing

@@ -1,8 +1,8 @@
 // Lists the partners, with the gap of each pair against the tolerance, and anything that's in the
 // way.
 import icons { Icon }
-import ./layout { Layout }
 import ./geometry { tolerance }
+import ./layout { Layout }
 import ./report { Link }
 import ./spotlight
 import ./troupe

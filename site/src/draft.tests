@@ -123,7 +123,7 @@ fn draw_square(edit rng: random.Rng) -> Square {
     center = Point.nearest(beside.center.x + dx * distance, beside.center.y + dy * distance)
     var grown = copy square
     grown.stations.push(Station { ring: Ring { center, dancers }, has_maypole: rng.below(2) == 0 })
-    if grown.keeps(:clear) and grown.keeps(:even) and grown.strays().is_empty() { square = grown }
+    if grown.keeps(:clear) and grown.keeps(:even) and grown.unlinked().is_empty() { square = grown }
   }
 
   square

@@ -1,6 +1,6 @@
 // The dance itself, which runs for as long as the square is solved.
-import ./band
 import ./choreography { Choreography, comes_round, square_degrees, square_scale }
+import ./music
 import ./picking { Spot }
 import ./screen
 import ./session
@@ -41,9 +41,9 @@ task keep_time {
 }
 
 fn advance_to(time: F64) {
-  if comes_round(0.0, @elapsed, time) { band.drum() }
+  if comes_round(0.0, @elapsed, time) { music.drum() }
   for pair, moment in @steps.claps {
-    if comes_round(moment, @elapsed, time) { band.clap(pair) }
+    if comes_round(moment, @elapsed, time) { music.clap(pair) }
   }
 
   @elapsed = time

@@ -28,10 +28,10 @@ fn about_links(square: Square) -> List<Text> {
     sentences.push("Add {missing.with_noun("more ring", "more rings")}.")
   }
 
-  strays = square.strays()
-  verb = if strays.size == 1 { "isn't" } else { "aren't" }
-  if not strays.is_empty() {
-    sentences.push("{names(strays)} {verb} linked to the others.")
+  unlinked = square.unlinked()
+  verb = if unlinked.size == 1 { "isn't" } else { "aren't" }
+  if not unlinked.is_empty() {
+    sentences.push("{names(unlinked)} {verb} linked to the others.")
   }
 
   sentences

@@ -11,7 +11,7 @@ expect all_reasons(five_in_a_loop()) == [
   "Poppy, Lupin, Broom, Iris and Fern make a loop of 5. Partners turn opposite ways, like gears. Going round this loop, Fern ends up turning the same way as Poppy, so they'd jam.",
 ]
 
-test "each stray and each clash is named" {
+test "each unlinked ring and each clash is named" {
   var square = garland()
   square.stations[3].ring = ring_at(-700, 600, 4)
   square.stations[4].ring = ring_at(-200, -100, 4)

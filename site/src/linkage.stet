@@ -44,7 +44,7 @@ fn routes_from(plan: Plan, rings: Size, first: Size) -> List<List<Size>> {
 }
 
 // The rings that aren't linked to the largest group, or to the first of the largest.
-pub fn strays(plan: Plan, rings: Size) -> List<Size> {
+pub fn unlinked(plan: Plan, rings: Size) -> List<Size> {
   claim if result.is_empty() and rings > 0 { are_all_linked(plan, rings) }
 
   indexes = List.filled_by(rings, i => Size(i))

@@ -1,7 +1,7 @@
 // Helps a ring the last few centimeters into place, since the tolerance is only some pixels wide.
 // It only chooses where the ring goes, and the judge is as strict as ever.
-import ./layout { Layout }
 import ./geometry { Point, half_side, tolerance }
+import ./layout { Layout }
 import ./ring { Ring, dancers_to_move }
 
 // How far a ring can be pulled from where it's held.

@@ -12,8 +12,8 @@ pub data Recipe {
   lobes: Int = 0,            // Further pairs of rings, which each make a loop of four.
   leaves: Int = 0,           // Further rings with one partner.
   maypoles: Int,
-  props: Int,   // Trees, wells and stalls.
-  strays: Int,  // Dancers who start in the wrong ring.
+  props: Int,      // Trees, wells and stalls.
+  misplaced: Int,  // Dancers who start in the wrong ring.
 }
 
 const prop_kinds: List<Landmark> = [:tree, :well, :tree, :stall]
@@ -33,7 +33,7 @@ fn attempt(recipe: Recipe, edit rng: Rng) -> Puzzle? {
   solved = try sketch_solution(recipe, edit rng)
   anchor = try rng.choice(solved.plan.partners)
   roles = cast_roles(solved, anchor, recipe.maypoles, edit rng)
-  starts = List.filled_by(8, _ => scramble(solved, roles, anchor, recipe.strays, edit rng))
+  starts = List.filled_by(8, _ => scramble(solved, roles, anchor, recipe.misplaced, edit rng))
   start = try starts.filter_map(start => start).min_by(start => clutter(solved.plan, start))
   Puzzle.of(solved.plan, roles, start, solved.rings)
 }
@@ -42,10 +42,10 @@ fn scramble(
   solved: Sketch,
   roles: [Role],
   anchor: Pair,
-  strays: Int,
+  misplaced: Int,
   edit rng: Rng,
 ) -> List<Ring>? {
-  var start = try mix_dancers(solved.rings, strays, edit rng)
+  var start = try mix_dancers(solved.rings, misplaced, edit rng)
 
   // The anchor's two rings can't be dragged, so if they start out wrong, dancers have to move.
   if start[anchor.first].circle().contact(start[anchor.second].circle()) == :touching {
@@ -97,11 +97,11 @@ fn cast_roles(solved: Sketch, anchor: Pair, maypoles: Int, edit rng: Rng) -> Lis
   List.filled_by(solved.rings.size, i => Role { spin: solved.spins[i], has_maypole: tied.has(i) })
 }
 
-// No ring both gives and takes, so it takes exactly `strays` moves to put the dancers back.
-fn mix_dancers(solution: [Ring], strays: Int, edit rng: Rng) -> List<Ring>? {
+// No ring both gives and takes, so it takes exactly `misplaced` moves to put the dancers back.
+fn mix_dancers(solution: [Ring], misplaced: Int, edit rng: Rng) -> List<Ring>? {
   var rings: List<Ring> = solution
   indexes = List.filled_by(rings.size, i => i)
-  for _ in 0..strays {
+  for _ in 0..misplaced {
     giver =
       try rng.choice(indexes.filter(i => fewest_dancers < rings[i].dancers <= solution[i].dancers))
     taker = try rng.choice(

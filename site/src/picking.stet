@@ -1,7 +1,7 @@
 // Finds what's under the pointer.
 import math { tau }
-import ./layout { Layout }
 import ./geometry { Point, tolerance }
+import ./layout { Layout }
 import ./ring { Ring, fewest_dancers, radius_per_dancer }
 
 // Where the pointer is. Unlike a Point, it may be beyond the walls, as part of a ring may be.

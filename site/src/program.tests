@@ -39,7 +39,7 @@ fn check_dance(number: DanceNumber) {
   var game = Game(made)
   play_solution(edit game)
   expect game.is_solved()
-  expect game.dancers_moved == made.par() and made.par() == recipe.strays
+  expect game.dancers_moved == made.par() and made.par() == recipe.misplaced
 }
 
 expect puzzle(500) == puzzle(500) and puzzle(500) != puzzle(508)

@@ -1,4 +1,4 @@
-// A dance to arrange. The claims on its type hold for every puzzle, however it was made.
+// A dance to play. The claims on its type hold for every puzzle, however it was made.
 import ./judge { Pair, Plan }
 import ./ring { Ring, dancers_between, dancers_to_move, headcount }
 

@@ -226,7 +226,7 @@ spec fn nth_circle(square: Square, i: Int) -> Circle {
   }
 }
 
-pub fn Square.strays(self) -> List<Size> { linkage.strays(@plan(), @stations.size) }
+pub fn Square.unlinked(self) -> List<Size> { linkage.unlinked(@plan(), @stations.size) }
 pub fn Square.odd_loop(self) -> List<Size>? { linkage.odd_loop(@plan(), @stations.size) }
 
 pub fn Square.tied_partners(self) -> List<Pair> {
@@ -239,7 +239,7 @@ pub type Rule = linked | clear | anchored | even
 
 pub fn Square.keeps(self, rule: Rule) -> Bool {
   match rule {
-    :linked => @stations.size >= fewest_rings and @strays().is_empty()
+    :linked => @stations.size >= fewest_rings and @unlinked().is_empty()
     :clear => @clashes().is_empty()
     // Whether dancers have room to move is asked only once there are enough rings.
     :anchored => @tied_partners().any(

@@ -8,9 +8,9 @@ expect garland().is_ready() and garland().plan().partners.size == 6
 test "two rings aren't enough, and a third has to be linked" {
   var square = garland()
   square.stations.truncate(2)
-  expect broken_rules(square) == [:linked] and square.strays().is_empty()
+  expect broken_rules(square) == [:linked] and square.unlinked().is_empty()
   square.stations.push(garland().stations[3])
-  expect broken_rules(square) == [:linked] and square.strays() == [2]
+  expect broken_rules(square) == [:linked] and square.unlinked() == [2]
 }
 
 test "maypoles count only on a pair of partners" (first: u8, second: u8) {

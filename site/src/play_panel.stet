@@ -1,4 +1,5 @@
-// The column beside the square: what to do next, the tools and the score.
+// The column beside the square, while a dance is being played: what to do next, the tools and the
+// score.
 import icons { Icon }
 import ./advice
 import ./checklist { Checklist }
@@ -14,7 +15,7 @@ import ./session
 import ./share { Share }
 import ./stars { StarRow }
 
-pub view Panel() {
+pub view PlayPanel() {
   // This counts a dancer who's being held over another ring.
   live moved = session.game.dancers_moved + dancers_to_move(session.game.rings, hand.preview.rings)
 

@@ -1,12 +1,12 @@
 // The column beside the square, while a dance's start is being set.
 import icons { Icon }
 import ./advice
+import ./arranging_panel { TitleField }
 import ./checklist { Checklist }
 import ./commands
 import ./hand
-import ./panel { Advice, Column, Figure, Heading, Score, Tool, Tools }
+import ./play_panel { Advice, Column, Figure, Heading, Score, Tool, Tools }
 import ./ring { dancers_to_move, headcount }
-import ./workbench { TitleField }
 import ./workshop
 
 pub view ScramblingPanel() {

@@ -16,7 +16,7 @@ import ./square { Piece, Prop, Station }
 live square = arranging.preview
 live clashes = @square.clashes()
 
-pub view DraftingBoard() {
+pub view ArrangingBoard() {
   <Ground
     on.pointerdown={arranging.pointer.press(event)}
     on.pointermove={arranging.pointer.move(event)}

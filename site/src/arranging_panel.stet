@@ -7,7 +7,7 @@ import ./guidance
 import ./homemade { default_title, longest_title }
 import ./judge { Landmark }
 import ./keyboard
-import ./panel { Advice, Column, Heading, Tool, Tools }
+import ./play_panel { Advice, Column, Heading, Tool, Tools }
 import ./report
 import ./ring { fewest_dancers, most_dancers }
 import ./square { Piece, Rule, Station, most_props, most_rings }
