@@ -135,6 +135,18 @@ test "a drawn square goes on exactly if it can be finished" (seed: u64) {
   if square.keeps(:linked) { _ = expect_to_go_on_just_if_finishable(square) }
 }
 
+// A ring and a well, as earlier releases saved them.
+const saved_draft = `{"title":"Reel","square":{"stations":[{"ring":{"center":{"x":346,"y":0},`
+  + `"dancers":7},"has_maypole":true}],"props":[{"kind":"well","circle":{"center":{"x":700,"y":600},`
+  + `"radius":70}}]},"start":[{"center":{"x":346,"y":0},"dancers":7}],"is_scrambling":false}`
+
+test "a draft is read and written as it always was" {
+  var draft =
+    Draft.of(Square { ..square_with([ring_at(346, 0, 7)]), props: [prop_at(:well, 700, 600)] })
+  draft.retitle("Reel")
+  expect Draft.from_save(saved_draft) == draft and json.encode(draft) == saved_draft
+}
+
 fn read_with(part: Str, damaged: Str, draft: Draft) -> Draft? {
   expect json.encode(draft).contains(part)
   Draft.from_save(json.encode(draft).replace_first(part, damaged))
