@@ -12,15 +12,15 @@
 import codec
 import ./geometry { Circle, Coordinate, Point, Radius, half_side }
 import ./homemade { Homemade, Title }
-import ./judge { Landmark, Obstacle }
+import ./judge { Landmark, LandmarkKind }
 import ./ring { Count, Ring }
-import ./square { Prop, Square, Station, most_props, most_rings }
+import ./square { SmallLandmark, Square, Station, most_landmarks, most_rings }
 
 const version = 1
 const base32 = codec.Base32Options { hex: false, padded: false }
 
 // A kind is written as its position here.
-const kinds: List<Landmark> = [:tree, :well, :stall]
+const kinds: List<LandmarkKind> = [:tree, :well, :stall]
 
 pub fn code_of(dance: Homemade) -> Text { write(dance.title, dance.square, dance.puzzle.start) }
 
@@ -36,10 +36,10 @@ pub fn write(title: Title, square: Square, start: [Ring]) -> Text {
     put_place(edit bytes, start[i].center, start[i].dancers)
   }
 
-  bytes.push(u8(square.props.size))
-  for prop in square.props {
-    bytes.push(u8(kinds.find(prop.kind) else panic("a prop is never the tower")))
-    put_place(edit bytes, prop.circle.center, prop.circle.radius)
+  bytes.push(u8(square.landmarks.size))
+  for landmark in square.landmarks {
+    bytes.push(u8(kinds.find(landmark.kind) else panic("a small landmark is never the tower")))
+    put_place(edit bytes, landmark.circle.center, landmark.circle.radius)
   }
 
   bytes.push(u8(title.size))
@@ -59,17 +59,17 @@ pub fn dance_in(code: Str) -> Homemade? {
   var reader = Reader { rest: bytes }
   if try reader.byte() != version { return none }
 
-  var stations = List<Station>(), start = List<Ring>(), props = List<Prop>()
+  var stations = List<Station>(), start = List<Ring>(), landmarks = List<SmallLandmark>()
   for _ in 0..try reader.up_to(most_rings) {
     has_maypole = try reader.up_to(1) == 1
     stations.push(Station { ring: try reader.ring(), has_maypole })
     start.push(try reader.ring())
   }
 
-  for _ in 0..try reader.up_to(most_props) { props.push(try reader.prop()) }
+  for _ in 0..try reader.up_to(most_landmarks) { landmarks.push(try reader.landmark()) }
   title_size = try reader.byte()
   if title_size != reader.rest.size { return none }
-  Homemade.of(try Title.of(try reader.rest.utf8()), Square { stations, props }, start)
+  Homemade.of(try Title.of(try reader.rest.utf8()), Square { stations, landmarks }, start)
 }
 
 type Reader { rest: [u8] }
@@ -96,9 +96,9 @@ fn Reader.ring(edit self) -> Ring? {
   Ring { center: try @center(), dancers: try Count.of(try @byte()) }
 }
 
-fn Reader.prop(edit self) -> Prop? {
+fn Reader.landmark(edit self) -> SmallLandmark? {
   kind = try kinds.get(try @byte())
-  Prop.of(Obstacle {
+  SmallLandmark.of(Landmark {
     kind,
     circle: Circle { center: try @center(), radius: try Radius.of(try @byte()) },
   })

@@ -1,6 +1,6 @@
 import ./judge { Pair }
 import ./program { DanceNumber }
-import ./samples { five_in_a_loop, garland, prop_at, ring_at, six_for_june, solved }
+import ./samples { five_in_a_loop, garland, landmark_at, ring_at, six_for_june, solved }
 
 // These two were written by another program, from the format's description. If their tests fail,
 // links that have been sent would break, so mend the code and leave them alone.
@@ -22,7 +22,7 @@ test "a code from the first release gives the dance that it always did" {
   expect dance.puzzle.roles.map(role => role.has_maypole) == [true, true, false]
   expect dance.puzzle.roles.map(role => role.spin) == [:clockwise, :counterclockwise, :clockwise]
   expect dance.puzzle.plan.partners == [Pair { first: 0, second: 1 }, Pair { first: 1, second: 2 }]
-  expect dance.puzzle.plan.obstacles.map(
+  expect dance.puzzle.plan.landmarks.map(
     it => (it.kind, it.circle.center.x, it.circle.center.y, it.circle.radius)
   ) == [(:tower, 0, 0, 150), (:tree, 235, -344, 88), (:well, -77, 249, 74), (:stall, 208, -534, 79)]
 }
@@ -44,7 +44,7 @@ test "any numbered dance can be made by hand, under any title, and read back" (
 test "the longest code has 452 characters, and reads back" {
   twelfth = remade(12, "")
   var square = copy twelfth.square
-  square.props.extend([prop_at(:well, 700, 700), prop_at(:stall, -700, -700)])
+  square.landmarks.extend([landmark_at(:well, 700, 700), landmark_at(:stall, -700, -700)])
   dance = Homemade.of("💃".repeat(30), square, twelfth.puzzle.start) else panic("it's valid")
   expect code_of(dance).size == 452 and dance_in(code_of(dance)) == dance
 }
@@ -73,7 +73,7 @@ test "a well-formed code holds no dance if the workshop would refuse it" {
 
   var unlinked = garland(), crowded = garland(), untied = garland(), two = garland()
   unlinked.stations[4].ring.center = Point { x: -600, y: -600 }
-  crowded.props = [prop_at(:tree, 600, 600), prop_at(:well, 600, 650)]
+  crowded.landmarks = [landmark_at(:tree, 600, 600), landmark_at(:well, 600, 650)]
   untied.stations[1].has_maypole = false
   for refused in [unlinked, crowded, untied] { expect dance_in(write("", refused, start)) is none }
   two.stations.truncate(2)

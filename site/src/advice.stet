@@ -5,7 +5,7 @@ import ./report
 // The first dance is a lesson, which follows what the player has done so far.
 pub fn lesson(game: Game) -> Text {
   partners = report.links(game.layout())[0]
-  (lupin, tower) = (partners.second, game.puzzle.plan.obstacles[0].circle)
+  (lupin, tower) = (partners.second, game.puzzle.plan.landmarks[0].circle)
   match partners.contact {
     :apart => "Poppy and Lupin are partners and must touch, but maypoles hold them in place. Make them grow by dragging Broom's dancers into them."
     :overlapping =>

@@ -3,7 +3,7 @@
 import ./arrows { Arrow }
 import ./geometry { Point }
 import ./gesture { Grip, Press, gesture }
-import ./judge { Landmark }
+import ./judge { LandmarkKind }
 import ./keyboard
 import ./picking
 import ./placing
@@ -68,9 +68,9 @@ pub fn add_ring() {
   workshop.rearrange(it => it.add_ring())
 }
 
-pub fn add_prop(kind: Landmark) {
-  choose(:prop(@square.props.size))
-  workshop.rearrange(it => it.add_prop(kind))
+pub fn add_landmark(kind: LandmarkKind) {
+  choose(:landmark(@square.landmarks.size))
+  workshop.rearrange(it => it.add_landmark(kind))
 }
 
 pub fn remove(piece: Piece) {

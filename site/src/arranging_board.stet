@@ -10,8 +10,8 @@ import ./judge { tower }
 import ./keyboard { id_of }
 import ./links { Knot }
 import ./report
-import ./scenery { Landmark, Village }
-import ./square { Piece, Prop, Station }
+import ./scenery { DrawnLandmark, Village }
+import ./square { Piece, SmallLandmark, Station }
 
 live square = arranging.preview
 live clashes = @square.clashes()
@@ -24,10 +24,10 @@ pub view ArrangingBoard() {
     on.pointercancel={arranging.pointer.cancel(event)}
   >
     <Village/>
-    <Landmark obstacle={tower}/>
+    <DrawnLandmark landmark={tower}/>
     if arranging.chosen is some(piece) { <Halo around={@square.circle(piece)}/> }
     for i, station in @square.stations key i { <MovableRing index={i} station={station}/> }
-    for i, prop in @square.props key i { <MovableProp index={i} prop={prop}/> }
+    for i, landmark in @square.landmarks key i { <MovableLandmark index={i} landmark={landmark}/> }
     if @square.odd_loop() is some(rings) {
       <OddLoop centers={rings.map(i => @square.stations[i].ring.center)}/>
     }
@@ -53,20 +53,25 @@ view MovableRing(index: Size, station: Station) {
   />
 }
 
-view MovableProp(index: Size, prop: Prop) {
+view MovableLandmark(index: Size, landmark: SmallLandmark) {
   <g
     class="prop"
-    class.crowded={is_crowded(:prop(index))}
-    id={id_of(:prop(index))}
+    class.crowded={is_crowded(:landmark(index))}
+    id={id_of(:landmark(index))}
     role="button"
-    aria-pressed={arranging.chosen == :prop(index)}
+    aria-pressed={arranging.chosen == :landmark(index)}
     tabindex="0"
-    aria-label={guidance.name(@square, :prop(index))}
-    on.click={if has_no_pointer(event) { arranging.click(:prop(index)) }}
-    on.keydown={press_key(:prop(index), event)}
+    aria-label={guidance.name(@square, :landmark(index))}
+    on.click={if has_no_pointer(event) { arranging.click(:landmark(index)) }}
+    on.keydown={press_key(:landmark(index), event)}
   >
-    <Landmark obstacle={prop}/>
-    <circle class="rim" cx={prop.circle.center.x} cy={prop.circle.center.y} r={prop.circle.radius}/>
+    <DrawnLandmark landmark={landmark}/>
+    <circle
+      class="rim"
+      cx={landmark.circle.center.x}
+      cy={landmark.circle.center.y}
+      r={landmark.circle.radius}
+    />
   </g>
 }
 

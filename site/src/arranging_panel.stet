@@ -5,12 +5,12 @@ import ./commands
 import ./gesture { has_no_pointer }
 import ./guidance
 import ./homemade { default_title, longest_title }
-import ./judge { Landmark }
+import ./judge { LandmarkKind }
 import ./keyboard
 import ./play_panel { Advice, Column, Heading, Tool, Tools }
 import ./report
 import ./ring { fewest_dancers, most_dancers }
-import ./square { Piece, Rule, Station, most_props, most_rings }
+import ./square { Piece, Rule, Station, most_landmarks, most_rings }
 import ./workshop
 
 live square = arranging.preview
@@ -61,12 +61,13 @@ view Supplies() {
       >
         <Icon name={icons.plus}/>"Ring"
       </button>
-      for (kind, label) in [(Landmark.tree, "Tree"), (:well, "Well"), (:stall, "Stall")] key kind {
+      for (kind, label) in [(LandmarkKind.tree, "Tree"), (:well, "Well"), (:stall, "Stall")]
+          key kind {
         <button
           aria-label="Add a {kind.name}"
-          disabled={not @square.has_room_for_prop()}
+          disabled={not @square.has_room_for_landmark()}
           on.click={
-            arranging.add_prop(kind)
+            arranging.add_landmark(kind)
             hand_over(event)
           }
         >
@@ -75,7 +76,7 @@ view Supplies() {
       }
     </Tools>
     <p class="tally">
-      "{@square.stations.size} of {most_rings} rings, {@square.props.size} of {most_props} landmarks"
+      "{@square.stations.size} of {most_rings} rings, {@square.landmarks.size} of {most_landmarks} landmarks"
     </p>
   </div>
 }

@@ -11,7 +11,7 @@ import ./keyboard
 import ./links { Cord, Knot, PickedCord }
 import ./report
 import ./ring { Ring }
-import ./scenery { Landmark, Village }
+import ./scenery { DrawnLandmark, Village }
 import ./screen
 import ./session
 import ./spotlight
@@ -34,8 +34,8 @@ pub view Board() {
   >
     <g class="square" transform="rotate({@tilt}) scale({square_scale(festival.beats)})">
       <Village/>
-      for i, obstacle in screen.layout.plan.obstacles key i {
-        <Landmark obstacle={obstacle}/>
+      for i, landmark in screen.layout.plan.landmarks key i {
+        <DrawnLandmark landmark={landmark}/>
       }
       if screen.is_dancing { <Evening/> }
       for link in @others { <Cord link={link} is_faint={is_aside(link)}/> }

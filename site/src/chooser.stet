@@ -130,8 +130,8 @@ view Tile(number: DanceNumber, on.choose) {
       viewBox="{-half_side} {-half_side} {2 * half_side} {2 * half_side}"
       class.danced={@stars > 0}
     >
-      for i, obstacle in @puzzle.plan.obstacles key i {
-        <Disc shape={obstacle.circle} class="landmark"/>
+      for i, landmark in @puzzle.plan.landmarks key i {
+        <Disc shape={landmark.circle} class="landmark"/>
       }
 
       // The picture gives the solution away only to someone who has found one.

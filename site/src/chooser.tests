@@ -17,7 +17,7 @@ test "each tile pictures its own dance's landmarks and rings" {
     puzzle = program.puzzle(dance)
     drawn = measure_in(tab, "li:nth-child({dance}) .tile > svg", half_side, "circle")
     expect drawn.map(disc => disc.circle())
-      == puzzle.plan.obstacles.map(obstacle => obstacle.circle)
+      == puzzle.plan.landmarks.map(landmark => landmark.circle)
         + puzzle.start.map(ring => ring.circle())
   }
 }

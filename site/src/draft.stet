@@ -5,7 +5,7 @@ import ./homemade { Homemade, Title }
 import ./layout { Layout }
 import ./ring { Ring, headcount, transfer }
 import ./salvage { Parts, intact_items, part, parts_of }
-import ./square { Prop, Square, Station, most_props, most_rings }
+import ./square { SmallLandmark, Square, Station, most_landmarks, most_rings }
 
 pub type Draft {
   pub readonly title: Title = "",
@@ -36,11 +36,11 @@ pub fn Draft.from_save(text: Str) -> Draft? {
   save = try parts_of(text)
   lists = part<Parts>(save, "square") else Map()
   var stations = intact_items<Station>(lists, "stations")
-  var props = intact_items<Prop>(lists, "props")
+  var landmarks = intact_items<SmallLandmark>(lists, "props")
   stations.truncate(most_rings)
-  props.truncate(most_props)
+  landmarks.truncate(most_landmarks)
 
-  var draft = Draft.of(Square { stations, props })
+  var draft = Draft.of(Square { stations, landmarks })
   draft.retitle(part<Title>(save, "title") else "")
   if part<List<Ring>>(save, "start") is some(start) and is_scramble(draft.square, start) {
     draft.start = start

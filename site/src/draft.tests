@@ -1,7 +1,7 @@
 import random
 import ./geometry { Coordinate }
 import ./ring { Count, radius_for }
-import ./samples { five_in_a_loop, garland, prop_at, ring_at, six_for_june, square_with }
+import ./samples { five_in_a_loop, garland, landmark_at, ring_at, six_for_june, square_with }
 
 fn june_draft() -> Draft {
   var draft = Draft.of(garland())
@@ -25,7 +25,7 @@ test "going back keeps the start, until something other than the title changes" 
   draft.retitle("July")
   draft.rearrange(garland())
   expect draft.finish() == six_for_june(title: "July")
-  draft.rearrange(Square { ..garland(), props: [prop_at(:well, 700, 700)] })
+  draft.rearrange(Square { ..garland(), landmarks: [landmark_at(:well, 700, 700)] })
   expect draft.start == garland().rings() and draft.title == "July"
 }
 
@@ -141,8 +141,11 @@ const saved_draft = `{"title":"Reel","square":{"stations":[{"ring":{"center":{"x
   + `"radius":70}}]},"start":[{"center":{"x":346,"y":0},"dancers":7}],"is_scrambling":false}`
 
 test "a draft is read and written as it always was" {
-  var draft =
-    Draft.of(Square { ..square_with([ring_at(346, 0, 7)]), props: [prop_at(:well, 700, 600)] })
+  var draft = Draft.of(Square {
+    ..square_with([ring_at(346, 0, 7)]),
+    landmarks: [landmark_at(:well, 700, 600)],
+  })
+
   draft.retitle("Reel")
   expect Draft.from_save(saved_draft) == draft and json.encode(draft) == saved_draft
 }
@@ -174,9 +177,9 @@ test "damage to a draft costs only the damaged part" {
 }
 
 test "a saved landmark can't be a second tower, or of any size" {
-  (well, tree) = (prop_at(:well, 700, 700), prop_at(:tree, -600, 600))
-  draft = Draft.of(Square { ..garland(), props: [well, tree] })
+  (well, tree) = (landmark_at(:well, 700, 700), landmark_at(:tree, -600, 600))
+  draft = Draft.of(Square { ..garland(), landmarks: [well, tree] })
   for (part, damaged) in [(`"well"`, `"tower"`), (`"radius":70`, `"radius":700`)] {
-    expect read_with(part, damaged, draft) == Draft.of(Square { ..garland(), props: [tree] })
+    expect read_with(part, damaged, draft) == Draft.of(Square { ..garland(), landmarks: [tree] })
   }
 }

@@ -79,9 +79,9 @@ fn names(rings: [Size]) -> Text {
 pub fn name(square: Square, piece: Piece) -> Text {
   match piece {
     :ring(i) => title(i)
-    :prop(i) => {
-      kind = square.props[i].kind
-      "{kind.name[..1].upper_ascii()}{kind.name[1..]} {square.props[..=i].count(prop => prop.kind == kind)}"
+    :landmark(i) => {
+      kind = square.landmarks[i].kind
+      "{kind.name[..1].upper_ascii()}{kind.name[1..]} {square.landmarks[..=i].count(landmark => landmark.kind == kind)}"
     }
   }
 }

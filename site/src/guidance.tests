@@ -1,4 +1,4 @@
-import ./samples { five_in_a_loop, garland, prop_at, ring_at }
+import ./samples { five_in_a_loop, garland, landmark_at, ring_at }
 
 fn all_reasons(square: Square) -> List<Text> { Rule.all.flat_map(rule => reasons(square, rule)) }
 
@@ -15,7 +15,9 @@ test "each unlinked ring and each clash is named" {
   var square = garland()
   square.stations[3].ring = ring_at(-700, 600, 4)
   square.stations[4].ring = ring_at(-200, -100, 4)
-  square.props = [prop_at(:tree, 600, 600), prop_at(:well, 520, 0), prop_at(:tree, 500, 650)]
+  square.landmarks = [
+    landmark_at(:tree, 600, 600), landmark_at(:well, 520, 0), landmark_at(:tree, 500, 650),
+  ]
   expect all_reasons(square) == [
     "Iris and Fern aren't linked to the others.",
     "Poppy overlaps Well 1.",

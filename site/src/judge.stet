@@ -4,19 +4,19 @@ import json { Json }
 import ./geometry { Circle, Point, half_side, tolerance }
 import ./ring { Ring }
 
-pub type Landmark = tower | tree | well | stall
-pub data Obstacle { kind: Landmark, circle: Circle }
+pub type LandmarkKind = tower | tree | well | stall
+pub data Landmark { kind: LandmarkKind, circle: Circle }
+pub LandmarkKind is Json
 pub Landmark is Json
-pub Obstacle is Json
 
-pub const tower = Obstacle { kind: :tower, circle: Circle { center: Point {}, radius: 150 } }
+pub const tower = Landmark { kind: :tower, circle: Circle { center: Point {}, radius: 150 } }
 
 pub data Pair { first: Size, second: Size }
 
 pub fn Pair.has(self, ring: Int) -> Bool { @first == ring or @second == ring }
 
 // What a dance asks of its rings.
-pub data Plan { partners: List<Pair>, obstacles: List<Obstacle> }
+pub data Plan { partners: List<Pair>, landmarks: List<Landmark> }
 
 pub fn Plan.are_partners(self, a: Int, b: Int) -> Bool {
   claim result == any pair in @partners {
@@ -32,7 +32,7 @@ pub type Fault =
   | out_of_reach(ring: Int, partner: Int)
   | collision(ring: Int, other: Int)
   | strangers_touch(ring: Int, other: Int)
-  | blocked(ring: Int, obstacle: Obstacle)
+  | blocked(ring: Int, landmark: Landmark)
   | through_wall(ring: Int)
 
 // Whether a ring has run into something, as opposed to just missing a partner.
@@ -68,8 +68,8 @@ fn Plan.scenery_faults(self, index: Int, circle: Circle) -> List<Fault> {
   claim result.is_empty() == clears_scenery(self, circle)
 
   var faults = List<Fault>()
-  for obstacle in @obstacles {
-    if circle.contact(obstacle.circle) == :overlapping { faults.push(:blocked(index, obstacle)) }
+  for landmark in @landmarks {
+    if circle.contact(landmark.circle) == :overlapping { faults.push(:blocked(index, landmark)) }
   }
 
   if circle.wall_gap() < 0 { faults.push(:through_wall(index)) }
@@ -98,7 +98,7 @@ spec fn pair_fits(plan: Plan, rings: [Ring], i: Int, j: Int) -> Bool {
 }
 
 spec fn clears_scenery(plan: Plan, circle: Circle) -> Bool {
-  is_inside(circle) and every obstacle in plan.obstacles { not overlap(circle, obstacle.circle) }
+  is_inside(circle) and every landmark in plan.landmarks { not overlap(circle, landmark.circle) }
 }
 
 spec fn is_inside(circle: Circle) -> Bool {

@@ -1,6 +1,6 @@
 import ./geometry { Coordinate, Point }
 
-const plan = Plan { partners: [Pair { first: 0, second: 1 }], obstacles: [tower] }
+const plan = Plan { partners: [Pair { first: 0, second: 1 }], landmarks: [tower] }
 
 // A ring of four has a radius of 108.
 fn four_at(x: Coordinate, y: Coordinate) -> Ring { Ring { center: Point { x, y }, dancers: 4 } }

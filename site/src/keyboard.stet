@@ -11,7 +11,7 @@ pub fn note_key() { @is_in_use = true }
 pub fn id_of(piece: Piece) -> HtmlName {
   match piece {
     :ring(i) => "ring-{i}"
-    :prop(i) => "prop-{i}"
+    :landmark(i) => "prop-{i}"
   }
 }
 

@@ -7,7 +7,7 @@ import ./geometry { Point }
 import ./keepsake { Attempt, Keepsake }
 import ./making { remix_june }
 import ./playing { center, click_at, counts, drag, giver, is_near, june, point, tap_rings }
-import ./samples { garland, prop_at }
+import ./samples { garland, landmark_at }
 import ./storing { june_key }
 import ./troupe
 
@@ -104,7 +104,9 @@ fn open_crowded(scene: Scene, edit rng: random.Rng) -> BrowserTab {
 
   var draft = Draft.of(garland())
   if scene == :arranging {
-    heap.props = [prop_at(:well, 300, 60), prop_at(:tree, -100, 0), prop_at(:stall, -60, 60)]
+    heap.landmarks = [
+      landmark_at(:well, 300, 60), landmark_at(:tree, -100, 0), landmark_at(:stall, -60, 60),
+    ]
     draft.rearrange(heap)
   } else {
     draft.go_on()

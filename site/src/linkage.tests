@@ -2,7 +2,7 @@ import random
 import ./judge { Pair }
 
 fn plan_of(pairs: [(Size, Size)]) -> Plan {
-  Plan { partners: pairs.map(((first, second)) => Pair { first, second }), obstacles: [] }
+  Plan { partners: pairs.map(((first, second)) => Pair { first, second }), landmarks: [] }
 }
 
 expect unlinked(plan_of([]), 0).is_empty() and odd_loop(plan_of([]), 0) is none

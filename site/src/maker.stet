@@ -1,7 +1,7 @@
 // Makes a puzzle by sketching its solution, and then scrambling that.
 import random { Rng }
 import ./geometry { Circle, Point, half_side }
-import ./judge { Landmark, Pair, Plan }
+import ./judge { LandmarkKind, Pair, Plan }
 import ./puzzle { Puzzle, Role }
 import ./ring { Ring, fewest_dancers, most_dancers }
 import ./sketch { Sketch }
@@ -12,11 +12,11 @@ pub data Recipe {
   lobes: Int = 0,            // Further pairs of rings, which each make a loop of four.
   leaves: Int = 0,           // Further rings with one partner.
   maypoles: Int,
-  props: Int,      // Trees, wells and stalls.
+  landmarks: Int,  // Trees, wells and stalls.
   misplaced: Int,  // Dancers who start in the wrong ring.
 }
 
-const prop_kinds: List<Landmark> = [:tree, :well, :tree, :stall]
+const landmark_kinds: List<LandmarkKind> = [:tree, :well, :tree, :stall]
 
 // The same recipe and seed always give the same puzzle. Many attempts run out of room, but they're
 // cheap, so only a recipe that can't fit the square uses them all up.
@@ -75,8 +75,10 @@ fn sketch_solution(recipe: Recipe, edit rng: Rng) -> Sketch? {
     if not persist(() => solved.add_leaf(edit rng, solved.random_ring(edit rng))) { return none }
   }
 
-  for i in 0..recipe.props {
-    if not persist(() => solved.add_prop(edit rng, prop_kinds[i % prop_kinds.size])) { return none }
+  for i in 0..recipe.landmarks {
+    if not persist(() => solved.add_landmark(edit rng, landmark_kinds[i % landmark_kinds.size])) {
+      return none
+    }
   }
 
   solved
@@ -116,7 +118,7 @@ fn mix_dancers(solution: [Ring], misplaced: Int, edit rng: Rng) -> List<Ring>? {
 
 // Puts each free ring in the emptiest of some random spots.
 fn scatter(edit rings: List<Ring>, roles: [Role], plan: Plan, edit rng: Rng) {
-  var taken = plan.obstacles.map(obstacle => obstacle.circle)
+  var taken = plan.landmarks.map(landmark => landmark.circle)
   for i, role in roles {
     if role.has_maypole { taken.push(rings[i].circle()) }
   }

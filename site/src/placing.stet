@@ -8,22 +8,22 @@ import ./picking { Spot }
 import ./square { Piece, Square }
 
 // Landmarks are small, so a finger may miss one by this much.
-const prop_reach = 30
+const landmark_reach = 30
 
 // A ring's middle comes first, and then a landmark, so neither can be buried out of reach.
 pub fn piece_at(square: Square, spot: Spot) -> Piece? {
   ring = picking.ring_at(square.layout(), spot)
   if ring is some(i) and picking.is_in_middle(square.stations[i].ring, spot) { return :ring(i) }
 
-  margin = if ring is none { prop_reach } else { 0 }
-  near = List.filled_by(square.props.size, i => i).filter(i => {
-    circle = square.props[i].circle
+  margin = if ring is none { landmark_reach } else { 0 }
+  near = List.filled_by(square.landmarks.size, i => i).filter(i => {
+    circle = square.landmarks[i].circle
     spot.squared_distance(circle.center) <= (circle.radius + margin).pow(2)
   })
 
-  prop = near.min_by(i => (spot.squared_distance(square.props[i].circle.center), -i))
+  landmark = near.min_by(i => (spot.squared_distance(square.landmarks[i].circle.center), -i))
     else return :ring(try ring)
-  :prop(prop)
+  :landmark(landmark)
 }
 
 // The center of a piece that's held at (x, y). It's never through a wall.

@@ -8,7 +8,7 @@ pub type DanceNumber = Int where 1 <= it <= last_number
 
 // The seeds were picked by eye, for a clear start and a handsome solution.
 table Named | title: Str | seed: Int | chain: Int | is_garland: Bool | lobes: Int | leaves: Int
-    | maypoles: Int | props: Int | misplaced: Int {
+    | maypoles: Int | landmarks: Int | misplaced: Int {
   first    | "First Steps"      | 8   | 3 | false | 0 | 0 | 2 | 4 | 2
   second   | "The Go-Between"   | 129 | 4 | false | 0 | 0 | 3 | 4 | 3
   third    | "Four-Leaf Clover" | 149 | 2 | false | 1 | 0 | 2 | 5 | 4
@@ -42,7 +42,7 @@ fn recipe_for(number: DanceNumber) -> Recipe {
     lobes: row.lobes,
     leaves: row.leaves,
     maypoles: row.maypoles,
-    props: row.props,
+    landmarks: row.landmarks,
     misplaced: row.misplaced,
   }
 }

@@ -27,7 +27,7 @@ fn check_dance(number: DanceNumber) {
   expect made.plan.partners.size == made.start.size - 1 + closing + recipe.lobes
   expect made.start.size <= Troupe.all.size
   expect made.roles.count(role => role.has_maypole) == recipe.maypoles
-  expect made.plan.obstacles.size == 1 + recipe.props
+  expect made.plan.landmarks.size == 1 + recipe.landmarks
 
   // Dragging alone can't solve it.
   expect made.plan.partners.any(pair => {
@@ -60,9 +60,9 @@ fn written_out(made: Puzzle) -> Text {
   }
 
   lines.push(made.plan.partners.map(pair => "{pair.first}&{pair.second}").join(" "))
-  for obstacle in made.plan.obstacles {
-    circle = obstacle.circle
-    lines.push("{obstacle.kind.name} {circle.radius} at {circle.center.x},{circle.center.y}")
+  for landmark in made.plan.landmarks {
+    circle = landmark.circle
+    lines.push("{landmark.kind.name} {circle.radius} at {circle.center.x},{circle.center.y}")
   }
 
   lines.join("\n")

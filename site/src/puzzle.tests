@@ -9,7 +9,7 @@ test "a triangle of touching rings is refused, whichever way they turn" (spins: 
     Pair { first: 1, second: 2 },
     Pair { first: 2, second: 0 },
   ]
-  plan = Plan { partners, obstacles: [] }
+  plan = Plan { partners, landmarks: [] }
   triangle = [ring_at(-123, 0, 4), ring_at(123, 0, 5), ring_at(-22, 224, 5)]
   start = [ring_at(-123, 0, 4), ring_at(123, 0, 4), ring_at(0, 500, 6)]
   roles = List.filled_by(3, i => Role { spin: spins[i], has_maypole: i < 2 })

@@ -53,14 +53,14 @@ pub fn troubles(layout: Layout) -> List<Text> {
 fn describe(plan: judge.Plan, fault: Fault) -> Text? {
   match fault {
     :through_wall(ring) => "{title(ring)} runs into the houses."
-    :blocked(ring, obstacle) => "{title(ring)} hits {landmark_name(obstacle.kind)}."
+    :blocked(ring, landmark) => "{title(ring)} hits {landmark_name(landmark.kind)}."
     :collision(a, b) if a < b and not plan.are_partners(a, b) => "{title(a)} bumps into {title(b)}."
     :strangers_touch(a, b) if a < b => "{title(a)} and {title(b)} touch, but aren't partners."
     :collision(_, _) | :strangers_touch(_, _) | :out_of_reach(_, _) => none
   }
 }
 
-table landmark_name(kind: judge.Landmark) -> Str {
+table landmark_name(kind: judge.LandmarkKind) -> Str {
   :tower => "the tower"
   :tree  => "a tree"
   :well  => "a well"

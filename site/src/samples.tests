@@ -2,11 +2,11 @@
 import ./game { Game }
 import ./geometry { Circle, Coordinate, Point }
 import ./homemade { Homemade, Title }
-import ./judge { Landmark, Obstacle, Pair, Plan }
+import ./judge { Landmark, LandmarkKind, Pair, Plan }
 import ./program { DanceNumber }
 import ./puzzle { Puzzle, Role }
 import ./ring { Count, Ring, transfer }
-import ./square { Prop, Square, Station }
+import ./square { SmallLandmark, Square, Station }
 
 pub fn ring_at(x: Coordinate, y: Coordinate, dancers: Count) -> Ring {
   Ring { center: Point { x, y }, dancers }
@@ -15,7 +15,7 @@ pub fn ring_at(x: Coordinate, y: Coordinate, dancers: Count) -> Ring {
 // Two maypole rings that need ten dancers between them, and a free ring that has to meet the
 // second.
 pub fn row_of_three() -> Puzzle {
-  tower = Obstacle { kind: :tower, circle: Circle { center: Point {}, radius: 150 } }
+  tower = Landmark { kind: :tower, circle: Circle { center: Point {}, radius: 150 } }
   partners: List<Pair> = [Pair { first: 0, second: 1 }, Pair { first: 1, second: 2 }]
   roles = [
     Role { spin: :clockwise, has_maypole: true },
@@ -24,11 +24,11 @@ pub fn row_of_three() -> Puzzle {
   ]
   start = [ring_at(-266, 400, 4), ring_at(0, 400, 4), ring_at(500, -500, 12)]
   solution = [ring_at(-266, 400, 5), ring_at(0, 400, 5), ring_at(366, 400, 10)]
-  Puzzle.of(Plan { partners, obstacles: [tower] }, roles, start, solution) else panic("it's valid")
+  Puzzle.of(Plan { partners, landmarks: [tower] }, roles, start, solution) else panic("it's valid")
 }
 
-pub fn prop_at(kind: Landmark, x: Coordinate, y: Coordinate) -> Prop {
-  Obstacle {
+pub fn landmark_at(kind: LandmarkKind, x: Coordinate, y: Coordinate) -> SmallLandmark {
+  Landmark {
     kind,
     circle: Circle { center: Point { x, y }, radius: if kind == :tree { 100 } else { 70 } },
   }

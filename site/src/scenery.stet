@@ -1,6 +1,6 @@
 // The village, seen from above. Each piece is drawn around its own origin and then put in place.
 import ./geometry { half_side }
-import ./judge { Obstacle }
+import ./judge { Landmark }
 
 const house_widths = [250, 190, 290, 210, 260, 180, 220]
 
@@ -43,15 +43,15 @@ view Street(side: Int) {
   <g transform="translate(-915 -915)"><Tree radius={105}/></g>
 }
 
-pub view Landmark(obstacle: Obstacle) {
-  live circle = obstacle.circle
+pub view DrawnLandmark(landmark: Landmark) {
+  live circle = landmark.circle
 
   <g
-    class="landmark {obstacle.kind.name}"
+    class="landmark {landmark.kind.name}"
     transform="translate({@circle.center.x} {@circle.center.y})"
   >
     <circle class="shadow" cx="7" cy="10" r={@circle.radius}/>
-    match obstacle.kind {
+    match landmark.kind {
       :tower => <Tower radius={@circle.radius}/>
       :tree => <Tree radius={@circle.radius}/>
       :well => <Well radius={@circle.radius}/>

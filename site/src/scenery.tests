@@ -6,7 +6,7 @@ import ./program
 with test_tabs
 
 // How much of a landmark's radius its base circle takes. The rest is a tree's lobes, or a stroke.
-fn base_share(kind: judge.Landmark) -> F64 {
+fn base_share(kind: judge.LandmarkKind) -> F64 {
   if kind == :tree { 0.9 } else { 0.98 }
 }
 
@@ -14,13 +14,13 @@ test "each landmark is drawn where it's judged to be, and as large" {
   set_time_limit(2m)
   for dance in dances_to_measure {
     tab = open_to_scale(dance)
-    for kind in judge.Landmark.all {
-      judged = program.puzzle(dance).plan.obstacles.filter(obstacle => obstacle.kind == kind)
+    for kind in judge.LandmarkKind.all {
+      judged = program.puzzle(dance).plan.landmarks.filter(landmark => landmark.kind == kind)
       drawn = measure(tab, ".landmark.{kind.name} > g > circle:first-child")
       expect drawn.size == judged.size
-      for i, obstacle in judged {
-        expect drawn[i].circle().center == obstacle.circle.center
-        expect drawn[i].radius.is_near(base_share(kind) * F64(obstacle.circle.radius), 0.1)
+      for i, landmark in judged {
+        expect drawn[i].circle().center == landmark.circle.center
+        expect drawn[i].radius.is_near(base_share(kind) * F64(landmark.circle.radius), 0.1)
       }
     }
 
@@ -32,13 +32,13 @@ test "each landmark is drawn where it's judged to be, and as large" {
 test "a landmark's paint ends at the edge that's judged, on every side" {
   set_time_limit(2m)
   tab = open_to_scale(1)
-  for obstacle in program.puzzle(1).plan.obstacles {
-    (center, radius) = (obstacle.circle.center, obstacle.circle.radius)
-    body = ".landmark.{obstacle.kind.name} > g"
+  for landmark in program.puzzle(1).plan.landmarks {
+    (center, radius) = (landmark.circle.center, landmark.circle.radius)
+    body = ".landmark.{landmark.kind.name} > g"
 
     // A tree has a lobe to the north. The notches between lobes are a tenth of its radius deep.
     expect is_painted(tab, body, center, 270, radius - 2)
-    solid = if obstacle.kind == :tree { radius * 9 / 10 } else { radius }
+    solid = if landmark.kind == :tree { radius * 9 / 10 } else { radius }
     for degrees in 30..360 by 60 {
       expect is_painted(tab, body, center, degrees, solid - 2)
       expect not is_painted(tab, body, center, degrees, radius + 2)

@@ -3,7 +3,7 @@
 import math { tau }
 import random { Rng }
 import ./geometry { Circle, Point, tolerance }
-import ./judge { Landmark, Obstacle, Pair, Plan, tower }
+import ./judge { Landmark, LandmarkKind, Pair, Plan, tower }
 import ./puzzle { Spin }
 import ./ring { Count, Ring, radius_for }
 
@@ -16,7 +16,7 @@ const scenery_gap = 14
 pub data Sketch {
   rings: List<Ring> = [],
   spins: List<Spin> = [],
-  plan: Plan = Plan { partners: [], obstacles: [tower] },
+  plan: Plan = Plan { partners: [], landmarks: [tower] },
 }
 
 // Lays a chain of rings around the tower. Each of these methods returns false if it finds no room.
@@ -76,7 +76,7 @@ pub fn Sketch.add_lobe(edit self, edit rng: Rng) -> Bool {
 }
 
 // Puts something close beside a ring, where it leaves that ring less room to grow or to stray.
-pub fn Sketch.add_prop(edit self, edit rng: Rng, kind: Landmark) -> Bool {
+pub fn Sketch.add_landmark(edit self, edit rng: Rng, kind: LandmarkKind) -> Bool {
   neighbor = @rings[@random_ring(edit rng)].circle()
   radius = if kind == :tree { 80 + rng.below(40) } else { 60 + rng.below(20) }
   distance = F64(neighbor.radius + radius + 20 + rng.below(25))
@@ -84,7 +84,7 @@ pub fn Sketch.add_prop(edit self, edit rng: Rng, kind: Landmark) -> Bool {
   circle = Circle { center, radius }
   if not @clears_scenery(circle) { return false }
   if @rings.any(ring => ring.circle().gap(circle) < scenery_gap) { return false }
-  @plan.obstacles.push(Obstacle { kind, circle })
+  @plan.landmarks.push(Landmark { kind, circle })
   true
 }
 
@@ -108,7 +108,7 @@ fn Sketch.add(edit self, center: Point?, dancers: Count, partners: [Size]) -> Bo
 
 fn Sketch.clears_scenery(self, circle: Circle) -> Bool {
   circle.wall_gap() >= scenery_gap
-    and @plan.obstacles.all(obstacle => circle.gap(obstacle.circle) >= scenery_gap)
+    and @plan.landmarks.all(landmark => circle.gap(landmark.circle) >= scenery_gap)
 }
 
 // How far from a ring's center that of a new partner has to be.

@@ -2,7 +2,7 @@
 // stores no partners, since they're just the rings that touch.
 import json { Json }
 import ./geometry { Circle, Point, Radius, half_side }
-import ./judge { Landmark, Obstacle, Pair, Plan, tower }
+import ./judge { Landmark, LandmarkKind, Pair, Plan, tower }
 import ./layout { Layout }
 import ./leeway
 import ./linkage
@@ -10,7 +10,7 @@ import ./ring { Count, Ring, radius_for }
 
 pub const fewest_rings = 3
 pub const most_rings = 10
-pub const most_props = 8
+pub const most_landmarks = 8
 
 const new_ring_dancers = 7
 
@@ -19,23 +19,24 @@ pub data Station { ring: Ring, has_maypole: Bool = false }
 pub Station is Json
 
 // A tree, a well or a stall, of a size that some numbered dance may have.
-pub type Prop = Obstacle where is_prop(it)
+pub type SmallLandmark = Landmark where is_small(it)
 
-table is_prop_size(kind: Landmark, radius: Int) -> Bool {
+table is_small_size(kind: LandmarkKind, radius: Int) -> Bool {
   :tree           | 80..=119 => true
   :well or :stall | 60..=79  => true
   _               | _        => false
 }
 
-fn is_prop(obstacle: Obstacle) -> Bool { is_prop_size(obstacle.kind, obstacle.circle.radius) }
+fn is_small(landmark: Landmark) -> Bool { is_small_size(landmark.kind, landmark.circle.radius) }
 
-pub data Square { stations: List<Station> = [], props: List<Prop> = [] }
-  where stations.size <= most_rings and props.size <= most_props
+pub data Square { stations: List<Station> = [], landmarks: List<SmallLandmark> = [] }
+  where stations.size <= most_rings and landmarks.size <= most_landmarks
 
-pub Square is Json
+// Drafts have been saved with this name for the landmarks.
+pub Square is Json { landmarks as "props" }
 
 // Something that can be moved, known by its position in one of those lists.
-pub type Piece = ring(Size) | prop(Size)
+pub type Piece = ring(Size) | landmark(Size)
 
 pub type Clash = between(Piece, Piece) | with_tower(Piece) | with_houses(Piece)
 
@@ -53,9 +54,9 @@ pub fn Square.of(layout: Layout) -> Square {
       ring: layout.rings[i],
       has_maypole: layout.has_maypole(i),
     }),
-    props: layout.plan.obstacles
-      .filter(obstacle => obstacle.kind != :tower)
-      .map(obstacle => Prop(obstacle)),
+    landmarks: layout.plan.landmarks
+      .filter(landmark => landmark.kind != :tower)
+      .map(landmark => SmallLandmark(landmark)),
   }
 }
 
@@ -63,18 +64,18 @@ pub fn Square.rings(self) -> List<Ring> { @stations.map(station => station.ring)
 
 pub fn Square.pieces(self) -> List<Piece> {
   List.filled_by(@stations.size, i => Piece.ring(i))
-    + List.filled_by(@props.size, i => Piece.prop(i))
+    + List.filled_by(@landmarks.size, i => Piece.landmark(i))
 }
 
 pub fn Square.circle(self, piece: Piece) -> Circle {
   match piece {
     :ring(i) => @stations[i].ring.circle()
-    :prop(i) => @props[i].circle
+    :landmark(i) => @landmarks[i].circle
   }
 }
 
 pub fn Square.has_room_for_ring(self) -> Bool { @stations.size < most_rings }
-pub fn Square.has_room_for_prop(self) -> Bool { @props.size < most_props }
+pub fn Square.has_room_for_landmark(self) -> Bool { @landmarks.size < most_landmarks }
 
 pub fn Square.add_ring(edit self) {
   require @has_room_for_ring()
@@ -83,11 +84,11 @@ pub fn Square.add_ring(edit self) {
   @stations.push(Station { ring: Ring { center, dancers: new_ring_dancers } })
 }
 
-pub fn Square.add_prop(edit self, kind: Landmark) {
-  require @has_room_for_prop() and kind != :tower
+pub fn Square.add_landmark(edit self, kind: LandmarkKind) {
+  require @has_room_for_landmark() and kind != :tower
 
   radius: Radius = if kind == :tree { 100 } else { 70 }
-  @props.push(Obstacle { kind, circle: Circle { center: @emptiest_spot(radius), radius } })
+  @landmarks.push(Landmark { kind, circle: Circle { center: @emptiest_spot(radius), radius } })
 }
 
 // Something new goes where it's least in the way.
@@ -110,14 +111,14 @@ fn Square.emptiest_spot(self, radius: Radius) -> Point {
 pub fn Square.remove(edit self, piece: Piece) {
   match piece {
     :ring(i) => _ = @stations.remove(i)
-    :prop(i) => _ = @props.remove(i)
+    :landmark(i) => _ = @landmarks.remove(i)
   }
 }
 
 pub fn Square.place(edit self, piece: Piece, center: Point) {
   match piece {
     :ring(i) => @stations[i].ring.center = center
-    :prop(i) => @props[i].circle.center = center
+    :landmark(i) => @landmarks[i].circle.center = center
   }
 }
 
@@ -147,9 +148,9 @@ pub fn Square.plan(self) -> Plan {
     }
   }
 
-  var obstacles: List<Obstacle> = [tower]
-  for prop in @props { obstacles.push(prop) }
-  Plan { partners, obstacles }
+  var landmarks: List<Landmark> = [tower]
+  for landmark in @landmarks { landmarks.push(landmark) }
+  Plan { partners, landmarks }
 }
 
 spec fn touch(square: Square, a: Int, b: Int) -> Bool {
@@ -206,14 +207,14 @@ fn Square.clashes_from(self, pieces: [Piece], i: Size) -> List<Clash> {
 
 // No ring or landmark overlaps anything, or runs into the houses.
 spec fn is_clear(square: Square) -> Bool {
-  every i in 0..square.stations.size + square.props.size { stands_clear(square, i) }
+  every i in 0..square.stations.size + square.landmarks.size { stands_clear(square, i) }
 }
 
 spec fn stands_clear(square: Square, i: Int) -> Bool {
   circle = nth_circle(square, i)
   circle.wall_gap() >= 0
     and circle.contact(tower.circle) != :overlapping
-    and every j in i + 1..square.stations.size + square.props.size {
+    and every j in i + 1..square.stations.size + square.landmarks.size {
       circle.contact(nth_circle(square, j)) != :overlapping
     }
 }
@@ -222,7 +223,7 @@ spec fn nth_circle(square: Square, i: Int) -> Circle {
   if i < square.stations.size {
     square.stations[i].ring.circle()
   } else {
-    square.props[i - square.stations.size].circle
+    square.landmarks[i - square.stations.size].circle
   }
 }
 
@@ -250,7 +251,7 @@ pub fn Square.keeps(self, rule: Rule) -> Bool {
 }
 
 pub fn Square.is_ready(self) -> Bool {
-  claim if result { 3 <= @stations.size <= 10 and @props.size <= 8 }
+  claim if result { 3 <= @stations.size <= 10 and @landmarks.size <= 8 }
   claim if result {
     linkage.are_all_linked(@plan(), @stations.size) and is_clear(self)
   }

@@ -1,4 +1,4 @@
-import ./samples { five_in_a_loop, garland, prop_at, ring_at }
+import ./samples { five_in_a_loop, garland, landmark_at, ring_at }
 
 fn broken_rules(square: Square) -> List<Rule> { Rule.all.filter(rule => not square.keeps(rule)) }
 
@@ -36,23 +36,26 @@ test "rings are partners at a gap of 0 to 20 cm" {
   }
 }
 
-fn clashes_with(props: [Prop]) -> List<Clash> { Square { ..garland(), props }.clashes() }
+fn clashes_with(landmarks: [SmallLandmark]) -> List<Clash> {
+  Square { ..garland(), landmarks }.clashes()
+}
 
 test "a landmark may brush anything, but overlap nothing" {
-  expect clashes_with([prop_at(:well, 584, 0), prop_at(:stall, 730, 730), prop_at(:well, 590, 730)])
-    .is_empty()
-  expect clashes_with([prop_at(:well, 583, 0)]) == [:between(:ring(0), :prop(0))]
-  expect clashes_with([prop_at(:well, 0, -731)]) == [:with_houses(:prop(0))]
-  expect clashes_with([prop_at(:well, 0, 0)]) == [:with_tower(:prop(0))]
-  expect clashes_with([prop_at(:stall, 730, 730), prop_at(:well, 591, 730)])
-    == [:between(:prop(0), :prop(1))]
+  expect clashes_with([
+    landmark_at(:well, 584, 0), landmark_at(:stall, 730, 730), landmark_at(:well, 590, 730),
+  ]).is_empty()
+  expect clashes_with([landmark_at(:well, 583, 0)]) == [:between(:ring(0), :landmark(0))]
+  expect clashes_with([landmark_at(:well, 0, -731)]) == [:with_houses(:landmark(0))]
+  expect clashes_with([landmark_at(:well, 0, 0)]) == [:with_tower(:landmark(0))]
+  expect clashes_with([landmark_at(:stall, 730, 730), landmark_at(:well, 591, 730)])
+    == [:between(:landmark(0), :landmark(1))]
 }
 
 test "the first rings and landmarks that are added land clear of everything, and apart" {
   var square = Square {}
-  for kind in [Landmark.tree, :well, :stall, :tree] {
+  for kind in [LandmarkKind.tree, :well, :stall, :tree] {
     square.add_ring()
-    square.add_prop(kind)
+    square.add_landmark(kind)
   }
 
   expect square.clashes().is_empty() and square.plan().partners.is_empty()
