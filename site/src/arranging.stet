@@ -1,6 +1,7 @@
 // What the maker of a dance is in the middle of doing to its finished square. As in play, a gesture
 // changes the draft only as it ends.
 import ./arrows { Arrow }
+import ./editing
 import ./geometry { Point }
 import ./gesture { Grip, Press, gesture }
 import ./judge { LandmarkKind }
@@ -24,7 +25,7 @@ pub live preview = previewed()
 
 fn previewed() -> Square {
   var moved = copy @square
-  if @pointer.drag is some(grip) { moved.place(grip.target, landing(grip)) }
+  if @pointer.drag is some(grip) { editing.place(edit moved, grip.target, landing(grip)) }
   moved
 }
 
@@ -56,7 +57,9 @@ pub fn choose(piece: Piece?) {
   @choice = piece
 }
 
-fn place(piece: Piece, center: Point) { workshop.rearrange(it => it.place(piece, center)) }
+fn place(piece: Piece, center: Point) {
+  workshop.rearrange(it => editing.place(edit it, piece, center))
+}
 
 pub fn nudge(piece: Piece, arrow: Arrow, is_fine: Bool) {
   choose(piece)
@@ -65,25 +68,25 @@ pub fn nudge(piece: Piece, arrow: Arrow, is_fine: Bool) {
 
 pub fn add_ring() {
   choose(:ring(@square.stations.size))
-  workshop.rearrange(it => it.add_ring())
+  workshop.rearrange(it => editing.add_ring(edit it))
 }
 
 pub fn add_landmark(kind: LandmarkKind) {
   choose(:landmark(@square.landmarks.size))
-  workshop.rearrange(it => it.add_landmark(kind))
+  workshop.rearrange(it => editing.add_landmark(edit it, kind))
 }
 
 pub fn remove(piece: Piece) {
   choose(none)
-  workshop.rearrange(it => it.remove(piece))
+  workshop.rearrange(it => editing.remove(edit it, piece))
 }
 
 pub fn add_dancers(ring: Size, more: Int) {
   choose(:ring(ring))
-  workshop.rearrange(it => it.add_dancers(ring, more))
+  workshop.rearrange(it => editing.add_dancers(edit it, ring, more))
 }
 
 pub fn toggle_maypole(ring: Size) {
   choose(:ring(ring))
-  workshop.rearrange(it => it.stations[ring].has_maypole = not it.stations[ring].has_maypole)
+  workshop.rearrange(it => editing.toggle_maypole(edit it, ring))
 }

@@ -2,6 +2,7 @@
 import ./arranging
 import ./arrows { Arrow }
 import ./board { Ground, ring_label }
+import ./clash { clashes_in }
 import ./dancers { DancingRing, Halo }
 import ./geometry { Point }
 import ./gesture { has_no_pointer }
@@ -9,12 +10,14 @@ import ./guidance
 import ./judge { tower }
 import ./keyboard { id_of }
 import ./links { Knot }
+import ./pairing { layout_of }
+import ./readiness
 import ./report
 import ./scenery { DrawnLandmark, Village }
 import ./square { Piece, SmallLandmark, Station }
 
 live square = arranging.preview
-live clashes = @square.clashes()
+live clashes = clashes_in(@square)
 
 pub view ArrangingBoard() {
   <Ground
@@ -28,10 +31,10 @@ pub view ArrangingBoard() {
     if arranging.chosen is some(piece) { <Halo around={@square.circle(piece)}/> }
     for i, station in @square.stations key i { <MovableRing index={i} station={station}/> }
     for i, landmark in @square.landmarks key i { <MovableLandmark index={i} landmark={landmark}/> }
-    if @square.odd_loop() is some(rings) {
+    if readiness.odd_loop(@square) is some(rings) {
       <OddLoop centers={rings.map(i => @square.stations[i].ring.center)}/>
     }
-    for link in report.links(@square.layout()) { <Knot link={link}/> }
+    for link in report.links(layout_of(@square)) { <Knot link={link}/> }
   </Ground>
 }
 

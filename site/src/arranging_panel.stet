@@ -2,15 +2,18 @@
 import icons { Icon }
 import ./arranging
 import ./commands
+import ./editing
 import ./gesture { has_no_pointer }
 import ./guidance
 import ./homemade { default_title, longest_title }
 import ./judge { LandmarkKind }
 import ./keyboard
+import ./pairing { layout_of }
 import ./play_panel { Advice, Column, Heading, Tool, Tools }
+import ./readiness { Rule }
 import ./report
 import ./ring { fewest_dancers, most_dancers }
-import ./square { Piece, Rule, Station, most_landmarks, most_rings }
+import ./square { Piece, Station, most_landmarks, most_rings }
 import ./workshop
 
 live square = arranging.preview
@@ -37,7 +40,7 @@ pub view ArrangingPanel() {
       <button
         id="go-on"
         class="primary"
-        disabled={not @square.is_ready()}
+        disabled={not readiness.is_ready(@square)}
         on.click={commands.go_on()}
       >
         "Set the start"<Icon name={icons.arrow_right}/>
@@ -53,7 +56,7 @@ view Supplies() {
     <Tools>
       <button
         aria-label="Add a ring"
-        disabled={not @square.has_room_for_ring()}
+        disabled={not editing.has_room_for_ring(@square)}
         on.click={
           arranging.add_ring()
           hand_over(event)
@@ -65,7 +68,7 @@ view Supplies() {
           key kind {
         <button
           aria-label="Add a {kind.name}"
-          disabled={not @square.has_room_for_landmark()}
+          disabled={not editing.has_room_for_landmark(@square)}
           on.click={
             arranging.add_landmark(kind)
             hand_over(event)
@@ -168,7 +171,7 @@ view Rules() {
 }
 
 view Partners() {
-  live links = report.links(@square.layout())
+  live links = report.links(layout_of(@square))
 
   <section aria-label="Partners">
     <h3>"Partners" <span class="tally">{@links.size.with_noun("pair", "pairs")}</span></h3>

@@ -3,6 +3,8 @@ import json { Json }
 import ./geometry { Point }
 import ./homemade { Homemade, Title }
 import ./layout { Layout }
+import ./pairing { layout_of }
+import ./readiness
 import ./ring { Ring, headcount, transfer }
 import ./salvage { Parts, intact_items, part, parts_of }
 import ./square { SmallLandmark, Square, Station, most_landmarks, most_rings }
@@ -31,7 +33,7 @@ pub fn Draft.of(square: Square) -> Draft { Draft { square, start: square.rings()
 
 // Reads a save, and leaves out just the parts that are damaged.
 pub fn Draft.from_save(text: Str) -> Draft? {
-  claim if result is some(draft) and draft.is_scrambling { draft.square.is_ready() }
+  claim if result is some(draft) and draft.is_scrambling { readiness.is_ready(draft.square) }
 
   save = try parts_of(text)
   lists = part<Parts>(save, "square") else Map()
@@ -71,9 +73,9 @@ pub fn Draft.rearrange(edit self, square: Square) {
 }
 
 pub fn Draft.go_on(edit self) {
-  claim self == Draft { ..old self, is_scrambling: @square.is_ready() }
+  claim self == Draft { ..old self, is_scrambling: readiness.is_ready(@square) }
 
-  @is_scrambling = @square.is_ready()
+  @is_scrambling = readiness.is_ready(@square)
 }
 
 pub fn Draft.go_back(edit self) {
@@ -83,7 +85,7 @@ pub fn Draft.go_back(edit self) {
 }
 
 // The start, with the partners of the finished square.
-pub fn Draft.layout(self) -> Layout { Layout { ..@square.layout(), rings: @start } }
+pub fn Draft.layout(self) -> Layout { Layout { ..layout_of(@square), rings: @start } }
 
 // These are a player's two moves, which change only the start.
 pub fn Draft.place(edit self, index: Int, center: Point) {

@@ -1,5 +1,8 @@
 import random
+import ./editing
 import ./geometry { Coordinate }
+import ./pairing { plan_of }
+import ./readiness { keeps, unlinked }
 import ./ring { Count, radius_for }
 import ./samples { five_in_a_loop, garland, landmark_at, ring_at, six_for_june, square_with }
 
@@ -50,7 +53,7 @@ test "Finish is refused exactly while the maypoles' rings touch" (
 fn moves_to_upset(square: Square) -> List<(Int, Int)>? {
   var found: List<(List<Ring>, List<(Int, Int)>)> = [(square.rings(), [])]
   var seen = Set.of([square.rings()]), next = 0
-  tied = square.plan().partners.filter(
+  tied = plan_of(square).partners.filter(
     pair => square.stations[pair.first].has_maypole and square.stations[pair.second].has_maypole
   )
   if tied.is_empty() { return none }
@@ -98,7 +101,7 @@ test "three rings go on exactly if they can be finished, whatever their counts a
         ring_at(530 - radius_for(a) - radius_for(c) - other_gap, 530, c),
       ])
 
-      if not square.keeps(:clear) or not square.keeps(:even) { continue }
+      if not keeps(square, :clear) or not keeps(square, :even) { continue }
       for has_third_maypole in [false, true] {
         square.stations[2].has_maypole = has_third_maypole
         if not expect_to_go_on_just_if_finishable(square) { stopped += 1 }
@@ -123,7 +126,9 @@ fn draw_square(edit rng: random.Rng) -> Square {
     center = Point.nearest(beside.center.x + dx * distance, beside.center.y + dy * distance)
     var grown = copy square
     grown.stations.push(Station { ring: Ring { center, dancers }, has_maypole: rng.below(2) == 0 })
-    if grown.keeps(:clear) and grown.keeps(:even) and grown.unlinked().is_empty() { square = grown }
+    if keeps(grown, :clear) and keeps(grown, :even) and unlinked(grown).is_empty() {
+      square = grown
+    }
   }
 
   square
@@ -132,7 +137,7 @@ fn draw_square(edit rng: random.Rng) -> Square {
 test "a drawn square goes on exactly if it can be finished" (seed: u64) {
   var rng = random.new(seed)
   square = draw_square(edit rng)
-  if square.keeps(:linked) { _ = expect_to_go_on_just_if_finishable(square) }
+  if keeps(square, :linked) { _ = expect_to_go_on_just_if_finishable(square) }
 }
 
 // A ring and a well, as earlier releases saved them.
@@ -170,7 +175,7 @@ test "damage to a draft costs only the damaged part" {
 
   // Without Poppy there's no pair of maypoles, so it's back to arranging.
   var rest = garland()
-  rest.remove(:ring(0))
+  editing.remove(edit rest, :ring(0))
   expect read_with(`"dancers":7`, `"dancers":3`, june)
     == Draft { ..Draft.of(rest), title: june.title }
   expect Draft.from_save(json.encode(june).first_bytes(50)) is none

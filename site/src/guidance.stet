@@ -1,6 +1,8 @@
 // What the workshop says of a finished square.
+import ./clash { Clash, clashes_in }
+import ./readiness { Rule, fewest_rings }
 import ./ring { fewest_dancers, headcount, most_dancers }
-import ./square { Clash, Piece, Rule, Square, fewest_rings }
+import ./square { Piece, Square }
 import ./troupe { title }
 
 pub table wording(rule: Rule) -> Str {
@@ -12,12 +14,12 @@ pub table wording(rule: Rule) -> Str {
 
 // How a square breaks a rule. It's empty if the rule is kept.
 pub fn reasons(square: Square, rule: Rule) -> List<Text> {
-  if square.keeps(rule) { return [] }
+  if readiness.keeps(square, rule) { return [] }
   match rule {
     :linked => about_links(square)
-    :clear => square.clashes().map(clash => about_clash(square, clash))
+    :clear => clashes_in(square).map(clash => about_clash(square, clash))
     :anchored => [about_maypoles(square)]
-    :even => [about_loop(square.odd_loop() else panic("there's a loop"))]
+    :even => [about_loop(readiness.odd_loop(square) else panic("there's a loop"))]
   }
 }
 
@@ -28,7 +30,7 @@ fn about_links(square: Square) -> List<Text> {
     sentences.push("Add {missing.with_noun("more ring", "more rings")}.")
   }
 
-  unlinked = square.unlinked()
+  unlinked = readiness.unlinked(square)
   verb = if unlinked.size == 1 { "isn't" } else { "aren't" }
   if not unlinked.is_empty() {
     sentences.push("{names(unlinked)} {verb} linked to the others.")
@@ -46,7 +48,7 @@ fn about_clash(square: Square, clash: Clash) -> Text {
 }
 
 fn about_maypoles(square: Square) -> Text {
-  if square.tied_partners().is_empty() {
+  if readiness.tied_partners(square).is_empty() {
     return "No two partners both have maypoles, so dragging alone could win."
   }
 

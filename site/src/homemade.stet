@@ -2,7 +2,9 @@
 // from an address, and so do those on its puzzle's.
 import unicode
 import ./linkage
+import ./pairing { plan_of }
 import ./puzzle { Puzzle, Role }
+import ./readiness
 import ./ring { Ring }
 import ./square { Square }
 
@@ -16,17 +18,17 @@ pub type Homemade {
   pub readonly square: Square,
   pub readonly puzzle: Puzzle,
 }
-  claim @square.is_ready()
+  claim readiness.is_ready(@square)
   // Its hints show the finished square, whose partners, landmarks and maypoles it keeps.
-  claim @puzzle.solution == @square.rings() and @puzzle.plan == @square.plan()
+  claim @puzzle.solution == @square.rings() and @puzzle.plan == plan_of(@square)
   claim every i, station in @square.stations { @puzzle.roles[i].has_maypole == station.has_maypole }
 
 // The only way to get one. It's none unless the workshop would finish it.
 pub fn Homemade.of(title: Title, square: Square, start: [Ring]) -> Homemade? {
   claim if result is some(dance) { dance.square == square and dance.puzzle.start == start }
 
-  if not square.is_ready() { return none }
-  plan = square.plan()
+  if not readiness.is_ready(square) { return none }
+  plan = plan_of(square)
   spins = linkage.spins(plan, square.stations.size)
   roles = List.filled_by(spins.size, i => Role {
     spin: spins[i],

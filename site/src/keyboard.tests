@@ -3,6 +3,7 @@ import json
 import random
 import test_tabs { BrowserTab, css, open_blank_tab, open_tab }
 import ./draft { Draft }
+import ./editing
 import ./geometry { Point }
 import ./keepsake { Attempt, Keepsake }
 import ./making { remix_june }
@@ -99,7 +100,7 @@ type Scene = playing | arranging | scrambling
 fn open_crowded(scene: Scene, edit rng: random.Rng) -> BrowserTab {
   var heap = garland()
   for i in 2..6 {
-    heap.place(:ring(i), Point { x: rng.below(600) - 300, y: rng.below(600) - 300 })
+    editing.place(edit heap, :ring(i), Point { x: rng.below(600) - 300, y: rng.below(600) - 300 })
   }
 
   var draft = Draft.of(garland())

@@ -1,9 +1,12 @@
 // What the pointer takes in the workshop's finished square, and where it lands.
 import ./arrows { Arrow }
+import ./clash { clashes_in }
+import ./editing
 import ./geometry { Point, half_side }
 import ./judge { Pair }
 import ./layout { Layout }
 import ./magnet
+import ./pairing { layout_of }
 import ./picking { Spot }
 import ./square { Piece, Square }
 
@@ -12,7 +15,7 @@ const landmark_reach = 30
 
 // A ring's middle comes first, and then a landmark, so neither can be buried out of reach.
 pub fn piece_at(square: Square, spot: Spot) -> Piece? {
-  ring = picking.ring_at(square.layout(), spot)
+  ring = picking.ring_at(layout_of(square), spot)
   if ring is some(i) and picking.is_in_middle(square.stations[i].ring, spot) { return :ring(i) }
 
   margin = if ring is none { landmark_reach } else { 0 }
@@ -43,7 +46,7 @@ pub fn step(square: Square, piece: Piece, arrow: Arrow, is_fine: Bool) -> Point 
 
 // Any other ring would do as a partner, so the magnet is told that they all are.
 fn courting(square: Square, ring: Size) -> Layout {
-  var layout = square.layout()
+  var layout = layout_of(square)
   others = List.filled_by(square.stations.size, i => Size(i)).filter(other => other != ring)
   layout.plan.partners = others.map(other => Pair { first: ring, second: other })
   layout
@@ -59,6 +62,6 @@ fn unless_it_clashes(square: Square, piece: Piece, pulled: Point, unpulled: Poin
 }
 
 fn clashes_at(take square: Square, piece: Piece, center: Point) -> Int {
-  square.place(piece, center)
-  square.clashes().size
+  editing.place(edit square, piece, center)
+  clashes_in(square).size
 }
