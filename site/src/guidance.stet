@@ -6,19 +6,19 @@ import ./square { Piece, Square }
 import ./troupe { title }
 
 pub table wording(rule: Rule) -> Str {
-  :linked   => "At least three rings, all linked through partners"
-  :clear    => "Nothing overlaps, or runs into the houses"
-  :anchored => "Two partners who both have maypoles, and dancers free to move in or out of them"
-  :even     => "No loop with an odd number of rings"
+  :linked     => "At least three rings, all linked through partners"
+  :clear      => "Nothing overlaps, or runs into the houses"
+  :upsettable => "Two partners who both have maypoles, and dancers free to move in or out of them"
+  :even       => "No loop with an odd number of rings"
 }
 
-// How a square breaks a rule. It's empty if the rule is kept.
+// How a square breaks a rule. It's empty if the rule is kept, or if it's too soon to say.
 pub fn reasons(square: Square, rule: Rule) -> List<Text> {
   if readiness.keeps(square, rule) { return [] }
   match rule {
     :linked => about_links(square)
     :clear => clashes_in(square).map(clash => about_clash(square, clash))
-    :anchored => [about_maypoles(square)]
+    :upsettable => about_maypoles(square)
     :even => [about_loop(readiness.odd_loop(square) else panic("there's a loop"))]
   }
 }
@@ -47,10 +47,13 @@ fn about_clash(square: Square, clash: Clash) -> Text {
   }
 }
 
-fn about_maypoles(square: Square) -> Text {
+fn about_maypoles(square: Square) -> List<Text> {
   if readiness.tied_partners(square).is_empty() {
-    return "No two partners both have maypoles, so dragging alone could win."
+    return ["No two partners both have maypoles, so dragging alone could win."]
   }
+
+  // The ring that's still to be added may give the dancers somewhere to go.
+  if square.stations.size < fewest_rings { return [] }
 
   // The rings are all within a dancer of one limit or the other.
   is_sparse = 2 * headcount(square.rings()) < square.stations.size * (fewest_dancers + most_dancers)
@@ -60,7 +63,9 @@ fn about_maypoles(square: Square) -> Text {
     ("holds at most {most_dancers}", "fewer")
   }
 
-  "Too few dancers can move, since a ring {limit}, so the partners at maypoles would always touch. Give a ring {change} dancers."
+  [
+    "Too few dancers can move, since a ring {limit}, so the partners at maypoles would always touch. Give a ring {change} dancers.",
+  ]
 }
 
 fn about_loop(rings: [Size]) -> Text {

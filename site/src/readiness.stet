@@ -9,17 +9,18 @@ import ./square { Square }
 
 pub const fewest_rings = 3
 
-pub type Rule = linked | clear | anchored | even
+pub type Rule =
+  | linked      // It has enough rings, and they're all linked through partners.
+  | clear       // Nothing overlaps, or runs into the houses.
+  | upsettable  // Moving dancers could leave two partners at maypoles apart or overlapping.
+  | even        // It has no odd cycle.
 
 pub fn keeps(square: Square, rule: Rule) -> Bool {
   match rule {
     :linked => square.stations.size >= fewest_rings and unlinked(square).is_empty()
     :clear => clashes_in(square).is_empty()
-    // Whether dancers have room to move is asked only once there are enough rings.
-    :anchored => tied_partners(square).any(
-      pair => square.stations.size < fewest_rings
-        or leeway.can_upset(square.rings(), pair.first, pair.second)
-    )
+    :upsettable =>
+      tied_partners(square).any(pair => leeway.can_upset(square.rings(), pair.first, pair.second))
     :even => odd_loop(square) is none
   }
 }
@@ -65,5 +66,5 @@ pub fn tied_partners(square: Square) -> List<Pair> {
 pub proof fn any_start_will_do(square: Square, start: [Ring], pair: Pair) {
   require tied_partners(square).has(pair)
   require leeway.is_upset(square.rings(), start, pair.first, pair.second)
-  claim keeps(square, :anchored)
+  claim keeps(square, :upsettable)
 }

@@ -2,13 +2,13 @@ import ./samples { five_in_a_loop, garland }
 
 fn broken_rules(square: Square) -> List<Rule> { Rule.all.filter(rule => not keeps(square, rule)) }
 
-expect broken_rules(Square {}) == [:linked, :anchored]
+expect broken_rules(Square {}) == [:linked, :upsettable]
 expect is_ready(garland()) and plan_of(garland()).partners.size == 6
 
 test "two rings aren't enough, and a third has to be linked" {
   var square = garland()
   square.stations.truncate(2)
-  expect broken_rules(square) == [:linked] and unlinked(square).is_empty()
+  expect broken_rules(square) == [:linked, :upsettable] and unlinked(square).is_empty()
   square.stations.push(garland().stations[3])
   expect broken_rules(square) == [:linked] and unlinked(square) == [2]
 }
