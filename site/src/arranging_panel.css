@@ -3,16 +3,12 @@
 
 /* It keeps its height as the selection changes, so that the buttons below don't jump. */
 .editor { display: grid; min-height: 6.4rem; outline: none }
-.editor p { margin: 0 }
 .controls { display: grid; grid-template-columns: 1fr auto; align-items: center; gap: .35rem }
 .controls strong { font: 700 1.15rem var(--font-heading) }
 .controls button { font-size: .85rem }
 .controls label { padding-block: .4rem }
 .stepper { display: flex; align-items: center }
 .stepper span { width: 5.8rem; text-align: center; font-variant-numeric: tabular-nums }
-
-.title { display: flex; align-items: center; gap: .6rem }
-.title input { flex: 1; min-width: 0 }
 
 section { font-size: .875rem }
 h3 { display: flex; justify-content: space-between; align-items: baseline; margin: 0 0 .25rem; font-size: 1.1rem }

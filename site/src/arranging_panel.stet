@@ -5,16 +5,15 @@ import ./commands
 import ./editing
 import ./gesture { has_no_pointer }
 import ./guidance
-import ./homemade { default_title, longest_title }
 import ./judge { LandmarkKind }
 import ./keyboard
 import ./pairing { layout_of }
-import ./play_panel { Advice, Column, Heading, Tool, Tools }
+import ./panel_parts { Advice, Column, Heading, Tool, Tools }
 import ./readiness { Rule }
 import ./report
 import ./ring { fewest_dancers, most_dancers }
 import ./square { Piece, Station, most_landmarks, most_rings }
-import ./workshop
+import ./title_field { DraftTitleField }
 
 live square = arranging.preview
 
@@ -33,7 +32,7 @@ pub view ArrangingPanel() {
         }
       </Advice>
     </div>
-    <TitleField/>
+    <DraftTitleField/>
     <Tools>
       <Tool command={:undo} icon={icons.undo_2} label="Undo"/>
       <Tool command={:redo} icon={icons.redo_2} label="Redo"/>
@@ -132,21 +131,6 @@ view RingControls(index: Size, station: Station) {
       on.change={arranging.toggle_maypole(index)}
     />
     "Maypole"
-  </label>
-}
-
-pub view TitleField() {
-  <label class="title">
-    "Title"
-    <input
-      aria-label="Title"
-      placeholder={default_title}
-      autocomplete="off"
-      value={Text(workshop.draft.title)}
-      on.input={workshop.retitle(value)}
-      on.blur={workshop.stop_typing()}
-    />
-    <span class="tally">"{workshop.draft.title.char_count()} of {longest_title}"</span>
   </label>
 }
 

@@ -19,6 +19,11 @@ pub var is_open = false
 pub fn open() { @is_open = true }
 fn close() { @is_open = false }
 
+fn open_dance(dance: Dance) {
+  commands.open(dance)
+  close()
+}
+
 pub view Chooser() {
   var encores: List<DanceNumber> = []
   var homemade = homemade_entries()
@@ -43,11 +48,6 @@ pub view Chooser() {
     }
   }
 
-  fn choose(dance: Dance) {
-    commands.open(dance)
-    close()
-  }
-
   <Dialog class="chooser" aria-label="The program" on.close={close()}>
     <header>
       <h2>"The program"</h2>
@@ -67,29 +67,40 @@ pub view Chooser() {
     <div class="dances">
       <ol>
         for number in 1..=named_dances {
-          <li><Tile number={number} on.choose={choose(:numbered(number))}/></li>
+          (title, stars) = (program.title(number), saving.all_numbered.stars(number))
+          <Tile dance={:numbered(number)} name={title} caption="{number}. {title}" stars={stars}>
+            <Picture number={number} is_won={stars > 0}/>
+          </Tile>
         }
       </ol>
       if not @homemade.is_empty() {
         <h3>"Homemade"</h3>
         <ol class="homemade">
           for entry in @homemade {
-            <li><HomemadeTile entry={entry} on.choose={choose(:homemade(entry.dance))}/></li>
+            title = entry.dance.title
+            <Tile dance={:homemade(entry.dance)} name={title} caption={title} stars={entry.best}/>
           }
         </ol>
       }
       if not @encores.is_empty() {
         <h3>"Your encores"</h3>
         <ol class="encores">
+          // There may be hundreds of these, so they do without pictures.
           for number in @encores {
-            <li><Encore number={number} on.choose={choose(:numbered(number))}/></li>
+            stars = saving.all_numbered.stars(number)
+            <Tile
+              dance={:numbered(number)}
+              name="Encore {number}"
+              caption="{number}"
+              stars={stars}
+            />
           }
         </ol>
       }
     </div>
     <footer>
       <p>"Send an encore's address to a friend, and they'll get the same square."</p>
-      <button on.click={choose(:numbered(random_encore()))}>
+      <button on.click={open_dance(:numbered(random_encore()))}>
         <Icon name={icons.dices}/>"Random encore"
       </button>
     </footer>
@@ -116,59 +127,34 @@ fn random_encore() -> DanceNumber {
   named_dances + 1 + Random.below(last_number - named_dances)
 }
 
-view Tile(number: DanceNumber, on.choose) {
-  live stars = saving.all_numbered.stars(number)
+// `name` is what's read out, and `caption` what's shown. Any children go above that.
+view Tile(dance: Dance, name: Str, caption: Str, stars: Stars, children: view()) {
+  <li>
+    <button
+      class="plain tile"
+      aria-label="{name}, {stars} of 3 stars"
+      aria-current={screen.is_playing(dance)}
+      on.click={open_dance(dance)}
+    >
+      children()
+      <span class="title">{caption}</span>
+      <StarRow earned={stars}/>
+    </button>
+  </li>
+}
+
+// The picture gives the solution away only to someone who has found one.
+view Picture(number: DanceNumber, is_won: Bool) {
   live puzzle = program.puzzle(number)
 
-  <button
-    class="plain tile"
-    aria-label="{program.title(number)}, {@stars} of 3 stars"
-    aria-current={screen.is_playing(:numbered(number))}
-    on.click={on.choose()}
-  >
-    <svg
-      viewBox="{-half_side} {-half_side} {2 * half_side} {2 * half_side}"
-      class.danced={@stars > 0}
-    >
-      for i, landmark in @puzzle.plan.landmarks key i {
-        <Disc shape={landmark.circle} class="landmark"/>
-      }
-
-      // The picture gives the solution away only to someone who has found one.
-      for i, ring in if @stars > 0 { @puzzle.solution } else { @puzzle.start } key i {
-        <Disc shape={ring.circle()} class="outline troupe-{troupe.of(i).name}"/>
-      }
-    </svg>
-    <span class="title">"{number}. {program.title(number)}"</span>
-    <StarRow earned={@stars}/>
-  </button>
-}
-
-// There may be hundreds of these, so it does without a picture.
-view Encore(number: DanceNumber, on.choose) {
-  live stars = saving.all_numbered.stars(number)
-
-  <button
-    class="plain tile"
-    aria-label="Encore {number}, {@stars} of 3 stars"
-    aria-current={screen.is_playing(:numbered(number))}
-    on.click={on.choose()}
-  >
-    <span class="title">"{number}"</span>
-    <StarRow earned={@stars}/>
-  </button>
-}
-
-view HomemadeTile(entry: Entry, on.choose) {
-  <button
-    class="plain tile"
-    aria-label="{entry.dance.title}, {entry.best} of 3 stars"
-    aria-current={screen.is_playing(:homemade(entry.dance))}
-    on.click={on.choose()}
-  >
-    <span class="title">{entry.dance.title}</span>
-    <StarRow earned={entry.best}/>
-  </button>
+  <svg viewBox="{-half_side} {-half_side} {2 * half_side} {2 * half_side}" class.danced={is_won}>
+    for i, landmark in @puzzle.plan.landmarks key i {
+      <Disc shape={landmark.circle} class="landmark"/>
+    }
+    for i, ring in if is_won { @puzzle.solution } else { @puzzle.start } key i {
+      <Disc shape={ring.circle()} class="outline troupe-{troupe.of(i).name}"/>
+    }
+  </svg>
 }
 
 view Disc(shape: Circle, ...circle) {

@@ -4,9 +4,10 @@ import icons { Icon }
 import ./advice
 import ./checklist { Checklist }
 import ./chooser
-import ./commands { Command }
+import ./commands
 import ./festival
 import ./hand
+import ./panel_parts { Advice, Column, Figure, Heading, Score, Tool, Tools }
 import ./program
 import ./rename { Rename }
 import ./ring { dancers_to_move, headcount }
@@ -75,31 +76,6 @@ fn next_dance() {
     :numbered(number) => commands.open(:numbered(program.next(number)))
     :homemade(_) => chooser.open()
   }
-}
-
-// The workshop's panels are made of these too.
-pub view Column(children: view()) { <div class="panel">children()</div> }
-pub view Advice(children: view(), ...div) {<div class="advice" ...>children()</div>}
-pub view Tools(children: view()) { <div class="tools">children()</div> }
-pub view Score(children: view()) { <dl class="score">children()</dl> }
-pub view Figure(name: Str, number: Int) { <div><dt>{name}</dt><dd>"{number}"</dd></div> }
-
-// Any children go beside the title.
-pub view Heading(billing: Str, title: Str, children: view()) {
-  <div class="heading">
-    <hgroup>
-      <p>{billing}</p>
-      <h2>{title}</h2>
-    </hgroup>
-    <button on.click={chooser.open()}><Icon name={icons.layout_grid}/>"All dances"</button>
-    children()
-  </div>
-}
-
-pub view Tool(command: Command, icon: icons.Drawing, label: Str) {
-  <button disabled={not commands.is_available(command)} on.click={commands.run(command)}>
-    <Icon name={icon}/>{label}
-  </button>
 }
 
 fn words() -> Text {

@@ -1,9 +1,10 @@
 // The button beside a homemade dance's title, and the dialog that it opens.
 import icons { Icon }
 import widgets/dialog { Dialog }
-import ./homemade { Title, default_title, longest_title }
+import ./homemade { Title }
 import ./saving { Refusal }
 import ./session
+import ./title_field { TitleField }
 
 pub view Rename(title: Title) {
   var is_open = false
@@ -34,18 +35,7 @@ view RenameDialog(title: Title, on.close) {
   <Dialog class="renaming" aria-label="Rename this dance" on.close={on.close()}>
     <h2>"Rename this dance"</h2>
     <form on.submit={save()}>
-      <label>
-        "Title"
-        <input
-          aria-label="Title"
-          placeholder={default_title}
-          autocomplete="off"
-          autofocus
-          value={Text(@typed)}
-          on.input={(@typed, @refusal) = (value.first_chars(longest_title), none)}
-        />
-        <small>"{@typed.char_count()} of {longest_title}"</small>
-      </label>
+      <TitleField title={@typed} autofocus on.retitle={(@typed, @refusal) = (value, none)}/>
       if @refusal is some(refusal) {
         <p class="alert warning" role="alert">{explain(refusal)}</p>
       }

@@ -1,2 +1,1 @@
-p { margin: 0 }
-.refusal { font-size: .875rem; color: light-dark(#b81424, #ff8f94) }
+.refusal { margin: 0; font-size: .875rem; color: light-dark(#b81424, #ff8f94) }

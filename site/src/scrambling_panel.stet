@@ -1,12 +1,12 @@
 // The column beside the square, while a dance's start is being set.
 import icons { Icon }
 import ./advice
-import ./arranging_panel { TitleField }
 import ./checklist { Checklist }
 import ./commands
 import ./hand
-import ./play_panel { Advice, Column, Figure, Heading, Score, Tool, Tools }
+import ./panel_parts { Advice, Column, Figure, Heading, Score, Tool, Tools }
 import ./ring { dancers_to_move, headcount }
+import ./title_field { DraftTitleField }
 import ./workshop
 
 pub view ScramblingPanel() {
@@ -24,7 +24,7 @@ pub view ScramblingPanel() {
         number={dancers_to_move(hand.preview.rings, workshop.draft.square.rings())}
       />
     </Score>
-    <TitleField/>
+    <DraftTitleField/>
     <Tools>
       <button id="go-back" on.click={commands.go_back()}>
         <Icon name={icons.arrow_left}/>"Back"

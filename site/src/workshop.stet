@@ -4,7 +4,7 @@ import ./arranging
 import ./draft { Draft }
 import ./geometry { Point }
 import ./hand
-import ./homemade { longest_title }
+import ./homemade { Title }
 import ./saving
 import ./screen
 import ./square { Square }
@@ -48,8 +48,7 @@ pub fn rearrange(make_change: fn(edit Square)) {
 
 pub fn remix(square: Square) { change(it => it = Draft.of(square)) }
 
-pub fn retitle(typed: Str) {
-  title = typed.first_chars(longest_title)
+pub fn retitle(title: Title) {
   if title == @draft.title { return }
   if not @is_typing { @history.record(@draft) }
   update(it => it.retitle(title))
