@@ -1,6 +1,7 @@
 // The dance master's hints and marks.
 import ./game { Game }
 import ./geometry { tolerance }
+import ./indexes { indexes }
 
 pub const most_stars = 3
 
@@ -9,7 +10,7 @@ pub type Stars = Int where 0 <= it <= most_stars
 // The next ring whose place in the solution to show. One that's wrong comes before one that's
 // right, and a maypole before a free ring, since free rings are fitted around the others.
 pub fn next_hint(game: Game, shown: [Size]) -> Size? {
-  hidden = List.filled_by(game.rings.size, i => Size(i)).filter(i => not shown.has(i))
+  hidden = indexes(game.rings.size).filter(i => not shown.has(i))
   hidden.min_by(i => (is_as_hinted(game, i), not game.has_maypole(i)))
 }
 

@@ -25,6 +25,12 @@ pub fn Point.nearest(x: Int, y: Int) -> Point {
   Point { x: x.clamp(-half_side, half_side), y: y.clamp(-half_side, half_side) }
 }
 
+// The nearest center to (x, y) for a circle that has to stay inside the walls.
+pub fn Point.within_walls(x: Int, y: Int, radius: Radius) -> Point {
+  limit = half_side - radius
+  Point { x: x.clamp(-limit, limit), y: y.clamp(-limit, limit) }
+}
+
 pub fn Point.squared_distance(self, other: Point) -> Int {
   (@x - other.x) * (@x - other.x) + (@y - other.y) * (@y - other.y)
 }

@@ -24,3 +24,4 @@ test "a gap is rounded away from zero" {
 expect circle(-700, 20, 100).wall_gap() == 0
 expect circle(20, 701, 100).wall_gap() == -1
 expect Point.nearest(900, -5) == Point { x: 800, y: -5 }
+expect Point.within_walls(900, -701, 100) == Point { x: 700, y: -700 }

@@ -2,6 +2,7 @@
 import json { Json }
 import ./coaching { Stars }
 import ./game { Game }
+import ./indexes { indexes }
 import ./puzzle { Puzzle }
 import ./ring { Ring }
 import ./salvage { part, parts_of }
@@ -36,7 +37,7 @@ pub fn Keepsake.record(edit self, attempt: Attempt, stars: Stars) {
 // The dance as it was left, with its hints. It starts afresh if the attempt doesn't fit the puzzle.
 pub fn Keepsake.take_up(self, puzzle: Puzzle) -> (Game, List<Size>) {
   if @attempt is some(attempt) and attempt.game(puzzle) is some(game) {
-    return (game, List.filled_by(game.rings.size, i => Size(i)).filter(i => attempt.hinted.has(i)))
+    return (game, indexes(game.rings.size).filter(i => attempt.hinted.has(i)))
   }
 
   (Game(puzzle), [])

@@ -5,6 +5,7 @@ import test_tabs { BrowserTab, css, open_blank_tab, open_tab }
 import ./draft { Draft }
 import ./editing
 import ./geometry { Point }
+import ./indexes { indexes }
 import ./keepsake { Attempt, Keepsake }
 import ./making { remix_june }
 import ./playing { center, click_at, counts, drag, giver, is_near, june, point, tap_rings }
@@ -168,7 +169,7 @@ test "wherever a crowded square is pressed, an arrow then moves just the piece t
       before = places(tab)
       tab.press("shift+down")
       after = places(tab)
-      moved = List.filled_by(pieces.size, i => i).filter(i => after[i] != before[i])
+      moved = indexes(pieces.size).filter(i => after[i] != before[i])
       expect moved.map(i => pieces[i]) == marked
       moves += moved.size
       tab.press("escape")

@@ -1,5 +1,6 @@
 // How rings are linked through their partners, as gears are through their teeth. Each function
 // takes the number of rings, which the plan doesn't have.
+import ./indexes { indexes }
 import ./judge { Plan }
 import ./puzzle { Spin }
 
@@ -47,8 +48,7 @@ fn routes_from(plan: Plan, rings: Size, first: Size) -> List<List<Size>> {
 pub fn unlinked(plan: Plan, rings: Size) -> List<Size> {
   claim if result.is_empty() and rings > 0 { are_all_linked(plan, rings) }
 
-  indexes = List.filled_by(rings, i => Size(i))
-  hub = indexes.min_by(first => cut_off_from(plan, rings, first).size) else return []
+  hub = indexes(rings).min_by(first => cut_off_from(plan, rings, first).size) else return []
   cut_off_from(plan, rings, hub)
 }
 
@@ -60,7 +60,7 @@ fn cut_off_from(plan: Plan, rings: Size, hub: Size) -> List<Size> {
 
   routes = routes_from(plan, rings, hub)
 
-  List.filled_by(rings, i => Size(i)).filter(ring => routes[ring].is_empty())
+  indexes(rings).filter(ring => routes[ring].is_empty())
 }
 
 // The rings of a shortest odd cycle, in order.

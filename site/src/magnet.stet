@@ -16,8 +16,7 @@ pub fn settle(layout: Layout, index: Int, x: Int, y: Int) -> Point {
   spec dy = result.y - y.clamp(-at_wall, at_wall)
   claim dx * dx + dy * dy <= 30 * 30
 
-  limit = half_side - layout.rings[index].circle().radius
-  held = Point { x: x.clamp(-limit, limit), y: y.clamp(-limit, limit) }
+  held = Point.within_walls(x, y, layout.rings[index].circle().radius)
   var trial = copy layout.rings
   var best = held, best_cost = (Int.max_value(), 0)
   for dy in -pull..=pull by spacing {

@@ -1,6 +1,7 @@
 // Makes a puzzle by sketching its solution, and then scrambling that.
 import random { Rng }
 import ./geometry { Circle, Point, half_side }
+import ./indexes { indexes }
 import ./judge { LandmarkKind, Pair, Plan }
 import ./puzzle { Puzzle, Role }
 import ./ring { Ring, fewest_dancers, most_dancers }
@@ -102,12 +103,13 @@ fn cast_roles(solved: Sketch, anchor: Pair, maypoles: Int, edit rng: Rng) -> Lis
 // No ring both gives and takes, so it takes exactly `misplaced` moves to put the dancers back.
 fn mix_dancers(solution: [Ring], misplaced: Int, edit rng: Rng) -> List<Ring>? {
   var rings: List<Ring> = solution
-  indexes = List.filled_by(rings.size, i => i)
+  all_rings = indexes(rings.size)
   for _ in 0..misplaced {
-    giver =
-      try rng.choice(indexes.filter(i => fewest_dancers < rings[i].dancers <= solution[i].dancers))
+    giver = try rng.choice(
+      all_rings.filter(i => fewest_dancers < rings[i].dancers <= solution[i].dancers)
+    )
     taker = try rng.choice(
-      indexes.filter(i => i != giver and solution[i].dancers <= rings[i].dancers < most_dancers)
+      all_rings.filter(i => i != giver and solution[i].dancers <= rings[i].dancers < most_dancers)
     )
     rings[giver].dancers -= 1
     rings[taker].dancers += 1

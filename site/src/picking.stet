@@ -1,6 +1,7 @@
 // Finds what's under the pointer.
 import math { tau }
 import ./geometry { Point, tolerance }
+import ./indexes { indexes }
 import ./layout { Layout }
 import ./ring { Ring, fewest_dancers, radius_per_dancer }
 
@@ -31,7 +32,7 @@ const middle_reach = fewest_dancers * radius_per_dancer - dancer_reach
 type Part = middle | dancer | floor | band
 
 pub fn ring_at(layout: Layout, spot: Spot) -> Int? {
-  covering = List.filled_by(layout.rings.size, i => i).filter(i => {
+  covering = indexes(layout.rings.size).filter(i => {
     circle = layout.rings[i].circle()
     spot.squared_distance(circle.center) <= (circle.radius + tolerance).pow(2)
   })

@@ -2,7 +2,8 @@
 import ./arrows { Arrow }
 import ./clash { clashes_in }
 import ./editing
-import ./geometry { Point, half_side }
+import ./geometry { Point }
+import ./indexes { indexes }
 import ./judge { Pair }
 import ./layout { Layout }
 import ./magnet
@@ -19,7 +20,7 @@ pub fn piece_at(square: Square, spot: Spot) -> Piece? {
   if ring is some(i) and picking.is_in_middle(square.stations[i].ring, spot) { return :ring(i) }
 
   margin = if ring is none { landmark_reach } else { 0 }
-  near = List.filled_by(square.landmarks.size, i => i).filter(i => {
+  near = indexes(square.landmarks.size).filter(i => {
     circle = square.landmarks[i].circle
     spot.squared_distance(circle.center) <= (circle.radius + margin).pow(2)
   })
@@ -31,8 +32,7 @@ pub fn piece_at(square: Square, spot: Spot) -> Piece? {
 
 // The center of a piece that's held at (x, y). It's never through a wall.
 pub fn settle(square: Square, piece: Piece, x: Int, y: Int) -> Point {
-  limit = half_side - square.circle(piece).radius
-  held = Point { x: x.clamp(-limit, limit), y: y.clamp(-limit, limit) }
+  held = Point.within_walls(x, y, square.circle(piece).radius)
   :ring(i) = piece else return held
   unless_it_clashes(square, piece, magnet.settle(courting(square, i), i, x, y), held)
 }
@@ -47,7 +47,7 @@ pub fn step(square: Square, piece: Piece, arrow: Arrow, is_fine: Bool) -> Point 
 // Any other ring would do as a partner, so the magnet is told that they all are.
 fn courting(square: Square, ring: Size) -> Layout {
   var layout = layout_of(square)
-  others = List.filled_by(square.stations.size, i => Size(i)).filter(other => other != ring)
+  others = indexes(square.stations.size).filter(other => other != ring)
   layout.plan.partners = others.map(other => Pair { first: ring, second: other })
   layout
 }

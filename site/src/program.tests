@@ -1,6 +1,7 @@
 import codec
 import sha256 { Sha256 }
 import ./game { Game }
+import ./indexes { indexes }
 import ./ring { Ring }
 import ./troupe { Troupe }
 
@@ -9,9 +10,7 @@ fn play_solution(edit game: Game) {
   solution = copy game.puzzle.solution
   for to, wanted in solution {
     while game.rings[to].dancers < wanted.dancers {
-      from = List
-        .filled_by(solution.size, i => i)
-        .first_where(i => game.rings[i].dancers > solution[i].dancers)
+      from = indexes(solution.size).first_where(i => game.rings[i].dancers > solution[i].dancers)
       game.send_dancer(from else panic("no ring has a dancer to spare"), to)
     }
 
