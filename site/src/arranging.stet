@@ -6,7 +6,6 @@ import ./geometry { Point }
 import ./gesture { Grip, Press, gesture }
 import ./judge { LandmarkKind }
 import ./keyboard
-import ./picking
 import ./placing
 import ./square { Piece, Square }
 import ./workshop

@@ -2,11 +2,8 @@
 // part as a Keepsake.
 import json { Json }
 import ./coaching { Stars }
-import ./game
 import ./keepsake { Attempt, Keepsake }
 import ./program { DanceNumber }
-import ./puzzle
-import ./ring
 import ./salvage { intact_items, part, parts_of }
 
 pub data Progress {
