@@ -1,42 +1,24 @@
 # Rings Around the Drum Tower
 
-A puzzle for the browser. At a summer festival, dancers join hands in rings, and a ring's size depends on how many they are. Move rings and dancers until every ring just touches its partners and hits nothing. Then dusk falls, the rings turn against each other like gears, and the whole square turns with them.
+This is a puzzle for the browser. At a summer festival, dancers join hands in rings, and a ring's size depends on how many they are. You move rings and dancers until every ring just touches its partners and hits nothing. Then dusk falls, the rings turn against each other like gears, and the whole square turns with them.
 
 There are twelve named dances, and then encores up to number 9999. An address such as `/?dance=517` gives a friend the same square. In the workshop you can make a dance of your own, and send that too. Progress is kept in the browser.
 
-    stet run --watch    # serves it at http://127.0.0.1:8080
-    stet test           # needs Node 22.15 or later, and Chromium
-    stet test --scripts # also runs the scripts in test/, which need Python 3.10 or later
-    stet prove
-    stet release        # writes the site to site/dist
+## Win the first dance
 
-It's written in Stet, whose pages are experimental. It has been tried only in Chromium.
+You need Stet, and Node 22.15 or later. Run this from the project's top, and open http://127.0.0.1:8080.
 
-## How to play
+    stet run --watch
 
-| To | Pointer or finger | Keyboard |
-|-|-|-|
-| Move a ring | Drag its middle | Tab to it and use the arrows, with Shift for small steps |
-| Move a dancer | Drag them to another ring, or tap one ring and then another | Enter on one ring and then another |
-| See who partners whom | Point at or tap a ring, or a row of the checklist | Tab to it |
-| Let go | Tap the ground | Escape |
+The first dance has three rings: Poppy has 9 dancers, Lupin 8 and Broom 11. Poppy and Lupin are partners who stand 51 cm apart, and maypoles hold them in place, so they have to grow.
 
-## The workshop
+1. Click the middle of Broom, then Poppy, then Lupin. Broom sends a dancer to each, and the checklist says that Poppy and Lupin are touching.
+2. Click Broom again, to stop sending.
+3. Press the up arrow 19 times and the left arrow 15 times, which takes Broom around the tower to Lupin. You could also drag it there by its middle.
 
-"Make a dance", in All dances, opens your draft. "Remix", on a won dance, replaces the draft with your winning square, and Undo brings the old one back.
+The page says "The whole square turns!" and gives you three stars.
 
-1. **Arrange the finished square.** Rings that touch are partners. The page lists what's still wrong, and marks any odd loop, which would jam because partners turn opposite ways.
-2. **Set the start,** by scrambling that square with a player's moves. Par shows as you go.
-3. **Finish** opens the dance, and offers its address to copy. It's then listed in All dances, under "Homemade".
-
-| In the finished square, to | Pointer or finger | Keyboard |
-|-|-|-|
-| Add a ring or a landmark | Press Ring, Tree, Well or Stall | The same, and the new one takes the focus |
-| Move one | Drag it | Tab to it and use the arrows, with Shift for small steps |
-| Change a ring's dancers or maypole | Tap it, and use the controls beside the square | Plus, minus and M, or Enter and then those controls |
-| Remove one | Tap it, and press Remove | Delete |
-
-"Rename", beside the title of any homemade dance, gives it a new title and so a new address, and keeps your progress.
+The question mark at the top of the page explains the controls, for a pointer and for the keyboard. "All dances" lists the dances, and its "Make a dance" opens the workshop. There you arrange a finished square, set the start by scrambling it, and press Finish to get an address. "Remix", on a won dance, opens the workshop with your winning square.
 
 ## Rules that must always hold
 
@@ -113,81 +95,73 @@ It's written in Stet, whose pages are experimental. It has been tried only in Ch
 - A damaged attempt starts that dance afresh and keeps its stars, damaged stars count as none, and a damaged "last played" counts as dance 1. A draft loses only the damaged ring, landmark, title or start, and a lost ring takes the start with it. Only a save that can't be read at all starts afresh.
 - A player who edits their own save may award themselves stars.
 
+### A rule that the page breaks
+
+Renaming ends Undo if the browser had refused to save the dance's last move. To see it, fill the storage, make a move, free the storage and rename the dance. The square and stars are kept. It's left for the owner to decide, since it was found during a tidying that was to change no behavior. The cause is that `session.catch_up` takes the renaming's save for another tab's.
+
 ## What's proved
 
-- **Dancers are conserved.** Every game, even one taken up from a save, has as many as its puzzle began with, and its maypoles haven't moved. A transfer moves exactly one dancer, is refused only at the limits of 4 and 12 or within one ring, and changes no other ring's count.
-- **Size follows from count.** A ring is judged as a circle of 28 cm plus 20 cm for each dancer.
-- **The judge is exact.** It calls a square solved exactly when partners are from 0 to 20 cm apart, other rings are further, no ring overlaps anything and every ring is inside the walls. The checklist is given each pair of partners, with a gap that's less than a centimeter from the true one and agrees with the verdict on that pair.
-- **No puzzle has an odd cycle of partners,** and in a solved square any two rings that touch have been given opposite directions.
-- **Every puzzle has a solution** with the same dancers and maypoles, and doesn't start out solved.
-- **Dragging alone can't solve any dance.** Wherever the rings are put, it's unsolved while they all have the counts that they began with.
-- **Moving a ring is free.** The score starts at 0, each move adds just the dancers who changed rings, and no move changes par. Par is how many dancers have to change rings to reach the maker's solution.
-- **An arrow's step** never goes against the arrow, or into the houses on any side, or further into them. It stops at a wall that it would cross, goes nowhere if the ring has already reached that wall, and otherwise gains ground. That's proved for play and for setting a start. Arrows in the workshop's finished square are only tested. That each key takes its own step, and that a blocked one leaves nothing to undo, is only tested too.
-- **Each star is earned as described.** An unsolved square earns none. A solved one earns one, another exactly when the score is at most par, and another exactly when there were no hints. Fewer moves or hints never earn fewer stars, however the rings are arranged.
-- **A numbered dance's save has every star that the tab last found stored,** and every other dance's attempt.
-- **Putting unsaved play onto a dance's save** loses none of that save's stars, nor better ones that were won since, and makes none up. If the saved square, score or hints have changed meanwhile, they stand, and if the attempt is just as it was, the unsaved one does.
-- **A saved game is taken up,** with its rings and score, exactly when it has the puzzle's number of rings, total of dancers and maypoles.
-- **Random encore's draw** is never below 13 or above 9999. That it can give each of those numbers is only tested.
-- **Every dance can be won in par,** by sending dancers and placing rings. That the pointer and the arrows can reach those places is only tested.
-- **A homemade dance is a puzzle, whatever its address said,** so the rules of play above hold for it. Its solution is its finished square, with that square's maypoles, and its partners are exactly the rings that touch there.
-- **A finished square that the workshop accepts,** like that of every homemade dance, has 3 to 10 rings that are all linked through partners, at most eight landmarks, nothing that overlaps or runs into the houses, and two partners with maypoles. That every such square is let through if it has a start and no odd cycle, and that one with an odd cycle is stopped before Finish, is only tested.
-- **A square that goes on has a start:** its dancers can be shared out so that two partners at maypoles don't touch. The rule about maypoles stops no square that has one. That a player's moves reach that start, and that Finish then takes it, is only tested.
-- **A draft's start always has the finished square's dancers and maypoles.** Scrambling never changes the finished square, changing that square resets the start, and a new title changes nothing else.
-- **An address's code has at most 452 characters.** The site's own address and `?h=` go before it.
-- **Saving a homemade dance** writes only its own save and the note of what was played last. What it writes has been put onto the save that it has just read from the browser, and has at least that one's stars. That no two dances share a save is only tested.
-- **Renaming changes only the title,** which is "My dance" if blank. The start, partners, landmarks, finished square and par are as before, and a save gives the same square, score, hints and stars under either title.
-- **Renaming writes the new save before it touches the old,** and leaves the old one alone if it's refused. It writes only the saves of the two titles and the note of what was played last, and nothing at all if the tab finds that the dance has been played under the new title. Telling whether it has been played, that a save reads back as it was written, and that renaming goes through when it should, are only tested.
+`stet prove` proves these for every input.
 
-The rules about what a puzzle or a homemade dance must be are checked on every call: each square that the maker proposes, and each address, is thrown away if it breaks one. The maker's search isn't proved.
+- **Dancers are conserved.** Every game, even one taken up from a save, has as many as its puzzle began with, and its maypoles haven't moved. A transfer moves exactly one, and is refused only at the limits of 4 and 12 or within one ring.
+- **The judge is exact.** It takes a ring's size from its count, and calls a square solved exactly when the rule for winning is met. The gap that the checklist is given is less than a centimeter from the true one, and agrees with the verdict.
+- **Every dance can be won in par, and none by dragging alone.** None has an odd cycle or starts out solved, and in a solved square any two rings that touch are given opposite directions.
+- **The score and the stars follow the rules.** The score counts just the dancers who changed rings, no move changes par, and fewer moves or hints never earn fewer stars.
+- **An arrow's step keeps to its rule about walls,** in play and in setting a start, and gains ground wherever there's room.
+- **Random encore draws a number from 13 to 9999.**
+- **A square that the workshop accepts** has 3 to 10 linked rings and at most eight landmarks, and nothing in it overlaps or runs into the houses. Its dancers can be shared out so that two partners at maypoles don't touch, and the rule about maypoles stops no square where they can.
+- **A draft's start has the finished square's dancers and maypoles.** Scrambling never changes that square, changing the square resets the start, and a new title changes nothing else.
+- **A homemade dance is a puzzle like any other,** whose solution is its finished square and whose partners are the rings that touch there. Its address's code has at most 452 characters.
+- **A saved game is taken up** exactly when it has the puzzle's number of rings, total of dancers and maypoles.
+- **Saving loses no stars.** The numbered dances' save keeps every star that the tab last found stored, and every other dance's attempt. Saving a homemade dance keeps the stars that were just read from the browser, and writes only its own save and the note of what was played last.
+- **Unsaved play gives way** to a square, score or hints that have been saved since. It keeps the better stars, and makes none up.
+- **Renaming changes only the title.** It writes the new save before it touches the old, writes no third dance's, and writes nothing if it finds that the dance has been played under the new title.
 
-**That a tab reads the numbered dances' save again before it writes, and that an unsaved draft gives way, is only tested.** A browser has no lock on its storage, so if two tabs save within a few milliseconds of each other, one change may still be lost.
-
-The proofs stop at these rules. That the page calls them with the right game and number of hints, saves the answer and draws it, is only tested. So are finding a dance's own save and its hints, the sum that counts its dancers, and that the judge is told of the tower and of each landmark. A save's score, hints and stars are taken on trust.
+The maker's search isn't proved. What a puzzle must be is checked on every call instead, so a square that the maker proposes or an address holds is thrown away if it breaks a rule.
 
 ## What's only tested
 
-- **For all 9999 numbers,** that the maker finds a puzzle, that it can be solved in par by a player's moves, that no other has its solution but for 5 and 39, and that it's still the square that was published. That last is a fingerprint in program.tests. If it fails, old links and saves would break, so mend the maker and leave the fingerprint alone. These tests run as native code, and `stet test --js site/src/program.tests` runs them as the page's JavaScript.
-- **That what's drawn is what's judged,** by measuring the page in Chromium. On the named dances and three encores, that's the place and size of each landmark, ring and band, and where each dancer stands. On the first dance, it's also where the paint of the walls, landmarks and bands ends, to within 2 cm, and the cords, gauges, hints and turning square. A tree is judged as the circle around its lobes, whose notches are up to a tenth of its radius deep.
-- That each named dance can be won on the page.
-- **That damage to a save costs only the damaged part,** by putting impossible values in place of each number, entry and list of one.
-- **That Undo brings back a win** with its own hints and stars, even after more than 1000 moves, and that dialogs and a dance's own tile leave Undo alone.
-- **What two tabs show and keep as the storage fills and is freed,** against a model, on random play in two numbered dances, a homemade one and the draft. The notice, Rename and saves that a tab hasn't heard of have cases of their own.
-- **That the keys act on the marked piece,** by pressing crowded squares at random with a mouse and a finger.
-- **That a square goes on exactly if it can be finished,** against a slow model that tries every way to move dancers.
-- **Which encores are listed,** and that 300 fit a phone. The time was only measured by hand: with 300, the dialog opened in 0.2 to 0.6 s, and in 0.9 s with the processor slowed four times.
-- **That an address gives the same dance in every release,** by two codes in address.tests that were written apart from the page's code. If they fail, links that were sent would break, so mend the code and leave them alone.
-- That a code reads back as the dance that was written, and is refused if it's cut short at any point or holds a dance that the workshop would refuse.
-- **Which rings are unlinked, and which odd cycle is named,** against a slow model that tries every way to split up to ten rings.
-- **That damage to a draft or a homemade dance's save** costs no other dance anything, and that a bad link changes nothing that's saved.
-- Making a dance by pointer, by keyboard alone and by touch on a narrow screen, Remix, the draft's Undo, the Homemade list, and which partners are picked out. The list's time was only measured by hand: All dances opened in 0.5 s with 1000 homemade dances, and in 1.5 s with 5000. Opening a new one for the first time took 0.1 s and 0.2 s.
-- **That the page keeps a renamed dance's** square, score, hints, stars, Undo, Redo and place in the list, by pointer, keyboard and touch, and what its old address and other tabs then show.
-- **That a renaming which the browser won't store changes nothing that's saved,** by filling Chromium's storage and freeing it a little at a time.
-- The magnet, what the pointer picks, the first dance's lesson, the hints, Undo, saving, two tabs, links, and the words and marks for what's in the way.
-- That partners are seen to turn opposite ways at the same speed. That dancers meet face to face is tested just for a chain, since in a loop they may not.
-- Every gesture, including interrupted ones.
-- When each note is due, and that Chromium plays notes once the first dance is solved.
+Every other rule is only tested. So is that the page calls the proved functions with the right game and hints, and then saves and draws their answers. These gaps are the nearest to the proofs:
 
-The only colors that a test sees are those of the first dance's bands, which have to stand out, and the page's background, which has to fill the window. Nobody has listened to the sound, or tried the page with a screen reader or on a real phone.
+- It's only tested that the pointer and the arrows can reach a solution, that the judge is told of every landmark, and that the sum which counts the dancers is right.
+- It's only tested that the workshop lets every good square through, that it stops an odd cycle before Finish, and that a player's moves reach a start which Finish takes. Slow models check these.
+- It's only tested that an address or a save reads back as it was written, that no two dances share a save, and that the page can tell whether a dance has been played. A save's score, hints and stars are taken on trust.
+- It's only tested that a tab reads the numbered dances' save again before it writes, and that an unsaved draft gives way. Two tabs play at random against a model, as the storage fills and is freed. A browser has no lock on its storage, so if two tabs save within a few milliseconds, one change may still be lost.
+
+For all 9999 numbers, the tests make the puzzle, win it in par and compare it with a fingerprint in program.tests. address.tests has two codes that were written apart from the page's code. **If a fingerprint or one of those codes fails, old links and saves would break, so mend the code and leave the test alone.**
+
+The tests also measure the page in Chromium, to check that what's drawn is what's judged. A tree is judged as the circle around its lobes. The only colors that they see are the first dance's bands and the page's background.
+
+Speed was only measured by hand: All dances opens in about 1.5 s with 5000 homemade dances. The page has been tried only in Chromium, and Stet's pages are experimental. Nobody has listened to the sound, or tried a screen reader or a real phone.
 
 ## The code
 
-It's all in site/src, where a view's styles and a module's tests are beside it. The tests share samples.tests, playing.tests and making.tests, which work the page, and measuring.tests, which measures it. The scripts in test/ open the built site in Chromium.
+    stet test            # needs Chromium
+    stet test --scripts  # also runs the scripts in test/, which need Python 3.10 or later
+    stet prove
+    stet release         # writes the site to site/dist
 
-| | |
-|-|-|
-| The rules | geometry, ring, judge, puzzle, game, perfect_play |
-| Making puzzles | sketch, maker, program |
-| Homemade dances | linkage, leeway, square, draft, homemade, address |
-| Other plain functions | dance, layout, magnet, arrows, picking, placing, report, advice, guidance, coaching, choreography, progress, keepsake, unsaved, troupe |
-| State | screen, session, scorebook, shelf, locker, saving, hand, keyboard, spotlight, workshop, arranging, commands, festival, band |
-| Views | app, board, scenery, dancers, links, finale, panel, checklist, stars, share, rename, chooser, help, bad_link |
-| The workshop's views | drafting_board, workbench, scrambling |
+The code is all in site/src, where a view's styles and a module's tests are beside it.
+
+| Part | Plain functions | State | Views |
+|-|-|-|-|
+| The rules | geometry, ring, judge, puzzle, game, coaching, perfect_play, indexes | | |
+| Numbered dances | sketch, maker, program | | |
+| Play | dance, layout, report, advice, choreography, troupe | screen, session, commands, festival, music | app, board, play_panel, panel_parts, checklist, scenery, dancers, links, finale, stars, chooser, help |
+| The pointer and keys | picking, magnet, arrows, placing | gesture, hand, arranging, keyboard, spotlight | |
+| The workshop | square, editing, pairing, clash, linkage, leeway, readiness, guidance, draft | workshop | arranging_board, arranging_panel, scrambling_panel, title_field |
+| Homemade dances | homemade, address | | share, rename, bad_link |
+| Saving | keepsake, progress, unsaved, salvage | saving, scorebook, shelf, locker | notice |
+
+Every save of a dance or the draft goes through saving.stet, and every drag through gesture.stet. The workshop's two steps are called *arranging* and *scrambling*. A *landmark* is the tower, a tree, a well or a stall, though the saved draft and the markup call the last three props.
+
+Rules that span modules have tests of their own, in opening.tests, undo.tests, two_tabs.tests and damage.tests. The tests share the helpers in samples.tests, playing.tests, moves.tests, making.tests, storing.tests and measuring.tests. The maker's tests run as native code, and `stet test --js site/src/program.tests` runs them as the page's JavaScript.
 
 The page uses Stet's look, icons, dialogs, shortcuts and extra/undo, and a toast for a failed save. It leaves these parts:
 
-- extra/data_table, since the checklist is a short list and the encores and homemade dances are grids of buttons, each in a fixed order with nothing to sort, filter or select.
-- extra/zoomable and extra/gestures, which pan and zoom a whole picture. Here a drag moves one piece, and the square is always in view.
-- Toasts and tooltips, for refusals. One is shown in the advice box, where it can't cover the square and a finger doesn't need to hover. Rename's is shown under its field.
-- widgets/tabs, for the workshop's two steps, since the second is reached only by going on from the first.
-- storage.slot, for the numbered dances and the draft. After a failed save it keeps the refused value and stops hearing other tabs, so they use locker.stet, with the same keys.
-- storage.records, for homemade dances. It's read only after the page has opened, and the game takes up its save at once. Each has a key of its own in plain storage instead.
+- extra/data_table isn't needed, since the checklist and the lists of dances have a fixed order, and nothing to sort, filter or select.
+- extra/zoomable and extra/gestures pan and zoom a whole picture, but here a drag moves one piece.
+- Toasts and tooltips don't suit a refusal. It's shown in the advice box, or under Rename's field, where it can't cover the square and a finger needn't hover.
+- widgets/tabs doesn't suit the workshop, whose second step is reached only by going on from the first.
+- storage.slot keeps a refused value and stops hearing other tabs, so only the mute setting uses it.
+- storage.records is read only after the page has opened, and a homemade dance needs its save at once.

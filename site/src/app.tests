@@ -35,6 +35,17 @@ test "each named dance can be won on the page, for three stars" {
   }
 }
 
+test "the README's way to win the first dance goes as it says" {
+  tab = open_tab("/")
+  expect counts(tab) == "9 8 11" and gaps(tab)[0] == "51 cm apart"
+  tap_rings(tab, "broom poppy lupin")
+  expect counts(tab) == "10 9 9" and gaps(tab)[0] == "touching"
+  tap_rings(tab, "broom")
+  for key in List.filled(19, "up") + List.filled(15, "left") { tab.press(key) }
+  expect tab.is_visible("The whole square turns!") and stars(tab) == 3
+  expect advice(tab) == "You moved 2 dancers, right on par, and took no hints."
+}
+
 test "the choice of silence is remembered" {
   tab = open_tab("/")
   expect tab.attribute("Sound", "aria-pressed") == "true"
